@@ -1,0 +1,38 @@
+# Notes
+
+## Open questions
+The brief is silent on these. Each says what the app does today.
+
+1. **In what order are newcomers called?** They have no first year yet, so they're called in the
+   order in which they joined the waiting list, for any open panel.
+2. **Does a pass cost a sponsor their wish?** No. It counts for that opening only, and they're asked
+   again the next time that the panel opens.
+3. **What if a longer-standing sponsor asks for a panel that's already on offer?** The offer stands,
+   and they're next. The manager can withdraw it.
+4. **Can a business have two panels?** Not under one name. Enter it twice, as "Dunn Fuel (oil)" and
+   "Dunn Fuel (propane)".
+5. **Does a sponsor who leaves and comes back keep their first year?** No, they start again as a
+   newcomer. The manager can correct a first year.
+
+## Rules that always hold
+
+### Who may do what
+- Nobody joins by themselves. The manager invites each volunteer, and a visitor sees nothing of the
+  book. Sponsors don't sign in.
+- A **volunteer** sees the whole book. They record renewals, departures, wishes and contact details,
+  add newcomers, make offers and record the answers.
+- The **manager** does all that too. Only the manager records a move, withdraws an offer, undoes a
+  departure, enters or strikes out a sponsor from the old book, corrects a first year, changes the
+  panels, the prices or the season, and sees or changes people's accounts.
+
+### Panels and offers
+- Two sponsors are never on one panel, whoever does what at the same time.
+- A move takes the new panel and opens the old one together. A departure opens the panel too.
+- An open panel is on offer to one sponsor at a time.
+- An offer goes to whoever is first in line: of the sponsors who want the panel and haven't passed,
+  the one with the earliest first year, and then the first by name.
+- A newcomer is only offered a panel once every sponsor who wants it has passed.
+- Nobody loses their turn without having had the offer.
+- An open panel only goes to whoever has its offer, or back to a sponsor whose departure from it is
+  undone while it's on offer to nobody.
+- The history is only ever added to.
