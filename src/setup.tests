@@ -1,0 +1,33 @@
+import test_tabs { css }
+import server/scenarios
+import ./account { signed_in }
+import ./main { play }
+import ./people { invited }
+
+with scenarios
+
+test "the manager lays out the boards, and a volunteer's screen follows" with test_tabs {
+  play(() => {
+    (office, home) = (signed_in("manager").open_tab("/"), invited("val").0.open_tab("/"))
+    expect home.is_visible("The rink manager hasn't laid out the boards yet.")
+    office.type("Panels along each side", "2")
+    office.type("Panels at each end", "1")
+    office.click("Lay out the boards")
+    expect scenarios.becomes_true(15s, () => home.count(css(".tile")) == 6)
+    expect home.texts(css(".wall-benches .tile-number")) == ["1", "2"]
+    expect home.texts(css(".wall-away_end .tile-number")) == ["3"]
+    expect home.texts(css(".wall-stands .tile-number")) == ["4", "5"]
+    expect home.texts(css(".wall-home_end .tile-number")) == ["6"]
+  })
+}
+
+test "the boards are laid out once, with at least one panel" {
+  play(() => {
+    manager = signed_in("manager")
+    expect manager.send(Server.setup.lay_out(2027, 0, 0)) fails e
+      and e.message == "A rink needs at least one panel."
+    manager.send(Server.setup.lay_out(2027, 2, 1))
+    expect manager.send(Server.setup.lay_out(2027, 3, 3)) fails e
+      and e.message == "The boards have already been laid out."
+  })
+}
