@@ -1,6 +1,20 @@
 // Who may see and do what. Only people whom the manager has invited can sign in, and they all keep
 // the same book. An export that takes `Staff` is the manager's alone.
 import server/backend { User }
+import server/private_rows { Private }
 import ./roles
+import ./state { Contact, State }
 
 pub fn is_manager(user: User) -> Bool { roles.with_rank(user.role) is :manager }
+
+// Contact details belong to the rink, and not to whoever typed them.
+const rink = "rink"
+
+pub fn seal(contact: Contact) -> Private<Contact> { Private(rink, contact) }
+
+// This is the only way to read contact details (see main.stet), and it takes someone who's signed
+// in.
+pub fn contact(_: User, db: State, sponsor_id: Str) -> Contact {
+  sealed = db.contacts.get(sponsor_id) else panic("a sponsor is saved with their contact")
+  sealed.read(private_rows.read_as(rink)) else panic("every contact is the rink's")
+}

@@ -9,7 +9,7 @@ pub State is saved_state.Stored {
 
   fn rules(before: State, after: State, edit tx: saved_state.Tx) {
     // A new table won't compile until it's listed here.
-    State { season, names, panels } = after
+    State { season, names, panels, sponsors, contacts: _, last_ticket: _, history } = after
     is_manager = tx.role >= Role.manager.rank()
 
     only_own_name = names.all_changes(before.names, (member_id, _, _) => member_id == tx.user_id)
@@ -19,5 +19,31 @@ pub State is saved_state.Stored {
     kept_rink =
       tx.keeps_rule("only the manager changes the panels or the season", is_same_rink or is_manager)
     proved require kept_rink
+
+    is_nobody_placed = sponsors.all_changes(before.sponsors, (_, was, now) => {
+      now?.panel() is none or now?.panel() == was?.panel()
+    })
+
+    kept_placing =
+      tx.keeps_rule("only the manager puts a sponsor on a panel", is_nobody_placed or is_manager)
+    proved require kept_placing
+
+    kept_history = tx.keeps_rule(
+      "the history is only added to",
+      history.all_old_rows(before.history, _ => false),
+    )
+    proved require kept_history
+  }
+
+  // A release also tests these on the rows that it starts with.
+  fn invariants(before: State, after: State, edit checks: saved_state.Checks) {
+    has_own_panel = after.sponsors.all_new_values(
+      before.sponsors,
+      sponsor => sponsor.panel(),
+      held => held is not some(panel) or after.holder_count(panel) <= 1,
+    )
+
+    kept_own_panel = checks.keeps_rule("two sponsors are never on one panel", has_own_panel)
+    proved require kept_own_panel
   }
 }

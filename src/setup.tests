@@ -1,10 +1,18 @@
 import test_tabs { css }
-import server/scenarios
+import server/scenarios { TestClient }
 import ./account { signed_in }
 import ./main { play }
 import ./people { invited }
 
 with scenarios
+
+// Lays out eight panels for 2027, and returns the manager. Panels 1 to 3 are prime, 4 and 8 are
+// standard, and 5 to 7 are budget.
+pub fn small_rink() -> TestClient {
+  manager = signed_in("manager")
+  manager.send(Server.setup.lay_out(2027, 3, 1))
+  manager
+}
 
 test "the manager lays out the boards, and a volunteer's screen follows" with test_tabs {
   play(() => {

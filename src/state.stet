@@ -2,11 +2,14 @@
 // the reply is sent. rules.stet has the rules that every change has to follow.
 part rules
 
+import calls
 import server/members
+import server/private_rows { Private }
 import server/saved_state
 import server/store
 import ../share/rink { Grade, PanelNumber, Wall, Year }
 import ./roles { Role }
+import ./sponsor { name_key, Sponsor }
 
 // A form shows the message that follows each `where`.
 pub type UserName = Text
@@ -16,11 +19,55 @@ pub type PanelNote = Text where it.char_count() <= 120, "Keep the note to 120 ch
 
 pub data Panel { wall: Wall, grade: Grade, note: PanelNote = "" }
 
+pub data SponsorIndexes { panel: store.Index<Int>, name: store.Index<Text> }
+
+pub SponsorIndexes is store.Indexes<Text, Sponsor> {
+  fn add_keys(edit self, _id: Text, sponsor: Sponsor) {
+    @name.add_unique(name_key(sponsor.name))
+    if sponsor.panel() is some(panel) { @panel.add(panel) }
+  }
+}
+
+pub type ContactLine = Text where it.char_count() <= 120, "Keep this to 120 characters."
+pub type ContactNotes = Text where it.char_count() <= 2_000, "Keep the notes to 2,000 characters."
+
+pub data Contact {
+  person: ContactLine = "",
+  phone: ContactLine = "",
+  email: ContactLine = "",
+  notes: ContactNotes = "",
+}
+
+pub type EntryKind = entry | renewal | wishes | departure | offer | pass | move | rink
+
+// A line of the history. Its text has the names that were in use at the time.
+pub data Entry {
+  at: Moment,
+  by: Text,
+  kind: EntryKind,
+  text: Text,
+  sponsor_id: Text?,
+  panels: List<Int>,
+}
+
+pub data EntryIndexes { sponsor: store.Index<Text>, panel: store.Index<Int> }
+
+pub EntryIndexes is store.Indexes<Text, Entry> {
+  fn add_keys(edit self, _id: Text, entry: Entry) {
+    if entry.sponsor_id is some(id) { @sponsor.add(id) }
+    for panel in entry.panels { @panel.add(panel) }
+  }
+}
+
 pub type State {
   // The season that sponsors are renewing for. It's none until the boards have been laid out.
   pub season: Year? = none,
   pub names: store.Table<Text, UserName> = store.Table(),  // by account id
   pub panels: store.Table<Int, Panel> = store.Table(),     // by number
+  pub sponsors: store.Table<Text, Sponsor, store.InMemory, SponsorIndexes> = store.Table(),
+  pub contacts: store.Table<Text, Private<Contact>> = store.Table(),  // by sponsor id
+  pub last_ticket: Int = 0,  // The last that a newcomer was given.
+  pub history: store.Table<Text, Entry, store.InMemory, EntryIndexes> = store.Table(),
 }
 
 pub State is store.Tables
@@ -35,3 +82,20 @@ pub const store_options: saved_state.Options = saved_state.Options {
     top_role: Role.manager.rank(),  // so that a manager who leaves can be removed by the next one
   },
 }
+
+// ## Finding rows
+
+pub fn State.current_season(self) -> Year {
+  @season else fail calls.invalid("The boards haven't been laid out yet.")
+}
+
+pub fn State.panel(self, number: Int) -> Panel {
+  @panels.get(number) else fail calls.not_found("There's no panel {number}.")
+}
+
+pub fn State.holder(self, panel: Int) -> Sponsor? {
+  if @holder_count(panel) == 0 { return none }
+  @sponsors.all_with_key(it => it.panel, panel).values().first() else panic("one was counted")
+}
+
+pub fn State.holder_count(self, panel: Int) -> Int { @sponsors.count_by(it => it.panel, panel) }

@@ -1,13 +1,25 @@
 // These tests break each rule on purpose. The mutations never do, so nothing else would notice if
 // a rule were weakened or removed.
+import ./sponsor { newcomer, placed }
 
+// Ace is on panel 1 and Bolt is on 2, and both want 3. Zed is waiting.
 fn sample() -> State {
   var book = State { season: 2027 }
   for number in 1..=4 {
     book.panels.put(number, Panel { wall: :benches, grade: :prime })
   }
 
+  put(edit book, placed("Ace", 1990, 1, wishes: [3]))
+  put(edit book, placed("Bolt", 2000, 2, wishes: [3]))
+  put(edit book, newcomer("Zed", 1))
+  book.history.put("1", entry("It began."))
   book
+}
+
+fn put(edit book: State, sponsor: Sponsor) { book.sponsors.put(sponsor.id, sponsor) }
+
+fn entry(text: Str) -> Entry {
+  Entry { at: Moment.epoch(), by: "ann", kind: :rink, text, sponsor_id: none, panels: [] }
 }
 
 // Returns the name of the rule that stops Ann, in this role, from making this edit to the sample.
@@ -31,4 +43,22 @@ test "only the manager changes the panels or the season" {
   expect broken_rule(:volunteer, book => { book.season = 2028 }) == rule
   expect broken_rule(:volunteer, book => book.panels.remove(4)) == rule
   expect broken_rule(:manager, book => { book.season = 2028 }) is none
+}
+
+test "only the manager puts a sponsor on a panel" {
+  rule = "only the manager puts a sponsor on a panel"
+  expect broken_rule(:volunteer, book => put(edit book, placed("Cove", 2010, 4))) == rule
+  expect broken_rule(:manager, book => put(edit book, placed("Cove", 2010, 4))) is none
+}
+
+test "two sponsors are never on one panel" {
+  rule = "two sponsors are never on one panel"
+  expect broken_rule(:manager, book => put(edit book, placed("Cove", 2010, 1))) == rule
+}
+
+test "the history is only added to" {
+  rule = "the history is only added to"
+  expect broken_rule(:manager, book => book.history.remove("1")) == rule
+  expect broken_rule(:manager, book => book.history.put("1", entry("It didn't."))) == rule
+  expect broken_rule(:volunteer, book => book.history.put("2", entry("It went on."))) is none
 }

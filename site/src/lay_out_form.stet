@@ -9,6 +9,7 @@ pub view LayOutForm() {
   <p class="muted">
     "Count the advertising panels around your rink. They're numbered clockwise from the bench side, and you can add, remove and grade them afterward."
   </p>
+
   // allow(unchecked-edit): The fields only suggest values, and nothing has been saved yet.
   <form class="card" on.submit={await Server.setup.lay_out(form)}>
     <Field label="Panels along each side" name="on_each_side" type="number" value="10" required/>

@@ -1,0 +1,68 @@
+// The businesses in the book, and their details.
+import calls
+import unicode
+import server/backend { Tx, User }
+import ./access
+import ./history
+import ./sponsor { BusinessName, name_key, Place, Sponsor, Wait }
+import ./state { Contact, ContactLine, ContactNotes, State }
+
+pub data Details {
+  name: BusinessName,
+  person: ContactLine = "",
+  phone: ContactLine = "",
+  email: ContactLine = "",
+  notes: ContactNotes = "",
+}
+
+fn Details.contact(self) -> Contact {
+  Contact { person: @person, phone: @phone, email: @email, notes: @notes }
+}
+
+export mutation add_newcomer(_: User, edit db: State, edit tx: Tx, details: Details) -> Text {
+  insert_newcomer(edit db, edit tx, details)
+}
+
+pub fn insert_newcomer(edit db: State, edit tx: Tx, details: Details) -> Text {
+  _ = db.current_season()
+  wait = take_ticket(edit db, tx.now)
+  added = insert(edit db, edit tx, details, :waiting(wait))
+  history.add(
+    edit db,
+    edit tx,
+    :entry,
+    "{added.name} joined the waiting list.",
+    sponsor_id: added.id,
+  )
+  added.id
+}
+
+fn take_ticket(edit db: State, now: Moment) -> Wait {
+  db.last_ticket += 1
+  Wait { ticket: db.last_ticket, since: now }
+}
+
+pub fn insert(edit db: State, edit tx: Tx, details: Details, place: Place) -> Sponsor {
+  id = tx.new_id()
+  added = Sponsor { id, name: unused_name(db, id, details.name), place }
+  db.sponsors.insert(id, added)
+  db.contacts.insert(id, access.seal(details.contact()))
+  added
+}
+
+// No two businesses share a name, so a tie on first year always has an answer.
+fn unused_name(db: State, id: Str, typed: Str) -> BusinessName {
+  name =
+    BusinessName.of(unicode.trim(typed)) else fail calls.invalid("Enter a name.", field: "name")
+  if db.sponsors.find(it => it.name, name_key(name)) is some((other_id, other)) and other_id != id {
+    hint = if other.left_in is none {
+      ""
+    } else {
+      " They left, and can rejoin from their own page."
+    }
+
+    fail calls.invalid("{other.name} is already in the book.{hint}", field: "name")
+  }
+
+  name
+}
