@@ -43,4 +43,8 @@ pub fn check_blank(db: State, panel: Int) {
   if db.holder(panel) is some(holder) {
     fail calls.invalid("{holder.name} already has panel {panel}.")
   }
+
+  if db.openings.has(panel) {
+    fail calls.invalid("Panel {panel} is open, so it has to be offered to those in line.")
+  }
 }

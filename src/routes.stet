@@ -4,8 +4,10 @@ import server/http
 import ./account
 import ./account_mail
 import ./boards
+import ./directory
 import ./entries
 import ./people
+import ./renewals
 import ./reset
 import ./setup
 import ./sponsors
@@ -22,8 +24,10 @@ pub fn config() -> http.Config {
 pub fn add(edit router: backend.Router) {
   account.add_routes(edit router)
   boards.add_routes(edit router)
+  directory.add_routes(edit router)
   entries.add_routes(edit router)
   people.add_routes(edit router)
+  renewals.add_routes(edit router)
   reset.add_routes(edit router)
   setup.add_routes(edit router)
   sponsors.add_routes(edit router)

@@ -9,7 +9,8 @@ pub State is saved_state.Stored {
 
   fn rules(before: State, after: State, edit tx: saved_state.Tx) {
     // A new table won't compile until it's listed here.
-    State { season, names, panels, sponsors, contacts: _, last_ticket: _, history } = after
+    State { season, names, panels, sponsors, contacts: _, openings, last_ticket: _, history } =
+      after
     is_manager = tx.role >= Role.manager.rank()
 
     only_own_name = names.all_changes(before.names, (member_id, _, _) => member_id == tx.user_id)
@@ -28,6 +29,14 @@ pub State is saved_state.Stored {
       tx.keeps_rule("only the manager puts a sponsor on a panel", is_nobody_placed or is_manager)
     proved require kept_placing
 
+    frees_old_panel = sponsors.all_changes(before.sponsors, (_, was, now) => {
+      panel = was?.panel() else return true
+      now is none or now?.panel() == panel or openings.has(panel)
+    })
+
+    kept_freeing = tx.keeps_rule("a move or a departure opens the old panel", frees_old_panel)
+    proved require kept_freeing
+
     kept_history = tx.keeps_rule(
       "the history is only added to",
       history.all_old_rows(before.history, _ => false),
@@ -45,5 +54,16 @@ pub State is saved_state.Stored {
 
     kept_own_panel = checks.keeps_rule("two sponsors are never on one panel", has_own_panel)
     proved require kept_own_panel
+
+    // This can be broken from either side, by opening a panel or by placing a sponsor.
+    is_open_empty = after.openings.all_changes(before.openings, (panel, _, now) => {
+      now is none or (after.panels.has(panel) and after.holder_count(panel) == 0)
+    })
+      and after.sponsors.all_new_values(
+        before.sponsors,
+        sponsor => sponsor.panel(),
+        held => held is not some(panel) or not after.openings.has(panel),
+      )
+    checks.guard_rule("an open panel has no sponsor on it", is_open_empty)
   }
 }

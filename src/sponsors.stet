@@ -19,6 +19,18 @@ fn Details.contact(self) -> Contact {
   Contact { person: @person, phone: @phone, email: @email, notes: @notes }
 }
 
+pub fn details_of(user: User, db: State, sponsor: Sponsor) -> Details {
+  Contact { person, phone, email, notes } = access.contact(user, db, sponsor.id)
+  Details { name: sponsor.name, person, phone, email, notes }
+}
+
+// What someone saw of a sponsor when they chose to take them off the boards, or to put them back.
+pub data Standing { key id: Text, panel: Int?, has_left: Bool }
+
+pub fn standing(sponsor: Sponsor) -> Standing {
+  Standing { id: sponsor.id, panel: sponsor.panel(), has_left: sponsor.left_in is not none }
+}
+
 export mutation add_newcomer(_: User, edit db: State, edit tx: Tx, details: Details) -> Text {
   insert_newcomer(edit db, edit tx, details)
 }
@@ -37,7 +49,7 @@ pub fn insert_newcomer(edit db: State, edit tx: Tx, details: Details) -> Text {
   added.id
 }
 
-fn take_ticket(edit db: State, now: Moment) -> Wait {
+pub fn take_ticket(edit db: State, now: Moment) -> Wait {
   db.last_ticket += 1
   Wait { ticket: db.last_ticket, since: now }
 }

@@ -1,11 +1,32 @@
-import server/scenarios
+import server/scenarios { TestClient }
+import ../share/rink { Year }
+import ./directory { SponsorFile }
 import ./account { signed_in }
 import ./main { play }
 import ./setup { small_rink }
+import ./entries
 
 with scenarios
 
 pub fn details(name: BusinessName) -> Details { Details { name } }
+
+// Enters a sponsor from the old book, and returns their id.
+pub fn enter(manager: TestClient, name: BusinessName, first_year: Year, panel: Int) -> Text {
+  manager.send(Server.entries.add(panel, first_year, details(name)))
+}
+
+pub fn add_waiting(person: TestClient, name: BusinessName) -> Text {
+  person.send(Server.sponsors.add_newcomer(details(name)))
+}
+
+pub fn id_of(person: TestClient, name: Str) -> Text {
+  rows = person.send(Server.directory.list()).rows
+  copy (rows.first_where(row => row.name == name) else panic("not listed")).id
+}
+
+pub fn file_of(person: TestClient, name: Str) -> SponsorFile {
+  person.send(Server.directory.one(id_of(person, name)))
+}
 
 test "a name is only in the book once, however it's typed" {
   play(() => {

@@ -7,7 +7,7 @@ import server/members
 import server/private_rows { Private }
 import server/saved_state
 import server/store
-import ../share/rink { Grade, PanelNumber, Wall, Year }
+import ../share/rink { Grade, season_label, Wall, Year }
 import ./roles { Role }
 import ./sponsor { name_key, Sponsor }
 
@@ -38,6 +38,13 @@ pub data Contact {
   notes: ContactNotes = "",
 }
 
+// `is_accepted` says that the sponsor has said yes, and that the manager has yet to record the
+// move.
+pub data Offer { sponsor_id: Text, made_at: Moment, made_by: Text, is_accepted: Bool = false }
+
+// An open panel. There's room for just one offer, and `passed` has those who have turned it down.
+pub data Opening { since: Moment, offer: Offer? = none, passed: List<Text> = [] }
+
 pub type EntryKind = entry | renewal | wishes | departure | offer | pass | move | rink
 
 // A line of the history. Its text has the names that were in use at the time.
@@ -66,6 +73,7 @@ pub type State {
   pub panels: store.Table<Int, Panel> = store.Table(),     // by number
   pub sponsors: store.Table<Text, Sponsor, store.InMemory, SponsorIndexes> = store.Table(),
   pub contacts: store.Table<Text, Private<Contact>> = store.Table(),  // by sponsor id
+  pub openings: store.Table<Int, Opening> = store.Table(),  // by panel
   pub last_ticket: Int = 0,  // The last that a newcomer was given.
   pub history: store.Table<Text, Entry, store.InMemory, EntryIndexes> = store.Table(),
 }
@@ -87,6 +95,18 @@ pub const store_options: saved_state.Options = saved_state.Options {
 
 pub fn State.current_season(self) -> Year {
   @season else fail calls.invalid("The boards haven't been laid out yet.")
+}
+
+// Refuses a call from a screen that was showing an earlier season.
+pub fn State.check_season(self, seen: Year) {
+  season = @current_season()
+  if seen != season {
+    fail calls.invalid("The book is now on the {season_label(season)} season. Have another look.")
+  }
+}
+
+pub fn State.sponsor(self, id: Str) -> Sponsor {
+  @sponsors.get(id) else fail calls.not_found("That business isn't in the book.")
 }
 
 pub fn State.panel(self, number: Int) -> Panel {

@@ -2,7 +2,7 @@
 // a rule were weakened or removed.
 import ./sponsor { newcomer, placed }
 
-// Ace is on panel 1 and Bolt is on 2, and both want 3. Zed is waiting.
+// Ace is on panel 1 and Bolt is on 2, and both want 3, which is open. Zed is waiting.
 fn sample() -> State {
   var book = State { season: 2027 }
   for number in 1..=4 {
@@ -12,6 +12,7 @@ fn sample() -> State {
   put(edit book, placed("Ace", 1990, 1, wishes: [3]))
   put(edit book, placed("Bolt", 2000, 2, wishes: [3]))
   put(edit book, newcomer("Zed", 1))
+  book.openings.put(3, Opening { since: Moment.epoch() })
   book.history.put("1", entry("It began."))
   book
 }
@@ -61,4 +62,21 @@ test "the history is only added to" {
   expect broken_rule(:manager, book => book.history.remove("1")) == rule
   expect broken_rule(:manager, book => book.history.put("1", entry("It didn't."))) == rule
   expect broken_rule(:volunteer, book => book.history.put("2", entry("It went on."))) is none
+}
+
+test "a move or a departure opens the old panel" {
+  gone = Sponsor { ..placed("Ace", 1990, 1), left_in: 2027 }
+  rule = "a move or a departure opens the old panel"
+  expect broken_rule(:manager, book => put(edit book, each(copy gone, placed("Ace", 1990, 4))))
+    == rule
+  expect broken_rule(:volunteer, book => {
+    put(edit book, gone)
+    book.openings.put(1, Opening { since: Moment.epoch() })
+  }) is none
+}
+
+test "an open panel has no sponsor on it" {
+  rule = "an open panel has no sponsor on it"
+  expect broken_rule(:manager, book => book.openings.put(1, Opening { since: Moment.epoch() }))
+    == rule
 }

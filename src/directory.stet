@@ -1,0 +1,75 @@
+// The list of businesses, and each one's own page.
+import fields
+import server/backend { User }
+import ../share/rink { Year }
+import ./access
+import ./line
+import ./sponsor { Sponsor }
+import ./sponsors { Details, Standing }
+import ./state { State }
+
+pub type Status = to_renew | renewed | waiting | left
+
+pub data Row {
+  key id: Text,
+  name: Text,
+  status: Status,
+  first_year: Int?,
+  panel: Int?,
+  wishes: List<Int>,
+  person: Text,
+  phone: Text,
+  waiting_since: Moment?,
+}
+
+pub Row is fields.Fields
+
+// The rows are in order of seniority.
+pub data Directory { season: Year, rows: List<Row> }
+
+export query list(user: User, db: State) -> Directory {
+  season = db.current_season()
+  rows = line.by_seniority(db.sponsors.all().values()).map(sponsor => {
+    contact = access.contact(user, db, sponsor.id)
+    Row {
+      id: sponsor.id,
+      name: sponsor.name,
+      status: status(sponsor, season),
+      first_year: sponsor.first_year(),
+      panel: sponsor.panel(),
+      wishes: if sponsor.left_in is none { sponsor.wishes } else { [] },
+      person: contact.person,
+      phone: contact.phone,
+      waiting_since: if sponsor.place is :waiting(wait) { wait.since } else { none },
+    }
+  })
+
+  Directory { season, rows }
+}
+
+pub data SponsorFile {
+  standing: Standing,
+  details: Details,
+  season: Year,
+  status: Status,
+  first_year: Year?,
+  wishes: List<Int>,
+}
+
+export query one(user: User, db: State, id: Text) -> SponsorFile {
+  (sponsor, season) = (db.sponsor(id), db.current_season())
+  SponsorFile {
+    standing: sponsors.standing(sponsor),
+    details: sponsors.details_of(user, db, sponsor),
+    season,
+    status: status(sponsor, season),
+    first_year: sponsor.first_year(),
+    wishes: sponsor.wishes,
+  }
+}
+
+fn status(sponsor: Sponsor, season: Year) -> Status {
+  if sponsor.left_in is not none { return :left }
+  if sponsor.is_newcomer() { return :waiting }
+  if sponsor.has_renewed(season) { :renewed } else { :to_renew }
+}

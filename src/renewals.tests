@@ -1,0 +1,54 @@
+import server/scenarios { TestClient }
+import ./main { play }
+import ./people { invited }
+import ./setup { small_rink }
+import ./sponsors { add_waiting, enter, file_of }
+import ./directory
+
+with scenarios
+
+pub fn leave(person: TestClient, name: Str) {
+  person.send(Server.renewals.record_departure(Seen.of(file_of(person, name).standing)))
+}
+
+test "a volunteer records a renewal and undoes it, but only for the season that's running" {
+  play(() => {
+    (ace, (val, _)) = (enter(small_rink(), "Ace", 1990, 1), invited("val"))
+    expect file_of(val, "Ace").status is :to_renew
+    val.send(Server.renewals.set_renewed(ace, true, 2027))
+    expect file_of(val, "Ace").status is :renewed
+    expect val.send(Server.renewals.set_renewed(ace, false, 2026)) fails e
+      and e.message == "The book is now on the 2027–28 season. Have another look."
+    val.send(Server.renewals.set_renewed(ace, false, 2027))
+    expect file_of(val, "Ace").status is :to_renew
+  })
+}
+
+test "a departure is recorded once, and its panel can't then be renewed or handed out" {
+  play(() => {
+    manager = small_rink()
+    ace = enter(manager, "Ace", 1990, 1)
+    departure = Server.renewals.record_departure(Seen.of(file_of(manager, "Ace").standing))
+    invited("val").0.send(departure)
+    expect manager.send(departure) fails e and e.message == "Ace has already left."
+    expect manager.send(Server.renewals.set_renewed(ace, true, 2027)) fails e
+      and e.message == "Ace has no panel to renew."
+    expect enter(manager, "Friend", 1980, 1) fails e
+      and e.message == "Panel 1 is open, so it has to be offered to those in line."
+  })
+}
+
+test "a sponsor who comes back is a newcomer, behind those who are waiting" {
+  play(() => {
+    manager = small_rink()
+    ace = enter(manager, "Ace", 1990, 1)
+    expect manager.send(Server.renewals.rejoin(ace)) fails e
+      and e.message == "Ace is already back in the book."
+    leave(manager, "Ace")
+    _ = add_waiting(manager, "Zed")
+    expect add_waiting(manager, "Ace") fails e and e.message.contains("can rejoin")
+    manager.send(Server.renewals.rejoin(ace))
+    rows = manager.send(Server.directory.list()).rows
+    expect rows.map(row => (row.name[..], row.first_year)) == [("Zed", none), ("Ace", none)]
+  })
+}
