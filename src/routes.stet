@@ -12,6 +12,7 @@ import ./reset
 import ./setup
 import ./sponsors
 import ./state { database }
+import ./wishes
 
 // To keep one user from filling the server, add `calls_per_tenant` (`stet doc OVERLOAD`).
 pub fn config() -> http.Config {
@@ -31,6 +32,7 @@ pub fn add(edit router: backend.Router) {
   reset.add_routes(edit router)
   setup.add_routes(edit router)
   sponsors.add_routes(edit router)
+  wishes.add_routes(edit router)
   backend.add_sign_out(edit router, database)
   router.background(() => account_mail.send_links(database))
 }
