@@ -54,6 +54,8 @@ export mutation record_departure(_: User, edit db: State, edit tx: Tx, seen: See
       sponsor_id: id,
     )
   }
+
+  openings.end_unwanted_offers(edit db, edit tx, id)
 }
 
 // Someone who has left comes back as a newcomer, behind those who are already waiting.

@@ -37,6 +37,28 @@ pub State is saved_state.Stored {
     kept_freeing = tx.keeps_rule("a move or a departure opens the old panel", frees_old_panel)
     proved require kept_freeing
 
+    is_in_turn = openings.all_changes(before.openings, (panel, was, now) => {
+      opening = now else return true
+      offer = opening.offer else return true
+      match was?.offer {
+        some(earlier) => earlier.sponsor_id == offer.sponsor_id
+        none => before.first_in_line(panel, opening.passed)?.id == offer.sponsor_id
+      }
+    })
+
+    kept_turns = tx.keeps_rule("a panel is offered to one sponsor at a time, in turn", is_in_turn)
+    proved require kept_turns
+
+    was_asked = openings.all_changes(before.openings, (_, was, now) => {
+      opening = now else return true
+      opening.passed.all(
+        id => was is some(earlier) and (earlier.passed.has(id) or earlier.offer?.sponsor_id == id)
+      )
+    })
+
+    kept_asking = tx.keeps_rule("nobody loses their turn without having had the offer", was_asked)
+    proved require kept_asking
+
     kept_history = tx.keeps_rule(
       "the history is only added to",
       history.all_old_rows(before.history, _ => false),
@@ -65,5 +87,13 @@ pub State is saved_state.Stored {
         held => held is not some(panel) or not after.openings.has(panel),
       )
     checks.guard_rule("an open panel has no sponsor on it", is_open_empty)
+
+    // Only a few panels are ever open, so this looks at them all.
+    is_wanted = after.openings.all().to_list().all(((panel, opening)) => {
+      offer = opening.offer else return true
+      after.sponsors.get(offer.sponsor_id) is some(sponsor) and sponsor.wants(panel)
+    })
+
+    checks.guard_rule("whoever has an offer still wants the panel", is_wanted)
   }
 }

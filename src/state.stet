@@ -8,6 +8,7 @@ import server/private_rows { Private }
 import server/saved_state
 import server/store
 import ../share/rink { Grade, season_label, Wall, Year }
+import ./line
 import ./roles { Role }
 import ./sponsor { name_key, Sponsor }
 
@@ -119,3 +120,16 @@ pub fn State.holder(self, panel: Int) -> Sponsor? {
 }
 
 pub fn State.holder_count(self, panel: Int) -> Int { @sponsors.count_by(it => it.panel, panel) }
+
+pub fn State.first_in_line(self, panel: Int, passed: [Text]) -> Sponsor? {
+  line.next_in_line(@sponsors.all().values(), panel, passed)
+}
+
+// Whose turn it is: whoever has the offer, or else the first in line.
+pub fn State.taker(self, panel: Int, opening: Opening) -> Sponsor? {
+  if opening.offer is some(offer) {
+    @sponsors.get(offer.sponsor_id)
+  } else {
+    @first_in_line(panel, opening.passed)
+  }
+}

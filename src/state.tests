@@ -19,13 +19,23 @@ fn sample() -> State {
 
 fn put(edit book: State, sponsor: Sponsor) { book.sponsors.put(sponsor.id, sponsor) }
 
+fn offer_to(edit book: State, sponsor_id: Str, passed: List<Text> = []) {
+  offer = Offer { sponsor_id, made_at: Moment.epoch(), made_by: "ann" }
+  book.openings.put(3, Opening { since: Moment.epoch(), offer, passed })
+}
+
+fn on_offer_to_ace() -> State {
+  var book = sample()
+  offer_to(edit book, "Ace")
+  book
+}
+
 fn entry(text: Str) -> Entry {
   Entry { at: Moment.epoch(), by: "ann", kind: :rink, text, sponsor_id: none, panels: [] }
 }
 
 // Returns the name of the rule that stops Ann, in this role, from making this edit to the sample.
-fn broken_rule(role: Role, make_edit: fn(edit State)) -> Text? {
-  before = sample()
+fn broken_rule(role: Role, before: State = sample(), make_edit: fn(edit State)) -> Text? {
   var after = copy before, tx = saved_state.fake_tx("ann", Moment.epoch(), role.rank())
   make_edit(edit after)
   saved_state.run_rules(before, after, edit tx)
@@ -79,4 +89,29 @@ test "an open panel has no sponsor on it" {
   rule = "an open panel has no sponsor on it"
   expect broken_rule(:manager, book => book.openings.put(1, Opening { since: Moment.epoch() }))
     == rule
+}
+
+test "a panel is offered to one sponsor at a time, in turn" {
+  rule = "a panel is offered to one sponsor at a time, in turn"
+  expect broken_rule(:volunteer, book => offer_to(edit book, "Ace")) is none
+  expect broken_rule(:manager, book => offer_to(edit book, each("Bolt", "Zed"))) == rule
+  expect broken_rule(:manager, before: on_offer_to_ace(), book => offer_to(edit book, "Bolt"))
+    == rule
+}
+
+test "nobody loses their turn without having had the offer" {
+  rule = "nobody loses their turn without having had the offer"
+  passed = Opening { since: Moment.epoch(), passed: ["Ace"] }
+  expect broken_rule(:manager, book => book.openings.put(3, passed)) == rule
+  expect broken_rule(:manager, book => offer_to(edit book, "Bolt", passed: ["Ace"])) == rule
+  expect broken_rule(:volunteer, before: on_offer_to_ace(), book => book.openings.put(3, passed))
+    is none
+}
+
+test "whoever has an offer still wants the panel" {
+  expect broken_rule(
+    :volunteer,
+    before: on_offer_to_ace(),
+    book => put(edit book, placed("Ace", 1990, 1)),
+  ) == "whoever has an offer still wants the panel"
 }

@@ -4,6 +4,7 @@ import calls
 import server/backend { Tx, User }
 import ../share/wish_order
 import ./history
+import ./openings
 import ./sponsor { Sponsor }
 import ./state { State }
 
@@ -31,6 +32,7 @@ export mutation remove(_: User, edit db: State, edit tx: Tx, id: Text, panel: In
   db.sponsors.put(id, sponsor)
   text = "{sponsor.name} no longer asks for panel {panel}."
   history.add(edit db, edit tx, :wishes, text, sponsor_id: id, panels: [panel])
+  openings.end_unwanted_offers(edit db, edit tx, id)
 }
 
 // Puts `panel` just above `before`, or last if that's none.

@@ -1,0 +1,104 @@
+// Offering an open panel to whoever is first in line, and recording their answer.
+import calls { Seen }
+import server/backend { Tx, User }
+import ./history
+import ./sponsor { Sponsor }
+import ./state { Offer, Opening, State }
+
+pub type Stage = to_offer | offered | accepted
+
+// Whose turn it is for a panel. Each decision passes back the turn that was on the screen, and is
+// refused if that's no longer how things stand. `from` is none for a newcomer.
+pub data Turn { key panel: Int, sponsor_id: Text, from: Int?, stage: Stage }
+
+pub fn turn_of(panel: Int, opening: Opening, sponsor: Sponsor) -> Turn {
+  stage: Stage = match opening.offer {
+    none => :to_offer
+    some(offer) => if offer.is_accepted { :accepted } else { :offered }
+  }
+
+  Turn { panel, sponsor_id: sponsor.id, from: sponsor.panel(), stage }
+}
+
+export mutation make(_: User, edit db: State, edit tx: Tx, seen: Seen<Turn>) {
+  panel = seen.value.panel
+  (opening, sponsor) = checked_turn(db, seen)
+  if opening.offer is not none {
+    fail calls.invalid("Panel {panel} is already on offer to {sponsor.name}.")
+  }
+
+  offer = Offer { sponsor_id: sponsor.id, made_at: tx.now, made_by: tx.user_id }
+  db.openings.put(panel, Opening { ..opening, offer })
+  text = "Panel {panel} was offered to {sponsor.name}."
+  history.add(edit db, edit tx, :offer, text, sponsor_id: sponsor.id, panels: [panel])
+}
+
+// A yes keeps the panel for the sponsor until the manager records the move.
+export mutation record_yes(_: User, edit db: State, edit tx: Tx, seen: Seen<Turn>) {
+  panel = seen.value.panel
+  (opening, sponsor) = checked_turn(db, seen)
+  offer = offer_of(panel, opening, sponsor)
+  if offer.is_accepted { return }
+
+  db.openings.put(panel, Opening { ..opening, offer: Offer { ..offer, is_accepted: true } })
+  text = "{sponsor.name} said yes to panel {panel}."
+  history.add(edit db, edit tx, :offer, text, sponsor_id: sponsor.id, panels: [panel])
+}
+
+// A pass counts for this opening only, so the sponsor keeps their wish.
+export mutation record_pass(_: User, edit db: State, edit tx: Tx, seen: Seen<Turn>) {
+  panel = seen.value.panel
+  (opening, sponsor) = checked_turn(db, seen)
+  offer = offer_of(panel, opening, sponsor)
+
+  db.openings.put(panel, Opening {
+    ..opening,
+    offer: none,
+    passed: opening.passed + [offer.sponsor_id],
+  })
+
+  text = "{sponsor.name} passed on panel {panel}."
+  history.add(edit db, edit tx, :pass, text, sponsor_id: sponsor.id, panels: [panel])
+}
+
+// For a pass that was a mistake, or a change of heart. An offer that has since been made stands.
+export mutation undo_pass(_: User, edit db: State, edit tx: Tx, panel: Int, sponsor_id: Text) {
+  opening = opening_at(db, panel)
+  if not opening.passed.has(sponsor_id) { return }
+
+  db.openings.put(panel, Opening {
+    ..opening,
+    passed: opening.passed.filter(id => id != sponsor_id),
+  })
+
+  text = "{db.sponsor(sponsor_id).name} was put back in line for panel {panel}."
+  history.add(edit db, edit tx, :pass, text, sponsor_id: sponsor_id, panels: [panel])
+}
+
+// Returns the opening and whose turn it is, if that's what the person saw.
+pub fn checked_turn(db: State, seen: Seen<Turn>) -> (Opening, Sponsor) {
+  panel = seen.value.panel
+  opening = opening_at(db, panel)
+  sponsor = db.taker(panel, opening)
+    else fail calls.invalid("Nobody is in line for panel {panel} any more.")
+  turn = turn_of(panel, opening, sponsor)
+  seen.check_unchanged(turn, message: "Someone got there first. {describe(turn, sponsor.name)}")
+  (opening, sponsor)
+}
+
+fn describe(turn: Turn, name: Str) -> Text {
+  match turn.stage {
+    :to_offer => "{name} is now first in line for panel {turn.panel}."
+    :offered => "Panel {turn.panel} is now on offer to {name}."
+    :accepted => "{name} has said yes to panel {turn.panel}."
+  }
+}
+
+fn opening_at(db: State, panel: Int) -> Opening {
+  if db.holder(panel) is some(holder) { fail calls.invalid("{holder.name} has panel {panel} now.") }
+  db.openings.get(panel) else fail calls.invalid("Panel {panel} isn't open.")
+}
+
+pub fn offer_of(panel: Int, opening: Opening, sponsor: Sponsor) -> Offer {
+  opening.offer else fail calls.invalid("Panel {panel} hasn't been offered to {sponsor.name} yet.")
+}
