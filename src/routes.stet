@@ -6,6 +6,7 @@ import ./account_mail
 import ./boards
 import ./directory
 import ./entries
+import ./moves
 import ./offers
 import ./people
 import ./renewals
@@ -28,6 +29,7 @@ pub fn add(edit router: backend.Router) {
   boards.add_routes(edit router)
   directory.add_routes(edit router)
   entries.add_routes(edit router)
+  moves.add_routes(edit router)
   offers.add_routes(edit router)
   people.add_routes(edit router)
   renewals.add_routes(edit router)

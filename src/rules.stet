@@ -29,6 +29,20 @@ pub State is saved_state.Stored {
       tx.keeps_rule("only the manager puts a sponsor on a panel", is_nobody_placed or is_manager)
     proved require kept_placing
 
+    is_deserved = sponsors.all_changes(before.sponsors, (id, was, now) => {
+      panel = now?.panel() else return true
+      if was?.panel() == panel { return true }
+      opening = before.openings.get(panel) else return true
+      match opening.offer {
+        some(offer) => offer.sponsor_id == id
+        none => was is some(leaver) and leaver.place is :placed(spot) and spot.panel == panel
+      }
+    })
+
+    kept_deserving =
+      tx.keeps_rule("an open panel only goes to whoever has its offer, or left it", is_deserved)
+    proved require kept_deserving
+
     frees_old_panel = sponsors.all_changes(before.sponsors, (_, was, now) => {
       panel = was?.panel() else return true
       now is none or now?.panel() == panel or openings.has(panel)

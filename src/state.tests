@@ -1,6 +1,6 @@
 // These tests break each rule on purpose. The mutations never do, so nothing else would notice if
 // a rule were weakened or removed.
-import ./sponsor { newcomer, placed }
+import ./sponsor { BusinessName, newcomer, placed }
 
 // Ace is on panel 1 and Bolt is on 2, and both want 3, which is open. Zed is waiting.
 fn sample() -> State {
@@ -28,6 +28,12 @@ fn on_offer_to_ace() -> State {
   var book = sample()
   offer_to(edit book, "Ace")
   book
+}
+
+fn move_to_three(edit book: State, name: BusinessName, from: Int) {
+  put(edit book, placed(name, book.sponsors.get(name)?.first_year() else never, 3))
+  book.openings.remove(3)
+  book.openings.put(from, Opening { since: Moment.epoch() })
 }
 
 fn entry(text: Str) -> Entry {
@@ -114,4 +120,12 @@ test "whoever has an offer still wants the panel" {
     before: on_offer_to_ace(),
     book => put(edit book, placed("Ace", 1990, 1)),
   ) == "whoever has an offer still wants the panel"
+}
+
+test "an open panel only goes to whoever has its offer, or left it" {
+  rule = "an open panel only goes to whoever has its offer, or left it"
+  offered = on_offer_to_ace()
+  expect broken_rule(:manager, before: offered, book => move_to_three(edit book, "Ace", 1)) is none
+  expect broken_rule(:manager, before: offered, book => move_to_three(edit book, "Bolt", 2)) == rule
+  expect broken_rule(:manager, book => move_to_three(edit book, "Ace", 1)) == rule
 }

@@ -1,0 +1,161 @@
+import calls
+import tasks
+import server/scenarios { TestClient, kill, start }
+import ./main { play }
+import ./offers { offer, offer_and_pass, town, turn, whose_turn }
+import ./people { invited }
+import ./renewals { leave }
+import ./sponsors { file_of, id_of }
+import ./directory
+import ./boards
+
+with scenarios
+
+pub fn offer_and_move(manager: TestClient, panel: Int) {
+  offer(manager, panel)
+  manager.send(Server.moves.record(turn(manager, panel)))
+}
+
+// Lists who has each panel and which are open, as in "1 Ace, 2 Cove, 4 open".
+pub fn who_is_where(person: TestClient) -> Text {
+  rows = person.send(Server.directory.list()).rows
+  held = rows.filter_map(row => row.panel.map(panel => "{panel} {row.name}"))
+  open = person.send(Server.boards.all()).vacancies.map(vacancy => "{vacancy.panel} open")
+  (held + open).sorted().join(", ")
+}
+
+fn undoing(person: TestClient, name: Str) -> calls.ExportCall<()> {
+  Server.moves.undo_departure(Seen.of(file_of(person, name).standing))
+}
+
+test "each move takes the new panel and opens the old one, down to a newcomer" {
+  play(() => {
+    manager = town()
+    offer_and_move(manager, 1)
+    expect who_is_where(manager) == "1 Ace, 2 Cove, 4 open, 6 Bolt"
+    offer_and_move(manager, 4)
+    expect who_is_where(manager) == "1 Ace, 2 Cove, 4 Bolt, 6 open"
+    offer_and_move(manager, 6)
+    expect who_is_where(manager) == "1 Ace, 2 Cove, 4 Bolt, 6 Zed"
+    expect file_of(manager, "Bolt").wishes == [1] and file_of(manager, "Zed").first_year == 2027
+  })
+}
+
+test "a move needs an offer and the manager, and so does withdrawing one" {
+  play(() => {
+    (manager, (val, _)) = (town(), invited("val"))
+    expect manager.send(Server.moves.record(turn(manager, 1))) fails e
+      and e.message == "Panel 1 hasn't been offered to Ace yet."
+    offer(val, 1)
+    expect val.send(Server.moves.record(turn(val, 1))) fails e and e.kind is :forbidden
+    expect val.send(Server.moves.withdraw_offer(turn(val, 1))) fails e and e.kind is :forbidden
+    manager.send(Server.moves.withdraw_offer(turn(manager, 1)))
+    expect whose_turn(val, 1) == "Ace to_offer"
+  })
+}
+
+test "a pass lasts for one opening, so the sponsor is asked the next time" {
+  play(() => {
+    manager = town()
+    offer_and_pass(manager, 1)
+    offer_and_move(manager, 1)
+    leave(manager, "Bolt")
+    expect whose_turn(manager, 1) == "Ace to_offer"
+  })
+}
+
+test "a sponsor with two offers keeps the other only if they like it better" {
+  play(() => {
+    manager = town()
+    leave(manager, "Ace")
+    offer(manager, 1)
+    offer(manager, 4)
+    (taken, other, expected) = each((1, 4, "Zed to_offer"), (4, 1, "Bolt offered"))
+    manager.send(Server.moves.record(turn(manager, taken)))
+    expect whose_turn(manager, other) == expected
+  })
+}
+
+test "a move and a departure at the same moment don't both happen" {
+  play(() => {
+    simulate(only: [], () => {
+      (manager, (val, _)) = (town(), invited("val"))
+      offer(val, 1)
+      moving = Server.moves.record(turn(manager, 1))
+      leaving = Server.renewals.record_departure(Seen.of(file_of(val, "Ace").standing))
+      replies = tasks.map_index(2, i => if i == 0 {
+        manager.post_call(moving)
+      } else {
+        val.post_call(leaving)
+      })
+
+      expect replies.count(reply => reply.status() == 200) == 1
+      first = if replies[0].status() == 200 { "1 Ace" } else { "1 open" }
+      expect who_is_where(val) == "{first}, 2 Cove, 4 open, 6 Bolt"
+    })
+  })
+}
+
+test "two managers and a volunteer who act on one offer at once get one outcome" {
+  play(() => {
+    simulate(only: [], () => {
+      people = [town(), invited("max", :manager).0, invited("val").0]
+      offer(people[0], 1)
+      seen = turn(people[0], 1)
+      actions = [
+        Server.moves.record(seen),
+        Server.moves.record(seen),
+        Server.offers.record_pass(seen),
+      ]
+      replies = tasks.map_index(3, i => people[i].post_call(actions[i]))
+      expect replies.count(reply => reply.status() == 200) == 1
+      expect who_is_where(people[0])
+        == if replies[2].status() == 200 {
+          "1 open, 2 Cove, 4 Ace, 6 Bolt"
+        } else {
+          "1 Ace, 2 Cove, 4 open, 6 Bolt"
+        }
+    })
+  })
+}
+
+test "a move is whole or absent after a crash, and is made once if it's sent again" {
+  play(() => {
+    manager = town()
+    offer(manager, 1)
+    (same_call, moving) =
+      (manager.with_header("idempotency-key", "k1"), Server.moves.record(turn(manager, 1)))
+    _ = simulate(() => same_call.post_call(moving))
+    expect who_is_where(manager) is "1 open, 2 Cove, 4 Ace, 6 Bolt"
+      | "1 Ace, 2 Cove, 4 open, 6 Bolt"
+    same_call.send(moving)
+    kill()
+    start([])
+    same_call.send(moving)
+    expect who_is_where(manager) == "1 Ace, 2 Cove, 4 open, 6 Bolt"
+  })
+}
+
+test "the manager undoes a departure, with its first year and wishes" {
+  play(() => {
+    (manager, (val, _)) = (town(), invited("val"))
+    leave(val, "Ace")
+    expect val.send(undoing(val, "Ace")) fails e and e.kind is :forbidden
+    manager.send(undoing(manager, "Ace"))
+    expect who_is_where(val) == "1 open, 2 Cove, 4 Ace, 6 Bolt"
+    expect whose_turn(val, 1) == "Ace to_offer"
+    expect manager.send(undoing(manager, "Ace")) fails e and e.message == "Ace hasn't left."
+  })
+}
+
+test "a departure isn't undone once its panel has been offered or taken" {
+  play(() => {
+    manager = town()
+    offer(manager, 1)
+    expect manager.send(undoing(manager, "Old Mill")) fails e
+      and e.message.contains("Panel 1 is on offer to someone else.")
+    manager.send(Server.moves.record(turn(manager, 1)))
+    expect manager.send(undoing(manager, "Old Mill")) fails e
+      and e.message == "Ace has panel 1 now."
+  })
+}
