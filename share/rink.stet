@@ -1,4 +1,5 @@
 // The words for a rink and its seasons, which the server and the page both use.
+import json { Json }
 
 // A form shows the message that follows each `where`.
 pub type PanelNumber = Int where 1 <= it <= 999, "Enter a panel number from 1 to 999."
@@ -16,6 +17,21 @@ pub table Grade | label: Str {
   prime         | "Prime"
   standard      | "Standard"
   budget        | "Budget"
+}
+
+pub type Dollars = Int where 0 <= it <= 1_000_000, "Enter a price in whole dollars."
+
+// What a panel of each grade costs for a season.
+pub data Prices { prime: Dollars = 0, standard: Dollars = 0, budget: Dollars = 0 }
+
+pub Prices is Json
+
+pub fn Prices.of(self, grade: Grade) -> Dollars {
+  match grade {
+    :prime => @prime
+    :standard => @standard
+    :budget => @budget
+  }
 }
 
 // The drawing of the rink has room for this many panels on each wall.

@@ -1,7 +1,22 @@
 @import "stet/look";
+@import "./styles/rink.css";
 
 /* The blue of a blue line. The build works out the page's other colors from it. */
 @palette { color: #1558b0; gray: cool }
+
+:root {
+  --font-heading: "Avenir Next Condensed", "Roboto Condensed", "Arial Narrow", "Liberation Sans Narrow", sans-serif-condensed, sans-serif;
+  --gold: #f2b705;
+  --goal-red: #c8202f;
+}
+
+h1 { font-size: 2.1rem; font-weight: 700; letter-spacing: 0 }
+h2 { font-size: 1.35rem; font-weight: 700; letter-spacing: 0 }
+
+/* The bar ends in a yellow kick plate, as the boards do. */
+.shell > header { border-bottom: 3px solid var(--gold) }
+.brand { font: 700 1.25rem var(--font-heading); text-transform: uppercase }
+.prices > div { flex: 1 1 7rem }
 
 .lobby { max-width: 30rem; min-height: 100dvh; align-content: center }
 .me { display: flex; align-items: center; gap: .5rem; color: inherit; text-decoration: none }

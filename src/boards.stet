@@ -4,9 +4,25 @@ import ../share/rink { Grade, Wall, Year }
 import ./access
 import ./account
 import ./offers { Turn }
-import ./state { Opening, State }
+import ./state { Opening, Panel, State }
 
-pub data Tile { key number: Int, wall: Wall, grade: Grade }
+// A blank panel is one that the manager has neither entered a sponsor on nor opened.
+pub table PanelState | label: Str {
+  blank              | "Not entered"
+  open               | "Open"
+  on_offer           | "On offer"
+  to_renew           | "To renew"
+  renewed            | "Renewed"
+}
+
+pub data Tile {
+  key number: Int,
+  wall: Wall,
+  grade: Grade,
+  price: Int,
+  state: PanelState,
+  sponsor: Text?,
+}
 
 pub data OfferMade { at: Moment, by: Text }
 
@@ -25,16 +41,38 @@ pub data NextUp {
 pub data Vacancy { key panel: Int, since: Moment, next: NextUp? }
 
 // The tiles and the vacancies are in the order of their numbers.
-pub data Boards { season: Year?, tiles: List<Tile>, vacancies: List<Vacancy> }
+pub data Boards { season: Year?, tiles: List<Tile>, vacancies: List<Vacancy>, newcomers: Int }
 
 export query all(user: User, db: State) -> Boards {
-  tiles = db.panels.all().map(row => {
-    panel = row.value()
-    Tile { number: row.key(), wall: panel.wall, grade: panel.grade }
-  })
+  Boards {
+    season: db.season,
+    tiles: tiles(db),
+    vacancies: db.openings.all().map(row => vacancy(user, db, row.key(), row.value())),
+    newcomers: db.sponsors.all().values().count(sponsor => sponsor.is_newcomer()),
+  }
+}
 
-  vacancies = db.openings.all().map(row => vacancy(user, db, row.key(), row.value()))
-  Boards { season: db.season, tiles, vacancies }
+pub fn tiles(db: State) -> List<Tile> {
+  db.panels.all().map(row => tile(db, row.key(), row.value()))
+}
+
+pub fn tile(db: State, number: Int, panel: Panel) -> Tile {
+  holder = db.holder(number)
+  state: PanelState = match (holder, db.openings.get(number)) {
+    (some(sponsor), _) if db.season is some(season) and sponsor.has_renewed(season) => :renewed
+    (some(_), _) => :to_renew
+    (none, some(opening)) => if opening.offer is none { :open } else { :on_offer }
+    (none, none) => :blank
+  }
+
+  Tile {
+    number,
+    wall: panel.wall,
+    grade: panel.grade,
+    price: db.prices.of(panel.grade),
+    state,
+    sponsor: holder.map(sponsor => Text(sponsor.name)),
+  }
 }
 
 pub fn vacancy(user: User, db: State, panel: Int, opening: Opening) -> Vacancy {

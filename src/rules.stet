@@ -9,16 +9,30 @@ pub State is saved_state.Stored {
 
   fn rules(before: State, after: State, edit tx: saved_state.Tx) {
     // A new table won't compile until it's listed here.
-    State { season, names, panels, sponsors, contacts: _, openings, last_ticket: _, history } =
-      after
+    State {
+      season,
+      prices,
+      names,
+      panels,
+      sponsors,
+      contacts: _,
+      openings,
+      last_ticket: _,
+      history,
+    } = after
+
     is_manager = tx.role >= Role.manager.rank()
 
     only_own_name = names.all_changes(before.names, (member_id, _, _) => member_id == tx.user_id)
     tx.guard_rule("only the manager can set someone else's name", only_own_name or is_manager)
 
-    is_same_rink = season == before.season and panels.all_changes(before.panels, (_, _, _) => false)
-    kept_rink =
-      tx.keeps_rule("only the manager changes the panels or the season", is_same_rink or is_manager)
+    is_same_rink = season == before.season
+      and prices == before.prices
+      and panels.all_changes(before.panels, (_, _, _) => false)
+    kept_rink = tx.keeps_rule(
+      "only the manager changes the panels, prices or season",
+      is_same_rink or is_manager,
+    )
     proved require kept_rink
 
     is_nobody_placed = sponsors.all_changes(before.sponsors, (_, was, now) => {

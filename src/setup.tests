@@ -6,11 +6,13 @@ import ./people { invited }
 
 with scenarios
 
+pub const usual_prices = Prices { prime: 900, standard: 600, budget: 400 }
+
 // Lays out eight panels for 2027, and returns the manager. Panels 1 to 3 are prime, 4 and 8 are
 // standard, and 5 to 7 are budget.
 pub fn small_rink() -> TestClient {
   manager = signed_in("manager")
-  manager.send(Server.setup.lay_out(2027, 3, 1))
+  manager.send(Server.setup.lay_out(2027, 3, 1, usual_prices))
   manager
 }
 
@@ -32,10 +34,10 @@ test "the manager lays out the boards, and a volunteer's screen follows" with te
 test "the boards are laid out once, with at least one panel" {
   play(() => {
     manager = signed_in("manager")
-    expect manager.send(Server.setup.lay_out(2027, 0, 0)) fails e
+    expect manager.send(Server.setup.lay_out(2027, 0, 0, usual_prices)) fails e
       and e.message == "A rink needs at least one panel."
-    manager.send(Server.setup.lay_out(2027, 2, 1))
-    expect manager.send(Server.setup.lay_out(2027, 3, 3)) fails e
+    manager.send(Server.setup.lay_out(2027, 2, 1, usual_prices))
+    expect manager.send(Server.setup.lay_out(2027, 3, 3, usual_prices)) fails e
       and e.message == "The boards have already been laid out."
   })
 }

@@ -7,7 +7,7 @@ import server/members
 import server/private_rows { Private }
 import server/saved_state
 import server/store
-import ../share/rink { Grade, season_label, Wall, Year }
+import ../share/rink { Grade, Prices, season_label, Wall, Year }
 import ./line
 import ./roles { Role }
 import ./sponsor { name_key, Sponsor }
@@ -70,6 +70,7 @@ pub EntryIndexes is store.Indexes<Text, Entry> {
 pub type State {
   // The season that sponsors are renewing for. It's none until the boards have been laid out.
   pub season: Year? = none,
+  pub prices: Prices = Prices {},
   pub names: store.Table<Text, UserName> = store.Table(),  // by account id
   pub panels: store.Table<Int, Panel> = store.Table(),     // by number
   pub sponsors: store.Table<Text, Sponsor, store.InMemory, SponsorIndexes> = store.Table(),

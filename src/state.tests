@@ -55,9 +55,10 @@ test "only the manager can set someone else's name" {
   expect broken_rule(:manager, book => book.names.put("bo", "Bo")) is none
 }
 
-test "only the manager changes the panels or the season" {
-  rule = "only the manager changes the panels or the season"
+test "only the manager changes the panels, prices or season" {
+  rule = "only the manager changes the panels, prices or season"
   expect broken_rule(:volunteer, book => { book.season = 2028 }) == rule
+  expect broken_rule(:volunteer, book => { book.prices.prime = 1 }) == rule
   expect broken_rule(:volunteer, book => book.panels.remove(4)) == rule
   expect broken_rule(:manager, book => { book.season = 2028 }) is none
 }

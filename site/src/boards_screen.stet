@@ -1,10 +1,11 @@
 // The first screen: the rink, and what needs doing.
 import ../../share/rink { season_label }
 import ../../src/account
-import ../../src/boards
+import ../../src/boards { Boards }
 import ./layout { Shell }
 import ./lay_out_form { LayOutForm }
-import ./rink_drawing { Rink }
+import ./rink_drawing { Arrow, Legend, Rink, TileLink }
+import ./wording { dollars }
 
 view BoardsScreen() at "/" in Shell {
   live me = await Server.account.me()
@@ -16,7 +17,11 @@ view BoardsScreen() at "/" in Shell {
       <header>
         <hgroup><h1>"The boards"</h1><p>"{season_label(season)} season"</p></hgroup>
       </header>
-      <Rink tiles={@boards.tiles}/>
+      <Totals boards={@boards}/>
+      <Rink tiles={@boards.tiles} arrows={next_moves(@boards)}>
+        view panel(tile) { <TileLink tile={tile}/> }
+      </Rink>
+      <Legend/>
     </main>
   } else {
     <main class="flow narrow">
@@ -28,4 +33,29 @@ view BoardsScreen() at "/" in Shell {
       }
     </main>
   }
+}
+
+fn next_moves(boards: Boards) -> List<Arrow> {
+  boards.vacancies.filter_map(vacancy => Arrow { from: try vacancy.next?.turn.from, to: vacancy.panel })
+}
+
+view Totals(boards: Boards) {
+  renewed = boards.tiles.filter(tile => tile.state is :renewed)
+  to_renew = boards.tiles.count(tile => tile.state is :to_renew)
+  on_offer = boards.tiles.count(tile => tile.state is :on_offer)
+
+  <dl class="stats">
+    <div>
+      <dt>"Renewed"</dt>
+      <dd>"{renewed.size} of {renewed.size + to_renew}"</dd>
+      <dd>"{to_renew} still to ask"</dd>
+    </div>
+    <div>
+      <dt>"Committed"</dt>
+      <dd>{dollars(renewed.sum(tile => tile.price))}</dd>
+      <dd>"of {dollars(boards.tiles.sum(tile => tile.price))} for a full rink"</dd>
+    </div>
+    <div><dt>"Open panels"</dt><dd>"{boards.vacancies.size}"</dd><dd>"{on_offer} on offer"</dd></div>
+    <div><dt>"Newcomers"</dt><dd>"{boards.newcomers}"</dd><dd>"on the waiting list"</dd></div>
+  </dl>
 }

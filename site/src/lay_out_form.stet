@@ -21,6 +21,12 @@ pub view LayOutForm() {
       value="{@this_year}"
       required
     />
+    <fieldset class="row prices">
+      <legend>"A season's price, in dollars"</legend>
+      <Field label="Prime panel" name="prime" type="number" value="900" required/>
+      <Field label="Standard panel" name="standard" type="number" value="600" required/>
+      <Field label="Budget panel" name="budget" type="number" value="400" required/>
+    </fieldset>
     <button class="primary">"Lay out the boards"</button>
   </form>
 }

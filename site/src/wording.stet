@@ -1,0 +1,3 @@
+// How the screens word things.
+
+pub fn dollars(amount: Int) -> Text { "${amount.with_commas()}" }
