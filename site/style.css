@@ -16,6 +16,7 @@ h2 { font-size: 1.35rem; font-weight: 700; letter-spacing: 0 }
 /* The bar ends in a yellow kick plate, as the boards do. */
 .shell > header { border-bottom: 3px solid var(--gold) }
 .brand { font: 700 1.25rem var(--font-heading); text-transform: uppercase }
+.pasted { min-height: 12rem; max-height: 24rem; font-family: ui-monospace, monospace; font-size: .85rem }
 .prices > div { flex: 1 1 7rem }
 
 .lobby { max-width: 30rem; min-height: 100dvh; align-content: center }

@@ -15,13 +15,20 @@ export mutation add(
   first_year: Year,
   details: Details,
 ) -> Text {
-  enter(edit db, edit tx, panel, first_year, details)
+  enter(edit db, edit tx, Spot { panel, first_year }, details)
 }
 
-pub fn enter(edit db: State, edit tx: Tx, panel: Int, first_year: Year, details: Details) -> Text {
+pub fn enter(
+  edit db: State,
+  edit tx: Tx,
+  spot: Spot,
+  details: Details,
+  wishes: List<Int> = [],
+) -> Text {
+  (panel, first_year) = (spot.panel, spot.first_year)
   check_first_year(db, first_year)
   check_blank(db, panel)
-  added = sponsors.insert(edit db, edit tx, details, :placed(Spot { panel, first_year }))
+  added = sponsors.insert(edit db, edit tx, details, :placed(spot), wishes)
   text = "{added.name}, a sponsor since {first_year}, was entered on panel {panel}."
   history.add(edit db, edit tx, :entry, text, sponsor_id: added.id, panels: [panel])
   added.id

@@ -12,6 +12,7 @@ import ./people
 import ./renewals
 import ./reset
 import ./setup
+import ./sheet
 import ./sponsors
 import ./state { database }
 import ./wishes
@@ -35,6 +36,7 @@ pub fn add(edit router: backend.Router) {
   renewals.add_routes(edit router)
   reset.add_routes(edit router)
   setup.add_routes(edit router)
+  sheet.add_routes(edit router)
   sponsors.add_routes(edit router)
   wishes.add_routes(edit router)
   backend.add_sign_out(edit router, database)

@@ -35,10 +35,15 @@ export mutation add_newcomer(_: User, edit db: State, edit tx: Tx, details: Deta
   insert_newcomer(edit db, edit tx, details)
 }
 
-pub fn insert_newcomer(edit db: State, edit tx: Tx, details: Details) -> Text {
+pub fn insert_newcomer(
+  edit db: State,
+  edit tx: Tx,
+  details: Details,
+  wishes: List<Int> = [],
+) -> Text {
   _ = db.current_season()
   wait = take_ticket(edit db, tx.now)
-  added = insert(edit db, edit tx, details, :waiting(wait))
+  added = insert(edit db, edit tx, details, :waiting(wait), wishes)
   history.add(
     edit db,
     edit tx,
@@ -54,9 +59,15 @@ pub fn take_ticket(edit db: State, now: Moment) -> Wait {
   Wait { ticket: db.last_ticket, since: now }
 }
 
-pub fn insert(edit db: State, edit tx: Tx, details: Details, place: Place) -> Sponsor {
+pub fn insert(
+  edit db: State,
+  edit tx: Tx,
+  details: Details,
+  place: Place,
+  wishes: [Int],
+) -> Sponsor {
   id = tx.new_id()
-  added = Sponsor { id, name: unused_name(db, id, details.name), place }
+  added = Sponsor { id, name: unused_name(db, id, details.name), place, wishes: copy wishes }
   db.sponsors.insert(id, added)
   db.contacts.insert(id, access.seal(details.contact()))
   added

@@ -17,6 +17,7 @@ view BoardsScreen() at "/" in Shell {
       <header>
         <hgroup><h1>"The boards"</h1><p>"{season_label(season)} season"</p></hgroup>
       </header>
+      if @me.is_manager { <BlankPanels count={@boards.tiles.count(tile => tile.state is :blank)}/> }
       <Totals boards={@boards}/>
       <Rink tiles={@boards.tiles} arrows={next_moves(@boards)}>
         view panel(tile) { <TileLink tile={tile}/> }
@@ -36,7 +37,19 @@ view BoardsScreen() at "/" in Shell {
 }
 
 fn next_moves(boards: Boards) -> List<Arrow> {
-  boards.vacancies.filter_map(vacancy => Arrow { from: try vacancy.next?.turn.from, to: vacancy.panel })
+  boards.vacancies.filter_map(vacancy => Arrow {
+    from: try vacancy.next?.turn.from,
+    to: vacancy.panel,
+  })
+}
+
+view BlankPanels(count: Int) {
+  if count > 0 {
+    <div class="alert row">
+      <p>"The book doesn't know who has {count.with_noun("panel", "panels")}. Choose one to fill it in, or paste in the old book."</p>
+      <a class="button end" href="/sponsors/paste">"Paste from a spreadsheet"</a>
+    </div>
+  }
 }
 
 view Totals(boards: Boards) {
@@ -55,7 +68,9 @@ view Totals(boards: Boards) {
       <dd>{dollars(renewed.sum(tile => tile.price))}</dd>
       <dd>"of {dollars(boards.tiles.sum(tile => tile.price))} for a full rink"</dd>
     </div>
-    <div><dt>"Open panels"</dt><dd>"{boards.vacancies.size}"</dd><dd>"{on_offer} on offer"</dd></div>
+    <div>
+      <dt>"Open panels"</dt><dd>"{boards.vacancies.size}"</dd><dd>"{on_offer} on offer"</dd>
+    </div>
     <div><dt>"Newcomers"</dt><dd>"{boards.newcomers}"</dd><dd>"on the waiting list"</dd></div>
   </dl>
 }

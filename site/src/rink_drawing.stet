@@ -32,7 +32,11 @@ pub view Rink(tiles: List<Tile>, arrows: List<Arrow> = [], panel: view(Tile)) {
 fn point_for(tiles: [Tile], number: Int) -> Point? {
   wall = (try tiles.first_where(tile => tile.number == number)).wall
   neighbors = tiles.filter(tile => tile.wall == wall)
-  rink_plan.in_front_of(wall, try neighbors.find_where(tile => tile.number == number), neighbors.size)
+  rink_plan.in_front_of(
+    wall,
+    try neighbors.find_where(tile => tile.number == number),
+    neighbors.size,
+  )
 }
 
 pub view TileLink(tile: Tile, ...a) {
@@ -62,7 +66,15 @@ pub view Legend() {
 
 pub view Ice(children: view()) {
   <svg class="ice" viewBox="0 0 200 72" preserveAspectRatio="none" aria-hidden="true">
-    <marker id="arrowhead" viewBox="0 0 6 6" refX="4" refY="3" markerWidth="4" markerHeight="4" orient="auto">
+    <marker
+      id="arrowhead"
+      viewBox="0 0 6 6"
+      refX="4"
+      refY="3"
+      markerWidth="4"
+      markerHeight="4"
+      orient="auto"
+    >
       <path d="M0 0L6 3L0 6Z"/>
     </marker>
     <rect class="sheet" x="0.5" y="0.5" width="199" height="71" rx="14"/>

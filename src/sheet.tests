@@ -1,0 +1,81 @@
+import test_tabs { css }
+import server/scenarios { TestClient }
+import ./account { signed_in }
+import ./main { play }
+import ./moves { who_is_where }
+import ./setup { small_rink, usual_prices }
+import ./sponsors { file_of }
+import ./boards
+
+with scenarios
+
+const sample: [u8] = embed "../sample/sponsors.csv"
+
+// Lays out a rink of 28 panels, pastes in the sample, and returns the manager.
+pub fn sample_rink() -> TestClient {
+  manager = signed_in("manager")
+  manager.send(Server.setup.lay_out(2027, 10, 4, usual_prices))
+  _ = manager.send(Server.sheet.paste(SheetText.of(sample.utf8_lossy()) else never))
+  manager
+}
+
+test "the sample fills a rink, with its wishes, contacts and newcomers" {
+  play(() => {
+    manager = sample_rink()
+    shown = manager.send(Server.boards.all())
+    expect shown.tiles.all(tile => tile.state is :to_renew) and shown.newcomers == 3
+    gino = file_of(manager, "Gino's Pizza")
+    expect gino.standing.panel == 12 and gino.first_year == 1996 and gino.wishes == [6, 5]
+    expect (gino.details.person, gino.details.phone) == ("Gino Marchetti", "555-0122")
+    expect gino.details.email == "gino@ginos.example" and gino.details.notes.starts_with("Feeds")
+  })
+}
+
+test "cells that were copied from a spreadsheet are read by their headings" {
+  play(() => {
+    manager = small_rink()
+    pasted = "business\t First Year\tPANEL\tWould rather have\nAce, Inc.\t1990\t2\t3, 1\n\t\t\t\n"
+    expect manager.send(Server.sheet.paste(pasted)) == 1
+    expect who_is_where(manager) == "2 Ace, Inc." and file_of(manager, "Ace, Inc.").wishes == [3, 1]
+  })
+}
+
+test "one wrong row is named, and nothing is saved" {
+  play(() => {
+    manager = small_rink()
+    for (row, reason) in [
+      ("1,Bolt,2000,", "Ace already has panel 1."),
+      ("2,ace,2000,", "Ace is already in the book."),
+      ("two,Bolt,2000,", "“two” isn't a panel number."),
+      ("2,Bolt,,", "A sponsor needs a first year, such as 1998."),
+      ("2,,2000,", "A business needs a name of up to 60 characters."),
+      ("2,Bolt,2000,2", "Bolt already has panel 2."),
+      ("2,Bolt,2000,9", "There's no panel 9."),
+    ] {
+      text =
+        SheetText.of("Panel,Business,First year,Would rather have\n1,Ace,1990,\n{row}") else never
+      expect manager.send(Server.sheet.paste(text)) fails e
+        and e.message == "Row 3: {reason} Nothing was saved."
+    }
+
+    expect manager.send(Server.sheet.paste("Spot,Business\n1,Ace")) fails e
+      and e.message == "The first row needs the headings “Panel” and “Business”."
+    expect manager.send(Server.sheet.paste("Panel,Business\n1,Ace,extra")) fails e
+      and e.message.starts_with("That can't be read as a sheet")
+    expect who_is_where(manager) == ""
+  })
+}
+
+test "the manager pastes the old book into the page, and mends a mistake" with test_tabs {
+  play(() => {
+    tab = small_rink().open_tab("/")
+    tab.click("Paste from a spreadsheet")
+    tab.type("Your rows", "Panel,Business,First year\n9,Ace,1990")
+    tab.click("Enter them all")
+    expect tab.is_visible("Row 2: There's no panel 9. Nothing was saved.")
+    tab.type("Your rows", "Panel,Business,First year\n8,Ace,1990\n,Zed,")
+    tab.click("Enter them all")
+    expect tab.is_visible("Entered 2 businesses.") and tab.is_visible("Panel 8: Ace, To renew")
+    expect tab.has_text(css(".alert"), "who has 7 panels")
+  })
+}

@@ -1,0 +1,90 @@
+// Reads the rows of a pasted spreadsheet. Nothing here touches the store.
+import calls { CallError }
+import csv
+import ../share/rink { PanelNumber, Year }
+import ./sponsor { BusinessName, Spot }
+import ./sponsors { Details }
+import ./state { ContactLine, ContactNotes }
+
+// `number` is the one that a spreadsheet shows beside the row. A row with no spot is a newcomer.
+pub data Row { number: Int, details: Details, spot: Spot?, wishes: List<Int> }
+
+pub fn read(text: Str) -> List<Row> {
+  read_all(text) catch csv.ParseError(problem) {
+    fail calls.invalid("That can't be read as a sheet: {problem}.")
+  }
+}
+
+pub fn refusal_at(number: Int, refusal: CallError) -> CallError {
+  calls.invalid("Row {number}: {refusal.message} Nothing was saved.")
+}
+
+fn read_all(text: Str) -> List<Row> {
+  var reader = csv.named_reader(text, csv.guess_separator(text), max_cells: 100)
+  reader.rename_columns(name => name.trim().lower_ascii())
+
+  // Without this test, a misspelled heading would make newcomers of all the sponsors.
+  if not (reader.names.has("panel") and reader.names.has("business")) {
+    fail calls.invalid("The first row needs the headings “Panel” and “Business”.")
+  }
+
+  var rows = List<Row>()
+  while reader.next() {
+    if reader.row.all(it => it.is_blank()) { continue }
+    rows.push(read_row(reader) catch refusal { fail refusal_at(reader.row_number, refusal) })
+  }
+
+  rows
+}
+
+fn read_row(reader: csv.Reader) -> Row {
+  row = Row { number: reader.row_number, details: read_details(reader), spot: read_spot(reader), wishes: read_wishes(reader) }
+  if row.spot is some(spot) and row.wishes.has(spot.panel) {
+    fail calls.invalid("{row.details.name} already has panel {spot.panel}.")
+  }
+
+  row
+}
+
+fn read_details(reader: csv.Reader) -> Details {
+  Details {
+    name: BusinessName.of(cell(reader, "business"))
+      else fail calls.invalid("A business needs a name of up to 60 characters."),
+    person: contact_line(reader, "contact"),
+    phone: contact_line(reader, "phone"),
+    email: contact_line(reader, "email"),
+    notes: ContactNotes.of(cell(reader, "notes")) else fail calls.invalid("The notes are too long."),
+  }
+}
+
+fn read_spot(reader: csv.Reader) -> Spot? {
+  if cell(reader, "panel").is_empty() { return none }
+  Spot {
+    panel: panel_number(cell(reader, "panel")),
+    first_year: Year.of(cell(reader, "first year").to_int() else 0)
+      else fail calls.invalid("A sponsor needs a first year, such as 1998."),
+  }
+}
+
+fn read_wishes(reader: csv.Reader) -> List<Int> {
+  var wishes = List<Int>()
+  for word in cell(reader, "would rather have").replace(",", " ").split(' ') {
+    if word.is_empty() { continue }
+    panel = panel_number(word)
+    if not wishes.has(panel) { wishes.push(panel) }
+  }
+
+  wishes
+}
+
+fn cell(reader: csv.Reader, heading: Str) -> Text {
+  csv.unescape_formula((reader.get(heading) else "").trim())
+}
+
+fn panel_number(text: Str) -> PanelNumber {
+  PanelNumber.of(text.to_int() else 0) else fail calls.invalid("“{text.first_bytes(20)}” isn't a panel number.")
+}
+
+fn contact_line(reader: csv.Reader, heading: Str) -> ContactLine {
+  ContactLine.of(cell(reader, heading)) else fail calls.invalid("The {heading} is too long.")
+}
