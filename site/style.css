@@ -1,4 +1,5 @@
 @import "stet/look";
+@import "./styles/offers.css";
 @import "./styles/rink.css";
 
 /* The blue of a blue line. The build works out the page's other colors from it. */

@@ -1,10 +1,8 @@
 // The boards as a whole, for the first screen and the drawing of the rink.
-import server/backend { User }
+import server/backend { Now, User }
 import ../share/rink { Grade, Wall, Year }
-import ./access
-import ./account
-import ./offers { Turn }
-import ./state { Opening, Panel, State }
+import ./state { Panel, State }
+import ./vacancies { describe, Vacancy }
 
 // A blank panel is one that the manager has neither entered a sponsor on nor opened.
 pub table PanelState | label: Str {
@@ -24,30 +22,14 @@ pub data Tile {
   sponsor: Text?,
 }
 
-pub data OfferMade { at: Moment, by: Text }
-
-// The business to call about an open panel.
-pub data NextUp {
-  turn: Turn,
-  name: Text,
-  first_year: Year?,
-  person: Text,
-  phone: Text,
-  email: Text,
-  offer: OfferMade?,
-}
-
-// `next` is none if nobody is left in line.
-pub data Vacancy { key panel: Int, since: Moment, next: NextUp? }
-
 // The tiles and the vacancies are in the order of their numbers.
 pub data Boards { season: Year?, tiles: List<Tile>, vacancies: List<Vacancy>, newcomers: Int }
 
-export query all(user: User, db: State) -> Boards {
+export query all(user: User, db: State, now: Now) -> Boards {
   Boards {
     season: db.season,
     tiles: tiles(db),
-    vacancies: db.openings.all().map(row => vacancy(user, db, row.key(), row.value())),
+    vacancies: db.openings.all().map(row => describe(user, db, now, row.key(), row.value())),
     newcomers: db.sponsors.all().values().count(sponsor => sponsor.is_newcomer()),
   }
 }
@@ -73,24 +55,4 @@ pub fn tile(db: State, number: Int, panel: Panel) -> Tile {
     state,
     sponsor: holder.map(sponsor => Text(sponsor.name)),
   }
-}
-
-pub fn vacancy(user: User, db: State, panel: Int, opening: Opening) -> Vacancy {
-  next = db.taker(panel, opening).map(sponsor => {
-    contact = access.contact(user, db, sponsor.id)
-    NextUp {
-      turn: offers.turn_of(panel, opening, sponsor),
-      name: sponsor.name,
-      first_year: sponsor.first_year(),
-      person: contact.person,
-      phone: contact.phone,
-      email: contact.email,
-      offer: opening.offer.map(offer => OfferMade {
-        at: offer.made_at,
-        by: account.name_of(db, offer.made_by),
-      }),
-    }
-  })
-
-  Vacancy { panel, since: opening.since, next }
 }

@@ -5,6 +5,7 @@ import ./main { play }
 import ./people { invited }
 import ./renewals { leave }
 import ./setup { small_rink }
+import ./vacancies { NextUp }
 import ./sponsors { add_waiting, enter, id_of }
 import ./wishes
 
@@ -32,7 +33,7 @@ pub fn turn(person: TestClient, panel: Int) -> Seen<Turn> {
   Seen.of(next_up(person, panel)?.turn else panic("it's nobody's turn"))
 }
 
-fn next_up(person: TestClient, panel: Int) -> boards.NextUp? {
+fn next_up(person: TestClient, panel: Int) -> NextUp? {
   vacancies = person.send(Server.boards.all()).vacancies
   vacancies.first_where(vacancy => vacancy.panel == panel)?.next
 }

@@ -115,6 +115,12 @@ pub fn State.panel(self, number: Int) -> Panel {
   @panels.get(number) else fail calls.not_found("There's no panel {number}.")
 }
 
+pub fn State.grade_of(self, panel: Int) -> Grade {
+  @panels.get(panel)?.grade else panic("a panel that's held or open isn't removed")
+}
+
+pub fn State.price_of(self, panel: Int) -> Int { @prices.of(@grade_of(panel)) }
+
 pub fn State.holder(self, panel: Int) -> Sponsor? {
   if @holder_count(panel) == 0 { return none }
   @sponsors.all_with_key(it => it.panel, panel).values().first() else panic("one was counted")

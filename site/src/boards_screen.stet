@@ -5,6 +5,7 @@ import ../../src/boards { Boards }
 import ./layout { Shell }
 import ./lay_out_form { LayOutForm }
 import ./rink_drawing { Arrow, Legend, Rink, TileLink }
+import ./vacancy_card { VacancyCard }
 import ./wording { dollars }
 
 view BoardsScreen() at "/" in Shell {
@@ -23,6 +24,17 @@ view BoardsScreen() at "/" in Shell {
         view panel(tile) { <TileLink tile={tile}/> }
       </Rink>
       <Legend/>
+      <section>
+        <h2>"Open panels"</h2>
+        if @boards.vacancies.is_empty() {
+          <p class="empty">"No panel is open. Choose any panel to see who would move if its sponsor left."</p>
+        }
+        <div class="vacancies">
+          for vacancy in @boards.vacancies {
+            <VacancyCard vacancy={vacancy} is_manager={@me.is_manager}/>
+          }
+        </div>
+      </section>
     </main>
   } else {
     <main class="flow narrow">

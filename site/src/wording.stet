@@ -1,3 +1,11 @@
 // How the screens word things.
 
 pub fn dollars(amount: Int) -> Text { "${amount.with_commas()}" }
+
+pub fn price_change(extra_cost: Int) -> Text {
+  if extra_cost == 0 { return "The price is the same." }
+  "This one costs {dollars(extra_cost.abs())} {if extra_cost > 0 { "more" } else { "less" }}."
+}
+
+expect price_change(1_300) == "This one costs $1,300 more."
+expect price_change(-200) == "This one costs $200 less."

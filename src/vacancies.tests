@@ -1,0 +1,86 @@
+import test_tabs { BrowserTab, css }
+import server/scenarios { becomes_true, wait }
+import ./account { signed_in }
+import ./main { play }
+import ./moves { who_is_where }
+import ./offers { offer, offer_and_pass, town, turn, whose_turn }
+import ./people { invited }
+
+with scenarios, test_tabs
+
+fn caller(tab: BrowserTab) -> List<Text> { tab.texts(css(".caller :is(.badge, h3, .reason)")) }
+
+test "a volunteer works down the line, and the manager records the move" {
+  play(() => {
+    (office, tab) = (town().open_tab("/"), invited("val").0.open_tab("/"))
+    expect tab.is_visible("Prime panel, $900")
+    expect caller(tab)
+      == ["First in line", "Ace", "Sponsor since 1990, now on panel 4. This one costs $300 more."]
+    tab.click("Offer panel 1 to Ace")
+    tab.click("They passed")
+    tab.click("Offer panel 1 to Bolt")
+    tab.click("They said yes")
+    expect caller(tab)
+      == ["Said yes", "Bolt", "Sponsor since 2000, now on panel 6. This one costs $500 more."]
+    expect not tab.is_visible("Record the move") and not tab.is_visible("Withdraw")
+
+    expect becomes_true(15s, () => office.is_visible("Said yes"))
+    office.reload()
+    office.click("Record the move")
+    expect office.has_text(css("dialog"), "Panel 6 opens at the same time.")
+    office.click("Move them")
+    expect office.is_visible("Panel 1: Bolt, Renewed") and office.is_visible("Panel 6: Open")
+    expect caller(office) == ["First in line", "Zed", "A newcomer from the waiting list."]
+  })
+}
+
+test "a volunteer whose offer is overtaken is told who has it" {
+  play(() => {
+    (manager, tab) = (town(), invited("val").0.open_tab("/"))
+    tab.set_network(:late_request(2s))
+    tab.click("Offer panel 1 to Ace")
+    offer_and_pass(manager, 1)
+    wait(10s)
+    expect tab.has_text(css("body"), "Bolt is now first in line for panel 1.")
+    expect whose_turn(manager, 1) == "Bolt to_offer"
+  })
+}
+
+test "a press just after the card has changed to someone else is stopped" {
+  play(() => {
+    manager = town()
+    offer(manager, 1)
+    tab = invited("val").0.open_tab("/")
+    manager.send(Server.offers.record_pass(turn(manager, 1)))
+    offer(manager, 1)
+    expect becomes_true(15s, () => caller(tab).has("Bolt"))
+    tab.click("They passed")
+    expect tab.has_text(css("body"), "has changed since")
+    expect whose_turn(manager, 1) == "Bolt offered"
+  })
+}
+
+test "a move is recorded once, whatever the network does" {
+  play(() => {
+    manager = town()
+    offer(manager, 1)
+    tab = manager.open_tab("/")
+    tab.click("Record the move")
+    tab.set_network(each(:lost_request(1), :lost_reply(1), :repeat(5s)))
+    tab.click("Move them")
+    wait(45s)
+    expect who_is_where(manager) == "1 Ace, 2 Cove, 4 open, 6 Bolt"
+    expect whose_turn(manager, 4) == "Bolt to_offer"
+  })
+}
+
+test "an offer with no answer for a week is flagged, but still stands" {
+  play(() => {
+    offer(town(), 1)
+    wait(167h)
+    expect not signed_in("manager").open_tab("/").is_visible("Time to call again")
+    wait(1h)
+    expect caller(signed_in("manager").open_tab("/"))[..3]
+      == ["On offer", "Time to call again", "Ace"]
+  })
+}
