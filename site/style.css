@@ -12,11 +12,17 @@
 }
 
 h1 { font-size: 2.1rem; font-weight: 700; letter-spacing: 0 }
-h2 { font-size: 1.35rem; font-weight: 700; letter-spacing: 0 }
+h2 { font: 700 1.45rem/1.2 var(--font-heading); letter-spacing: 0 }
+.flow > section { border-top: 0 }
+.stats { margin-bottom: .75rem }
 
 /* The bar ends in a yellow kick plate, as the boards do. */
 .shell > header { border-bottom: 3px solid var(--gold) }
 .brand { font: 700 1.25rem var(--font-heading); text-transform: uppercase }
+/* Two columns, which become one on a phone. */
+.halves { display: grid; gap: 2rem 2.5rem; align-items: start; grid-template-columns: repeat(auto-fit, minmax(min(27rem, 100%), 1fr)) }
+.halves section { display: grid; gap: .75rem }
+
 .pasted { min-height: 12rem; max-height: 24rem; font-family: ui-monospace, monospace; font-size: .85rem }
 .prices > div { flex: 1 1 7rem }
 

@@ -8,6 +8,7 @@ import ./directory
 import ./entries
 import ./moves
 import ./offers
+import ./panels
 import ./people
 import ./renewals
 import ./reset
@@ -32,6 +33,7 @@ pub fn add(edit router: backend.Router) {
   entries.add_routes(edit router)
   moves.add_routes(edit router)
   offers.add_routes(edit router)
+  panels.add_routes(edit router)
   people.add_routes(edit router)
   renewals.add_routes(edit router)
   reset.add_routes(edit router)

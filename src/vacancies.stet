@@ -4,11 +4,12 @@ import ../share/rink { Grade, Year }
 import ./access
 import ./account
 import ./offers { Turn }
+import ./preview
 import ./sponsor { Sponsor }
 import ./state { Offer, Opening, State }
 
-// `next` is none if nobody is left in line.
-pub data Vacancy { key panel: Int, grade: Grade, price: Int, since: Moment, next: NextUp? }
+// `next` is none if nobody is left in line. `would_open` has the vacancies that would follow, in order.
+pub data Vacancy { key panel: Int, grade: Grade, price: Int, since: Moment, next: NextUp?, would_open: List<Int> }
 
 // `extra_cost` is how much more the panel costs than the one that they have.
 pub data NextUp {
@@ -34,6 +35,7 @@ pub fn describe(user: User, db: State, now: Moment, panel: Int, opening: Opening
     price: db.price_of(panel),
     since: opening.since,
     next: db.taker(panel, opening).map(sponsor => next_up(user, db, now, panel, opening, sponsor)),
+    would_open: preview.of_panel(db, panel).steps.filter_map(step => step.from),
   }
 }
 

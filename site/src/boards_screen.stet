@@ -31,7 +31,12 @@ view BoardsScreen() at "/" in Shell {
         }
         <div class="vacancies">
           for vacancy in @boards.vacancies {
-            <VacancyCard vacancy={vacancy} is_manager={@me.is_manager}/>
+            <VacancyCard vacancy={vacancy} is_manager={@me.is_manager}>
+              <footer class="row">
+                <span class="muted">{wording.would_open(vacancy.would_open)}</span>
+                <a class="end" href="/panels/{vacancy.panel}" aria-label="See the line for panel {vacancy.panel}">"See the line"</a>
+              </footer>
+            </VacancyCard>
           }
         </div>
       </section>

@@ -12,7 +12,7 @@ import ./wording { dollars, price_change }
 
 // `on.move` is told which panel a recorded move has opened, if any.
 pub view VacancyCard(vacancy: Vacancy, is_manager: Bool, on.move: Int?, children: view()) {
-  <article class="card stack vacancy" aria-label="Open panel {vacancy.panel}">
+  <div class="card vacancy" role="group" aria-label="Open panel {vacancy.panel}">
     <header class="row">
       <span class="panel-plate grade-{vacancy.grade.name}">"{vacancy.panel}"</span>
       <div>
@@ -27,7 +27,7 @@ pub view VacancyCard(vacancy: Vacancy, is_manager: Bool, on.move: Int?, children
       <p class="muted">"Nobody is left in line. It stays open until a sponsor asks for it, or a newcomer joins the waiting list."</p>
     }
     children()
-  </article>
+  </div>
 }
 
 view Caller(next: NextUp) {

@@ -1,0 +1,73 @@
+import test_tabs { BrowserTab, css }
+import server/scenarios
+import ./main { play }
+import ./offers { offer_and_pass, town }
+import ./people { invited }
+import ./renewals { leave }
+
+with scenarios, test_tabs
+
+fn chain_shown(tab: BrowserTab) -> List<Text> { tab.texts(css(".chain :is(a, small), .chain-end")) }
+
+test "a panel's page shows its line and its chain, and both follow a pass" {
+  play(() => {
+    manager = town()
+    tab = invited("val").0.open_tab("/")
+    expect tab.is_visible("Panels 4, then 6 would open.")
+    tab.click("Panel 1: Open")
+    expect tab.texts(css(".line :is(a, small, .badge)")) == [
+      "Ace", "Since 1990 · on panel 4 · choice 1", "Next",
+      "Bolt", "Since 2000 · on panel 6 · choice 1",
+      "Zed", "Newcomer",
+    ]
+    expect chain_shown(tab) == [
+      "Ace",
+      "takes panel 1, which opens panel 4",
+      "Bolt",
+      "takes panel 4, which opens panel 6",
+      "Zed",
+      "takes panel 6 as a newcomer, which ends the chain",
+    ]
+    expect tab.texts(css(".move text")) == ["1", "2"]
+
+    tab.click("Offer panel 1 to Ace")
+    tab.click("They passed")
+    expect tab.texts(css(".line :is(a, .badge)")) == ["Ace", "Passed", "Bolt", "Next", "Zed"]
+    expect chain_shown(tab)[..3] == ["Bolt", "takes panel 1, which opens panel 6", "Zed"]
+    tab.click("Put Ace back in line")
+    expect tab.texts(css(".line :is(a, .badge)")) == ["Ace", "Next", "Bolt", "Zed"]
+  })
+}
+
+test "a sponsor's panel previews their leaving, and says which panel would stay open" {
+  play(() => {
+    manager = town()
+    leave(manager, "Zed")
+    tab = manager.open_tab("/panels/4")
+    expect tab.texts(css(".caller :is(.badge, h3, .reason)"))
+      == ["To renew", "Ace", "Sponsor since 1990."]
+    expect tab.texts(css(".line small")) == ["Since 2000 · on panel 6 · choice 2"]
+    expect chain_shown(tab) == [
+      "Bolt",
+      "takes panel 4, which opens panel 6",
+      "Nobody is in line for panel 6, so it would stay open.",
+    ]
+    tab.visit("/panels/99")
+    expect tab.is_visible("There's no panel 99.")
+  })
+}
+
+test "the manager follows a chain from one panel's page to the next" {
+  play(() => {
+    tab = town().open_tab("/panels/1")
+    for (panel, name) in [(1, "Ace"), (4, "Bolt"), (6, "Zed")] {
+      expect tab.address() == "/panels/{panel}"
+      tab.click("Offer panel {panel} to {name}")
+      tab.click("Record the move")
+      tab.click("Move them")
+    }
+
+    expect tab.texts(css(".caller :is(.badge, h3, .reason)"))
+      == ["Renewed", "Zed", "Sponsor since 2027."]
+  })
+}
