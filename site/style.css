@@ -24,7 +24,23 @@ h2 { font: 700 1.45rem/1.2 var(--font-heading); letter-spacing: 0 }
 .halves section { display: grid; gap: .75rem }
 
 .pasted { min-height: 12rem; max-height: 24rem; font-family: ui-monospace, monospace; font-size: .85rem }
-.prices > div { flex: 1 1 7rem }
+.side-by-side { align-items: start }
+.side-by-side > div { flex: 1 1 7rem }
+
+.chips { display: inline-flex; flex-wrap: wrap; gap: .25rem }
+.panel-chip {
+  display: inline-block;
+  min-width: 1.9rem;
+  padding: .05rem .3rem;
+  border: 1px solid var(--border);
+  border-radius: 5px;
+  background: var(--card);
+  color: var(--foreground);
+  font: 700 .95rem/1.4 var(--font-heading);
+  text-align: center;
+  text-decoration: none;
+}
+.panel-chip:hover { border-color: var(--ring) }
 
 .lobby { max-width: 30rem; min-height: 100dvh; align-content: center }
 .me { display: flex; align-items: center; gap: .5rem; color: inherit; text-decoration: none }

@@ -10,6 +10,8 @@ import ./paste_screen
 import ./people_screen
 import ./reset_screens
 import ./sign_in { Welcome }
+import ./sponsors_screen
+import ./waiting_screen
 
 // The page's settings, which an ordinary app leaves as they are.
 const config = site.Config {}

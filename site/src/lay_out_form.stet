@@ -21,7 +21,7 @@ pub view LayOutForm() {
       value="{@this_year}"
       required
     />
-    <fieldset class="row prices">
+    <fieldset class="row side-by-side">
       <legend>"A season's price, in dollars"</legend>
       <Field label="Prime panel" name="prime" type="number" value="900" required/>
       <Field label="Standard panel" name="standard" type="number" value="600" required/>
