@@ -11,7 +11,7 @@
   --goal-red: #c8202f;
 }
 
-h1 { font-size: 2.1rem; font-weight: 700; letter-spacing: 0 }
+h1 { overflow-wrap: anywhere; font-size: 2.1rem; font-weight: 700; letter-spacing: 0 }
 h2 { font: 700 1.45rem/1.2 var(--font-heading); letter-spacing: 0 }
 .flow > section { border-top: 0 }
 .stats { margin-bottom: .75rem }
@@ -21,11 +21,15 @@ h2 { font: 700 1.45rem/1.2 var(--font-heading); letter-spacing: 0 }
 .brand { font: 700 1.25rem var(--font-heading); text-transform: uppercase }
 /* Two columns, which become one on a phone. */
 .halves { display: grid; gap: 2rem 2.5rem; align-items: start; grid-template-columns: repeat(auto-fit, minmax(min(27rem, 100%), 1fr)) }
+.halves.even { gap: 1rem; align-items: stretch }
+.halves.even > .card { align-content: start }
 .halves section { display: grid; gap: .75rem }
 
 .pasted { min-height: 12rem; max-height: 24rem; font-family: ui-monospace, monospace; font-size: .85rem }
 .side-by-side { align-items: start }
 .side-by-side > div { flex: 1 1 7rem }
+
+.notes { color: var(--muted-foreground); white-space: pre-line; overflow-wrap: anywhere }
 
 .chips { display: inline-flex; flex-wrap: wrap; gap: .25rem }
 .panel-chip {

@@ -4,6 +4,7 @@ import server/backend { User }
 import ../share/rink { Year }
 import ./access
 import ./line
+import ./moves
 import ./sponsor { Sponsor }
 import ./sponsors { Details, Standing }
 import ./state { State }
@@ -54,6 +55,8 @@ pub data SponsorFile {
   status: Status,
   first_year: Year?,
   wishes: List<Int>,
+  offered: List<Int>,  // The panels that are on offer to them.
+  undo_refusal: Text?,  // Why their departure can't be undone.
 }
 
 export query one(user: User, db: State, id: Text) -> SponsorFile {
@@ -65,6 +68,8 @@ export query one(user: User, db: State, id: Text) -> SponsorFile {
     status: status(sponsor, season),
     first_year: sponsor.first_year(),
     wishes: sponsor.wishes,
+    offered: db.openings.all().keys().filter(panel => db.openings.get(panel)?.offer?.sponsor_id == id),
+    undo_refusal: moves.undo_refusal(db, sponsor),
   }
 }
 

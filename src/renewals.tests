@@ -1,8 +1,11 @@
+import test_tabs { css }
 import server/scenarios { TestClient }
 import ./main { play }
+import ./moves { who_is_where }
+import ./offers { town }
 import ./people { invited }
 import ./setup { small_rink }
-import ./sponsors { add_waiting, enter, file_of }
+import ./sponsors { add_waiting, enter, file_of, id_of }
 import ./directory
 
 with scenarios
@@ -50,5 +53,20 @@ test "a sponsor who comes back is a newcomer, behind those who are waiting" {
     manager.send(Server.renewals.rejoin(ace))
     rows = manager.send(Server.directory.list()).rows
     expect rows.map(row => (row.name[..], row.first_year)) == [("Zed", none), ("Ace", none)]
+  })
+}
+
+test "a volunteer records a departure by mistake, and the manager undoes it" with test_tabs {
+  play(() => {
+    manager = town()
+    page = "/sponsors/{id_of(manager, "Cove")}"
+    tab = invited("val").0.open_tab(page)
+    tab.click("Record a departure")
+    expect tab.has_text(css("dialog"), "Panel 2 will open")
+    tab.click("They're leaving")
+    expect tab.texts(css(".season :is(.badge, button)")) == ["Left", "Add to the waiting list"]
+    expect who_is_where(manager) == "1 open, 2 open, 4 Ace, 6 Bolt"
+    manager.open_tab(page).click("Undo the departure")
+    expect who_is_where(manager) == "1 open, 2 Cove, 4 Ace, 6 Bolt"
   })
 }

@@ -1,5 +1,5 @@
 // The businesses in the book, and their details.
-import calls
+import calls { Edit }
 import unicode
 import server/backend { Tx, User }
 import ./access
@@ -29,6 +29,27 @@ pub data Standing { key id: Text, panel: Int?, has_left: Bool }
 
 pub fn standing(sponsor: Sponsor) -> Standing {
   Standing { id: sponsor.id, panel: sponsor.panel(), has_left: sponsor.left_in is not none }
+}
+
+export mutation update(
+  user: User,
+  edit db: State,
+  edit tx: Tx,
+  id: Text,
+  change: Edit<Details>,
+) -> Details {
+  sponsor = db.sponsor(id)
+  typed = change.over(details_of(user, db, sponsor))
+  name = unused_name(db, id, typed.name)
+  db.contacts.put(id, access.seal(typed.contact()))
+
+  // A name breaks ties in the line, so a new one goes in the history.
+  if name != sponsor.name {
+    db.sponsors.put(id, Sponsor { ..sponsor, name })
+    history.add(edit db, edit tx, :entry, "{sponsor.name} was renamed {name}.", sponsor_id: id)
+  }
+
+  Details { ..typed, name }
 }
 
 export mutation add_newcomer(_: User, edit db: State, edit tx: Tx, details: Details) -> Text {

@@ -1,8 +1,11 @@
+import test_tabs { css }
 import server/scenarios { TestClient }
 import ../share/rink { Year }
 import ./directory { SponsorFile }
 import ./account { signed_in }
 import ./main { play }
+import ./offers { offer, town }
+import ./people { invited }
 import ./setup { small_rink }
 import ./entries
 
@@ -42,5 +45,38 @@ test "nobody is added before the boards are laid out" {
   play(() => {
     expect signed_in("manager").send(Server.sponsors.add_newcomer(details("Zed"))) fails e
       and e.message == "The boards haven't been laid out yet."
+  })
+}
+
+test "two volunteers edit one sponsor's details, and neither undoes the other" with test_tabs {
+  play(() => {
+    manager = town()
+    page = "/sponsors/{id_of(manager, "Ace")}"
+    (val, vic) = (invited("val").0.open_tab(page), invited("vic").0.open_tab(page))
+    val.click("Edit details")
+    vic.click("Edit details")
+    val.type("Phone", "555-0100")
+    vic.type("Business", "Bolt")
+    val.click("Save")
+    scenarios.wait(10s)
+    vic.click("Save")  // This press is stopped, to show Val's change.
+    vic.click("Save")
+    expect vic.is_visible("Bolt is already in the book.")
+    vic.type("Business", "Ace Hardware")
+    vic.click("Save")
+    expect vic.texts(css("h1, .contact li")) == ["Ace Hardware", "555-0100"]
+  })
+}
+
+test "a sponsor's page says where they stand, and what they've been offered" with test_tabs {
+  play(() => {
+    manager = town()
+    offer(manager, 1)
+    tab = manager.open_tab("/sponsors/{id_of(manager, "Ace")}")
+    expect tab.texts(css(".whereabouts, .alert"))
+      == ["First year 1990 · Panel 4", "They have an offer of panel 1."]
+    tab.visit("/sponsors/{id_of(manager, "Zed")}")
+    expect tab.texts(css(".whereabouts, .alert, .season .badge"))
+      == ["Newcomer", "On the waiting list"]
   })
 }

@@ -10,6 +10,7 @@ import ./paste_screen
 import ./people_screen
 import ./reset_screens
 import ./sign_in { Welcome }
+import ./sponsor_screen
 import ./sponsors_screen
 import ./waiting_screen
 
