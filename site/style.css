@@ -31,6 +31,10 @@ h2 { font: 700 1.45rem/1.2 var(--font-heading); letter-spacing: 0 }
 
 .notes { color: var(--muted-foreground); white-space: pre-line; overflow-wrap: anywhere }
 
+.wish { display: flex; flex: 1; align-items: center; gap: .5rem }
+.wish > div { flex: 1; min-width: 0 }
+.wish small { display: block; color: var(--muted-foreground) }
+
 .chips { display: inline-flex; flex-wrap: wrap; gap: .25rem }
 .panel-chip {
   display: inline-block;

@@ -48,13 +48,16 @@ export query list(user: User, db: State) -> Directory {
   Directory { season, rows }
 }
 
+// `ahead` is how many would be asked before them, or none if they've passed on this opening.
+pub data Wish { key panel: Int, ahead: Int? }
+
 pub data SponsorFile {
   standing: Standing,
   details: Details,
   season: Year,
   status: Status,
   first_year: Year?,
-  wishes: List<Int>,
+  wishes: List<Wish>,
   offered: List<Int>,  // The panels that are on offer to them.
   undo_refusal: Text?,  // Why their departure can't be undone.
 }
@@ -67,10 +70,20 @@ export query one(user: User, db: State, id: Text) -> SponsorFile {
     season,
     status: status(sponsor, season),
     first_year: sponsor.first_year(),
-    wishes: sponsor.wishes,
+    wishes: sponsor.wishes.map(panel => Wish { panel, ahead: count_ahead(db, id, panel) }),
     offered: db.openings.all().keys().filter(panel => db.openings.get(panel)?.offer?.sponsor_id == id),
     undo_refusal: moves.undo_refusal(db, sponsor),
   }
+}
+
+// Whoever has the offer goes first, whatever their first year.
+fn count_ahead(db: State, id: Str, panel: Int) -> Int? {
+  opening = db.openings.get(panel)
+  passed = opening?.passed else []
+  line.line_for(db.sponsors.all().values(), panel)
+    .filter(other => not passed.has(other.id))
+    .sorted_by(other => opening?.offer?.sponsor_id != other.id)
+    .find_where(other => other.id == id)
 }
 
 fn status(sponsor: Sponsor, season: Year) -> Status {

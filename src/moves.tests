@@ -5,7 +5,7 @@ import ./main { play }
 import ./offers { offer, offer_and_pass, town, turn, whose_turn }
 import ./people { invited }
 import ./renewals { leave }
-import ./sponsors { file_of, id_of }
+import ./sponsors { file_of, id_of, wishes_of }
 import ./directory
 import ./boards
 
@@ -37,7 +37,7 @@ test "each move takes the new panel and opens the old one, down to a newcomer" {
     expect who_is_where(manager) == "1 Ace, 2 Cove, 4 Bolt, 6 open"
     offer_and_move(manager, 6)
     expect who_is_where(manager) == "1 Ace, 2 Cove, 4 Bolt, 6 Zed"
-    expect file_of(manager, "Bolt").wishes == [1] and file_of(manager, "Zed").first_year == 2027
+    expect wishes_of(manager, "Bolt") == [1] and file_of(manager, "Zed").first_year == 2027
   })
 }
 

@@ -4,7 +4,7 @@ import ./account { signed_in }
 import ./main { play }
 import ./moves { who_is_where }
 import ./setup { small_rink, usual_prices }
-import ./sponsors { file_of }
+import ./sponsors { file_of, wishes_of }
 import ./boards
 
 with scenarios
@@ -25,7 +25,9 @@ test "the sample fills a rink, with its wishes, contacts and newcomers" {
     shown = manager.send(Server.boards.all())
     expect shown.tiles.all(tile => tile.state is :to_renew) and shown.newcomers == 3
     gino = file_of(manager, "Gino's Pizza")
-    expect gino.standing.panel == 12 and gino.first_year == 1996 and gino.wishes == [6, 5]
+    expect gino.standing.panel == 12
+      and gino.first_year == 1996
+      and wishes_of(manager, "Gino's Pizza") == [6, 5]
     expect (gino.details.person, gino.details.phone) == ("Gino Marchetti", "555-0122")
     expect gino.details.email == "gino@ginos.example" and gino.details.notes.starts_with("Feeds")
   })
@@ -36,7 +38,7 @@ test "cells that were copied from a spreadsheet are read by their headings" {
     manager = small_rink()
     pasted = "business\t First Year\tPANEL\tWould rather have\nAce, Inc.\t1990\t2\t3, 1\n\t\t\t\n"
     expect manager.send(Server.sheet.paste(pasted)) == 1
-    expect who_is_where(manager) == "2 Ace, Inc." and file_of(manager, "Ace, Inc.").wishes == [3, 1]
+    expect who_is_where(manager) == "2 Ace, Inc." and wishes_of(manager, "Ace, Inc.") == [3, 1]
   })
 }
 

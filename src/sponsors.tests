@@ -31,6 +31,10 @@ pub fn file_of(person: TestClient, name: Str) -> SponsorFile {
   person.send(Server.directory.one(id_of(person, name)))
 }
 
+pub fn wishes_of(person: TestClient, name: Str) -> List<Int> {
+  file_of(person, name).wishes.map(wish => wish.panel)
+}
+
 test "a name is only in the book once, however it's typed" {
   play(() => {
     manager = small_rink()

@@ -1,10 +1,12 @@
 import tasks
+import test_tabs { css }
 import server/scenarios
 import ./main { play }
+import ./offers { offer, offer_and_pass, town }
 import ./people { invited }
 import ./renewals { leave }
 import ./setup { small_rink }
-import ./sponsors { enter, file_of }
+import ./sponsors { enter, id_of, wishes_of }
 
 with scenarios
 
@@ -12,10 +14,10 @@ test "wishes are added at the bottom, once each, and can be reordered and remove
   play(() => {
     (ace, (val, _)) = (enter(small_rink(), "Ace", 1990, 5), invited("val"))
     for panel in [3, 1, 3, 2] { val.send(Server.wishes.add(ace, panel)) }
-    expect file_of(val, "Ace").wishes == [3, 1, 2]
+    expect wishes_of(val, "Ace") == [3, 1, 2]
     val.send(Server.wishes.reorder(ace, 2, 3))
     val.send(Server.wishes.remove(ace, 3))
-    expect file_of(val, "Ace").wishes == [2, 1]
+    expect wishes_of(val, "Ace") == [2, 1]
     expect val.send(Server.wishes.reorder(ace, 1, 3)) fails e and e.message.contains("just changed")
   })
 }
@@ -38,7 +40,37 @@ test "two volunteers who add wishes at once both keep theirs" {
       ace = enter(small_rink(), "Ace", 1990, 5)
       volunteers = [invited("val").0, invited("vic").0]
       _ = tasks.map_index(2, i => volunteers[i].post_call(Server.wishes.add(ace, i + 1)))
-      expect file_of(volunteers[0], "Ace").wishes.sorted() == [1, 2]
+      expect wishes_of(volunteers[0], "Ace").sorted() == [1, 2]
     })
+  })
+}
+
+test "a volunteer picks wishes from the rink, drags one to the top and removes one" with test_tabs {
+  play(() => {
+    manager = town()
+    tab = invited("val").0.open_tab("/sponsors/{id_of(manager, "Bolt")}")
+    expect tab.is_disabled("Ask for panel 6") and tab.is_disabled("Ask for panel 1")
+    tab.click("Ask for panel 2")
+    expect tab.texts(css(".wish :is(a, small, .badge)")) == [
+      "Panel 1", "Prime, $900 · Open", "1 ahead of them",
+      "Panel 4", "Standard, $600 · Ace", "First in line",
+      "Panel 2", "Prime, $900 · Cove", "First in line",
+    ]
+    tab.focus(css(".wishes li:nth-child(3) button:not(.ghost)"))
+    for key in ["space", "up", "up", "space"] { tab.press(key) }
+    tab.click("Remove the wish for panel 4")
+    expect tab.texts(css(".wish a")) == ["Panel 2", "Panel 1"]
+    expect wishes_of(manager, "Bolt") == [2, 1]
+  })
+}
+
+test "a place in line leaves out those who have passed, and counts whoever has the offer" {
+  play(() => {
+    manager = town()
+    offer_and_pass(manager, 1)
+    offer(manager, 1)
+    manager.send(Server.wishes.add(id_of(manager, "Cove"), 1))
+    ahead = ["Ace", "Bolt", "Cove"].map(name => sponsors.file_of(manager, name).wishes[0].ahead)
+    expect ahead == [none, some(0), some(1)]
   })
 }

@@ -4,6 +4,7 @@ import editing { Draft }
 import widgets/dialog
 import ../../share/rink { season_label }
 import ../../src/account
+import ../../src/boards
 import ../../src/directory { SponsorFile }
 import ../../src/moves
 import ../../src/renewals
@@ -12,10 +13,12 @@ import ./contact_links { ContactLinks }
 import ./details_fields { DetailsFields }
 import ./layout { Shell }
 import ./renewal_views { RenewButton, StatusBadge }
+import ./wish_editor { WishEditor }
 
 view SponsorScreen(id: Text) at "/sponsors/{id}" in Shell {
   live me = await Server.account.me()
   live file = await Server.directory.one(id)
+  live rink = await Server.boards.all()
 
   <title>{@file.details.name}</title>
   <main class="flow">
@@ -35,6 +38,7 @@ view SponsorScreen(id: Text) at "/sponsors/{id}" in Shell {
       <SeasonCard file={@file} is_manager={@me.is_manager}/>
       <ContactCard id={id} details={@file.details}/>
     </div>
+    if @file.status is not :left { <WishEditor file={@file} tiles={@rink.tiles}/> }
   </main>
 }
 

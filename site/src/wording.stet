@@ -18,3 +18,11 @@ pub fn would_open(panels: [Int]) -> Text {
 
 expect would_open([4]) == "Panel 4 would open."
 expect would_open([]) == "No other panel would open."
+
+pub fn place_in_line(ahead: Int?) -> Text {
+  match ahead {
+    none => "Passed"
+    some(0) => "First in line"
+    some(count) => "{count} ahead of them"
+  }
+}

@@ -52,6 +52,10 @@
 .tile-check { width: .85rem; height: .85rem; color: var(--success); stroke-width: 3.5 }
 .tile .tile-check { position: absolute; top: 6px; right: 6px }
 
+.tile > :disabled { opacity: 1 }
+.tile > .wished { border-color: var(--primary); background: var(--primary); color: var(--primary-foreground) }
+.tile > .wished :is(.tile-number, .tile-check) { color: inherit }
+
 .is-blank > * { border-style: dashed; background: none; color: var(--muted-foreground) }
 .is-blank .tile-name { font-weight: 400 }
 :is(.is-open, .is-on_offer) > * { border-color: var(--goal-red); background: var(--goal-red); color: white }
