@@ -25,7 +25,14 @@ h2 { font: 700 1.45rem/1.2 var(--font-heading); letter-spacing: 0 }
 .halves.even > .card { align-content: start }
 .halves section { display: grid; gap: .75rem }
 
+.flow > .alert { max-width: none }
+
+/* Toasts keep clear of the Renew buttons on the right, and of a phone's bar of links. */
+.toasts { --toasts-inset: auto auto 4.25rem 1rem }
+
 .pasted { min-height: 12rem; max-height: 24rem; font-family: ui-monospace, monospace; font-size: .85rem }
+.inline-form { align-items: end }
+.inline-form > div { flex: 0 1 9rem }
 .side-by-side { align-items: start }
 .side-by-side > div { flex: 1 1 7rem }
 

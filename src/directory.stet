@@ -58,7 +58,8 @@ pub data SponsorFile {
   status: Status,
   first_year: Year?,
   wishes: List<Wish>,
-  offered: List<Int>,  // The panels that are on offer to them.
+  has_moved: Bool,
+  offered: List<Int>,   // The panels that are on offer to them.
   undo_refusal: Text?,  // Why their departure can't be undone.
 }
 
@@ -71,7 +72,10 @@ export query one(user: User, db: State, id: Text) -> SponsorFile {
     status: status(sponsor, season),
     first_year: sponsor.first_year(),
     wishes: sponsor.wishes.map(panel => Wish { panel, ahead: count_ahead(db, id, panel) }),
-    offered: db.openings.all().keys().filter(panel => db.openings.get(panel)?.offer?.sponsor_id == id),
+    has_moved: sponsor.has_moved,
+    offered: db.openings.all()
+      .keys()
+      .filter(panel => db.openings.get(panel)?.offer?.sponsor_id == id),
     undo_refusal: moves.undo_refusal(db, sponsor),
   }
 }

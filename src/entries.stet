@@ -1,21 +1,68 @@
-// The manager copies in the sponsors who were on the boards before this book was.
-import calls
+// The manager copies in the sponsors who were on the boards before this book was, and corrects
+// those entries.
+import calls { Edit, Seen }
 import server/backend { Staff, Tx }
 import ../share/rink { season_label, Year }
 import ./history
-import ./sponsor { Spot }
-import ./sponsors { Details }
+import ./openings
+import ./sponsor { Sponsor, Spot }
+import ./sponsors { Details, Standing }
 import ./state { State }
 
-export mutation add(
+pub data NewEntry { details: Details, first_year: Year }
+
+export mutation add(_: Staff, edit db: State, edit tx: Tx, panel: Int, entry: NewEntry) -> Text {
+  enter(edit db, edit tx, Spot { panel, first_year: entry.first_year }, entry.details)
+}
+
+// For a blank panel that nobody has.
+export mutation open_panel(_: Staff, edit db: State, edit tx: Tx, panel: Int) {
+  if db.openings.has(panel) { return }
+  check_blank(db, panel)
+  openings.open(edit db, panel, tx.now)
+  history.add(edit db, edit tx, :rink, "Panel {panel} was opened to offers.", panels: [panel])
+}
+
+export mutation correct_first_year(
   _: Staff,
   edit db: State,
   edit tx: Tx,
-  panel: Int,
-  first_year: Year,
-  details: Details,
-) -> Text {
-  enter(edit db, edit tx, Spot { panel, first_year }, details)
+  id: Text,
+  change: Edit<Year>,
+) -> Year {
+  sponsor = db.sponsor(id)
+  :placed(spot) = sponsor.place else fail calls.invalid("A newcomer has no first year yet.")
+  first_year = change.over(spot.first_year)
+  check_first_year(db, first_year)
+  if first_year != spot.first_year {
+    db.sponsors.put(id, Sponsor { ..sponsor, place: :placed(Spot { ..spot, first_year }) })
+    text = "The first year of {sponsor.name} was corrected from {spot.first_year} to {first_year}."
+    history.add(edit db, edit tx, :entry, text, sponsor_id: id)
+  }
+
+  first_year
+}
+
+// Deletes an entry that was a mistake. Its panel is blank again, as it was before the entry.
+export mutation strike_out(_: Staff, edit db: State, edit tx: Tx, seen: Seen<Standing>) {
+  id = seen.value.id
+  sponsor = db.sponsor(id)
+  if sponsor.has_moved {
+    fail calls.invalid("{sponsor.name} has taken up an offer, so record a departure instead.")
+  }
+
+  seen.check_unchanged(sponsors.standing(sponsor))
+  panels: List<Int> = if sponsor.panel() is some(panel) { [panel] } else { [] }
+  history.add(
+    edit db,
+    edit tx,
+    :entry,
+    "{sponsor.name} was struck out as a mistake.",
+    panels: panels,
+  )
+  db.sponsors.remove(id)
+  db.contacts.remove(id)
+  openings.end_unwanted_offers(edit db, edit tx, id)
 }
 
 pub fn enter(
@@ -45,7 +92,7 @@ fn check_first_year(db: State, first_year: Year) {
 }
 
 // A blank panel is one that the book knows nothing about yet.
-pub fn check_blank(db: State, panel: Int) {
+fn check_blank(db: State, panel: Int) {
   _ = db.panel(panel)
   if db.holder(panel) is some(holder) {
     fail calls.invalid("{holder.name} already has panel {panel}.")

@@ -1,8 +1,11 @@
 import tasks
+import test_tabs
 import server/scenarios
 import ./main { play }
+import ./moves { offer_and_move, who_is_where }
+import ./offers { offer, town, whose_turn }
 import ./people { invited }
-import ./sponsors { details }
+import ./sponsors { details, file_of, id_of }
 import ./setup { small_rink }
 
 with scenarios
@@ -10,14 +13,13 @@ with scenarios
 test "a sponsor is only entered on a panel that exists and is free, with a first year that has come" {
   play(() => {
     manager = small_rink()
-    _ = manager.send(Server.entries.add(1, 1990, details("Ace")))
-    expect manager.send(Server.entries.add(1, 1980, details("Bolt"))) fails e
+    _ = sponsors.enter(manager, "Ace", 1990, 1)
+    expect sponsors.enter(manager, "Bolt", 1980, 1) fails e
       and e.message == "Ace already has panel 1."
-    expect manager.send(Server.entries.add(9, 1980, details("Bolt"))) fails e
-      and e.message == "There's no panel 9."
-    expect manager.send(Server.entries.add(2, 2028, details("Bolt"))) fails e
+    expect sponsors.enter(manager, "Bolt", 1980, 9) fails e and e.message == "There's no panel 9."
+    expect sponsors.enter(manager, "Bolt", 2028, 2) fails e
       and e.message == "A first year can't be after the 2027–28 season."
-    _ = manager.send(Server.entries.add(2, 2027, details("Bolt")))
+    _ = sponsors.enter(manager, "Bolt", 2027, 2)
   })
 }
 
@@ -25,11 +27,69 @@ test "of two managers who enter a sponsor on one panel at once, one succeeds" {
   play(() => {
     simulate(only: [], () => {
       managers = [small_rink(), invited("max", :manager).0]
-      replies = tasks.map_index(
-        2,
-        i => managers[i].post_call(Server.entries.add(1, 1990, details("Shop {i}"))),
-      )
+      replies = tasks.map_index(2, i => managers[i].post_call(Server.entries.add(1, NewEntry {
+        details: details("Shop {i}"),
+        first_year: 1990,
+      })))
+
       expect replies.count(reply => reply.status() == 200) == 1
     })
+  })
+}
+
+test "the manager enters one blank panel's sponsor, and opens another" with test_tabs {
+  play(() => {
+    manager = small_rink()
+    expect invited("val").0
+      .open_tab("/panels/2")
+      .is_visible("The rink manager hasn't entered who has this panel.")
+    tab = manager.open_tab("/panels/2")
+    tab.type("Business", "Ace")
+    tab.type("First year as a sponsor", "90")
+    tab.click("Enter the sponsor")
+    expect tab.is_visible("Enter a year, such as 1998.")
+    tab.type("First year as a sponsor", "1990")
+    tab.click("Enter the sponsor")
+    expect tab.is_visible("Sponsor since 1990.")
+    tab.visit("/panels/3")
+    tab.click("Nobody: open it")
+    tab.click("Open it")
+    expect who_is_where(manager) == "2 Ace, 3 open"
+    expect manager.send(Server.entries.open_panel(2)) fails e
+      and e.message == "Ace already has panel 2."
+  })
+}
+
+test "a corrected first year changes the line, and only the manager can correct one"
+    with test_tabs {
+  play(() => {
+    (manager, (val, _)) = (town(), invited("val"))
+    bolt = id_of(manager, "Bolt")
+    expect not val.open_tab("/sponsors/{bolt}").is_visible("Correct this entry")
+    expect val.send(Server.entries.correct_first_year(bolt, Edit.of(2000, 1985))) fails e
+      and e.kind is :forbidden
+    tab = manager.open_tab("/sponsors/{bolt}")
+    tab.click("Correct this entry")
+    tab.type("First year", "1985")
+    tab.click("Correct the year")
+    expect whose_turn(val, 1) == "Bolt to_offer"
+  })
+}
+
+test "striking out a mistake blanks its panel and ends its offer, but not after a move"
+    with test_tabs {
+  play(() => {
+    manager = town()
+    offer(manager, 1)
+    tab = manager.open_tab("/sponsors/{id_of(manager, "Ace")}")
+    tab.click("Correct this entry")
+    tab.click("Strike out this entry")
+    tab.click("Strike them out")
+    expect tab.address() == "/sponsors" and who_is_where(manager) == "1 open, 2 Cove, 6 Bolt"
+
+    offer_and_move(manager, 1)
+    expect manager.send(
+      Server.entries.strike_out(Seen.of(file_of(manager, "Bolt").standing))
+    ) fails e and e.message == "Bolt has taken up an offer, so record a departure instead."
   })
 }

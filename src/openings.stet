@@ -10,13 +10,13 @@ pub fn open(edit db: State, panel: Int, now: Moment) {
 // Call this after changing what a sponsor wants, so that no panel waits on someone who has moved
 // on.
 pub fn end_unwanted_offers(edit db: State, edit tx: Tx, sponsor_id: Str) {
-  sponsor = db.sponsor(sponsor_id)
+  sponsor = db.sponsors.get(sponsor_id)  // It's none if they've been struck out.
   for panel in db.openings.all().keys() {
     opening = db.openings.get(panel) else continue
-    if opening.offer?.sponsor_id != sponsor_id or sponsor.wants(panel) { continue }
+    if opening.offer?.sponsor_id != sponsor_id or sponsor?.wants(panel) == true { continue }
 
     db.openings.put(panel, Opening { ..opening, offer: none })
-    text = "The offer of panel {panel} ended, since {sponsor.name} no longer wants it."
-    history.add(edit db, edit tx, :offer, text, sponsor_id: sponsor.id, panels: [panel])
+    text = "The offer of panel {panel} to {sponsor?.name else "a mistaken entry"} ended."
+    history.add(edit db, edit tx, :offer, text, sponsor_id: sponsor?.id, panels: [panel])
   }
 }

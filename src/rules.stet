@@ -43,6 +43,19 @@ pub State is saved_state.Stored {
       tx.keeps_rule("only the manager puts a sponsor on a panel", is_nobody_placed or is_manager)
     proved require kept_placing
 
+    // A volunteer can end a sponsor's standing, by putting a leaver on the waiting list.
+    is_same_seniority = sponsors.all_changes(before.sponsors, (_, was, now) => {
+      sponsor = now else return false
+      sponsor.first_year() == was?.first_year()
+        or (sponsor.is_newcomer() and was?.left_in is not none)
+    })
+
+    kept_seniority = tx.keeps_rule(
+      "only the manager changes a first year or deletes a sponsor",
+      is_same_seniority or is_manager,
+    )
+    proved require kept_seniority
+
     is_deserved = sponsors.all_changes(before.sponsors, (id, was, now) => {
       panel = now?.panel() else return true
       if was?.panel() == panel { return true }

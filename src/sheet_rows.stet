@@ -38,7 +38,13 @@ fn read_all(text: Str) -> List<Row> {
 }
 
 fn read_row(reader: csv.Reader) -> Row {
-  row = Row { number: reader.row_number, details: read_details(reader), spot: read_spot(reader), wishes: read_wishes(reader) }
+  row = Row {
+    number: reader.row_number,
+    details: read_details(reader),
+    spot: read_spot(reader),
+    wishes: read_wishes(reader),
+  }
+
   if row.spot is some(spot) and row.wishes.has(spot.panel) {
     fail calls.invalid("{row.details.name} already has panel {spot.panel}.")
   }
@@ -53,7 +59,8 @@ fn read_details(reader: csv.Reader) -> Details {
     person: contact_line(reader, "contact"),
     phone: contact_line(reader, "phone"),
     email: contact_line(reader, "email"),
-    notes: ContactNotes.of(cell(reader, "notes")) else fail calls.invalid("The notes are too long."),
+    notes: ContactNotes.of(cell(reader, "notes"))
+      else fail calls.invalid("The notes are too long."),
   }
 }
 
@@ -82,7 +89,8 @@ fn cell(reader: csv.Reader, heading: Str) -> Text {
 }
 
 fn panel_number(text: Str) -> PanelNumber {
-  PanelNumber.of(text.to_int() else 0) else fail calls.invalid("“{text.first_bytes(20)}” isn't a panel number.")
+  PanelNumber.of(text.to_int() else 0)
+    else fail calls.invalid("“{text.first_bytes(20)}” isn't a panel number.")
 }
 
 fn contact_line(reader: csv.Reader, heading: Str) -> ContactLine {

@@ -15,7 +15,7 @@ pub fn details(name: BusinessName) -> Details { Details { name } }
 
 // Enters a sponsor from the old book, and returns their id.
 pub fn enter(manager: TestClient, name: BusinessName, first_year: Year, panel: Int) -> Text {
-  manager.send(Server.entries.add(panel, first_year, details(name)))
+  manager.send(Server.entries.add(panel, entries.NewEntry { details: details(name), first_year }))
 }
 
 pub fn add_waiting(person: TestClient, name: BusinessName) -> Text {

@@ -130,3 +130,10 @@ test "an open panel only goes to whoever has its offer, or left it" {
   expect broken_rule(:manager, before: offered, book => move_to_three(edit book, "Bolt", 2)) == rule
   expect broken_rule(:manager, book => move_to_three(edit book, "Ace", 1)) == rule
 }
+
+test "only the manager changes a first year or deletes a sponsor" {
+  rule = "only the manager changes a first year or deletes a sponsor"
+  expect broken_rule(:volunteer, book => put(edit book, placed("Bolt", 1950, 2))) == rule
+  expect broken_rule(:volunteer, book => book.sponsors.remove("Bolt")) == rule
+  expect broken_rule(:manager, book => put(edit book, placed("Bolt", 1950, 2))) is none
+}

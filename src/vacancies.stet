@@ -8,8 +8,16 @@ import ./preview
 import ./sponsor { Sponsor }
 import ./state { Offer, Opening, State }
 
-// `next` is none if nobody is left in line. `would_open` has the vacancies that would follow, in order.
-pub data Vacancy { key panel: Int, grade: Grade, price: Int, since: Moment, next: NextUp?, would_open: List<Int> }
+// `next` is none if nobody is left in line. `would_open` has the vacancies that would follow, in
+// order.
+pub data Vacancy {
+  key panel: Int,
+  grade: Grade,
+  price: Int,
+  since: Moment,
+  next: NextUp?,
+  would_open: List<Int>,
+}
 
 // `extra_cost` is how much more the panel costs than the one that they have.
 pub data NextUp {

@@ -18,7 +18,9 @@ view BoardsScreen() at "/" in Shell {
       <header>
         <hgroup><h1>"The boards"</h1><p>"{season_label(season)} season"</p></hgroup>
       </header>
-      if @me.is_manager { <BlankPanels count={@boards.tiles.count(tile => tile.state is :blank)}/> }
+      if @me.is_manager {
+        <BlankPanels count={@boards.tiles.count(tile => tile.state is :blank)}/>
+      }
       <Totals boards={@boards}/>
       <Rink tiles={@boards.tiles} arrows={next_moves(@boards)}>
         view panel(tile) { <TileLink tile={tile}/> }
@@ -27,14 +29,22 @@ view BoardsScreen() at "/" in Shell {
       <section>
         <h2>"Open panels"</h2>
         if @boards.vacancies.is_empty() {
-          <p class="empty">"No panel is open. Choose any panel to see who would move if its sponsor left."</p>
+          <p class="empty">
+            "No panel is open. Choose any panel to see who would move if its sponsor left."
+          </p>
         }
         <div class="vacancies">
           for vacancy in @boards.vacancies {
             <VacancyCard vacancy={vacancy} is_manager={@me.is_manager}>
               <footer class="row">
                 <span class="muted">{wording.would_open(vacancy.would_open)}</span>
-                <a class="end" href="/panels/{vacancy.panel}" aria-label="See the line for panel {vacancy.panel}">"See the line"</a>
+                <a
+                  class="end"
+                  href="/panels/{vacancy.panel}"
+                  aria-label="See the line for panel {vacancy.panel}"
+                >
+                  "See the line"
+                </a>
               </footer>
             </VacancyCard>
           }
@@ -63,7 +73,9 @@ fn next_moves(boards: Boards) -> List<Arrow> {
 view BlankPanels(count: Int) {
   if count > 0 {
     <div class="alert row">
-      <p>"The book doesn't know who has {count.with_noun("panel", "panels")}. Choose one to fill it in, or paste in the old book."</p>
+      <p>
+        "The book doesn't know who has {count.with_noun("panel", "panels")}. Choose one to fill it in, or paste in the old book."
+      </p>
       <a class="button end" href="/sponsors/paste">"Paste from a spreadsheet"</a>
     </div>
   }

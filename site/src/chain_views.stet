@@ -35,7 +35,9 @@ view ChainStep(step: Step) {
       </small>
     </div>
     <span class="hop" aria-hidden="true">
-      <b>if step.from is some(from) { "{from}" } else { "New" }</b>
+      <b>
+        if step.from is some(from) { "{from}" } else { "New" }
+      </b>
       <Icon name={icons.move_right}/>
       <b>"{step.to}"</b>
     </span>

@@ -38,8 +38,12 @@ pub view Shell(children: view()) in Layout {
       <a class="brand" href="/"><Icon name={icons.arrow_big_up_dash}/>"A Better Spot"</a>
       <nav>
         <a href="/" aria-current={current("")}><Icon name={icons.layout_panel_top}/>"Boards"</a>
-        <a href="/sponsors" aria-current={current("sponsors")}><Icon name={icons.store}/>"Sponsors"</a>
-        <a href="/waiting" aria-current={current("waiting")}><Icon name={icons.list_ordered}/>"Waiting"</a>
+        <a href="/sponsors" aria-current={current("sponsors")}>
+          <Icon name={icons.store}/>"Sponsors"
+        </a>
+        <a href="/waiting" aria-current={current("waiting")}>
+          <Icon name={icons.list_ordered}/>"Waiting"
+        </a>
         if @me.is_manager {
           <a href="/people" aria-current={current("people")}><Icon name={icons.users}/>"People"</a>
         }

@@ -4,6 +4,7 @@ import ../../src/account
 import ../../src/boards
 import ../../src/offers
 import ../../src/panels { Holder, InLine, PanelFile }
+import ./blank_panel { BlankPanel }
 import ./chain_views { Chain }
 import ./layout { Shell }
 import ./rink_drawing { Rink, TileLink }
@@ -30,19 +31,29 @@ view PanelScreen(number: Int) at "/panels/{number}" in Shell {
     <div class="halves">
       if @file.vacancy is some(vacancy) {
         // A move leads on to the panel that it has opened.
-        <VacancyCard vacancy={vacancy} is_manager={@me.is_manager} on.move={if value is some(freed) { router.push("/panels/{freed}") }}/>
+        <VacancyCard
+          vacancy={vacancy}
+          is_manager={@me.is_manager}
+          on.move={if value is some(freed) { router.push("/panels/{freed}") }}
+        />
       } else if @file.holder is some(holder) {
         <HolderCard holder={holder} is_renewed={@shown.state is :renewed}/>
+      } else if @me.is_manager {
+        <BlankPanel number={number}/>
       } else {
         <p class="empty">"The rink manager hasn't entered who has this panel."</p>
       }
       <Rink tiles={@rink.tiles} arrows={chain_views.arrows(@file.preview)}>
-        view panel(tile) { <TileLink tile={tile} aria-current={if tile.number == number { "page" }}/> }
+        view panel(tile) {
+          <TileLink tile={tile} aria-current={if tile.number == number { "page" }}/>
+        }
       </Rink>
       <Line file={@file}/>
       <section>
         <hgroup>
-          <h2>if @file.vacancy is none { "If it opened" } else { "What would follow" }</h2>
+          <h2>
+            if @file.vacancy is none { "If it opened" } else { "What would follow" }
+          </h2>
           <p>"A preview of this panel alone, in which everyone who is asked says yes."</p>
         </hgroup>
         <Chain preview={@file.preview}/>
@@ -54,7 +65,11 @@ view PanelScreen(number: Int) at "/panels/{number}" in Shell {
 view HolderCard(holder: Holder, is_renewed: Bool) {
   <div class="card caller">
     <p>
-      if is_renewed { <span class="badge success">"Renewed"</span> } else { <span class="badge warning">"To renew"</span> }
+      if is_renewed {
+        <span class="badge success">"Renewed"</span>
+      } else {
+        <span class="badge warning">"To renew"</span>
+      }
     </p>
     <h3>{holder.name}</h3>
     if holder.first_year is some(year) { <p class="reason">"Sponsor since {year}."</p> }
@@ -80,9 +95,17 @@ view Line(file: PanelFile) {
           </div>
           if hopeful.has_passed {
             <span class="badge">"Passed"</span>
-            <button class="small ghost" aria-label="Put {hopeful.name} back in line" on.click={await Server.offers.undo_pass(file.tile.number, hopeful.id)}>"Put back"</button>
+            <button
+              class="small ghost"
+              aria-label="Put {hopeful.name} back in line"
+              on.click={await Server.offers.undo_pass(file.tile.number, hopeful.id)}
+            >
+              "Put back"
+            </button>
           } else if turn is some(current) and current.sponsor_id == hopeful.id {
-            <span class="badge primary">if current.stage is :to_offer { "Next" } else { "Has the offer" }</span>
+            <span class="badge primary">
+              if current.stage is :to_offer { "Next" } else { "Has the offer" }
+            </span>
           }
         </li>
       }

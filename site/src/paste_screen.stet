@@ -18,7 +18,9 @@ view PasteScreen() at "/sponsors/paste" in Shell {
   <main class="flow narrow">
     <h1>"Paste from a spreadsheet"</h1>
     if @me.is_manager {
-      <p>"Copy your cells, with their headings, and paste them here. Only Panel, Business and First year are needed. A row with no panel joins the waiting list."</p>
+      <p>
+        "Copy your cells, with their headings, and paste them here. Only Panel, Business and First year are needed. A row with no panel joins the waiting list."
+      </p>
       <pre>{example}</pre>
       <form
         on.submit={

@@ -16,7 +16,16 @@ pub view StatusBadge(status: Status) {
 // It goes once they've renewed, so that a double click can't undo the renewal.
 pub view RenewButton(id: Text, name: Text, status: Status, season: Year, ...button) {
   if status is :to_renew {
-    <button aria-label="Renew {name}" on.click={await Server.renewals.set_renewed(id, true, season); offer_undo(id, name, season)} ...>"Renew"</button>
+    <button
+      aria-label="Renew {name}"
+      on.click={
+        await Server.renewals.set_renewed(id, true, season)
+        offer_undo(id, name, season)
+      }
+      ...
+    >
+      "Renew"
+    </button>
   }
 }
 

@@ -10,6 +10,7 @@ import ../../src/moves
 import ../../src/renewals
 import ../../src/sponsors { Details }
 import ./contact_links { ContactLinks }
+import ./corrections { Corrections }
 import ./details_fields { DetailsFields }
 import ./layout { Shell }
 import ./renewal_views { RenewButton, StatusBadge }
@@ -27,18 +28,23 @@ view SponsorScreen(id: Text) at "/sponsors/{id}" in Shell {
         <h1>{@file.details.name}</h1>
         <p class="whereabouts">
           if @file.first_year is some(year) { "First year {year}" } else { "Newcomer" }
-          if @file.standing.panel is some(panel) { " · " <a href="/panels/{panel}">"Panel {panel}"</a> }
+          if @file.standing.panel is some(panel) {
+            " · " <a href="/panels/{panel}">"Panel {panel}"</a>
+          }
         </p>
       </hgroup>
     </header>
     for panel in @file.offered key panel {
-      <p class="alert warning"><span>"They have an offer of " <a href="/panels/{panel}">"panel {panel}"</a> "."</span></p>
+      <p class="alert warning">
+        <span>"They have an offer of " <a href="/panels/{panel}">"panel {panel}"</a> "."</span>
+      </p>
     }
     <div class="halves even">
       <SeasonCard file={@file} is_manager={@me.is_manager}/>
       <ContactCard id={id} details={@file.details}/>
     </div>
     if @file.status is not :left { <WishEditor file={@file} tiles={@rink.tiles}/> }
+    if @me.is_manager { <Corrections file={@file}/> }
   </main>
 }
 
@@ -52,26 +58,37 @@ view SeasonCard(file: SponsorFile, is_manager: Bool) {
       none => Text("They'll lose their place on the waiting list.")
     }
 
-    if await dialog.confirm("Is {@name} leaving?", detail: detail, accept: "They're leaving", is_destructive: true) {
+    if await dialog.confirm(
+      "Is {@name} leaving?",
+      detail: detail,
+      accept: "They're leaving",
+      is_destructive: true,
+    ) {
       await Server.renewals.record_departure(@decision.seen)
     }
   }
 
   <div class="card stack season">
-    <div class="row"><h2>"{season_label(file.season)} season"</h2><StatusBadge status={file.status}/></div>
+    <div class="row">
+      <h2>"{season_label(file.season)} season"</h2><StatusBadge status={file.status}/>
+    </div>
     <p class="muted">{explanation(file)}</p>
     <div class="row">
       <RenewButton id={@id} name={@name} status={file.status} season={file.season} class="primary"/>
       if file.status is :left {
         <button on.click={await Server.renewals.rejoin(@id)}>"Add to the waiting list"</button>
         if is_manager and file.undo_refusal is none {
-          <button on.click={await Server.moves.undo_departure(@decision.seen)}>"Undo the departure"</button>
+          <button on.click={await Server.moves.undo_departure(@decision.seen)}>
+            "Undo the departure"
+          </button>
         }
       } else {
         <button on.click={await record_departure()}>"Record a departure"</button>
       }
       if file.status is :renewed {
-        <button class="ghost" on.click={await Server.renewals.set_renewed(@id, false, file.season)}>"Undo the renewal"</button>
+        <button class="ghost" on.click={await Server.renewals.set_renewed(@id, false, file.season)}>
+          "Undo the renewal"
+        </button>
       }
     </div>
   </div>
@@ -95,7 +112,9 @@ view ContactCard(id: Text, details: Details) {
   <div class="card stack">
     <div class="row">
       <h2>"Contact"</h2>
-      if not @is_editing { <button class="end small" on.click={@is_editing = true}>"Edit details"</button> }
+      if not @is_editing {
+        <button class="end small" on.click={@is_editing = true}>"Edit details"</button>
+      }
     </div>
     if @is_editing {
       <DetailsEditor id={id} details={details} on.close={@is_editing = false}/>

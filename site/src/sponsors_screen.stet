@@ -11,27 +11,34 @@ const statuses: List<FilterOption> = [
   FilterOption { value: "left", label: "Left" },
 ]
 
-view SponsorsScreen(edit search: Text = "", edit filter: Text = "", edit sort: Text = "") at "/sponsors" in Shell {
+view SponsorsScreen(
+  edit search: Text = "",
+  edit filter: Text = "",
+  edit sort: Text = "",
+  edit page: Int = 1,
+  edit page_size: Int = 100,
+) at "/sponsors" in Shell {
   live book = await Server.directory.list()
 
   // Those who have left go at the bottom.
-  live rows = @book.rows.filter(row => row.status is not :waiting).sorted_by(row => row.status is :left)
+  live rows =
+    @book.rows.filter(row => row.status is not :waiting).sorted_by(row => row.status is :left)
   live columns = [
     data_table.column("name", "Business"),
     data_table.column("first_year", "First year"),
     data_table.column("panel", "Panel"),
-    data_table.column("wishes", "Would rather have", has_data: false),
-    data_table.column("person", "Contact", also_shows: ["phone"]),
+    data_table.column("wishes", "Would rather have", cell_class: "wide-only", has_data: false),
+    data_table.column("person", "Contact"),
+    data_table.column("phone", "Phone", sortable: false),
     data_table.column("status", "Renewal", options: statuses, cell_class: "card-top"),
-    data_table.actions_column("Record a renewal", width: 120),
+    data_table.actions_column("Record a renewal", width: 88),
   ]
   live table = data_table.table(
     @rows,
     row => row.id,
     @columns,
-    Query { search: @search, filter: @filter, sort: @sort },
-    is_paged: false,
-    on.query: (@search, @filter, @sort) = (value.search, value.filter, value.sort),
+    Query { search: @search, filter: @filter, sort: @sort, page: @page, page_size: @page_size },
+    on.query: (@search, @filter, @sort, @page, @page_size) = value.parts(),
   )
 
   <title>"Sponsors"</title>
@@ -53,10 +60,19 @@ view Cell(row: Row, field: Str, season: Year) {
     "name" => <a href="/sponsors/{row.id}">{row.name}</a>
     "first_year" => if row.first_year is some(year) { "{year}" }
     "panel" => if row.panel is some(panel) { <PanelChip number={panel}/> }
-    "wishes" => <span class="chips">for wish in row.wishes key wish { <PanelChip number={wish}/> }</span>
-    "person" => <span>{row.person} " " <a class="muted" href="tel:{row.phone}">{row.phone}</a></span>
+    "wishes" => <span class="chips">
+      for wish in row.wishes key wish { <PanelChip number={wish}/> }
+    </span>
+    "person" => "{row.person}"
+    "phone" => if not row.phone.is_blank() { <a href="tel:{row.phone}">{row.phone}</a> }
     "status" => <StatusBadge status={row.status}/>
-    else => <RenewButton id={row.id} name={row.name} status={row.status} season={season} class="small"/>
+    else => <RenewButton
+      id={row.id}
+      name={row.name}
+      status={row.status}
+      season={season}
+      class="small"
+    />
   }
 }
 

@@ -24,7 +24,9 @@ pub view VacancyCard(vacancy: Vacancy, is_manager: Bool, on.move: Int?, children
       <Caller next={next}/>
       <Answers next={next} is_manager={is_manager} on.move={on.move(value)}/>
     } else {
-      <p class="muted">"Nobody is left in line. It stays open until a sponsor asks for it, or a newcomer joins the waiting list."</p>
+      <p class="muted">
+        "Nobody is left in line. It stays open until a sponsor asks for it, or a newcomer joins the waiting list."
+      </p>
     }
     children()
   </div>
@@ -63,8 +65,17 @@ view Answers(next: NextUp, is_manager: Bool, on.move: Int?) {
 
   fn record_move() {
     (mover, to, from) = (copy @name, @panel, next.turn.from)
-    detail = if from is some(freed) { "Panel {freed} opens at the same time." } else { "They come off the waiting list." }
-    if await dialog.confirm("Move {mover} to panel {to}?", detail: "{detail} A move can't be undone.", accept: "Move them") {
+    detail = if from is some(freed) {
+      "Panel {freed} opens at the same time."
+    } else {
+      "They come off the waiting list."
+    }
+
+    if await dialog.confirm(
+      "Move {mover} to panel {to}?",
+      detail: "{detail} A move can't be undone.",
+      accept: "Move them",
+    ) {
       await Server.moves.record(@decision.seen)
       toasts.show("{mover} is now on panel {to}.", kind: :success)
       await on.move(from)
@@ -73,7 +84,11 @@ view Answers(next: NextUp, is_manager: Bool, on.move: Int?) {
 
   <div class="row answers">
     if next.turn.stage is :to_offer {
-      <button class="primary" aria-label="Offer panel {@panel} to {@name}" on.click={await Server.offers.make(@decision.seen)}>
+      <button
+        class="primary"
+        aria-label="Offer panel {@panel} to {@name}"
+        on.click={await Server.offers.make(@decision.seen)}
+      >
         <Icon name={icons.phone_outgoing}/>"Offer panel {@panel}"
       </button>
     } else {
@@ -81,13 +96,20 @@ view Answers(next: NextUp, is_manager: Bool, on.move: Int?) {
         <button class="primary" on.click={await record_move()}>"Record the move"</button>
       }
       if next.turn.stage is :offered {
-        <button class.primary={not is_manager} on.click={await Server.offers.record_yes(@decision.seen)}>"They said yes"</button>
+        <button
+          class.primary={not is_manager}
+          on.click={await Server.offers.record_yes(@decision.seen)}
+        >
+          "They said yes"
+        </button>
       } else if not is_manager {
         <span class="muted">"The manager will record the move."</span>
       }
       <button on.click={await Server.offers.record_pass(@decision.seen)}>"They passed"</button>
       if is_manager {
-        <button class="ghost" on.click={await Server.moves.withdraw_offer(@decision.seen)}>"Withdraw"</button>
+        <button class="ghost" on.click={await Server.moves.withdraw_offer(@decision.seen)}>
+          "Withdraw"
+        </button>
       }
     }
   </div>

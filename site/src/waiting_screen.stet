@@ -17,13 +17,17 @@ view WaitingScreen() at "/waiting" in Shell {
     <header>
       <hgroup>
         <h1>"Waiting list"</h1>
-        <p>"Newcomers are called in this order, once every sponsor who wants a panel has passed."</p>
+        <p>
+          "Newcomers are called in this order, once every sponsor who wants a panel has passed."
+        </p>
       </hgroup>
     </header>
     <div class="halves">
       <section>
         if @newcomers.is_empty() { <p class="empty">"Nobody is waiting for a panel."</p> }
-        <ol class="list line">for row in @newcomers { <Newcomer row={row}/> }</ol>
+        <ol class="list line">
+          for row in @newcomers { <Newcomer row={row}/> }
+        </ol>
       </section>
       <form
         class="card"
@@ -48,6 +52,8 @@ view Newcomer(row: Row) {
       <a href="/sponsors/{row.id}">{row.name}</a>
       <small><ContactLinks person={row.person} phone={row.phone} email=""/></small>
     </div>
-    if row.waiting_since is some(since) { <time class="muted">"Asked {locale.moment_date(since)}"</time> }
+    if row.waiting_since is some(since) {
+      <time class="muted">"Asked {locale.moment_date(since)}"</time>
+    }
   </li>
 }

@@ -1,6 +1,7 @@
-// The panels that a sponsor would rather have: a list to put in order, and a rink to pick them from.
-import extra/sortable { Sortable }
+// The panels that a sponsor would rather have: a list to put in order, and a rink to pick them
+// from.
 import icons { Icon }
+import extra/sortable { Sortable }
 import ../../share/wish_order
 import ../../src/boards { Tile }
 import ../../src/directory { SponsorFile, Wish }
@@ -10,7 +11,12 @@ import ./wording { dollars, place_in_line }
 
 pub view WishEditor(file: SponsorFile, tiles: List<Tile>) {
   live id = file.standing.id
-  live listed = as_dragged(file.wishes, Server.wishes.reorder.pending.filter(call => call.args.id == @id).map(call => (call.args.panel, call.args.before)))
+  live listed = as_dragged(
+    file.wishes,
+    Server.wishes.reorder.pending
+      .filter(call => call.args.id == @id)
+      .map(call => (call.args.panel, call.args.before)),
+  )
 
   <section>
     <hgroup>
@@ -48,7 +54,10 @@ pub view WishEditor(file: SponsorFile, tiles: List<Tile>) {
 // Shows the drags that are still being saved, so that a row doesn't jump back meanwhile.
 fn as_dragged(saved: [Wish], drags: [(Int, Int?)]) -> List<Wish> {
   var order = saved.map(wish => wish.panel)
-  for drag in drags { order = wish_order.reordered(order, drag.0, drag.1) else order }
+  for drag in drags {
+    order = wish_order.reordered(order, drag.0, drag.1) else order
+  }
+
   saved.sorted_by(wish => order.find(wish.panel) else 0)
 }
 
@@ -58,10 +67,16 @@ view WishRow(id: Text, wish: Wish, tiles: List<Tile>) {
   <div class="wish">
     <div>
       <a href="/panels/{wish.panel}">"Panel {wish.panel}"</a>
-      <small>"{tile.grade.label}, {dollars(tile.price)} · {tile.sponsor else tile.state.label}"</small>
+      <small>
+        "{tile.grade.label}, {dollars(tile.price)} · {tile.sponsor else tile.state.label}"
+      </small>
     </div>
     <span class="badge" class.primary={wish.ahead == 0}>{place_in_line(wish.ahead)}</span>
-    <button class="icon ghost" aria-label="Remove the wish for panel {wish.panel}" on.click={await Server.wishes.remove(id, wish.panel)}>
+    <button
+      class="icon ghost"
+      aria-label="Remove the wish for panel {wish.panel}"
+      on.click={await Server.wishes.remove(id, wish.panel)}
+    >
       <Icon name={icons.x}/>
     </button>
   </div>

@@ -34,9 +34,9 @@
 .chain li { position: relative; display: flex; align-items: center; gap: .75rem; margin: 0; padding-block: .6rem }
 .chain li > div { flex: 1; min-width: 0 }
 .chain small { display: block; color: var(--muted-foreground) }
-:is(.chain, .line) li::before { counter-increment: step; content: counter(step); flex: none; width: 1.75rem; font-weight: 700; text-align: center }
-.line li { align-items: center; gap: .75rem }
-.line li::before { color: var(--muted-foreground) }
+:is(.chain, .line) > li::before { counter-increment: step; content: counter(step); flex: none; width: 1.75rem; font-weight: 700; text-align: center }
+.line > li { align-items: center; gap: .75rem }
+.line > li::before { color: var(--muted-foreground) }
 .line .passed a { color: var(--muted-foreground); text-decoration: line-through }
 
 /* The steps are numbered like their arrows on the ice, and are joined by a line. */

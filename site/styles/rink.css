@@ -54,7 +54,8 @@
 
 .tile > :disabled { opacity: 1 }
 .tile > .wished { border-color: var(--primary); background: var(--primary); color: var(--primary-foreground) }
-.tile > .wished :is(.tile-number, .tile-check) { color: inherit }
+.tile > .wished .tile-number { color: inherit }
+.tile > button .tile-check { display: none }
 
 .is-blank > * { border-style: dashed; background: none; color: var(--muted-foreground) }
 .is-blank .tile-name { font-weight: 400 }
