@@ -42,6 +42,13 @@ h2 { font: 700 1.45rem/1.2 var(--font-heading); letter-spacing: 0 }
 .wish > div { flex: 1; min-width: 0 }
 .wish small { display: block; color: var(--muted-foreground) }
 
+.history > li { align-items: center; flex-wrap: nowrap; gap: .75rem }
+.history .mark { display: grid; flex: none; place-items: center; width: 2rem; height: 2rem; border-radius: 50%; background: var(--secondary); color: var(--muted-foreground) }
+.history .mark-move { background: var(--primary); color: var(--primary-foreground) }
+.history .mark-renewal { background: var(--success-soft); color: var(--success) }
+.history .mark-departure { background: var(--destructive-soft); color: var(--destructive) }
+.history .mark-offer { background: var(--warning-soft); color: var(--warning) }
+
 .chips { display: inline-flex; flex-wrap: wrap; gap: .25rem }
 .panel-chip {
   display: inline-block;

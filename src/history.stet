@@ -1,5 +1,6 @@
 // The book's history, which has a sentence for each thing that was recorded.
-import server/backend { Tx }
+import server/backend { Tx, User }
+import ./account
 import ./state { Entry, EntryKind, State }
 
 pub fn add(
@@ -18,4 +19,35 @@ pub fn add(
     sponsor_id,
     panels,
   })
+}
+
+pub data Line { key id: Text, at: Moment, by: Text, kind: EntryKind, text: Text }
+
+// `older` is what to pass as `before` for the following page, if there is one.
+pub data Page { lines: List<Line>, older: Text? }
+
+const page_size = 50
+
+// The newest lines come first. They can be narrowed to those about one sponsor, or else one panel.
+export query list(_: User, db: State, sponsor_id: Text?, panel: Int?, before: Text?) -> Page {
+  cursor = before else ""
+  page = if sponsor_id is some(id) {
+    db.history
+      .all_with_key(it => it.sponsor, id)
+      .reversed()
+      .page(cursor, page_size, (key, entry) => shown(db, key, entry))
+  } else if panel is some(number) {
+    db.history
+      .all_with_key(it => it.panel, number)
+      .reversed()
+      .page(cursor, page_size, (key, entry) => shown(db, key, entry))
+  } else {
+    db.history.all().reversed().page(cursor, page_size, (key, entry) => shown(db, key, entry))
+  }
+
+  Page { lines: page.items, older: page.next }
+}
+
+fn shown(db: State, id: Str, entry: Entry) -> Line {
+  Line { id, at: entry.at, by: account.name_of(db, entry.by), kind: entry.kind, text: entry.text }
 }

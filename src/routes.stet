@@ -6,6 +6,7 @@ import ./account_mail
 import ./boards
 import ./directory
 import ./entries
+import ./history
 import ./moves
 import ./offers
 import ./panels
@@ -31,6 +32,7 @@ pub fn add(edit router: backend.Router) {
   boards.add_routes(edit router)
   directory.add_routes(edit router)
   entries.add_routes(edit router)
+  history.add_routes(edit router)
   moves.add_routes(edit router)
   offers.add_routes(edit router)
   panels.add_routes(edit router)

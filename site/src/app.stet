@@ -5,6 +5,7 @@ import site
 import ./layout { Lobby }
 import ./account_screen
 import ./boards_screen
+import ./history_screen
 import ./panel_screen
 import ./paste_screen
 import ./people_screen

@@ -44,6 +44,7 @@ pub view Shell(children: view()) in Layout {
         <a href="/waiting" aria-current={current("waiting")}>
           <Icon name={icons.list_ordered}/>"Waiting"
         </a>
+        <a href="/history" aria-current={current("history")}><Icon name={icons.history}/>"History"</a>
         if @me.is_manager {
           <a href="/people" aria-current={current("people")}><Icon name={icons.users}/>"People"</a>
         }

@@ -2,10 +2,12 @@
 import router
 import ../../src/account
 import ../../src/boards
+import ../../src/history
 import ../../src/offers
 import ../../src/panels { Holder, InLine, PanelFile }
 import ./blank_panel { BlankPanel }
 import ./chain_views { Chain }
+import ./history_screen { RecentHistory }
 import ./layout { Shell }
 import ./rink_drawing { Rink, TileLink }
 import ./vacancy_card { VacancyCard }
@@ -15,6 +17,7 @@ view PanelScreen(number: Int) at "/panels/{number}" in Shell {
   live me = await Server.account.me()
   live file = await Server.panels.one(number)
   live rink = await Server.boards.all()
+  live past = await Server.history.list(none, number, none)
   live shown = @file.tile
 
   <title>"Panel {number}"</title>
@@ -59,6 +62,7 @@ view PanelScreen(number: Int) at "/panels/{number}" in Shell {
         <Chain preview={@file.preview}/>
       </section>
     </div>
+    <RecentHistory page={@past} more="/history?panel={number}"/>
   </main>
 }
 

@@ -6,12 +6,14 @@ import ../../share/rink { season_label }
 import ../../src/account
 import ../../src/boards
 import ../../src/directory { SponsorFile }
+import ../../src/history
 import ../../src/moves
 import ../../src/renewals
 import ../../src/sponsors { Details }
 import ./contact_links { ContactLinks }
 import ./corrections { Corrections }
 import ./details_fields { DetailsFields }
+import ./history_screen { RecentHistory }
 import ./layout { Shell }
 import ./renewal_views { RenewButton, StatusBadge }
 import ./wish_editor { WishEditor }
@@ -19,6 +21,7 @@ import ./wish_editor { WishEditor }
 view SponsorScreen(id: Text) at "/sponsors/{id}" in Shell {
   live me = await Server.account.me()
   live file = await Server.directory.one(id)
+  live past = await Server.history.list(id, none, none)
   live rink = await Server.boards.all()
 
   <title>{@file.details.name}</title>
@@ -44,6 +47,7 @@ view SponsorScreen(id: Text) at "/sponsors/{id}" in Shell {
       <ContactCard id={id} details={@file.details}/>
     </div>
     if @file.status is not :left { <WishEditor file={@file} tiles={@rink.tiles}/> }
+    <RecentHistory page={@past} more="/history?sponsor={id}"/>
     if @me.is_manager { <Corrections file={@file}/> }
   </main>
 }

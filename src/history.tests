@@ -1,0 +1,54 @@
+import test_tabs { css }
+import server/scenarios
+import ./main { play }
+import ./moves { offer_and_move }
+import ./offers { offer_and_pass, town }
+import ./people { invited }
+import ./sponsors { id_of }
+import ./renewals
+
+with scenarios, test_tabs
+
+test "the history says what happened to a panel and to a sponsor, and who recorded it" {
+  play(() => {
+    (manager, (val, _)) = (town(), invited("val"))
+    offer_and_pass(val, 1)
+    offer_and_move(manager, 1)
+    tab = val.open_tab("/panels/1")
+    expect tab.texts(css(".history .sentence"))[..5] == [
+      "Bolt moved from panel 6 to panel 1.",
+      "Panel 1 was offered to Bolt.",
+      "Ace passed on panel 1.",
+      "Panel 1 was offered to Ace.",
+      "Old Mill left, and panel 1 opened.",
+    ]
+    credits = tab.texts(css(".history small"))
+    expect credits[0].ends_with("· Rink manager") and credits[2].ends_with("· val")
+    tab.click("See it all")
+    expect tab.count(css(".history li")) == 8
+
+    tab.visit("/panels/6")
+    expect tab.texts(css(".history .sentence")) == [
+      "Bolt moved from panel 6 to panel 1.",
+      "Bolt, a sponsor since 2000, was entered on panel 6.",
+    ]
+    tab.visit("/sponsors/{id_of(val, "Zed")}")
+    expect tab.texts(css(".history .sentence")) == ["Zed joined the waiting list."]
+  })
+}
+
+test "the second page of a sponsor's history starts where the first one ends" {
+  play(() => {
+    manager = town()
+    cove = id_of(manager, "Cove")
+    for number in 0..51 {
+      manager.send(Server.renewals.set_renewed(cove, number % 2 == 0, 2027))
+    }
+
+    tab = manager.open_tab("/history?sponsor={cove}")
+    expect tab.count(css(".history li")) == 50
+    tab.click("Older entries")
+    expect tab.texts(css(".history .sentence"))
+      == ["Cove renewed for 2027–28.", "Cove, a sponsor since 1980, was entered on panel 2."]
+  })
+}
