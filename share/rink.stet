@@ -38,7 +38,7 @@ pub fn Prices.of(self, grade: Grade) -> Dollars {
 pub const max_panels_on_wall = 20
 
 // A season is known by the year in which it starts.
-pub fn season_label(season: Year) -> Text { "{season}–{((season + 1) % 100).zero_pad(2)}" }
+pub fn season_label(season: Int) -> Text { "{season}–{((season + 1) % 100).zero_pad(2)}" }
 
 expect season_label(2027) == "2027–28"
 expect season_label(1999) == "1999–00"

@@ -2,7 +2,11 @@ import test_tabs { css }
 import server/scenarios { TestClient }
 import ./account { signed_in }
 import ./main { play }
+import ./moves { who_is_where }
+import ./offers { offer, town, whose_turn }
 import ./people { invited }
+import ./sponsors { file_of, id_of }
+import ./renewals
 
 with scenarios
 
@@ -36,8 +40,48 @@ test "the boards are laid out once, with at least one panel" {
     manager = signed_in("manager")
     expect manager.send(Server.setup.lay_out(2027, 0, 0, usual_prices)) fails e
       and e.message == "A rink needs at least one panel."
+    expect manager.send(Server.setup.lay_out(each(2025, 2029), 2, 1, usual_prices)) fails e
+      and e.message == "Choose last year, this year or next year."
     manager.send(Server.setup.lay_out(2027, 2, 1, usual_prices))
     expect manager.send(Server.setup.lay_out(2027, 3, 3, usual_prices)) fails e
       and e.message == "The boards have already been laid out."
+  })
+}
+
+test "a new season asks everyone to renew again, and changes nothing else" with test_tabs {
+  play(() => {
+    manager = town()
+    offer(manager, 1)
+    manager.send(Server.renewals.set_renewed(id_of(manager, "Cove"), true, 2027))
+    tab = manager.open_tab("/setup")
+    expect tab.has_text(css("main"), "2 sponsors have yet to answer.")
+    tab.click("Start 2028–29")
+    tab.click("Start it")
+    expect tab.has_text(css("main"), "3 sponsors have yet to answer.")
+    expect who_is_where(manager) == "1 open, 2 Cove, 4 Ace, 6 Bolt"
+    expect whose_turn(manager, 1) == "Ace offered"
+    expect file_of(manager, "Old Mill").undo_refusal == "Old Mill left in an earlier season."
+  })
+}
+
+test "a season isn't started twice, or years ahead" {
+  play(() => {
+    manager = small_rink()
+    manager.send(Server.setup.start_next_season(Seen.of(2027)))
+    expect manager.send(Server.setup.start_next_season(Seen.of(2027))) fails e
+      and e.message == "The book is now on the 2028–29 season. Have another look."
+    expect manager.send(Server.setup.start_next_season(Seen.of(2028))) fails e
+      and e.message == "It's too early for 2029–30. It can be started in 2028."
+  })
+}
+
+test "a new price shows in what a move costs, and a volunteer can't open the setup" with test_tabs {
+  play(() => {
+    (office, tab) = (town().open_tab("/setup"), invited("val").0.open_tab("/setup"))
+    expect not tab.is_visible("Save the prices") and not tab.is_visible("Setup")
+    office.type("Prime", "1250")
+    office.click("Save the prices")
+    tab.visit("/")
+    expect tab.is_visible("Prime panel, $1,250") and tab.has_text(css(".reason"), "$650 more")
   })
 }

@@ -10,6 +10,7 @@ import ./panel_screen
 import ./paste_screen
 import ./people_screen
 import ./reset_screens
+import ./setup_screen
 import ./sign_in { Welcome }
 import ./sponsor_screen
 import ./sponsors_screen
