@@ -38,7 +38,7 @@ fn set_up_users(name: Str) -> Customer {
     people: [volunteer],
     staff: [copy manager],
     staff_only: [
-      "/_calls/people/*", "/_calls/setup/*", "/_calls/entries/*", "/_calls/moves/*",
+      "/_calls/people/*", "/_calls/setup/*", "/_calls/entries/*", "/_calls/moves/*", "/_calls/panel_setup/*",
       "/_calls/sheet/*",
     ],
     refused: [(signed_out, "/_calls/account/me /_calls/boards/*")],

@@ -1,7 +1,7 @@
 // The boards as a whole, for the first screen and the drawing of the rink.
 import server/backend { Now, User }
 import ../share/rink { Grade, Wall, Year }
-import ./state { Panel, State }
+import ./state { Panel, PanelNote, State }
 import ./vacancies { describe, Vacancy }
 
 // A blank panel is one that the manager has neither entered a sponsor on nor opened.
@@ -18,6 +18,7 @@ pub data Tile {
   wall: Wall,
   grade: Grade,
   price: Int,
+  note: PanelNote,
   state: PanelState,
   sponsor: Text?,
 }
@@ -52,6 +53,7 @@ pub fn tile(db: State, number: Int, panel: Panel) -> Tile {
     wall: panel.wall,
     grade: panel.grade,
     price: db.prices.of(panel.grade),
+    note: panel.note,
     state,
     sponsor: holder.map(sponsor => Text(sponsor.name)),
   }

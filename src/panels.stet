@@ -21,7 +21,6 @@ pub data InLine {
 
 pub data PanelFile {
   tile: Tile,
-  note: Text,
   holder: Holder?,
   vacancy: Vacancy?,
   line: List<InLine>,
@@ -34,7 +33,6 @@ export query one(user: User, db: State, now: Now, number: Int) -> PanelFile {
   hopefuls = line.line_for(db.sponsors.all().values(), number)
   PanelFile {
     tile: boards.tile(db, number, panel),
-    note: panel.note,
     holder: db.holder(number)
       .map(it => Holder { id: it.id, name: it.name, first_year: it.first_year() }),
     vacancy: opening.map(it => vacancies.describe(user, db, now, number, it)),

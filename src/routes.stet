@@ -9,6 +9,7 @@ import ./entries
 import ./history
 import ./moves
 import ./offers
+import ./panel_setup
 import ./panels
 import ./people
 import ./renewals
@@ -35,6 +36,7 @@ pub fn add(edit router: backend.Router) {
   history.add_routes(edit router)
   moves.add_routes(edit router)
   offers.add_routes(edit router)
+  panel_setup.add_routes(edit router)
   panels.add_routes(edit router)
   people.add_routes(edit router)
   renewals.add_routes(edit router)

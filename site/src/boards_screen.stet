@@ -1,4 +1,5 @@
 // The first screen: the rink, and what needs doing.
+import icons { Icon }
 import ../../share/rink { season_label }
 import ../../src/account
 import ../../src/boards { Boards }
@@ -25,7 +26,10 @@ view BoardsScreen() at "/" in Shell {
       <Rink tiles={@boards.tiles} arrows={next_moves(@boards)}>
         view panel(tile) { <TileLink tile={tile}/> }
       </Rink>
-      <Legend/>
+      <Legend>
+        <li><Icon name={icons.check} class="tile-check"/>"Renewed"</li>
+        <li><Icon name={icons.move_right} class="legend-arrow"/>"Next to move"</li>
+      </Legend>
       <section>
         <h2>"Open panels"</h2>
         if @boards.vacancies.is_empty() {

@@ -27,7 +27,7 @@ view PanelScreen(number: Int) at "/panels/{number}" in Shell {
         <h1>"Panel {number}"</h1>
         <p>
           "{@shown.wall.label} · {@shown.grade.label} · {dollars(@shown.price)} a season"
-          if not @file.note.is_blank() { " · {@file.note}" }
+          if not @shown.note.is_blank() { " · {@shown.note}" }
         </p>
       </hgroup>
     </header>

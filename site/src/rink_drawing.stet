@@ -54,13 +54,13 @@ pub fn describe(tile: Tile) -> Text {
   "Panel {tile.number}: {who}{tile.state.label}"
 }
 
-pub view Legend() {
+// `children` is for the items that only some screens need.
+pub view Legend(children: view()) {
   <ul class="legend">
     for grade in Grade.all key grade {
       <li><span class="swatch grade-{grade.name}"></span>{grade.label}</li>
     }
-    <li><Icon name={icons.check} class="tile-check"/>"Renewed"</li>
-    <li><Icon name={icons.move_right} class="legend-arrow"/>"Next to move"</li>
+    children()
   </ul>
 }
 

@@ -4,9 +4,11 @@ import editing { Draft }
 import widgets/dialog
 import widgets/toasts
 import ../../share/rink { Prices, season_label, Year }
-import ../../src/boards
+import ../../src/boards { Tile }
 import ../../src/setup
 import ./layout { Field, Shell }
+import ./panel_forms { AddPanel, EditPanel }
+import ./rink_drawing { Legend, Rink, TileFace }
 
 view SetupScreen() at "/setup" in Shell {
   live settings = await Server.setup.settings()
@@ -19,7 +21,28 @@ view SetupScreen() at "/setup" in Shell {
       <SeasonCard season={@settings.season} to_renew={@rink.tiles.count(tile => tile.state is :to_renew)}/>
       <PricesForm prices={@settings.prices}/>
     </div>
+    <Panels tiles={@rink.tiles}/>
   </main>
+}
+
+view Panels(tiles: List<Tile>) {
+  var is_adding = false
+  var chosen: Int? = none
+
+  <section>
+    <header>
+      <hgroup><h2>"Panels"</h2><p>"Choose one to change its grade, its wall or its note."</p></hgroup>
+      <button on.click={@is_adding = true; @chosen = none}>"Add a panel"</button>
+    </header>
+    <Rink tiles={tiles}>
+      view panel(tile) {
+        <button class="plain" aria-label="Change panel {tile.number}" on.click={@chosen = tile.number}><TileFace tile={tile}/></button>
+      }
+    </Rink>
+    <Legend/>
+    if @is_adding { <AddPanel on.close={@is_adding = false}/> }
+    if tiles.first_where(it => it.number == @chosen) is some(tile) { <EditPanel tile={tile} on.close={@chosen = none}/> }
+  </section>
 }
 
 view SeasonCard(season: Year, to_renew: Int) {
