@@ -38,8 +38,8 @@ fn set_up_users(name: Str) -> Customer {
     people: [volunteer],
     staff: [copy manager],
     staff_only: [
-      "/_calls/people/*", "/_calls/setup/*", "/_calls/entries/*", "/_calls/moves/*", "/_calls/panel_setup/*",
-      "/_calls/sheet/*",
+      "/_calls/people/*", "/_calls/setup/*", "/_calls/entries/*", "/_calls/moves/*",
+      "/_calls/panel_setup/*", "/_calls/sheet/*",
     ],
     refused: [(signed_out, "/_calls/account/me /_calls/boards/*")],
     leavers: [(leaver, manager.new_call(Server.people.set_disabled(leaver_id, true)))],

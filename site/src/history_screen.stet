@@ -4,7 +4,11 @@ import locale
 import ../../src/history { Line, Page }
 import ./layout { Shell }
 
-view HistoryScreen(sponsor: Text? = none, panel: Int? = none, before: Text? = none) at "/history" in Shell {
+view HistoryScreen(
+  sponsor: Text? = none,
+  panel: Int? = none,
+  before: Text? = none,
+) at "/history" in Shell {
   live page = await Server.history.list(sponsor, panel, before)
 
   <title>"History"</title>
@@ -24,7 +28,9 @@ view HistoryScreen(sponsor: Text? = none, panel: Int? = none, before: Text? = no
       </hgroup>
     </header>
     <Lines lines={@page.lines}/>
-    if @page.older is some(cursor) { <p><a href={older_link(sponsor, panel, cursor)}>"Older entries"</a></p> }
+    if @page.older is some(cursor) {
+      <p><a href={older_link(sponsor, panel, cursor)}>"Older entries"</a></p>
+    }
   </main>
 }
 
@@ -62,7 +68,10 @@ view Lines(lines: [Line]) {
             :rink => <Icon name={icons.wrench}/>
           }
         </span>
-        <div><span class="sentence">{line.text}</span><small>"{locale.date_time(line.at)} · {line.by}"</small></div>
+        <div>
+          <span class="sentence">{line.text}</span>
+          <small>"{locale.date_time(line.at)} · {line.by}"</small>
+        </div>
       </li>
     }
   </ul>

@@ -44,7 +44,9 @@ pub view Shell(children: view()) in Layout {
         <a href="/waiting" aria-current={current("waiting")}>
           <Icon name={icons.list_ordered}/>"Waiting"
         </a>
-        <a href="/history" aria-current={current("history")}><Icon name={icons.history}/>"History"</a>
+        <a href="/history" aria-current={current("history")}>
+          <Icon name={icons.history}/>"History"
+        </a>
         if @me.is_manager {
           <a href="/setup" aria-current={current("setup")}><Icon name={icons.settings}/>"Setup"</a>
           <a href="/people" aria-current={current("people")}><Icon name={icons.users}/>"People"</a>

@@ -7,7 +7,8 @@ import ../../src/panel_setup { NewPanel, PanelDetails }
 import ./layout { Field }
 
 pub view AddPanel(on.close) {
-  var draft = Draft<NewPanel>.blank().preset((edit new) => new.details.set(PanelDetails { wall: :benches, grade: :standard }))
+  var draft = Draft<NewPanel>.blank()
+    .preset((edit new) => new.details.set(PanelDetails { wall: :benches, grade: :standard }))
 
   <dialog.Dialog aria-label="Add a panel" on.close={on.close()}>
     <form
@@ -35,7 +36,12 @@ pub view EditPanel(tile: Tile, on.close) {
 
   fn remove() {
     number = tile.number
-    if await dialog.confirm("Remove panel {number}?", detail: "Any wishes for it are removed too.", accept: "Remove it", is_destructive: true) {
+    if await dialog.confirm(
+      "Remove panel {number}?",
+      detail: "Any wishes for it are removed too.",
+      accept: "Remove it",
+      is_destructive: true,
+    ) {
       await Server.panel_setup.remove(number)
     }
   }

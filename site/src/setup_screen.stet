@@ -18,7 +18,10 @@ view SetupScreen() at "/setup" in Shell {
   <main class="flow">
     <h1>"Rink setup"</h1>
     <div class="halves even">
-      <SeasonCard season={@settings.season} to_renew={@rink.tiles.count(tile => tile.state is :to_renew)}/>
+      <SeasonCard
+        season={@settings.season}
+        to_renew={@rink.tiles.count(tile => tile.state is :to_renew)}
+      />
       <PricesForm prices={@settings.prices}/>
     </div>
     <Panels tiles={@rink.tiles}/>
@@ -31,17 +34,34 @@ view Panels(tiles: List<Tile>) {
 
   <section>
     <header>
-      <hgroup><h2>"Panels"</h2><p>"Choose one to change its grade, its wall or its note."</p></hgroup>
-      <button on.click={@is_adding = true; @chosen = none}>"Add a panel"</button>
+      <hgroup>
+        <h2>"Panels"</h2><p>"Choose one to change its grade, its wall or its note."</p>
+      </hgroup>
+      <button
+        on.click={
+          @is_adding = true
+          @chosen = none
+        }
+      >
+        "Add a panel"
+      </button>
     </header>
     <Rink tiles={tiles}>
       view panel(tile) {
-        <button class="plain" aria-label="Change panel {tile.number}" on.click={@chosen = tile.number}><TileFace tile={tile}/></button>
+        <button
+          class="plain"
+          aria-label="Change panel {tile.number}"
+          on.click={@chosen = tile.number}
+        >
+          <TileFace tile={tile}/>
+        </button>
       }
     </Rink>
     <Legend/>
     if @is_adding { <AddPanel on.close={@is_adding = false}/> }
-    if tiles.first_where(it => it.number == @chosen) is some(tile) { <EditPanel tile={tile} on.close={@chosen = none}/> }
+    if tiles.first_where(it => it.number == @chosen) is some(tile) {
+      <EditPanel tile={tile} on.close={@chosen = none}/>
+    }
   </section>
 }
 
@@ -59,7 +79,11 @@ view SeasonCard(season: Year, to_renew: Int) {
   <div class="card stack">
     <h2>"{season_label(season)} season"</h2>
     <p class="muted">
-      if to_renew == 0 { "Every sponsor has answered." } else { "{to_renew.with_noun("sponsor has", "sponsors have")} yet to answer." }
+      if to_renew == 0 {
+        "Every sponsor has answered."
+      } else {
+        "{to_renew.with_noun("sponsor has", "sponsors have")} yet to answer."
+      }
       " When it's time to ask about {@next}, start the next season."
     </p>
     <p><button on.click={await start_next()}>"Start {@next}"</button></p>
