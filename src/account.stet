@@ -1,5 +1,6 @@
 // Signing in, and a user's own account.
-import server/backend { Password, Session, User }
+import calls { Edit }
+import server/backend { Password, Session, Tx, User }
 import ./access
 import ./state { database, State }
 
@@ -7,10 +8,21 @@ pub type UserName = state.UserName
 
 pub fn name_of(db: State, user_id: Str) -> Text { db.names.get(user_id) else "" }
 
-pub data Me { name: Text, is_manager: Bool }
+fn own_name(db: State, user_id: Str) -> UserName {
+  db.names.get(user_id) else panic("an account is saved with its name")
+}
+
+pub data Me { name: UserName, is_manager: Bool }
 
 export query me(user: User, db: State) -> Me {
-  Me { name: name_of(db, user.id), is_manager: access.is_manager(user) }
+  Me { name: own_name(db, user.id), is_manager: access.is_manager(user) }
+}
+
+// The history credits people by this name.
+export mutation rename(edit db: State, edit tx: Tx, change: Edit<UserName>) -> UserName {
+  name = change.over(own_name(db, tx.user_id))
+  db.names.put(tx.user_id, name)
+  name
 }
 
 export mutation sign_in(edit session: Session, email: Text, password: Password) by anyone {

@@ -3,6 +3,7 @@ import test_tabs { BrowserTab, open_tab }
 import server/scenarios { Checkpoint, TestClient, anonymous, as_user, becomes_true, last_as_reply }
 import ./main { play }
 import ./people { invited }
+import ./setup
 
 // Returns the code in the newest mail to them, which starts with a link that ends in it.
 pub fn mailed_code(name: Str, since: Checkpoint) -> Text {
@@ -35,5 +36,16 @@ test "signing in takes the right password, which its owner can change" with scen
     tab.type("New password", "another-password")
     tab.click("Change password")
     expect tab.is_visible("Your password has been changed.")
+  })
+}
+
+test "the manager gives their own name, and the history then credits them by it"
+    with scenarios, test_tabs {
+  play(() => {
+    tab = setup.small_rink().open_tab("/account")
+    tab.type("Your name", "Marge Gunderson")
+    tab.click("Save your name")
+    tab.click("History")
+    expect tab.texts(test_tabs.css(".history small"))[0].ends_with("· Marge Gunderson")
   })
 }

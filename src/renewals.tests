@@ -70,3 +70,14 @@ test "a volunteer records a departure by mistake, and the manager undoes it" wit
     expect who_is_where(manager) == "1 open, 2 Cove, 4 Ace, 6 Bolt"
   })
 }
+
+test "a volunteer is warned that a sponsor who comes back starts again" with test_tabs {
+  play(() => {
+    manager = town()
+    tab = invited("val").0.open_tab("/sponsors/{id_of(manager, "Old Mill")}")
+    tab.click("Add to the waiting list")
+    expect tab.has_text(css("dialog"), "without their first year")
+    tab.click("Add them")
+    expect tab.texts(css(".whereabouts, .season .badge")) == ["Newcomer", "On the waiting list"]
+  })
+}

@@ -5,6 +5,7 @@ import ./account
 import ./account_mail
 import ./boards
 import ./directory
+import ./download
 import ./entries
 import ./history
 import ./moves
@@ -32,6 +33,7 @@ pub fn add(edit router: backend.Router) {
   account.add_routes(edit router)
   boards.add_routes(edit router)
   directory.add_routes(edit router)
+  download.add_routes(edit router)
   entries.add_routes(edit router)
   history.add_routes(edit router)
   moves.add_routes(edit router)

@@ -64,7 +64,25 @@ pub view Legend(children: view()) {
   </ul>
 }
 
-pub view Ice(children: view()) {
+// A picture of the idea, for the sign-in screen.
+pub view SampleChain() {
+  stops = [
+    rink_plan.in_front_of(:benches, 4, 10),
+    rink_plan.in_front_of(:away_end, 2, 4),
+    rink_plan.in_front_of(:stands, 5, 10),
+    rink_plan.in_front_of(:home_end, 2, 4),
+  ]
+
+  <div>
+    <Ice>
+      for step in 1..4 key step {
+        <Path curve={rink_plan.curve(stops[step], stops[step - 1])} step={step}/>
+      }
+    </Ice>
+  </div>
+}
+
+view Ice(children: view()) {
   <svg class="ice" viewBox="0 0 200 72" preserveAspectRatio="none" aria-hidden="true">
     <marker
       id="arrowhead"

@@ -1,6 +1,7 @@
 // Signing in, which loads the page afresh at the same address.
 import ../../src/account
 import ./layout { Field }
+import ./rink_drawing { SampleChain }
 
 pub view SignInForm() {
   <form class="card" on.submit={await Server.account.sign_in(form)}>
@@ -19,6 +20,7 @@ pub view SignInForm() {
 }
 
 pub view Welcome() {
+  <SampleChain/>
   <hgroup>
     <h1>"A Better Spot on the Boards"</h1>
     <p>"The rink's sponsor book. When a panel opens, loyal sponsors are asked first."</p>

@@ -72,6 +72,13 @@ view SeasonCard(file: SponsorFile, is_manager: Bool) {
     }
   }
 
+  fn rejoin() {
+    detail = "They'll start again as a newcomer, without their first year or their wishes, and their departure can no longer be undone."
+    if await dialog.confirm("Is {@name} coming back?", detail: detail, accept: "Add them") {
+      await Server.renewals.rejoin(@id)
+    }
+  }
+
   <div class="card stack season">
     <div class="row">
       <h2>"{season_label(file.season)} season"</h2><StatusBadge status={file.status}/>
@@ -80,7 +87,7 @@ view SeasonCard(file: SponsorFile, is_manager: Bool) {
     <div class="row">
       <RenewButton id={@id} name={@name} status={file.status} season={file.season} class="primary"/>
       if file.status is :left {
-        <button on.click={await Server.renewals.rejoin(@id)}>"Add to the waiting list"</button>
+        <button on.click={await rejoin()}>"Add to the waiting list"</button>
         if is_manager and file.undo_refusal is none {
           <button on.click={await Server.moves.undo_departure(@decision.seen)}>
             "Undo the departure"

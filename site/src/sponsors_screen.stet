@@ -1,7 +1,10 @@
 // Every sponsor, longest-standing first, with a button to record each renewal.
+import browser
+import icons { Icon }
 import extra/data_table { DataTable, FilterOption, Query }
 import ../../share/rink { season_label, Year }
 import ../../src/directory { Row }
+import ../../src/download
 import ./layout { Shell }
 import ./renewal_views { RenewButton, StatusBadge }
 
@@ -48,11 +51,19 @@ view SponsorsScreen(
         <h1>"Sponsors"</h1>
         <p>"Renewals for {season_label(@book.season)}, longest-standing first"</p>
       </hgroup>
+      <button on.click={await download_book(@book.season)}>
+        <Icon name={icons.download}/>"Download"
+      </button>
     </header>
     <DataTable table={@table} label="Sponsors" empty="No sponsors have been entered yet.">
       view cell(row, field) { <Cell row={row} field={field} season={@book.season}/> }
     </DataTable>
   </main>
+}
+
+fn download_book(season: Year) {
+  text = await Server.download.sheet()
+  Files.download(File([text], "sponsors-{season}.csv"))
 }
 
 view Cell(row: Row, field: Str, season: Year) {
