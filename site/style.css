@@ -18,12 +18,18 @@ h2 { font: 700 1.45rem/1.2 var(--font-heading); letter-spacing: 0 }
 
 /* The bar ends in a yellow kick plate, as the boards do. */
 .shell > header { border-bottom: 3px solid var(--gold) }
-.brand { font: 700 1.25rem var(--font-heading); text-transform: uppercase }
+.brand { font: 700 1.25rem var(--font-heading); text-transform: uppercase; white-space: nowrap }
+
+/* On a tablet, the manager's six links leave no room for these. */
+@media (width < 68rem) { .my-name { display: none } }
+@media (40rem < width < 60rem) { .brand-name { display: none } }
+
 /* Two columns, which become one on a phone. */
 .halves { display: grid; gap: 2rem 2.5rem; align-items: start; grid-template-columns: repeat(auto-fit, minmax(min(27rem, 100%), 1fr)) }
 .halves.even { gap: 1rem; align-items: stretch }
 .halves.even > .card { align-content: start }
 .halves section { display: grid; gap: .75rem }
+.halves section > * { margin-block: 0 }
 
 .flow > .alert { max-width: none }
 
@@ -31,7 +37,9 @@ h2 { font: 700 1.45rem/1.2 var(--font-heading); letter-spacing: 0 }
 .toasts { --toasts-inset: auto auto 4.25rem 1rem }
 
 .pasted { min-height: 12rem; max-height: 24rem; font-family: ui-monospace, monospace; font-size: .85rem }
-.inline-form { align-items: end }
+.flow.narrow > form { max-width: none }
+.empty { max-width: none; border: 1px dashed var(--border); border-radius: var(--radius) }
+.inline-form > button { align-self: end }
 .inline-form > div { flex: 0 1 9rem }
 .side-by-side { align-items: start }
 .side-by-side > div { flex: 1 1 7rem }

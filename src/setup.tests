@@ -78,7 +78,8 @@ test "a season isn't started twice, or years ahead" {
 test "a new price shows in what a move costs, and a volunteer can't open the setup" with test_tabs {
   play(() => {
     (office, tab) = (town().open_tab("/setup"), invited("val").0.open_tab("/setup"))
-    expect not tab.is_visible("Save the prices") and not tab.is_visible("Setup")
+    expect tab.is_visible("Only the rink manager can open this page.")
+      and not tab.is_visible("Setup")
     office.type("Prime", "1250")
     office.click("Save the prices")
     tab.visit("/")

@@ -78,6 +78,6 @@ test "the manager pastes the old book into the page, and mends a mistake" with t
     tab.type("Your rows", "Panel,Business,First year\n8,Ace,1990\n,Zed,")
     tab.click("Enter them all")
     expect tab.is_visible("Entered 2 businesses.") and tab.is_visible("Panel 8: Ace, To renew")
-    expect tab.has_text(css(".alert"), "who has 7 panels")
+    expect tab.has_text(css(".alert"), "7 panels have no sponsor entered.")
   })
 }

@@ -2,7 +2,7 @@
 // import that file here.
 import calls { CallError }
 import site
-import ./layout { Lobby }
+import ./layout { Layout }
 import ./account_screen
 import ./boards_screen
 import ./history_screen
@@ -21,12 +21,20 @@ const config = site.Config {}
 
 // This takes a screen's place if there's no such address, or if a query that the screen awaits is
 // refused.
-view ErrorPage(error: CallError) at else in Lobby {
+view ErrorPage(error: CallError) at else in Layout {
   // If a session has just ended, the layout is already offering a sign-in.
   if error.kind is :signed_out and not Server.session_ended {
-    <Welcome/>
+    <main class="flow lobby"><Welcome/></main>
   } else {
-    <h1>{error.message}</h1>
-    <a href="/">"Go to the boards"</a>
+    <main class="flow narrow">
+      <h1>
+        if error.kind is :forbidden {
+          "Only the rink manager can open this page."
+        } else {
+          "{error.message}"
+        }
+      </h1>
+      <p><a href="/">"Go to the boards"</a></p>
+    </main>
   }
 }

@@ -18,6 +18,9 @@ view BoardsScreen() at "/" in Shell {
     <main class="flow">
       <header>
         <hgroup><h1>"The boards"</h1><p>"{season_label(season)} season"</p></hgroup>
+        if not @boards.vacancies.is_empty() {
+          <a class="button" href="#open"><Icon name={icons.arrow_down}/>"Who to call"</a>
+        }
       </header>
       if @me.is_manager {
         <BlankPanels count={@boards.tiles.count(tile => tile.state is :blank)}/>
@@ -30,7 +33,7 @@ view BoardsScreen() at "/" in Shell {
         <li><Icon name={icons.check} class="tile-check"/>"Renewed"</li>
         <li><Icon name={icons.move_right} class="legend-arrow"/>"Next to move"</li>
       </Legend>
-      <section>
+      <section id="open">
         <h2>"Open panels"</h2>
         if @boards.vacancies.is_empty() {
           <p class="empty">
@@ -76,11 +79,11 @@ fn next_moves(boards: Boards) -> List<Arrow> {
 
 view BlankPanels(count: Int) {
   if count > 0 {
-    <div class="alert row">
+    <div class="alert primary row">
       <p>
-        "The book doesn't know who has {count.with_noun("panel", "panels")}. Choose one to fill it in, or paste in the old book."
+        "{count.with_noun("panel has", "panels have")} no sponsor entered. Choose one to fill it in, or paste in the old book."
       </p>
-      <a class="button end" href="/sponsors/paste">"Paste from a spreadsheet"</a>
+      <a class="button primary end" href="/sponsors/paste">"Paste from a spreadsheet"</a>
     </div>
   }
 }

@@ -8,7 +8,7 @@ import ../../src/account
 import ./sign_in { SignInAgain }
 
 // Goes around every screen.
-view Layout(children: view()) {
+pub view Layout(children: view()) {
   <title>"A Better Spot on the Boards"</title>
   if Server.session_ended { <SignInAgain/> }
 
@@ -35,7 +35,9 @@ pub view Shell(children: view()) in Layout {
 
   <div class="shell">
     <header>
-      <a class="brand" href="/"><Icon name={icons.arrow_big_up_dash}/>"A Better Spot"</a>
+      <a class="brand" href="/" aria-label="A Better Spot">
+        <Icon name={icons.arrow_big_up_dash}/><span class="brand-name">"A Better Spot"</span>
+      </a>
       <nav>
         <a href="/" aria-current={current("")}><Icon name={icons.layout_panel_top}/>"Boards"</a>
         <a href="/sponsors" aria-current={current("sponsors")}>
@@ -55,7 +57,7 @@ pub view Shell(children: view()) in Layout {
       <div class="row">
         <a class="me" href="/account" aria-label="Your account">
           <Avatar name={@me.name}/>
-          <span class="wide-only">{@me.name}</span>
+          <span class="my-name">{@me.name}</span>
         </a>
         <button class="ghost small" on.click={Server.sign_out("/")}>"Sign out"</button>
       </div>

@@ -19,6 +19,12 @@ pub view Rink(tiles: List<Tile>, arrows: List<Arrow> = [], panel: view(Tile)) {
         </ul>
       }
       <Ice>
+        <g class="wall-names">
+          <text x="86" y="6">{Wall.benches.label}</text>
+          <text transform="translate(194 36) rotate(90)">{Wall.away_end.label}</text>
+          <text x="114" y="66">{Wall.stands.label}</text>
+          <text transform="translate(6 36) rotate(-90)">{Wall.home_end.label}</text>
+        </g>
         for i, arrow in arrows key i {
           from = point_for(tiles, arrow.from) else continue
           to = point_for(tiles, arrow.to) else continue

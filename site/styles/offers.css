@@ -19,7 +19,8 @@
   font: 700 1.35rem/1 var(--font-heading);
 }
 
-.caller { display: grid; gap: .35rem }
+.vacancy > header, .caller > * { margin: 0 }
+.caller { display: grid; gap: .5rem }
 .caller h3 { font: 700 1.75rem/1.15 var(--font-heading); overflow-wrap: anywhere }
 .caller h3 a { color: inherit; text-decoration: none }
 .caller h3 a:hover { text-decoration: underline }
@@ -33,7 +34,7 @@
 .chain { display: grid; margin: 0; padding: 0; list-style: none }
 .chain li { position: relative; display: flex; align-items: center; gap: .75rem; margin: 0; padding-block: .6rem }
 .chain li > div { flex: 1; min-width: 0 }
-.chain small { display: block; color: var(--muted-foreground) }
+.chain small { text-wrap: pretty; display: block; color: var(--muted-foreground) }
 :is(.chain, .line) > li::before { counter-increment: step; content: counter(step); flex: none; width: 1.75rem; font-weight: 700; text-align: center }
 .line > li { align-items: center; gap: .75rem }
 .line > li::before { color: var(--muted-foreground) }

@@ -71,6 +71,8 @@
 .markings .blue { stroke: #2f7ad6 }
 .markings .thick { stroke-width: 1.2 }
 .markings .crease { fill: #8fc0f2 }
+.wall-names { fill: var(--muted-foreground); font: 2.6px var(--font-heading); letter-spacing: .3px; text-anchor: middle; text-transform: uppercase }
+.wall-names text { dominant-baseline: central }
 .move circle, #arrowhead { fill: var(--foreground) }
 .move path { fill: none; stroke: var(--foreground); stroke-width: .7; marker-end: url(#arrowhead) }
 .move text { fill: var(--background); font-size: 5.5px; font-weight: 700; text-anchor: middle; dominant-baseline: central }
@@ -89,6 +91,7 @@
   .tile-name { font-size: 0 }
   .tile-number { color: inherit; font-size: .8rem }
   .tile .tile-check { top: 3px; right: 2px; width: .55rem; height: .55rem }
+  .wall-names { opacity: 0 }
   .move path { stroke-width: 1.1 }
 }
 
