@@ -26,78 +26,46 @@ pub State is saved_state.Stored {
     only_own_name = names.all_changes(before.names, (member_id, _, _) => member_id == tx.user_id)
     tx.guard_rule("only the manager can set someone else's name", only_own_name or is_manager)
 
-    is_same_rink = season == before.season
+    same_rink = season == before.season
       and prices == before.prices
       and panels.all_changes(before.panels, (_, _, _) => false)
     kept_rink = tx.keeps_rule(
       "only the manager changes the panels, prices or season",
-      is_same_rink or is_manager,
+      same_rink or is_manager,
     )
     proved require kept_rink
 
-    is_nobody_placed = sponsors.all_changes(before.sponsors, (_, was, now) => {
-      now?.panel() is none or now?.panel() == was?.panel()
-    })
-
+    none_placed = sponsors.all_changes(before.sponsors, (_, was, now) => not is_placed(was, now))
     kept_placing =
-      tx.keeps_rule("only the manager puts a sponsor on a panel", is_nobody_placed or is_manager)
+      tx.keeps_rule("only the manager puts a sponsor on a panel", none_placed or is_manager)
     proved require kept_placing
 
-    // A volunteer can end a sponsor's standing, by putting a leaver on the waiting list.
-    is_same_seniority = sponsors.all_changes(before.sponsors, (_, was, now) => {
-      sponsor = now else return false
-      sponsor.first_year() == was?.first_year()
-        or (sponsor.is_newcomer() and was?.left_in is not none)
-    })
-
+    same_years = sponsors.all_changes(before.sponsors, (_, was, now) => keeps_seniority(was, now))
     kept_seniority = tx.keeps_rule(
       "only the manager changes a first year or deletes a sponsor",
-      is_same_seniority or is_manager,
+      same_years or is_manager,
     )
     proved require kept_seniority
 
-    is_deserved = sponsors.all_changes(before.sponsors, (id, was, now) => {
-      panel = now?.panel() else return true
-      if was?.panel() == panel { return true }
-      opening = before.openings.get(panel) else return true
-      match opening.offer {
-        some(offer) => offer.sponsor_id == id
-        none => was is some(leaver) and leaver.place is :placed(spot) and spot.panel == panel
-      }
-    })
-
+    deserved =
+      sponsors.all_changes(before.sponsors, (id, was, now) => is_deserved(before, id, was, now))
     kept_deserving =
-      tx.keeps_rule("an open panel only goes to whoever has its offer, or left it", is_deserved)
+      tx.keeps_rule("an open panel only goes to whoever has its offer, or left it", deserved)
     proved require kept_deserving
 
-    frees_old_panel = sponsors.all_changes(before.sponsors, (_, was, now) => {
-      panel = was?.panel() else return true
-      now is none or now?.panel() == panel or openings.has(panel)
-    })
-
-    kept_freeing = tx.keeps_rule("a move or a departure opens the old panel", frees_old_panel)
+    freed = sponsors.all_changes(before.sponsors, (_, was, now) => frees_old_panel(after, was, now))
+    kept_freeing = tx.keeps_rule("a move or a departure opens the old panel", freed)
     proved require kept_freeing
 
-    is_in_turn = openings.all_changes(before.openings, (panel, was, now) => {
-      opening = now else return true
-      offer = opening.offer else return true
-      match was?.offer {
-        some(earlier) => earlier.sponsor_id == offer.sponsor_id
-        none => before.first_in_line(panel, opening.passed)?.id == offer.sponsor_id
-      }
-    })
-
-    kept_turns = tx.keeps_rule("a panel is offered to one sponsor at a time, in turn", is_in_turn)
+    in_turn = openings.all_changes(
+      before.openings,
+      (panel, was, now) => is_in_turn(before, panel, was, now),
+    )
+    kept_turns = tx.keeps_rule("a panel is offered to one sponsor at a time, in turn", in_turn)
     proved require kept_turns
 
-    was_asked = openings.all_changes(before.openings, (_, was, now) => {
-      opening = now else return true
-      opening.passed.all(
-        id => was is some(earlier) and (earlier.passed.has(id) or earlier.offer?.sponsor_id == id)
-      )
-    })
-
-    kept_asking = tx.keeps_rule("nobody loses their turn without having had the offer", was_asked)
+    asked = openings.all_changes(before.openings, (_, was, now) => were_passers_asked(was, now))
+    kept_asking = tx.keeps_rule("nobody loses their turn without having had the offer", asked)
     proved require kept_asking
 
     kept_history = tx.keeps_rule(
@@ -118,23 +86,74 @@ pub State is saved_state.Stored {
     kept_own_panel = checks.keeps_rule("two sponsors are never on one panel", has_own_panel)
     proved require kept_own_panel
 
-    // This can be broken from either side, by opening a panel or by placing a sponsor.
-    is_open_empty = after.openings.all_changes(before.openings, (panel, _, now) => {
-      now is none or (after.panels.has(panel) and after.holder_count(panel) == 0)
-    })
-      and after.sponsors.all_new_values(
-        before.sponsors,
-        sponsor => sponsor.panel(),
-        held => held is not some(panel) or not after.openings.has(panel),
-      )
-    checks.guard_rule("an open panel has no sponsor on it", is_open_empty)
-
-    // Only a few panels are ever open, so this looks at them all.
-    is_wanted = after.openings.all().to_list().all(((panel, opening)) => {
-      offer = opening.offer else return true
-      after.sponsors.get(offer.sponsor_id) is some(sponsor) and sponsor.wants(panel)
-    })
-
-    checks.guard_rule("whoever has an offer still wants the panel", is_wanted)
+    checks.guard_rule("an open panel has no sponsor on it", are_open_panels_empty(after))
+    checks.guard_rule("whoever has an offer still wants the panel", are_offers_wanted(after))
+    checks.guard_rule("a panel that's held or open exists", do_used_panels_exist(after))
   }
+}
+
+// ## How a row may change
+// `was` is none for a row that's being added, and `now` is none for one that's being removed.
+
+fn is_placed(was: Sponsor?, now: Sponsor?) -> Bool {
+  now?.panel() is not none and now?.panel() != was?.panel()
+}
+
+// Someone who has left does lose their first year if they come back as a newcomer.
+fn keeps_seniority(was: Sponsor?, now: Sponsor?) -> Bool {
+  sponsor = now else return false
+  is_coming_back = sponsor.is_newcomer() and was?.left_in is not none
+  sponsor.first_year() == was?.first_year() or is_coming_back
+}
+
+// A free panel that isn't open is blank, and the manager may enter anyone on it.
+fn is_deserved(before: State, id: Str, was: Sponsor?, now: Sponsor?) -> Bool {
+  panel = now?.panel() else return true
+  if was?.panel() == panel { return true }
+  opening = before.openings.get(panel) else return true
+  match opening.offer {
+    some(offer) => offer.sponsor_id == id
+    none => was is some(leaver) and leaver.place is :placed(spot) and spot.panel == panel
+  }
+}
+
+// An entry that's struck out leaves its panel blank instead.
+fn frees_old_panel(after: State, was: Sponsor?, now: Sponsor?) -> Bool {
+  panel = was?.panel() else return true
+  now is none or now?.panel() == panel or after.openings.has(panel)
+}
+
+fn is_in_turn(before: State, panel: Int, was: Opening?, now: Opening?) -> Bool {
+  opening = now else return true
+  offer = opening.offer else return true
+  match was?.offer {
+    some(earlier) => earlier.sponsor_id == offer.sponsor_id
+    none => before.first_in_line(panel, opening.passed)?.id == offer.sponsor_id
+  }
+}
+
+fn were_passers_asked(was: Opening?, now: Opening?) -> Bool {
+  opening = now else return true
+  opening.passed.all(id => {
+    was is some(earlier) and (earlier.passed.has(id) or earlier.offer?.sponsor_id == id)
+  })
+}
+
+// ## How rows agree
+// A rink is small, so these look at every row.
+
+fn are_open_panels_empty(book: State) -> Bool {
+  book.openings.all().keys().all(panel => book.holder_count(panel) == 0)
+}
+
+fn are_offers_wanted(book: State) -> Bool {
+  book.openings.all().to_list().all(((panel, opening)) => {
+    offer = opening.offer else return true
+    book.sponsors.get(offer.sponsor_id) is some(sponsor) and sponsor.wants(panel)
+  })
+}
+
+fn do_used_panels_exist(book: State) -> Bool {
+  held = book.sponsors.all().values().filter_map(sponsor => sponsor.panel())
+  (held + book.openings.all().keys()).all(panel => book.panels.has(panel))
 }

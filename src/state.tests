@@ -137,3 +137,9 @@ test "only the manager changes a first year or deletes a sponsor" {
   expect broken_rule(:volunteer, book => book.sponsors.remove("Bolt")) == rule
   expect broken_rule(:manager, book => put(edit book, placed("Bolt", 1950, 2))) is none
 }
+
+test "a panel that's held or open exists" {
+  expect broken_rule(:manager, book => book.panels.remove(each(1, 3)))
+    == "a panel that's held or open exists"
+  expect broken_rule(:manager, book => book.panels.remove(4)) is none
+}
