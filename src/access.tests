@@ -3,7 +3,9 @@ import server/scenarios { anonymous }
 import server/two_worlds
 import ./account { signed_in }
 import ./main { play }
+import ./offers { offer, town }
 import ./people { invited }
+import ./sponsors { Details }
 
 // This fails if a volunteer can use what's only for the manager, or if someone who has been signed
 // out or disabled can use anything. It finds each export by itself. Everyone keeps the same book,
@@ -18,7 +20,7 @@ test "each route refuses those who may not use it" with scenarios {
 test "only the manager can tell what a volunteer's email address is" with scenarios {
   set_time_limit(5m)
   two_worlds.run(play, worlds => {
-    (manager, (bo, _)) = (signed_in("manager"), invited("bo"))
+    (manager, (bo, _)) = (town(), invited("bo"))
     _ = worlds.secretly_either(
       owner: manager,
       outsiders: [bo, anonymous()],
@@ -27,6 +29,28 @@ test "only the manager can tell what a volunteer's email address is" with scenar
     )
   })
 }
+
+test "a visitor can't tell anything about what's in the book" with scenarios {
+  set_time_limit(5m)
+  two_worlds.run(play, worlds => {
+    manager = town()
+    details = Details { name: "Cafe", person: "Jo", phone: "555-0100" }
+    _ = worlds.secretly(owner: manager, outsiders: [anonymous()], () => {
+      offer(manager, 1)
+      manager.post_call(Server.sponsors.add_newcomer(details))
+    })
+  })
+}
+
+// What others may use is listed after `except`, so that a route that's added later is refused too.
+const only_for_the_manager = """
+  /_calls/* except /_calls/account/* /_calls/boards/* /_calls/directory/* /_calls/download/*
+  /_calls/history/* /_calls/offers/* /_calls/panels/* /_calls/renewals/* /_calls/reset/*
+  /_calls/sponsors/* /_calls/wishes/* /_calls/session /_calls/sign_out
+  """
+
+const only_when_signed_in =
+  "/_calls/* except /_calls/account/sign_in /_calls/reset/* /_calls/sign_out"
 
 // This is called for each of two users, on one server. If the test can't make an export work, it
 // prints a line to add here.
@@ -37,11 +61,8 @@ fn set_up_users(name: Str) -> Customer {
   Customer {
     people: [volunteer],
     staff: [copy manager],
-    staff_only: [
-      "/_calls/people/*", "/_calls/setup/*", "/_calls/entries/*", "/_calls/moves/*",
-      "/_calls/panel_setup/*", "/_calls/sheet/*",
-    ],
-    refused: [(signed_out, "/_calls/account/me /_calls/boards/*")],
+    staff_only: [only_for_the_manager],
+    refused: [(signed_out, only_when_signed_in)],
     leavers: [(leaver, manager.new_call(Server.people.set_disabled(leaver_id, true)))],
   }
 }
