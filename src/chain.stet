@@ -13,7 +13,8 @@ pub data Chain { moves: List<Move>, left_open: Int? }
 // `taker` is who would take `panel`, which depends on its offer and its passes. The panels that
 // open after it have neither. A sponsor can move twice, but always to a panel that they like
 // better, so the chain ends.
-pub fn follow(take sponsors: List<Sponsor>, panel: Int, taker: Sponsor?, season: Year) -> Chain {
+pub fn follow(everyone: [Sponsor], panel: Int, taker: Sponsor?, season: Year) -> Chain {
+  var sponsors = within_reach(everyone)
   var moves = List<Move>(), open = panel, next = taker
   while next is some(mover) {
     moves.push(Move { sponsor: mover, to: open })
@@ -25,4 +26,13 @@ pub fn follow(take sponsors: List<Sponsor>, panel: Int, taker: Sponsor?, season:
   }
 
   Chain { moves, left_open: open }
+}
+
+// A chain ends at its first newcomer, so the rest of the waiting list needn't be ranked at each
+// move.
+fn within_reach(everyone: [Sponsor]) -> List<Sponsor> {
+  var reached = everyone.filter(sponsor => sponsor.panel() is not none)
+  newcomers = line.by_seniority(everyone.filter(sponsor => sponsor.is_newcomer()))
+  if newcomers.first() is some(first) { reached.push(first) }
+  reached
 }

@@ -11,6 +11,7 @@ test "each move opens a panel for the next, and a newcomer ends the chain" {
     placed("Ace", 1990, 5, wishes: [1]),
     placed("Bolt", 2000, 9, wishes: [1, 5]),
     placed("Cove", 2010, 7, wishes: [5]),
+    newcomer("Acme", 2),
     newcomer("Zed", 1),
   ])
 
