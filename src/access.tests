@@ -1,11 +1,19 @@
+import calls { Edit, ExportCall, Seen }
 import server/access_test { Customer }
-import server/scenarios { anonymous }
+import server/scenarios { TestClient, anonymous }
 import server/two_worlds
+import ../share/rink { Prices }
 import ./account { signed_in }
+import ./entries { NewEntry }
 import ./main { play }
-import ./offers { offer, town }
+import ./offers { offer, town, turn }
+import ./panel_setup { NewPanel, PanelDetails }
 import ./people { invited }
-import ./sponsors { Details }
+import ./renewals { leave }
+import ./setup { usual_prices }
+import ./sponsors { Details, details, file_of, id_of }
+import ./sheet
+import ./moves
 
 // This fails if a volunteer can use what's only for the manager, or if someone who has been signed
 // out or disabled can use anything. It finds each export by itself. Everyone keeps the same book,
@@ -13,6 +21,55 @@ import ./sponsors { Details }
 test "each route refuses those who may not use it" with scenarios {
   set_time_limit(5m)
   access_test.run(play, set_up_users, [:shared("/*")])
+}
+
+// The test above only tries the calls that it can make up, so this sends ones that would work.
+test "a volunteer and a visitor are refused each thing that only the manager does" with scenarios {
+  play(() => {
+    (manager, (val, _)) = (signed_in("manager"), invited("val"))
+    crew = Crew { manager: copy manager, volunteer: val }
+    crew.manager_only(Server.setup.lay_out(2027, 3, 1, usual_prices))
+    crew.manager_only(
+      Server.sheet.paste("Panel,Business,First year,Would rather have\n2,Ace,1990,1")
+    )
+    crew.manager_only(Server.entries.add(3, NewEntry {
+      details: details("Bolt"),
+      first_year: 2000,
+    }))
+
+    crew.manager_only(
+      Server.entries.correct_first_year(id_of(manager, "Bolt"), Edit.of(2000, 2001))
+    )
+    crew.manager_only(Server.entries.open_panel(1))
+    offer(manager, 1)
+    crew.manager_only(Server.moves.withdraw_offer(turn(manager, 1)))
+    offer(manager, 1)
+    crew.manager_only(Server.moves.record(turn(manager, 1)))
+    leave(manager, "Bolt")
+    crew.manager_only(Server.moves.undo_departure(Seen.of(file_of(manager, "Bolt").standing)))
+    crew.manager_only(Server.entries.strike_out(Seen.of(file_of(manager, "Bolt").standing)))
+
+    panel = PanelDetails { wall: :benches, grade: :prime }
+    crew.manager_only(Server.panel_setup.add(NewPanel { number: 9, details: panel }))
+    crew.manager_only(Server.panel_setup.update(9, Edit.of(panel, PanelDetails {
+      ..panel,
+      grade: :budget,
+    })))
+
+    crew.manager_only(Server.panel_setup.remove(9))
+    crew.manager_only(Server.setup.settings())
+    crew.manager_only(Server.setup.set_prices(Edit.of(usual_prices, Prices { prime: 1 })))
+    crew.manager_only(Server.setup.start_next_season(Seen.of(2027)))
+  })
+}
+
+data Crew { manager: TestClient, volunteer: TestClient }
+
+// Expects the call to be refused for a visitor and the volunteer, and then to work for the manager.
+fn Crew.manager_only<T: Owned>(self, call: ExportCall<T>) {
+  expect anonymous().post_call(call).status() == 401
+  expect @volunteer.post_call(call).status() == 403
+  expect @manager.post_call(call).status() == 200
 }
 
 // This plays a scene twice, changing only a secret, and fails if any route then sends an outsider
@@ -34,10 +91,10 @@ test "a visitor can't tell anything about what's in the book" with scenarios {
   set_time_limit(5m)
   two_worlds.run(play, worlds => {
     manager = town()
-    details = Details { name: "Cafe", person: "Jo", phone: "555-0100" }
+    cafe = Details { name: "Cafe", person: "Jo", phone: "555-0100" }
     _ = worlds.secretly(owner: manager, outsiders: [anonymous()], () => {
       offer(manager, 1)
-      manager.post_call(Server.sponsors.add_newcomer(details))
+      manager.post_call(Server.sponsors.add_newcomer(cafe))
     })
   })
 }

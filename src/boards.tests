@@ -47,3 +47,12 @@ test "the totals count the sponsors who are on the boards, and each renewal at i
     ]
   })
 }
+
+test "the totals count the panels on offer, and not a newcomer who has given up" {
+  play(() => {
+    manager = town()
+    offer(manager, 1)
+    for name in ["Zed", "Cove"] { renewals.leave(manager, name) }
+    expect manager.open_tab("/").texts(css(".stats dd"))[4..7] == ["2", "1 on offer", "0"]
+  })
+}

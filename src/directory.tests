@@ -3,6 +3,7 @@ import server/scenarios { wait }
 import ./main { play }
 import ./offers { town }
 import ./people { invited }
+import ./renewals
 import ./setup { small_rink }
 import ./sponsors { file_of }
 
@@ -10,13 +11,16 @@ with scenarios, test_tabs
 
 test "sponsors are listed by first year, with their panels and wishes, and leavers last" {
   play(() => {
-    tab = town().open_tab("/sponsors")
+    manager = town()
+    tab = manager.open_tab("/sponsors")
     expect tab.texts(css("tbody td:nth-child(1)")) == ["Cove", "Ace", "Bolt", "Old Mill"]
     expect tab.texts(css("tbody td:nth-child(2)")) == ["1980", "1990", "2000", "1975"]
     expect tab.texts(css("tbody td:nth-child(3)")) == ["2", "4", "6", ""]
     expect tab.texts(css("tbody .chips a")) == ["1", "1", "4"]
+    renewals.leave(manager, "Bolt")
     tab.visit("/sponsors?filter=status:left")
-    expect tab.texts(css("tbody td:nth-child(1)")) == ["Old Mill"]
+    expect tab.texts(css("tbody td:nth-child(1)")) == ["Old Mill", "Bolt"]
+    expect tab.count(css("tbody .chips a")) == 0
   })
 }
 

@@ -1,9 +1,11 @@
 import test_tabs { BrowserTab, css }
 import server/scenarios
 import ./main { play }
-import ./offers { offer_and_pass, town }
+import ./offers { offer, town }
 import ./people { invited }
 import ./renewals { leave }
+import ./sponsors { id_of }
+import ./wishes
 
 with scenarios, test_tabs
 
@@ -28,7 +30,13 @@ test "a panel's page shows its line and its chain, and both follow a pass" {
       "Zed",
       "takes panel 6 as a newcomer, which ends the chain",
     ]
+    expect tab.texts(css(".hop b")) == ["4", "1", "6", "4", "New", "6"]
     expect tab.texts(css(".move text")) == ["1", "2"]
+
+    // The second arrow starts at panel 6, in the middle of the stands side, and ends at the away
+    // end.
+    arrow = tab.attribute(css(".move:last-child path"), "d") else ""
+    expect arrow.starts_with("M100") and arrow.contains(" 197")
 
     tab.click("Offer panel 1 to Ace")
     tab.click("They passed")
@@ -69,5 +77,16 @@ test "the manager follows a chain from one panel's page to the next" {
 
     expect tab.texts(css(".caller :is(.badge, h3, .reason)"))
       == ["Renewed", "Zed", "Sponsor since 2027."]
+  })
+}
+
+test "the chain starts from whoever has the offer, even if someone senior has asked since" {
+  play(() => {
+    manager = town()
+    offer(manager, 1)
+    manager.send(Server.wishes.add(id_of(manager, "Cove"), 1))
+    tab = manager.open_tab("/panels/1")
+    expect tab.texts(css(".line :is(a, .badge)")) == ["Cove", "Ace", "Has the offer", "Bolt", "Zed"]
+    expect tab.texts(css(".chain a")) == ["Ace", "Bolt", "Zed"]
   })
 }

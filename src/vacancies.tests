@@ -5,6 +5,8 @@ import ./main { play }
 import ./moves { who_is_where }
 import ./offers { offer, offer_and_pass, town, turn, whose_turn }
 import ./people { invited }
+import ./renewals { leave }
+import ./sheet { sample_rink }
 
 with scenarios, test_tabs
 
@@ -82,5 +84,22 @@ test "an offer with no answer for a week is flagged, but still stands" {
     wait(1h)
     expect caller(signed_in("manager").open_tab("/"))[..3]
       == ["On offer", "Time to call again", "Ace"]
+    tab = signed_in("manager").open_tab("/")
+    tab.click("They said yes")
+    expect caller(tab)[..2] == ["Said yes", "Ace"]
+  })
+}
+
+test "the card, the table and the waiting list say whom to call, and on what number" {
+  play(() => {
+    manager = sample_rink()
+    leave(manager, "Dunn Fuel")
+    tab = manager.open_tab("/")
+    expect tab.texts(css(".contact li")) == ["Sam Whitfield", "555-0119", "sam@pineridge.example"]
+    expect tab.attribute("555-0119", "href") == "tel:555-0119"
+    tab.click("Sponsors")
+    expect tab.texts(css("tbody tr:first-child td"))[4..6] == ["Nils Halvorsen", "555-0115"]
+    tab.click("Waiting")
+    expect tab.texts(css(".contact li"))[..2] == ["Max Feldman", "555-0139"]
   })
 }
