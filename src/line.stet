@@ -45,7 +45,7 @@ spec fn is_hoping(sponsor: Sponsor, panel: Int, passed: [Text]) -> Bool {
   }
 }
 
-spec fn goes_before(a: Sponsor, b: Sponsor) -> Bool {
+pub spec fn goes_before(a: Sponsor, b: Sponsor) -> Bool {
   match (a.place, b.place) {
     (:placed(x), :placed(y)) => x.first_year < y.first_year
       or (x.first_year == y.first_year and name_key(a.name) < name_key(b.name))

@@ -29,7 +29,16 @@ pub fn Sponsor.spot(self) -> Spot? {
   if @left_in is none and @place is :placed(spot) { spot } else { none }
 }
 
-pub fn Sponsor.panel(self) -> Int? { @spot()?.panel }
+pub fn Sponsor.panel(self) -> Int? {
+  // The rules and the code both call this, so only this claim would notice a mistake in it.
+  claim if @place is :placed(spot) and @left_in is none {
+    result == spot.panel
+  } else {
+    result is none
+  }
+
+  @spot()?.panel
+}
 
 pub fn Sponsor.first_year(self) -> Year? {
   if @place is :placed(spot) { spot.first_year } else { none }

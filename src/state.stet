@@ -128,7 +128,21 @@ pub fn State.holder(self, panel: Int) -> Sponsor? {
 
 pub fn State.holder_count(self, panel: Int) -> Int { @sponsors.count_by(it => it.panel, panel) }
 
+// The rule about two sponsors on one panel goes by that count, so it mustn't miss either of them.
+pub proof fn both_holders_are_counted(book: State, a: Text, b: Text, panel: Int) {
+  require a != b
+  require book.sponsors.row(a)?.panel() == panel and book.sponsors.row(b)?.panel() == panel
+  claim book.holder_count(panel) >= 2
+}
+
 pub fn State.first_in_line(self, panel: Int, passed: [Text]) -> Sponsor? {
+  // The rules and the code both call this, so this claims that it overlooks no sponsor in the book.
+  claim every id: Text {
+    if @sponsors.row(id) is some(other) and other.wants(panel) and not passed.has(other.id) {
+      result is some(first) and not line.goes_before(other, first)
+    }
+  }
+
   line.next_in_line(@sponsors.all().values(), panel, passed)
 }
 
