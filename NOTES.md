@@ -20,7 +20,7 @@ The brief is silent on these. Each says what the app does today.
 - Nobody joins by themselves. The manager invites each volunteer, and a visitor sees nothing of the
   book. Sponsors don't sign in.
 - A **volunteer** sees the whole book. They record renewals, departures, wishes and contact details,
-  add newcomers, make offers and record the answers.
+  add newcomers, make offers and record the answers. They can put someone who passed back in line.
 - The **manager** does all that too. Only the manager records a move, withdraws an offer, undoes a
   departure, enters or strikes out a sponsor from the old book, corrects a first year, changes the
   panels, the prices or the season, and sees or changes people's accounts.
@@ -35,4 +35,29 @@ The brief is silent on these. Each says what the app does today.
 - Nobody loses their turn without having had the offer.
 - An open panel only goes to whoever has its offer, or back to a sponsor whose departure from it is
   undone while it's on offer to nobody.
+- A panel that's held or on offer is never removed.
 - The history is only ever added to.
+
+## Other rules
+- A panel that's new to the book is *blank*, and not open. The manager enters its present sponsor, or
+  opens it. That's the only way onto the boards without an offer.
+- The manager can strike out an entry as a mistake, unless that business has taken up an offer. Its
+  panel is then blank again.
+- Wishes are ranked. After a move, a sponsor keeps only those above the new panel, or all of them if
+  it wasn't a wish.
+- A move counts as renewing, and can't be undone. A newcomer's first year is the season of their move.
+- A sponsor can have offers of several panels at once. An offer ends if they drop the wish, leave, or
+  move and no longer want it.
+- An offer never expires. After a week with no answer it's flagged for another call.
+- The manager can record a move as soon as there's an offer, without a recorded yes.
+- A withdrawn offer isn't a pass, so the sponsor stays in line.
+- A sponsor who hasn't renewed keeps their panel and their place in line until a departure is recorded.
+- A departure can only be undone in the season in which it was recorded.
+- Each preview is of one panel alone, so two may count on the same sponsor.
+- No two businesses share a name, ignoring capitals and accents. A leading "The" counts in the order.
+- Starting a season makes everyone renew again, and keeps wishes, offers and passes. A season can't be
+  started before the calendar year that precedes it, and no first year is later than the season.
+- A panel costs its grade's price, in whole dollars. Totals use today's prices, and the book doesn't
+  track payments.
+- A wall has up to 20 panels, in the order of their numbers. Removing one removes the wishes for it.
+- A pasted sheet is entered whole or not at all, and its renewals and prices are ignored.
