@@ -12,7 +12,11 @@ pub view Rink(tiles: List<Tile>, arrows: List<Arrow> = [], panel: view(Tile)) {
   <div class="rink-frame">
     <div class="rink">
       for wall in Wall.all key wall {
-        <ul class="wall wall-{wall.name}" aria-label={wall.label}>
+        <ul
+          class="wall wall-{wall.name}"
+          class.crowded={tiles.count(tile => tile.wall == wall) > 12}
+          aria-label={wall.label}
+        >
           for tile in tiles if tile.wall == wall {
             <li class="tile grade-{tile.grade.name} is-{tile.state.name}">panel(tile)</li>
           }

@@ -52,6 +52,11 @@
 .tile-check { width: .85rem; height: .85rem; color: var(--success); stroke-width: 3.5 }
 .tile .tile-check { position: absolute; top: 6px; right: 6px }
 
+.wall:is(.wall-home_end, .wall-away_end) .tile > * { min-height: 1.5rem; padding: .15rem .5rem }
+
+/* Along a crowded side, the tiles are too narrow for names that run across them. */
+.crowded:is(.wall-benches, .wall-stands) .tile-name { height: 6.5rem; writing-mode: vertical-rl; -webkit-line-clamp: 2 }
+
 .tile > :disabled { opacity: 1 }
 .tile > .wished { border-color: var(--primary); background: var(--primary); color: var(--primary-foreground) }
 .tile > .wished .tile-number { color: inherit }
@@ -88,7 +93,9 @@
   .wall { gap: 2px }
   .tile > * { min-height: 1.9rem; padding: 0 }
   :is(.wall-benches, .wall-stands) .tile > * { min-height: 2.4rem }
-  .tile-name { font-size: 0 }
+  .wall:is(.wall-home_end, .wall-away_end) .tile > * { padding: 0 }
+  .tile-name { max-height: 0; font-size: 0 }
+  .crowded .tile-number { font-size: min(.8rem, 3cqi) }
   .tile-number { color: inherit; font-size: .8rem }
   .tile .tile-check { top: 3px; right: 2px; width: .55rem; height: .55rem }
   .wall-names { opacity: 0 }
