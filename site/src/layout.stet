@@ -21,7 +21,7 @@ pub view Layout(children: view()) {
   if Server.session_ended { <title>"Sign in again"</title> }
 }
 
-// Goes around the screens that a visitor can see.
+// Goes around the screens for choosing a password, which a visitor can see.
 pub view Lobby(children: view()) in Layout {
   <main class="flow lobby">children()</main>
 }

@@ -23,16 +23,13 @@ pub data Curve { from: Point, bend: Point, to: Point }
 
 // It bends toward center ice, so that a move along one wall doesn't hide against the boards.
 pub fn curve(from: Point, to: Point) -> Curve {
-  center = Point { x: width / 2.0, y: height / 2.0 }
   straight = halfway(from, to)
-  Curve {
-    from,
-    bend: Point {
-      x: straight.x + (center.x - straight.x) / 4.0,
-      y: halfway(halfway(straight, center), center).y,
-    },
-    to,
+  bend = Point {
+    x: straight.x + (width / 2.0 - straight.x) * 0.25,
+    y: straight.y + (height / 2.0 - straight.y) * 0.75,
   }
+
+  Curve { from, bend, to }
 }
 
 pub fn Curve.middle(self) -> Point { halfway(halfway(@from, @to), @bend) }
