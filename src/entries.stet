@@ -93,6 +93,8 @@ fn check_first_year(db: State, first_year: Year) {
 
 // A blank panel is one that the book knows nothing about yet.
 fn check_blank(db: State, panel: Int) {
+  claim succeeds == db.is_blank(panel)
+
   _ = db.panel(panel)
   if db.holder(panel) is some(holder) {
     fail calls.invalid("{holder.name} already has panel {panel}.")

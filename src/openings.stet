@@ -10,8 +10,22 @@ pub fn open(edit db: State, panel: Int, now: Moment) {
 // Call this after changing what a sponsor wants, so that no panel waits on someone who has moved
 // on.
 pub fn end_unwanted_offers(edit db: State, edit tx: Tx, sponsor_id: Str) {
+  claim every panel: Int {
+    db.openings.row(panel) == without_unwanted_offer(old db, panel, sponsor_id)
+  }
+
   sponsor = db.sponsors.get(sponsor_id)  // It's none if they've been struck out.
-  for panel in db.openings.all().keys() {
+  panels = db.openings.all().keys()
+  for done, panel in panels {
+    invariant every number: Int {
+      db.openings.row(number)
+        == if panels[..done].has(number) {
+          without_unwanted_offer(old db, number, sponsor_id)
+        } else {
+          (old db).openings.row(number)
+        }
+    }
+
     opening = db.openings.get(panel) else continue
     if opening.offer?.sponsor_id != sponsor_id or sponsor?.wants(panel) == true { continue }
 
@@ -19,4 +33,11 @@ pub fn end_unwanted_offers(edit db: State, edit tx: Tx, sponsor_id: Str) {
     text = "The offer of panel {panel} to {sponsor?.name else "a mistaken entry"} ended."
     history.add(edit db, edit tx, :offer, text, sponsor_id: sponsor?.id, panels: [panel])
   }
+}
+
+spec fn without_unwanted_offer(book: State, panel: Int, sponsor_id: Str) -> Opening? {
+  opening = try book.openings.row(panel)
+  is_unwanted =
+    opening.offer?.sponsor_id == sponsor_id and book.sponsors.row(sponsor_id)?.wants(panel) != true
+  if is_unwanted { Opening { ..opening, offer: none } } else { opening }
 }

@@ -73,22 +73,29 @@ pub State is saved_state.Stored {
       history.all_old_rows(before.history, _ => false),
     )
     proved require kept_history
+
+    // No mutation makes a sound book unsound, even without the guards in `invariants`.
+    if not tx.skips_proof {
+      proved require if before.is_sound() { after.is_sound() }
+    }
   }
 
-  // A release also tests these on the rows that it starts with.
-  fn invariants(before: State, after: State, edit checks: saved_state.Checks) {
-    has_own_panel = after.sponsors.all_new_values(
-      before.sponsors,
-      sponsor => sponsor.panel(),
-      held => held is not some(panel) or after.holder_count(panel) <= 1,
-    )
+  // A release also runs these on the rows that it starts with, so the proofs begin with a sound
+  // book.
+  fn invariants(_before: State, after: State, edit checks: saved_state.Checks) {
+    are_keyed = are_ids_keys(after)
+    checks.guard_rule("a sponsor is saved under their own id", are_keyed)
+    are_alone = are_holders_alone(after)
+    checks.guard_rule("two sponsors are never on one panel", are_alone)
+    are_empty = are_open_panels_empty(after)
+    checks.guard_rule("an open panel has no sponsor on it", are_empty)
+    are_wanted = are_offers_wanted(after)
+    checks.guard_rule("whoever has an offer still wants the panel", are_wanted)
+    do_exist = do_used_panels_exist(after)
+    checks.guard_rule("a panel that's held or open exists", do_exist)
 
-    kept_own_panel = checks.keeps_rule("two sponsors are never on one panel", has_own_panel)
-    proved require kept_own_panel
-
-    checks.guard_rule("an open panel has no sponsor on it", are_open_panels_empty(after))
-    checks.guard_rule("whoever has an offer still wants the panel", are_offers_wanted(after))
-    checks.guard_rule("a panel that's held or open exists", do_used_panels_exist(after))
+    proved require after.is_sound()
+      == (are_keyed and are_alone and are_empty and are_wanted and do_exist)
   }
 }
 
@@ -137,23 +144,4 @@ fn were_passers_asked(was: Opening?, now: Opening?) -> Bool {
   opening.passed.all(id => {
     was is some(earlier) and (earlier.passed.has(id) or earlier.offer?.sponsor_id == id)
   })
-}
-
-// ## How rows agree
-// A rink is small, so these look at every row.
-
-fn are_open_panels_empty(book: State) -> Bool {
-  book.openings.all().keys().all(panel => book.holder_count(panel) == 0)
-}
-
-fn are_offers_wanted(book: State) -> Bool {
-  book.openings.all().to_list().all(((panel, opening)) => {
-    offer = opening.offer else return true
-    book.sponsors.get(offer.sponsor_id) is some(sponsor) and sponsor.wants(panel)
-  })
-}
-
-fn do_used_panels_exist(book: State) -> Bool {
-  held = book.sponsors.all().values().filter_map(sponsor => sponsor.panel())
-  (held + book.openings.all().keys()).all(panel => book.panels.has(panel))
 }

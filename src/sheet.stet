@@ -16,27 +16,11 @@ export mutation paste(_: Staff, edit db: State, edit tx: Tx, text: SheetText) ->
   }
 
   for row in rows {
-    // Each sponsor who has been entered so far is alone on their panel.
-    invariant every id: Text {
-      if db.sponsors.row(id)?.panel() is some(held) and (old db).sponsors.row(id)?.panel() != held {
-        db.sponsors.rows_with(it => it.panel, held).size() <= 1
-      }
-    }
+    invariant if (old db).is_sound() { db.is_sound() }
+    invariant only_adds_sponsors(old db, db)
 
-    spec earlier = db.sponsors
     enter_row(edit db, edit tx, row) catch refusal {
       fail sheet_rows.refusal_at(row.number, refusal)
-    }
-
-    prove every panel: Int {
-      db.sponsors.rows_with(it => it.panel, panel).size()
-        <= max(1, earlier.rows_with(it => it.panel, panel).size())
-    }
-
-    prove every id: Text {
-      if db.sponsors.row(id)?.panel() is some(held) and earlier.row(id)?.panel() != held {
-        db.sponsors.rows_with(it => it.panel, held).size() <= 1
-      }
     }
   }
 
@@ -44,6 +28,9 @@ export mutation paste(_: Staff, edit db: State, edit tx: Tx, text: SheetText) ->
 }
 
 fn enter_row(edit db: State, edit tx: Tx, row: Row) {
+  claim if succeeds and (old db).is_sound() { db.is_sound() }
+  claim if succeeds { only_adds_sponsors(old db, db) }
+
   if row.wishes.first_where(wish => not db.panels.has(wish)) is some(missing) {
     fail calls.invalid("There's no panel {missing}.")
   }
@@ -51,5 +38,18 @@ fn enter_row(edit db: State, edit tx: Tx, row: Row) {
   _ = match row.spot {
     some(spot) => entries.enter(edit db, edit tx, spot, row.details, wishes: row.wishes)
     none => sponsors.insert_newcomer(edit db, edit tx, row.details, wishes: row.wishes)
+  }
+}
+
+// This is what the rules need to know about a paste.
+spec fn only_adds_sponsors(before: State, after: State) -> Bool {
+  every id: Text {
+    if before.sponsors.row(id) is not none {
+      identical(after.sponsors.row(id), before.sponsors.row(id))
+    } else if after.sponsors.row(id)?.panel() is some(panel) {
+      before.openings.row(panel) is none
+    } else {
+      true
+    }
   }
 }

@@ -87,6 +87,9 @@ pub fn insert(
   place: Place,
   wishes: [Int],
 ) -> Sponsor {
+  spec has_room = place is not :placed(spot) or (old db).is_blank(spot.panel)
+  claim if succeeds and has_room and (old db).is_sound() { db.is_sound() }
+
   id = tx.new_id()
   added = Sponsor { id, name: unused_name(db, id, details.name), place, wishes: copy wishes }
   db.sponsors.insert(id, added)

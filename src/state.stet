@@ -1,6 +1,8 @@
 // What the server saves. Rows are held in memory, and each change is synced to a log on disk before
-// the reply is sent. rules.stet has the rules that every change has to follow.
+// the reply is sent. rules.stet has the rules that every change has to follow, and soundness.stet
+// says how the rows have to agree.
 part rules
+part soundness
 
 import calls
 import server/members
@@ -127,13 +129,6 @@ pub fn State.holder(self, panel: Int) -> Sponsor? {
 }
 
 pub fn State.holder_count(self, panel: Int) -> Int { @sponsors.count_by(it => it.panel, panel) }
-
-// The rule about two sponsors on one panel goes by that count, so it mustn't miss either of them.
-pub proof fn both_holders_are_counted(book: State, a: Text, b: Text, panel: Int) {
-  require a != b
-  require book.sponsors.row(a)?.panel() == panel and book.sponsors.row(b)?.panel() == panel
-  claim book.holder_count(panel) >= 2
-}
 
 pub fn State.first_in_line(self, panel: Int, passed: [Text]) -> Sponsor? {
   // The rules and the code both call this, so this claims that it overlooks no sponsor in the book.

@@ -72,6 +72,15 @@ test "only the manager puts a sponsor on a panel" {
 test "two sponsors are never on one panel" {
   rule = "two sponsors are never on one panel"
   expect broken_rule(:manager, book => put(edit book, placed("Cove", 2010, 1))) == rule
+  expect broken_rule(:manager, book => {
+    put(edit book, placed("Cove", 2010, 4))
+    put(edit book, placed("Dale", 2010, 4))
+  }) == rule
+}
+
+test "a sponsor is saved under their own id" {
+  expect broken_rule(:manager, book => book.sponsors.put("Cove", placed("Dale", 2010, 4)))
+    == "a sponsor is saved under their own id"
 }
 
 test "the history is only added to" {
