@@ -49,13 +49,33 @@ pub State is saved_state.Stored {
 
     deserved =
       sponsors.all_changes(before.sponsors, (id, was, now) => is_deserved(before, id, was, now))
-    kept_deserving =
-      tx.keeps_rule("an open panel only goes to whoever has its offer, or left it", deserved)
+    kept_deserving = tx.keeps_rule(
+      "a panel only goes to whoever has its offer or left it, unless it's blank",
+      deserved,
+    )
     proved require kept_deserving
 
     freed = sponsors.all_changes(before.sponsors, (_, was, now) => frees_old_panel(after, was, now))
     kept_freeing = tx.keeps_rule("a move or a departure opens the old panel", freed)
     proved require kept_freeing
+
+    closed = openings.all_changes(before.openings, (panel, _, now) => {
+      now is not none or after.holder_count(panel) > 0 or not panels.has(panel)
+    })
+
+    tx.guard_rule("a panel stays open until it's taken or removed", closed)
+    proved require if before.is_sound() and not tx.skips_proof { closed }
+
+    unused = panels.all_changes(before.panels, (panel, _, now) => {
+      now is not none or is_unused(before, panel)
+    })
+
+    kept_panels = tx.keeps_rule("a panel that's held or on offer is never removed", unused)
+    proved require kept_panels
+
+    lasting = sponsors.all_changes(before.sponsors, (_, was, now) => remembers_move(was, now))
+    kept_movers = tx.keeps_rule("whoever has taken up an offer is never struck out", lasting)
+    proved require kept_movers
 
     in_turn = openings.all_changes(
       before.openings,
@@ -106,6 +126,11 @@ fn is_placed(was: Sponsor?, now: Sponsor?) -> Bool {
   now?.panel() is not none and now?.panel() != was?.panel()
 }
 
+// Neither entering a sponsor nor undoing a departure is a move.
+fn is_move(was: Sponsor?, now: Sponsor?) -> Bool {
+  was is some(mover) and mover.left_in is none and is_placed(was, now)
+}
+
 // Someone who has left does lose their first year if they come back as a newcomer.
 fn keeps_seniority(was: Sponsor?, now: Sponsor?) -> Bool {
   sponsor = now else return false
@@ -113,11 +138,12 @@ fn keeps_seniority(was: Sponsor?, now: Sponsor?) -> Bool {
   sponsor.first_year() == was?.first_year() or is_coming_back
 }
 
-// A free panel that isn't open is blank, and the manager may enter anyone on it.
+// A free panel that isn't open is blank, and only a business that's new to the book is entered on
+// it.
 fn is_deserved(before: State, id: Str, was: Sponsor?, now: Sponsor?) -> Bool {
   panel = now?.panel() else return true
   if was?.panel() == panel { return true }
-  opening = before.openings.get(panel) else return true
+  opening = before.openings.get(panel) else return was is none
   match opening.offer {
     some(offer) => offer.sponsor_id == id
     none => was is some(leaver) and leaver.place is :placed(spot) and spot.panel == panel
@@ -128,6 +154,16 @@ fn is_deserved(before: State, id: Str, was: Sponsor?, now: Sponsor?) -> Bool {
 fn frees_old_panel(after: State, was: Sponsor?, now: Sponsor?) -> Bool {
   panel = was?.panel() else return true
   now is none or now?.panel() == panel or after.openings.has(panel)
+}
+
+fn is_unused(book: State, panel: Int) -> Bool {
+  book.holder_count(panel) == 0 and book.openings.get(panel)?.offer is none
+}
+
+// Striking out blanks a panel, so it mustn't be a way round the line for one that was won in turn.
+fn remembers_move(was: Sponsor?, now: Sponsor?) -> Bool {
+  earlier = was else return true
+  now?.has_moved == true or not (earlier.has_moved or is_move(was, now))
 }
 
 fn is_in_turn(before: State, panel: Int, was: Opening?, now: Opening?) -> Bool {

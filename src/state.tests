@@ -31,7 +31,8 @@ fn on_offer_to_ace() -> State {
 }
 
 fn move_to_three(edit book: State, name: BusinessName, from: Int) {
-  put(edit book, placed(name, book.sponsors.get(name)?.first_year() else never, 3))
+  first_year = book.sponsors.get(name)?.first_year() else never
+  put(edit book, Sponsor { ..placed(name, first_year, 3), has_moved: true })
   book.openings.remove(3)
   book.openings.put(from, Opening { since: Moment.epoch() })
 }
@@ -93,8 +94,12 @@ test "the history is only added to" {
 test "a move or a departure opens the old panel" {
   gone = Sponsor { ..placed("Ace", 1990, 1), left_in: 2027 }
   rule = "a move or a departure opens the old panel"
-  expect broken_rule(:manager, book => put(edit book, each(copy gone, placed("Ace", 1990, 4))))
-    == rule
+  expect broken_rule(:manager, book => put(edit book, gone)) == rule
+  expect broken_rule(:manager, before: on_offer_to_ace(), book => {
+    move_to_three(edit book, "Ace", 1)
+    book.openings.remove(1)
+  }) == rule
+
   expect broken_rule(:volunteer, book => {
     put(edit book, gone)
     book.openings.put(1, Opening { since: Moment.epoch() })
@@ -132,12 +137,13 @@ test "whoever has an offer still wants the panel" {
   ) == "whoever has an offer still wants the panel"
 }
 
-test "an open panel only goes to whoever has its offer, or left it" {
-  rule = "an open panel only goes to whoever has its offer, or left it"
+test "a panel only goes to whoever has its offer or left it, unless it's blank" {
+  rule = "a panel only goes to whoever has its offer or left it, unless it's blank"
   offered = on_offer_to_ace()
   expect broken_rule(:manager, before: offered, book => move_to_three(edit book, "Ace", 1)) is none
   expect broken_rule(:manager, before: offered, book => move_to_three(edit book, "Bolt", 2)) == rule
   expect broken_rule(:manager, book => move_to_three(edit book, "Ace", 1)) == rule
+  expect broken_rule(:manager, book => put(edit book, placed(each("Ace", "Zed"), 1990, 4))) == rule
 }
 
 test "only the manager changes a first year or deletes a sponsor" {
@@ -148,7 +154,49 @@ test "only the manager changes a first year or deletes a sponsor" {
 }
 
 test "a panel that's held or open exists" {
-  expect broken_rule(:manager, book => book.panels.remove(each(1, 3)))
-    == "a panel that's held or open exists"
+  rule = "a panel that's held or open exists"
+  expect broken_rule(:manager, book => book.panels.remove(3)) == rule
+  expect broken_rule(:manager, book => put(edit book, placed("Cove", 2010, 9))) == rule
   expect broken_rule(:manager, book => book.panels.remove(4)) is none
+}
+
+test "a move closes the new panel's opening" {
+  expect broken_rule(:manager, before: on_offer_to_ace(), book => {
+    opening = book.openings.get(3) else never
+    move_to_three(edit book, "Ace", 1)
+    book.openings.put(3, Opening { ..opening, offer: none })
+  }) == "an open panel has no sponsor on it"
+}
+
+test "a panel stays open until it's taken or removed" {
+  before = each(sample(), on_offer_to_ace())
+  expect broken_rule(each(:volunteer, :manager), before: before, book => book.openings.remove(3))
+    == "a panel stays open until it's taken or removed"
+}
+
+fn remove_panel(edit book: State, panel: Int) {
+  book.panels.remove(panel)
+  book.openings.remove(panel)
+}
+
+test "a panel that's held or on offer is never removed" {
+  rule = "a panel that's held or on offer is never removed"
+  expect broken_rule(:manager, book => remove_panel(edit book, 1)) == rule
+  expect broken_rule(:manager, before: on_offer_to_ace(), book => remove_panel(edit book, 3))
+    == rule
+  expect broken_rule(:manager, book => remove_panel(edit book, 3)) is none
+}
+
+test "whoever has taken up an offer is never struck out" {
+  rule = "whoever has taken up an offer is never struck out"
+  var moved = on_offer_to_ace()
+  move_to_three(edit moved, "Ace", 1)
+  expect broken_rule(:manager, before: moved, book => book.sponsors.remove("Ace")) == rule
+  expect broken_rule(:manager, before: moved, book => book.sponsors.remove("Bolt")) is none
+
+  // Nor is the move forgotten, at the time or later.
+  expect broken_rule(:manager, before: each(copy moved, on_offer_to_ace()), book => {
+    move_to_three(edit book, "Ace", 1)
+    put(edit book, placed("Ace", 1990, 3))
+  }) == rule
 }
