@@ -13,6 +13,8 @@ The brief is silent on these. Each says what the app does today.
    "Dunn Fuel (propane)".
 5. **Does a sponsor who leaves and comes back keep their first year?** No, they start again as a
    newcomer. The manager can correct a first year.
+6. **Who may take back a yes?** Any volunteer can record a pass after it, for a sponsor who has
+   changed their mind. Otherwise the manager withdraws the offer.
 
 ## Rules that always hold
 
@@ -35,6 +37,10 @@ The brief is silent on these. Each says what the app does today.
 - Nobody loses their turn without having had the offer.
 - An open panel only goes to whoever has its offer, or back to a sponsor whose departure from it is
   undone while it's on offer to nobody.
+- An open panel has no sponsor on it, and stays open until it's taken or removed.
+- Whoever has an offer still wants the panel, and hasn't passed on it.
+- An offer ends only with a move, a pass, the sponsor no longer wanting the panel, or the manager
+  withdrawing it. While it stands, its date and a recorded yes stay as they are.
 - A panel that's held or on offer is never removed.
 - The history is only ever added to.
 

@@ -1,5 +1,5 @@
 // The rules that run after every change, whichever mutation made it. If one is broken, nothing is
-// saved. Those that are followed by `proved require` are also proved for every mutation.
+// saved. Those that a `proved require` names are also proved for every mutation.
 part of state
 
 pub State is saved_state.Stored {
@@ -64,7 +64,6 @@ pub State is saved_state.Stored {
     })
 
     tx.guard_rule("a panel stays open until it's taken or removed", closed)
-    proved require if before.is_sound() and not tx.skips_proof { closed }
 
     unused = panels.all_changes(before.panels, (panel, _, now) => {
       now is not none or is_unused(before, panel)
@@ -88,15 +87,28 @@ pub State is saved_state.Stored {
     kept_asking = tx.keeps_rule("nobody loses their turn without having had the offer", asked)
     proved require kept_asking
 
+    stands = openings.all_changes(before.openings, (panel, was, now) => {
+      is_manager or is_answered_or_standing(after, panel, was, now)
+    })
+
+    tx.guard_rule("only the manager withdraws an offer", stands)
+
+    unaltered = openings.all_changes(before.openings, (_, was, now) => keeps_offer(was, now))
+    kept_yes = tx.keeps_rule("an offer keeps its date and its yes while it stands", unaltered)
+    proved require kept_yes
+
     kept_history = tx.keeps_rule(
       "the history is only added to",
       history.all_old_rows(before.history, _ => false),
     )
     proved require kept_history
 
-    // No mutation makes a sound book unsound, even without the guards in `invariants`.
+    // These proofs start from a sound book. The first says that no mutation makes it unsound, even
+    // without the guards in `invariants`. Only the tests skip proofs (package.stet).
     if not tx.skips_proof {
       proved require if before.is_sound() { after.is_sound() }
+      proved require if before.is_sound() { closed }
+      proved require if before.is_sound() { stands }
     }
   }
 
@@ -110,7 +122,7 @@ pub State is saved_state.Stored {
     are_empty = are_open_panels_empty(after)
     checks.guard_rule("an open panel has no sponsor on it", are_empty)
     are_wanted = are_offers_wanted(after)
-    checks.guard_rule("whoever has an offer still wants the panel", are_wanted)
+    checks.guard_rule("whoever has an offer still wants the panel, and hasn't passed", are_wanted)
     do_exist = do_used_panels_exist(after)
     checks.guard_rule("a panel that's held or open exists", do_exist)
 
@@ -180,4 +192,19 @@ fn were_passers_asked(was: Opening?, now: Opening?) -> Bool {
   opening.passed.all(id => {
     was is some(earlier) and (earlier.passed.has(id) or earlier.offer?.sponsor_id == id)
   })
+}
+
+// A volunteer only ends an offer by recording a pass, or that the sponsor no longer wants the
+// panel.
+fn is_answered_or_standing(after: State, panel: Int, was: Opening?, now: Opening?) -> Bool {
+  offer = was?.offer else return true
+  opening = now else return false
+  opening.offer is not none
+    or opening.passed.has(offer.sponsor_id)
+    or after.sponsors.get(offer.sponsor_id)?.wants(panel) != true
+}
+
+fn keeps_offer(was: Opening?, now: Opening?) -> Bool {
+  (some(earlier), some(offer)) = (was?.offer, now?.offer) else return true
+  offer == earlier or offer == Offer { ..earlier, is_accepted: true }
 }

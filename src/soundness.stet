@@ -34,8 +34,9 @@ spec fn State.has_empty_openings(self) -> Bool {
 
 spec fn State.has_wanted_offers(self) -> Bool {
   every panel: Int {
-    if @openings.row(panel)?.offer is some(offer) {
-      @sponsors.row(offer.sponsor_id) is some(sponsor) and sponsor.wants(panel)
+    if @openings.row(panel) is some(opening) and opening.offer is some(offer) {
+      @sponsors.row(offer.sponsor_id)?.wants(panel) == true
+        and not opening.passed.has(offer.sponsor_id)
     }
   }
 }
@@ -82,7 +83,8 @@ fn are_offers_wanted(book: State) -> Bool {
 
   book.openings.all().to_list().all(((panel, opening)) => {
     offer = opening.offer else return true
-    book.sponsors.get(offer.sponsor_id) is some(sponsor) and sponsor.wants(panel)
+    sponsor = book.sponsors.get(offer.sponsor_id) else return false
+    sponsor.wants(panel) and not opening.passed.has(offer.sponsor_id)
   })
 }
 

@@ -129,12 +129,14 @@ test "nobody loses their turn without having had the offer" {
     is none
 }
 
-test "whoever has an offer still wants the panel" {
-  expect broken_rule(
-    :volunteer,
-    before: on_offer_to_ace(),
-    book => put(edit book, placed("Ace", 1990, 1)),
-  ) == "whoever has an offer still wants the panel"
+test "whoever has an offer still wants the panel, and hasn't passed" {
+  rule = "whoever has an offer still wants the panel, and hasn't passed"
+  offered = on_offer_to_ace()
+  expect broken_rule(:volunteer, before: offered, book => put(edit book, placed("Ace", 1990, 1)))
+    == rule
+  expect broken_rule(:volunteer, before: offered, book => offer_to(edit book, "Ace", passed: [
+    "Ace",
+  ])) == rule
 }
 
 test "a panel only goes to whoever has its offer or left it, unless it's blank" {
@@ -199,4 +201,40 @@ test "whoever has taken up an offer is never struck out" {
     move_to_three(edit book, "Ace", 1)
     put(edit book, placed("Ace", 1990, 3))
   }) == rule
+}
+
+fn edit_offer(edit book: State, change: fn(Offer) -> Offer?) {
+  opening = book.openings.get(3) else never
+  book.openings.put(3, Opening { ..opening, offer: change(opening.offer else never) })
+}
+
+fn accepted_by_ace() -> State {
+  var book = on_offer_to_ace()
+  edit_offer(edit book, offer => Offer { ..offer, is_accepted: true })
+  book
+}
+
+test "only the manager withdraws an offer" {
+  offered = each(on_offer_to_ace(), accepted_by_ace())
+  expect broken_rule(:volunteer, before: offered, book => edit_offer(edit book, _ => none))
+    == "only the manager withdraws an offer"
+  expect broken_rule(:manager, before: offered, book => edit_offer(edit book, _ => none)) is none
+  expect broken_rule(:volunteer, before: offered, book => {
+    put(edit book, placed("Ace", 1990, 1))
+    edit_offer(edit book, _ => none)
+  }) is none
+}
+
+test "an offer keeps its date and its yes while it stands" {
+  (rule, role) =
+    ("an offer keeps its date and its yes while it stands", each(Role.volunteer, :manager))
+  (offered, accepted) = (on_offer_to_ace(), accepted_by_ace())
+  expect broken_rule(role, before: accepted, book => offer_to(edit book, "Ace")) == rule
+  expect broken_rule(role, before: offered, book => {
+    edit_offer(edit book, offer => Offer { ..offer, made_at: offer.made_at + 1h })
+  }) == rule
+
+  expect broken_rule(role, before: offered, book => {
+    edit_offer(edit book, offer => Offer { ..offer, is_accepted: true })
+  }) is none
 }
