@@ -30,10 +30,12 @@ The brief is silent on these. Each says what the app does today.
 ### Panels and offers
 - Two sponsors are never on one panel, whoever does what at the same time.
 - A move takes the new panel and opens the old one together. A departure opens the panel too.
+- A move keeps the sponsor's first year. A newcomer's first year is the season of their move.
 - An open panel is on offer to one sponsor at a time.
 - An offer goes to whoever is first in line: of the sponsors who want the panel and haven't passed,
   the one with the earliest first year, and then the first by name.
 - A newcomer is only offered a panel once every sponsor who wants it has passed.
+- A newcomer joins the waiting list behind everyone who's on it, and keeps that place.
 - Nobody loses their turn without having had the offer.
 - An open panel only goes to whoever has its offer, or back to a sponsor whose departure from it is
   undone while it's on offer to nobody.
@@ -51,7 +53,7 @@ The brief is silent on these. Each says what the app does today.
   panel is then blank again.
 - Wishes are ranked. After a move, a sponsor keeps only those above the new panel, or all of them if
   it wasn't a wish.
-- A move counts as renewing, and can't be undone. A newcomer's first year is the season of their move.
+- A move counts as renewing, and can't be undone.
 - A sponsor can have offers of several panels at once. An offer ends if they drop the wish, leave, or
   move and no longer want it.
 - An offer never expires. After a week with no answer it's flagged for another call.

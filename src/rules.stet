@@ -9,17 +9,8 @@ pub State is saved_state.Stored {
 
   fn rules(before: State, after: State, edit tx: saved_state.Tx) {
     // A new table won't compile until it's listed here.
-    State {
-      season,
-      prices,
-      names,
-      panels,
-      sponsors,
-      contacts: _,
-      openings,
-      last_ticket: _,
-      history,
-    } = after
+    State { season, prices, names, panels, sponsors, contacts: _, openings, last_ticket, history } =
+      after
 
     is_manager = tx.role >= Role.manager.rank()
 
@@ -46,6 +37,28 @@ pub State is saved_state.Stored {
       same_years or is_manager,
     )
     proved require kept_seniority
+
+    loyal = sponsors.all_changes(before.sponsors, (_, was, now) => {
+      not is_move(was, now)
+        or now?.first_year() == (if was?.first_year() is some(year) { year } else { season })
+    })
+
+    kept_loyalty = tx.keeps_rule("a move keeps the first year, or starts a newcomer's", loyal)
+    proved require kept_loyalty
+
+    queued = last_ticket >= before.last_ticket
+      and sponsors.all_changes(before.sponsors, (_, was, now) => keeps_queue(before, was, now))
+    kept_queue =
+      tx.keeps_rule("a newcomer joins the waiting list last, and keeps their place", queued)
+    proved require kept_queue
+
+    restored = sponsors.all_changes(before.sponsors, (_, was, now) => {
+      not is_undoing(before, was, now) or (is_manager and is_restored(before, was, now))
+    })
+
+    kept_departures =
+      tx.keeps_rule("only the manager undoes a departure, and only in its season", restored)
+    proved require kept_departures
 
     deserved =
       sponsors.all_changes(before.sponsors, (id, was, now) => is_deserved(before, id, was, now))
@@ -125,9 +138,11 @@ pub State is saved_state.Stored {
     checks.guard_rule("whoever has an offer still wants the panel, and hasn't passed", are_wanted)
     do_exist = do_used_panels_exist(after)
     checks.guard_rule("a panel that's held or open exists", do_exist)
+    are_issued = are_tickets_issued(after)
+    checks.guard_rule("no ticket is later than the last one", are_issued)
 
     proved require after.is_sound()
-      == (are_keyed and are_alone and are_empty and are_wanted and do_exist)
+      == (are_keyed and are_alone and are_empty and are_wanted and do_exist and are_issued)
   }
 }
 
@@ -148,6 +163,27 @@ fn keeps_seniority(was: Sponsor?, now: Sponsor?) -> Bool {
   sponsor = now else return false
   is_coming_back = sponsor.is_newcomer() and was?.left_in is not none
   sponsor.first_year() == was?.first_year() or is_coming_back
+}
+
+// A ticket that's handed out in this change is behind all the others, since the book is sound.
+fn has_new_ticket(before: State, sponsor: Sponsor) -> Bool {
+  sponsor.place is :waiting(wait) and wait.ticket > before.last_ticket
+}
+
+fn keeps_queue(before: State, was: Sponsor?, now: Sponsor?) -> Bool {
+  sponsor = now else return true
+  if sponsor.place is :placed(_) or sponsor.place == was?.place { return true }
+  has_new_ticket(before, sponsor) and (was is none or was?.left_in is not none)
+}
+
+// Anyone may bring a leaver back as a newcomer, which undoes nothing.
+fn is_undoing(before: State, was: Sponsor?, now: Sponsor?) -> Bool {
+  sponsor = now else return false
+  was?.left_in is not none and sponsor.left_in is none and not has_new_ticket(before, sponsor)
+}
+
+fn is_restored(before: State, was: Sponsor?, now: Sponsor?) -> Bool {
+  was?.left_in == before.season and now?.place == was?.place
 }
 
 // A free panel that isn't open is blank, and only a business that's new to the book is entered on

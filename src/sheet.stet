@@ -43,13 +43,12 @@ fn enter_row(edit db: State, edit tx: Tx, row: Row) {
 
 // This is what the rules need to know about a paste.
 spec fn only_adds_sponsors(before: State, after: State) -> Bool {
-  every id: Text {
-    if before.sponsors.row(id) is not none {
-      identical(after.sponsors.row(id), before.sponsors.row(id))
-    } else if after.sponsors.row(id)?.panel() is some(panel) {
-      before.openings.row(panel) is none
-    } else {
-      true
+  after.last_ticket >= before.last_ticket and every id: Text {
+    match (before.sponsors.row(id), after.sponsors.row(id)?.place) {
+      (some(earlier), _) => identical(after.sponsors.row(id), some(earlier))
+      (none, some(:placed(spot))) => before.openings.row(spot.panel) is none
+      (none, some(:waiting(wait))) => wait.ticket > before.last_ticket
+      (none, none) => true
     }
   }
 }

@@ -8,6 +8,7 @@ pub spec fn State.is_sound(self) -> Bool {
     and @has_empty_openings()
     and @has_wanted_offers()
     and @has_used_panels()
+    and @has_issued_tickets()
 }
 
 pub proof fn new_book_is_sound() { claim State {}.is_sound() }
@@ -47,6 +48,12 @@ spec fn State.has_used_panels(self) -> Bool {
   }
 
   held_ones_exist and every panel, _ in @openings.contents() { @panels.row(panel) is not none }
+}
+
+spec fn State.has_issued_tickets(self) -> Bool {
+  every _, sponsor in @sponsors.contents() {
+    if sponsor.place is :waiting(wait) { wait.ticket <= @last_ticket }
+  }
 }
 
 // A sponsor can be entered on such a panel without making the book unsound.
@@ -93,6 +100,13 @@ fn do_used_panels_exist(book: State) -> Bool {
 
   held_panels(book).all(((_, panel)) => book.panels.has(panel))
     and book.openings.all().keys().all(panel => book.panels.has(panel))
+}
+
+fn are_tickets_issued(book: State) -> Bool {
+  claim result == book.has_issued_tickets()
+
+  sponsors = book.sponsors.all().values()
+  sponsors.all(sponsor => sponsor.place is not :waiting(wait) or wait.ticket <= book.last_ticket)
 }
 
 // Each panel that's held, after its sponsor's key. The index leaves out the waiting list.

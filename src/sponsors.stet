@@ -87,7 +87,11 @@ pub fn insert(
   place: Place,
   wishes: [Int],
 ) -> Sponsor {
-  spec has_room = place is not :placed(spot) or (old db).is_blank(spot.panel)
+  spec has_room = match place {
+    :placed(spot) => (old db).is_blank(spot.panel)
+    :waiting(wait) => wait.ticket <= old db.last_ticket
+  }
+
   claim if succeeds and has_room and (old db).is_sound() { db.is_sound() }
 
   id = tx.new_id()

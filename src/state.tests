@@ -4,7 +4,7 @@ import ./sponsor { BusinessName, newcomer, placed }
 
 // Ace is on panel 1 and Bolt is on 2, and both want 3, which is open. Zed is waiting.
 fn sample() -> State {
-  var book = State { season: 2027 }
+  var book = State { season: 2027, last_ticket: 1 }
   for number in 1..=4 {
     book.panels.put(number, Panel { wall: :benches, grade: :prime })
   }
@@ -145,7 +145,8 @@ test "a panel only goes to whoever has its offer or left it, unless it's blank" 
   expect broken_rule(:manager, before: offered, book => move_to_three(edit book, "Ace", 1)) is none
   expect broken_rule(:manager, before: offered, book => move_to_three(edit book, "Bolt", 2)) == rule
   expect broken_rule(:manager, book => move_to_three(edit book, "Ace", 1)) == rule
-  expect broken_rule(:manager, book => put(edit book, placed(each("Ace", "Zed"), 1990, 4))) == rule
+  expect broken_rule(:manager, book => put(edit book, placed("Ace", 1990, 4))) == rule
+  expect broken_rule(:manager, book => put(edit book, placed("Zed", 2027, 4))) == rule
 }
 
 test "only the manager changes a first year or deletes a sponsor" {
@@ -237,4 +238,81 @@ test "an offer keeps its date and its yes while it stands" {
   expect broken_rule(role, before: offered, book => {
     edit_offer(edit book, offer => Offer { ..offer, is_accepted: true })
   }) is none
+}
+
+// Ace and Bolt have passed on panel 3, and it's on offer to Zed.
+fn on_offer_to_zed() -> State {
+  var book = sample()
+  offer_to(edit book, "Zed", passed: ["Ace", "Bolt"])
+  book
+}
+
+fn take_three(edit book: State, name: BusinessName, first_year: Year) {
+  if book.sponsors.get(name)?.panel() is some(freed) {
+    book.openings.put(freed, Opening { since: Moment.epoch() })
+  }
+
+  put(edit book, Sponsor { ..placed(name, first_year, 3), has_moved: true })
+  book.openings.remove(3)
+}
+
+test "a move keeps the first year, or starts a newcomer's" {
+  rule = "a move keeps the first year, or starts a newcomer's"
+  (to_ace, to_zed) = (on_offer_to_ace(), on_offer_to_zed())
+  expect broken_rule(:manager, before: to_ace, book => take_three(edit book, "Ace", 2027)) == rule
+  expect broken_rule(:manager, before: to_ace, book => take_three(edit book, "Ace", 1990)) is none
+  expect broken_rule(:manager, before: to_zed, book => take_three(edit book, "Zed", 1990)) == rule
+  expect broken_rule(:manager, before: to_zed, book => take_three(edit book, "Zed", 2027)) is none
+}
+
+fn hand_ticket(edit book: State, name: BusinessName) {
+  book.last_ticket += 1
+  put(edit book, newcomer(name, book.last_ticket))
+}
+
+test "a newcomer joins the waiting list last, and keeps their place" {
+  rule = "a newcomer joins the waiting list last, and keeps their place"
+  role = each(Role.volunteer, :manager)
+  expect broken_rule(role, book => hand_ticket(edit book, "Acme")) is none
+  expect broken_rule(role, book => hand_ticket(edit book, "Zed")) == rule
+  expect broken_rule(role, book => put(edit book, newcomer("Zed", 0))) == rule
+  expect broken_rule(role, book => put(edit book, newcomer("Acme", 1))) == rule
+  expect broken_rule(role, book => { book.last_ticket = 0 }) == rule
+}
+
+test "no ticket is later than the last one" {
+  expect broken_rule(:manager, book => put(edit book, newcomer("Acme", 2)))
+    == "no ticket is later than the last one"
+}
+
+fn after_departure(sponsor: Sponsor, season: Year) -> State {
+  var book = sample()
+  put(edit book, Sponsor { ..sponsor, left_in: season })
+  if sponsor.panel() is some(panel) { book.openings.put(panel, Opening { since: Moment.epoch() }) }
+  book
+}
+
+fn bring_back(edit book: State, sponsor: Sponsor) {
+  put(edit book, sponsor)
+  if sponsor.panel() is some(panel) { book.openings.remove(panel) }
+}
+
+test "only the manager undoes a departure, and only in its season" {
+  rule = "only the manager undoes a departure, and only in its season"
+  zed = newcomer("Zed", 1)
+  expect broken_rule(:volunteer, before: after_departure(zed, 2027), book => put(edit book, zed))
+    == rule
+
+  leaver = each(copy zed, placed("Ace", 1990, 1))
+  (lately, long_ago) = (after_departure(leaver, 2027), after_departure(leaver, 2026))
+  expect broken_rule(:manager, before: lately, book => bring_back(edit book, leaver)) is none
+  expect broken_rule(:manager, before: long_ago, book => bring_back(edit book, leaver)) == rule
+  expect broken_rule(:volunteer, before: long_ago, book => hand_ticket(edit book, leaver.name))
+    is none
+}
+
+test "an undone departure gives back just what the sponsor had" {
+  gone = after_departure(placed("Ace", 1990, 1), 2027)
+  expect broken_rule(:manager, before: gone, book => bring_back(edit book, placed("Ace", 1980, 1)))
+    == "only the manager undoes a departure, and only in its season"
 }
