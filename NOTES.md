@@ -44,7 +44,8 @@ The brief is silent on these. Each says what the app does today.
 - An offer ends only with a move, a pass, the sponsor no longer wanting the panel, or the manager
   withdrawing it. While it stands, its date and a recorded yes stay as they are.
 - A panel that's held or on offer is never removed.
-- The history is only ever added to.
+- The history is only ever added to. Any change to a sponsor, apart from their contact details, or to
+  an open panel adds a line.
 
 ## Other rules
 - A panel that's new to the book is *blank*, and not open. The manager enters its present sponsor, or

@@ -10,6 +10,7 @@ pub fn open(edit db: State, panel: Int, now: Moment) {
 // Call this after changing what a sponsor wants, so that no panel waits on someone who has moved
 // on.
 pub fn end_unwanted_offers(edit db: State, edit tx: Tx, sponsor_id: Str) {
+  claim db.history.size() >= old db.history.size()
   claim every panel: Int {
     db.openings.row(panel) == without_unwanted_offer(old db, panel, sponsor_id)
   }

@@ -3,6 +3,7 @@ import calls { Edit }
 import server/backend { Staff, Tx }
 import ../share/rink { Grade, max_panels_on_wall, PanelNumber, Wall }
 import ./history
+import ./sponsor { Sponsor }
 import ./state { Panel, PanelNote, State }
 
 pub data PanelDetails { wall: Wall, grade: Grade, note: PanelNote = "" }
@@ -60,11 +61,28 @@ export mutation remove(_: Staff, edit db: State, edit tx: Tx, number: Int) {
 
   db.panels.remove(number)
   db.openings.remove(number)
-  for id in db.sponsors.all().keys() {
-    _ = db.sponsors.update(id, sponsor => sponsor.wishes.retain(wish => wish != number))
+  drop_wishes_for(edit db, number)
+  history.add(edit db, edit tx, :rink, "Panel {number} was removed.", panels: [number])
+}
+
+fn drop_wishes_for(edit db: State, panel: Int) {
+  claim every id: Text {
+    is_same_but_for_wish((old db).sponsors.row(id), db.sponsors.row(id), panel)
   }
 
-  history.add(edit db, edit tx, :rink, "Panel {number} was removed.", panels: [number])
+  for id in db.sponsors.all().keys() {
+    invariant every other: Text {
+      is_same_but_for_wish((old db).sponsors.row(other), db.sponsors.row(other), panel)
+    }
+
+    _ = db.sponsors.update(id, sponsor => sponsor.wishes.retain(wish => wish != panel))
+  }
+}
+
+spec fn is_same_but_for_wish(was: Sponsor?, now: Sponsor?, panel: Int) -> Bool {
+  (some(earlier), some(later)) = (was, now) else return was is none and now is none
+  identical(later, Sponsor { ..earlier, wishes: later.wishes })
+    and every wish in earlier.wishes { wish == panel or later.wishes.has(wish) }
 }
 
 fn check_room(db: State, wall: Wall) {

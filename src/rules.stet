@@ -15,7 +15,9 @@ pub State is saved_state.Stored {
     is_manager = tx.role >= Role.manager.rank()
 
     only_own_name = names.all_changes(before.names, (member_id, _, _) => member_id == tx.user_id)
-    tx.guard_rule("only the manager can set someone else's name", only_own_name or is_manager)
+    kept_names =
+      tx.keeps_rule("only the manager can set someone else's name", only_own_name or is_manager)
+    proved require kept_names
 
     same_rink = season == before.season
       and prices == before.prices
@@ -115,6 +117,14 @@ pub State is saved_state.Stored {
       history.all_old_rows(before.history, _ => false),
     )
     proved require kept_history
+
+    is_quiet = sponsors.all_changes(before.sponsors, (_, _, _) => false)
+      and openings.all_changes(before.openings, (_, _, _) => false)
+    kept_record = tx.keeps_rule(
+      "a change to a sponsor or an open panel is written in the history",
+      is_quiet or history.size() > before.history.size(),
+    )
+    proved require kept_record
 
     // These proofs start from a sound book. The first says that no mutation makes it unsound, even
     // without the guards in `invariants`. Only the tests skip proofs (package.stet).

@@ -15,7 +15,8 @@ export mutation paste(_: Staff, edit db: State, edit tx: Tx, text: SheetText) ->
     fail calls.invalid("Paste a row for each business under the headings.")
   }
 
-  for row in rows {
+  for done, row in rows {
+    invariant db.history.size() >= old db.history.size() + done
     invariant if (old db).is_sound() { db.is_sound() }
     invariant only_adds_sponsors(old db, db)
 
@@ -29,6 +30,7 @@ export mutation paste(_: Staff, edit db: State, edit tx: Tx, text: SheetText) ->
 
 fn enter_row(edit db: State, edit tx: Tx, row: Row) {
   claim if succeeds and (old db).is_sound() { db.is_sound() }
+  claim if succeeds { db.history.size() > old db.history.size() }
   claim if succeeds { only_adds_sponsors(old db, db) }
 
   if row.wishes.first_where(wish => not db.panels.has(wish)) is some(missing) {

@@ -42,9 +42,15 @@ fn entry(text: Str) -> Entry {
 }
 
 // Returns the name of the rule that stops Ann, in this role, from making this edit to the sample.
-fn broken_rule(role: Role, before: State = sample(), make_edit: fn(edit State)) -> Text? {
+fn broken_rule(
+  role: Role,
+  before: State = sample(),
+  writes_history: Bool = true,
+  make_edit: fn(edit State),
+) -> Text? {
   var after = copy before, tx = saved_state.fake_tx("ann", Moment.epoch(), role.rank())
   make_edit(edit after)
+  if writes_history { after.history.put("9", entry("Ann made an edit.")) }
   saved_state.run_rules(before, after, edit tx)
   tx.broken_rule.map(broken => Text(broken.text()))
 }
@@ -315,4 +321,11 @@ test "an undone departure gives back just what the sponsor had" {
   gone = after_departure(placed("Ace", 1990, 1), 2027)
   expect broken_rule(:manager, before: gone, book => bring_back(edit book, placed("Ace", 1980, 1)))
     == "only the manager undoes a departure, and only in its season"
+}
+
+test "a change to a sponsor or an open panel is written in the history" {
+  rule = "a change to a sponsor or an open panel is written in the history"
+  expect broken_rule(:manager, writes_history: false, book => book.sponsors.remove("Bolt")) == rule
+  expect broken_rule(:manager, writes_history: false, book => offer_to(edit book, "Ace")) == rule
+  expect broken_rule(:manager, writes_history: false, book => book.names.put("bo", "Bo")) is none
 }
