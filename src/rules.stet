@@ -62,6 +62,12 @@ pub State is saved_state.Stored {
       tx.keeps_rule("only the manager undoes a departure, and only in its season", restored)
     proved require kept_departures
 
+    recalled = sponsors.all_changes(before.sponsors, (_, was, now) => {
+      now?.left_in is none or last_panel(now) == last_panel(was)
+    })
+
+    tx.guard_rule("a leaver's row names the panel that they left", recalled)
+
     deserved =
       sponsors.all_changes(before.sponsors, (id, was, now) => is_deserved(before, id, was, now))
     kept_deserving = tx.keeps_rule(
@@ -130,6 +136,7 @@ pub State is saved_state.Stored {
     // without the guards in `invariants`. Only the tests skip proofs (package.stet).
     if not tx.skips_proof {
       proved require if before.is_sound() { after.is_sound() }
+      proved require if before.is_sound() { recalled }
       proved require if before.is_sound() { closed }
       proved require if before.is_sound() { stands }
     }
@@ -196,6 +203,11 @@ fn is_restored(before: State, was: Sponsor?, now: Sponsor?) -> Bool {
   was?.left_in == before.season and now?.place == was?.place
 }
 
+// The panel that they have, or had when they left.
+fn last_panel(sponsor: Sponsor?) -> Int? {
+  if sponsor?.place is some(:placed(spot)) { spot.panel } else { none }
+}
+
 // A free panel that isn't open is blank, and only a business that's new to the book is entered on
 // it.
 fn is_deserved(before: State, id: Str, was: Sponsor?, now: Sponsor?) -> Bool {
@@ -204,7 +216,7 @@ fn is_deserved(before: State, id: Str, was: Sponsor?, now: Sponsor?) -> Bool {
   opening = before.openings.get(panel) else return was is none
   match opening.offer {
     some(offer) => offer.sponsor_id == id
-    none => was is some(leaver) and leaver.place is :placed(spot) and spot.panel == panel
+    none => last_panel(was) == panel
   }
 }
 

@@ -46,11 +46,12 @@ fn enter_row(edit db: State, edit tx: Tx, row: Row) {
 // This is what the rules need to know about a paste.
 spec fn only_adds_sponsors(before: State, after: State) -> Bool {
   after.last_ticket >= before.last_ticket and every id: Text {
-    match (before.sponsors.row(id), after.sponsors.row(id)?.place) {
-      (some(earlier), _) => identical(after.sponsors.row(id), some(earlier))
-      (none, some(:placed(spot))) => before.openings.row(spot.panel) is none
-      (none, some(:waiting(wait))) => wait.ticket > before.last_ticket
-      (none, none) => true
+    match (before.sponsors.row(id), after.sponsors.row(id)) {
+      (none, some(added)) => added.left_in is none and match added.place {
+        :placed(spot) => before.openings.row(spot.panel) is none
+        :waiting(wait) => wait.ticket > before.last_ticket
+      }
+      (was, now) => identical(was, now)
     }
   }
 }

@@ -14,9 +14,7 @@ pub spec fn State.is_sound(self) -> Bool {
 pub proof fn new_book_is_sound() { claim State {}.is_sound() }
 
 spec fn State.has_ids_as_keys(self) -> Bool {
-  every id: Text {
-    if @sponsors.row(id) is some(sponsor) { sponsor.id == id }
-  }
+  every id, sponsor in @sponsors.contents() { sponsor.id == id }
 }
 
 spec fn State.has_one_sponsor_to_a_panel(self) -> Bool {
@@ -34,8 +32,8 @@ spec fn State.has_empty_openings(self) -> Bool {
 }
 
 spec fn State.has_wanted_offers(self) -> Bool {
-  every panel: Int {
-    if @openings.row(panel) is some(opening) and opening.offer is some(offer) {
+  every panel, opening in @openings.contents() {
+    if opening.offer is some(offer) {
       @sponsors.row(offer.sponsor_id)?.wants(panel) == true
         and not opening.passed.has(offer.sponsor_id)
     }

@@ -30,7 +30,8 @@ pub fn Sponsor.spot(self) -> Spot? {
 }
 
 pub fn Sponsor.panel(self) -> Int? {
-  // The rules and the code both call this, so only this claim would notice a mistake in it.
+  // The rules and the code both call this and the next few, so only their own claims would notice a
+  // mistake in them.
   claim if @place is :placed(spot) and @left_in is none {
     result == spot.panel
   } else {
@@ -41,6 +42,8 @@ pub fn Sponsor.panel(self) -> Int? {
 }
 
 pub fn Sponsor.first_year(self) -> Year? {
+  claim if @place is :placed(spot) { result == spot.first_year } else { result is none }
+
   if @place is :placed(spot) { spot.first_year } else { none }
 }
 
@@ -50,6 +53,11 @@ pub fn Sponsor.has_renewed(self, season: Year) -> Bool { @spot()?.renewed_for ==
 
 // A newcomer is called about any panel, and a sponsor only about those that they've asked for.
 pub fn Sponsor.wants(self, panel: Int) -> Bool {
+  claim if @left_in is not none or @panel() == panel { not result }
+  claim if @left_in is none and @panel() != panel {
+    result == (@place is :waiting(_) or @wishes.has(panel))
+  }
+
   @is_newcomer() or (@spot() is some(spot) and spot.panel != panel and @wishes.has(panel))
 }
 
@@ -61,6 +69,11 @@ pub fn name_key(name: Str) -> Text { text_search.fold(name) }
 pub fn Sponsor.moved_to(self, panel: Int, season: Year) -> Sponsor {
   claim @left_in is not none or result.panel() == panel
   claim result.first_year() == (@first_year() else season)
+  claim @left_in is not none or result.has_renewed(season)
+  claim result.id == @id and result.name == @name
+
+  // They keep just the wishes that rank above the panel, which is why a chain ends.
+  claim result.wishes == @wishes[..@wishes.find(panel) else @wishes.size]
 
   spot = Spot { panel, first_year: @first_year() else season, renewed_for: season }
   Sponsor { ..self, place: :placed(spot), wishes: better_than(@wishes, panel), has_moved: true }

@@ -128,7 +128,12 @@ pub fn State.holder(self, panel: Int) -> Sponsor? {
   @sponsors.all_with_key(it => it.panel, panel).values().first() else panic("one was counted")
 }
 
-pub fn State.holder_count(self, panel: Int) -> Int { @sponsors.count_by(it => it.panel, panel) }
+pub fn State.holder_count(self, panel: Int) -> Int {
+  // The rules and the code both call this, so this claims that it counts the right sponsors.
+  claim (result > 0) == any _, sponsor in @sponsors.contents() { sponsor.panel() == panel }
+
+  @sponsors.count_by(it => it.panel, panel)
+}
 
 pub fn State.first_in_line(self, panel: Int, passed: [Text]) -> Sponsor? {
   // The rules and the code both call this, so this claims that it overlooks no sponsor in the book.

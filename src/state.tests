@@ -329,3 +329,11 @@ test "a change to a sponsor or an open panel is written in the history" {
   expect broken_rule(:manager, writes_history: false, book => offer_to(edit book, "Ace")) == rule
   expect broken_rule(:manager, writes_history: false, book => book.names.put("bo", "Bo")) is none
 }
+
+test "a leaver's row names the panel that they left" {
+  before = each(sample(), after_departure(placed("Ace", 1990, 1), 2027))
+  expect broken_rule(:volunteer, before: before, book => {
+    put(edit book, Sponsor { ..placed("Ace", 1990, 3), left_in: 2027 })
+    book.openings.put(1, Opening { since: Moment.epoch() })
+  }) == "a leaver's row names the panel that they left"
+}
