@@ -31,6 +31,16 @@ test "a sponsor moves again for a better wish, but not for a worse one" {
   expect steps(once) == ["Ace to 1", "Bolt to 5"] and once.left_open == 9
 }
 
+test "a chain can come back to the panel that it began with" {
+  chain = from_panel_one([
+    placed("Ace", 1990, 5, wishes: [9, 1]),
+    placed("Bolt", 2000, 9, wishes: [1, 5]),
+    newcomer("Zed", 1),
+  ])
+
+  expect steps(chain) == ["Ace to 1", "Bolt to 5", "Ace to 9", "Bolt to 1", "Zed to 5"]
+}
+
 type Small = Int where 1 <= it <= 6
 
 test "every chain ends, and each move is onto the one panel that's empty" (

@@ -13,6 +13,11 @@ pub fn by_seniority(sponsors: [Sponsor]) -> List<Sponsor> { sponsors.sorted_by(r
 
 // Everyone who wants the panel, including any who have passed on it.
 pub fn line_for(sponsors: [Sponsor], panel: Int) -> List<Sponsor> {
+  claim is_permutation(result, sponsors.filter(sponsor => is_hoping(sponsor, panel, [])))
+  claim every i in 0..result.size {
+    every j in 0..i { not goes_before(result[i], result[j]) }
+  }
+
   by_seniority(sponsors.filter(sponsor => sponsor.wants(panel)))
 }
 

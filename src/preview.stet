@@ -10,6 +10,17 @@ pub data Preview { steps: List<Step>, left_open: Int? }
 
 // For a panel that has a sponsor, this is what would follow if they left.
 pub fn of_panel(db: State, panel: Int) -> Preview {
+  // It starts with whoever has the offer, never with someone who has passed, and has no gaps.
+  claim if db.is_sound() and db.openings.row(panel) is some(opening) {
+    first = result.steps.first()
+    (opening.offer is not some(offer) or first?.sponsor_id == offer.sponsor_id)
+      and (first is not some(step) or not opening.passed.has(step.sponsor_id))
+  }
+
+  claim every i in 0..result.steps.size {
+    result.steps[i].to == if i == 0 { some(panel) } else { result.steps[i - 1].from }
+  }
+
   others = db.sponsors.all().values().filter(sponsor => sponsor.panel() != panel)
   taker = match db.openings.get(panel) {
     some(opening) => db.taker(panel, opening)
