@@ -1,177 +1,230 @@
-// Runs long, random seasons against the server and against a plain model of NOTES.md, which shares
-// no code with it. After each step they have to agree on who is where, and on whose turn it is.
-import calls
+// A volunteer and the manager play long, random seasons against the server and against the model in
+// model.tests. After each step, the two have to agree on what the screens show.
+import calls { Edit, Seen }
 import random
 import server/scenarios { TestClient }
-import ../share/rink
+import ../share/rink { PanelNumber, Year }
+import ./account { signed_in }
+import ./entries { NewEntry }
 import ./main { play }
-import ./moves { who_is_where }
-import ./offers { turn, whose_turn }
-import ./setup { small_rink }
-import ./sponsor
-import ./sponsors { add_waiting, enter, file_of, id_of }
+import ./model { Action, Business, Model, Outcome, Step }
+import ./offers { Turn }
+import ./panel_setup { NewPanel, PanelDetails }
+import ./people { invited }
+import ./setup { usual_prices }
+import ./sponsor { BusinessName }
+import ./sponsors { details, file_of }
 
-const panel_count = 5
-
-// `panel` is 0 for a newcomer, whose `year` is above any real one, so that they sort last.
-data Business { name: Text, year: Int, panel: Int, wishes: List<Int> = [], is_gone: Bool = false }
-
-// An open panel. `offered` is "" while there's no offer.
-data Gap { offered: Text = "", passed: List<Text> = [] }
-
-data Model { businesses: List<Business>, gaps: Map<Int, Gap> = Map(), next_year: Int = 9002 }
-
-type Step = wish | unwish | leave | undo | rejoin | offer | pass | move | withdraw | put_back
-
-// A step that's listed more often is taken more often.
-const steps: List<Step> = [
-  :wish, :wish, :wish, :wish, :unwish, :leave, :undo, :rejoin, :rejoin,
-  :offer, :offer, :offer, :offer, :offer, :pass, :pass, :move, :move, :withdraw, :put_back,
-]
+const seed_count = 8
+const season_length = 250
 
 test "a random season goes as the model says" with scenarios {
-  set_time_limit(2m)
-  var dice = random.new(each(1..=8))
+  set_time_limit(4m)
+  var dice = random.new(each(1..=seed_count))
   play(() => {
-    var model = Model {
-      businesses: [
-        Business { name: "Dale", year: 1990, panel: 1 },
-        Business { name: "Cove", year: 1990, panel: 2 },
-        Business { name: "Ace", year: 2005, panel: 3 },
-        Business { name: "Elm", year: 1980, panel: 4 },
-        Business { name: "Bolt", year: 2027, panel: 5 },
-        Business { name: "Zed", year: 9000, panel: 0 },
-        Business { name: "Acme", year: 9001, panel: 0 },
-      ],
-    }
-
-    manager = start_book(model)
-    for _ in 0..250 {
-      step = steps[dice.below(steps.size)]
-      (who, panel) = (dice.below(model.businesses.size), 1 + dice.below(panel_count))
-      is_done = send_step(manager, step, model.businesses[who].name, panel)
-      expect is_done == model.apply(step, who, panel)
-      expect who_is_where(manager) == model.who_is_where()
-      for open in model.gaps.keys() { expect whose_turn(manager, open) == model.whose_turn(open) }
-    }
+    var season = Season { manager: signed_in("manager"), volunteer: invited("val").0 }
+    season.manager.send(Server.setup.lay_out(2026, 2, 1, usual_prices))
+    for action in old_book { season.take_step(action) }
+    for _ in 0..season_length { season.take_step(draw(edit dice, season.model)) }
   })
 }
 
-fn start_book(model: Model) -> TestClient {
-  manager = small_rink()
-  for business in model.businesses {
-    name = sponsor.BusinessName.of(business.name) else never
-    _ = match rink.Year.of(business.year) {
-      some(year) => enter(manager, name, year, business.panel)
-      none => add_waiting(manager, name)
+// A season in which a step is always refused would test nothing about it.
+test "the seasons succeed at each step several times" {
+  var done = List<Step>()
+  for seed in 1..=seed_count {
+    var dice = random.new(seed), model = Model {}
+    for action in old_book { _ = model.apply(action) }
+    for _ in 0..season_length {
+      action = draw(edit dice, model)
+      if model.apply(action) is :done { done.push(action.step) }
     }
   }
 
-  manager
+  expect Step.all.filter(step => done.count(it => it == step) < 3) == []
 }
 
-// Returns whether the server accepted the step. A refusal has to be one that explains itself.
-fn send_step(manager: TestClient, step: Step, name: Str, panel: Int) -> Bool {
-  (id, standing) = (id_of(manager, name), calls.Seen.of(file_of(manager, name).standing))
-  needs_turn = step is :offer | :pass | :move | :withdraw
-  if needs_turn and whose_turn(manager, panel) == "nobody" { return false }
-  call = match step {
-    :wish => Server.wishes.add(id, panel)
-    :unwish => Server.wishes.remove(id, panel)
-    :leave => Server.renewals.record_departure(standing)
-    :undo => Server.moves.undo_departure(standing)
-    :rejoin => Server.renewals.rejoin(id)
-    :offer => Server.offers.make(turn(manager, panel))
-    :pass => Server.offers.record_pass(turn(manager, panel))
-    :move => Server.moves.record(turn(manager, panel))
-    :withdraw => Server.moves.withdraw_offer(turn(manager, panel))
-    :put_back => Server.offers.undo_pass(panel, id)
-  }
+// ## Choosing the steps
 
-  manager.send(call) catch refusal {
-    expect refusal.kind is :invalid
-    return false
-  }
+// Dale and Cove tie on their first year, and Bolt's is the season. Panel 6 is blank.
+const old_book: List<Action> = [
+  Action { step: :enter, name: "Dale", year: 1990, panel: 1 },
+  Action { step: :enter, name: "Cove", year: 1990, panel: 2 },
+  Action { step: :enter, name: "Ace", year: 2005, panel: 3 },
+  Action { step: :enter, name: "Elm", year: 1980, panel: 4 },
+  Action { step: :enter, name: "Bolt", year: 2026, panel: 5 },
+  Action { step: :join, name: "Zed" },
+  Action { step: :join, name: "Acme" },
+]
 
-  true
+// Some of these clash, and some sort differently if capitals or accents count.
+const names: List<Text> = [
+  "Ace", "bolt", "COVE", "Dale", "Élm", "Acme", "Zed", "deli", "Écho", "Fern",
+]
+
+const years: List<Int> = [1980, 1990, 2026, 2027, 2028]
+const panel_numbers: List<Int> = [1, 2, 3, 4, 5, 6, 7]
+
+// Most steps are aimed where they might succeed, and the rest anywhere.
+fn draw(edit dice: random.Rng, model: Model) -> Action {
+  if model.businesses.is_empty() { return Action { step: :join, name: "Ace" } }
+  step = pick(edit dice, Step.all.flat_map(it => List.filled(it.weight, it)))
+  everyone = List.filled_by(model.businesses.size, i => i)
+  who = aim(
+    edit dice,
+    everyone,
+    i => (model.businesses[i].left_in is not none) == (step is :undo | :rejoin),
+  )
+  wishes = model.businesses[who].wishes
+  panel = aim(edit dice, panel_numbers, number => match step {
+    :wish => true
+    :unwish | :reorder => wishes.has(number)
+    :offer => model.gaps.get(number) is some(gap) and gap.offered is none
+    :yes | :pass | :move | :withdraw => model.gaps.get(number)?.offered is not none
+    :put_back => model.has_passed(model.businesses[who], number)
+    :add_panel => not model.panels.has(number)
+    else => model.panels.has(number) and model.holder(number) is none
+  })
+
+  Action {
+    step,
+    by_manager: dice.below(10) < if step.is_managers { 9 } else { 3 },
+    who,
+    panel,
+    above: if dice.below(4) == 0 {
+      none
+    } else {
+      aim(edit dice, panel_numbers, it => wishes.has(it))
+    },
+    name: pick(edit dice, names),
+    year: pick(edit dice, years),
+  }
 }
 
-// ## The model
+fn pick<T: Copy>(edit dice: random.Rng, choices: [T]) -> T { dice.choice(choices) else never }
 
-// Returns false if the step isn't allowed.
-fn Model.apply(edit self, step: Step, who: Int, panel: Int) -> Bool {
-  is_done = match step {
-    :wish | :unwish | :leave | :undo | :rejoin => @change_business(step, who, panel)
-    else => @change_gap(step, panel, copy @businesses[who].name)
+fn aim(edit dice: random.Rng, choices: [Int], is_likely: fn(Int) -> Bool) -> Int {
+  likely = choices.filter(is_likely)
+  if likely.is_empty() or dice.below(6) == 0 {
+    pick(edit dice, choices)
+  } else {
+    pick(edit dice, likely)
   }
-
-  for open in @gaps.keys() {
-    edit gap = @gaps.get(open) else never
-    if not @businesses.any(it => it.name == gap.offered and it.wants(open)) { gap.offered = "" }
-  }
-
-  is_done
 }
 
-fn Model.change_business(edit self, step: Step, who: Int, panel: Int) -> Bool {
-  edit business = @businesses[who]
-  if business.is_gone != (step is :undo | :rejoin) { return false }
-  match step {
-    :wish if business.panel == panel => return false
-    :wish => if not business.wishes.has(panel) { business.wishes.push(panel) }
-    :unwish => business.wishes.retain(it => it != panel)
-    :leave => if business.panel != 0 { @gaps[business.panel] = Gap {} }
-    :undo if business.panel != 0 and @gaps.get(business.panel)?.offered != "" => return false
-    :undo => _ = @gaps.swap_remove(business.panel)
+// ## Taking them
+
+data Season { manager: TestClient, volunteer: TestClient, model: Model = Model {} }
+
+fn Season.take_step(edit self, action: Action) {
+  outcome = send(if action.by_manager { @manager } else { @volunteer }, @model, action)
+  expect (action, outcome) == (action, @model.apply(action))
+  compare_boards(@volunteer, @model)
+  compare_directory(@volunteer, @model)
+}
+
+// A refusal has to be one that explains itself, so a broken rule's 500 fails the test.
+fn send(person: TestClient, model: Model, action: Action) -> Outcome {
+  send_call(person, model, action) catch refusal {
+    return Outcome.from_name(refusal.kind.name)
+      else panic("{action.step.name} failed: {refusal.message}")
+  }
+
+  :done
+}
+
+fn send_call(person: TestClient, model: Model, action: Action) {
+  (panel, year) = (action.panel, Year.of(action.year) else 1900)
+  typed = details(BusinessName.of(action.name) else "No name")
+  season = Year.of(model.season) else never
+  match action.step {
+    :join => _ = person.send(Server.sponsors.add_newcomer(typed))
+    :enter =>
+      _ = person.send(Server.entries.add(panel, NewEntry { details: typed, first_year: year }))
+    :open_panel => person.send(Server.entries.open_panel(panel))
+    :add_panel => person.send(Server.panel_setup.add(NewPanel {
+      number: PanelNumber.of(panel) else never,
+      details: PanelDetails { wall: :stands, grade: :budget },
+    }))
+    :remove_panel => person.send(Server.panel_setup.remove(panel))
+    :next_season => person.send(Server.setup.start_next_season(Seen.of(season)))
+    :offer => person.send(Server.offers.make(turn_shown(person, panel)))
+    :yes => person.send(Server.offers.record_yes(turn_shown(person, panel)))
+    :pass => person.send(Server.offers.record_pass(turn_shown(person, panel)))
+    :move => person.send(Server.moves.record(turn_shown(person, panel)))
+    :withdraw => person.send(Server.moves.withdraw_offer(turn_shown(person, panel)))
     else => {
-      business = Business { name: business.name, year: @next_year, panel: 0 }
-      @next_year += 1
+      file = file_of(person, model.businesses[action.who].name)
+      (id, standing) = (file.standing.id, Seen.of(file.standing))
+      match action.step {
+        :wish => person.send(Server.wishes.add(id, panel))
+        :unwish => person.send(Server.wishes.remove(id, panel))
+        :reorder => person.send(Server.wishes.reorder(id, panel, action.above))
+        :renew => person.send(Server.renewals.set_renewed(id, file.status is not :renewed, season))
+        :rename => _ = person.send(Server.sponsors.update(id, Edit.of(file.details, typed)))
+        :leave => person.send(Server.renewals.record_departure(standing))
+        :rejoin => person.send(Server.renewals.rejoin(id))
+        :put_back => person.send(Server.offers.undo_pass(panel, id))
+        :undo => person.send(Server.moves.undo_departure(standing))
+        :strike_out => person.send(Server.entries.strike_out(standing))
+        else => _ = person.send(
+          Server.entries.correct_first_year(id, Edit.of(file.first_year else year, year))
+        )
+      }
     }
   }
-
-  business.is_gone = step is :leave
-  true
 }
 
-fn Model.change_gap(edit self, step: Step, panel: Int, name: Str) -> Bool {
-  first = @first_in_line(panel)
-  edit gap = @gaps.get(panel) else return false
-  offered = copy gap.offered
-  match step {
-    :put_back => gap.passed.retain(it => it != name)
-    :offer if offered == "" => gap.offered = first else return false
-    :pass if offered != "" => gap = Gap { passed: gap.passed + [offered] }
-    :withdraw if offered != "" => gap.offered = ""
-    :move if offered != "" => @move(offered, panel)
-    else => return false
+// If it's nobody's turn, this makes one up, which the server has to refuse.
+fn turn_shown(person: TestClient, panel: Int) -> Seen<Turn> {
+  vacancy = person.send(Server.boards.all()).vacancies.first_where(it => it.panel == panel)
+  Seen.of(vacancy?.next?.turn else Turn { panel, sponsor_id: "", from: none, stage: :offered })
+}
+
+// ## Comparing the screens
+
+fn compare_boards(person: TestClient, model: Model) {
+  boards = person.send(Server.boards.all())
+  expect boards.season == model.season
+  expect boards.tiles.map(tile => "{tile.number} {tile.state.name} {tile.sponsor else ""}")
+    == model.panels.map(panel => model_tile(model, panel))
+  expect boards.vacancies.map(
+    it => (it.panel, it.next.map(next => "{next.name} {next.turn.stage.name}"))
+  ) == model.gaps.keys().sorted().map(panel => (panel, model_turn(model, panel)))
+}
+
+fn model_tile(model: Model, panel: Int) -> Text {
+  match (model.holder(panel), model.gaps.get(panel)) {
+    (some(holder), _) => "{panel} {status(holder)} {holder.name}"
+    (none, some(gap)) => if gap.offered is none { "{panel} open " } else { "{panel} on_offer " }
+    (none, none) => "{panel} blank "
+  }
+}
+
+fn model_turn(model: Model, panel: Int) -> Text? {
+  (gap, next) = (try model.gaps.get(panel), try model.next_up(panel))
+  stage = if gap.is_accepted {
+    "accepted"
+  } else if gap.offered is none {
+    "to_offer"
+  } else {
+    "offered"
   }
 
-  true
+  "{next.name} {stage}"
 }
 
-fn Model.move(edit self, name: Str, panel: Int) {
-  edit business = @businesses.first_where(it => it.name == name) else never
-  _ = @gaps.swap_remove(panel)
-  if business.panel == 0 { business.year = 2027 } else { @gaps[business.panel] = Gap {} }
-  business.panel = panel
-  while business.wishes.has(panel) { _ = business.wishes.pop() }
+fn compare_directory(person: TestClient, model: Model) {
+  rows = person.send(Server.directory.list()).rows
+  expect rows.map(row => (row.name, Text(row.status.name), row.first_year, row.panel, row.wishes))
+    == model.by_seniority().map(it => {
+      wishes: List<Int> = if it.left_in is none { it.wishes } else { [] }
+      (it.name, status(it), it.first_year(), it.held(), wishes)
+    })
 }
 
-fn Business.wants(self, panel: Int) -> Bool { not @is_gone and (@panel == 0 or @wishes.has(panel)) }
-
-fn Model.first_in_line(self, panel: Int) -> Text? {
-  passed = (try @gaps.get(panel)).passed
-  hoping = @businesses.filter(it => it.wants(panel) and not passed.has(it.name))
-  hoping.sorted_by(it => "{it.year} {it.name}").first()?.name
-}
-
-fn Model.whose_turn(self, panel: Int) -> Text {
-  if @gaps.get(panel) is some(gap) and gap.offered != "" { return "{gap.offered} offered" }
-  @first_in_line(panel).map(name => "{name} to_offer") else "nobody"
-}
-
-fn Model.who_is_where(self) -> Text {
-  held =
-    @businesses.filter(it => not it.is_gone and it.panel != 0).map(it => "{it.panel} {it.name}")
-  (held + @gaps.keys().map(panel => "{panel} open")).sorted().join(", ")
+fn status(business: Business) -> Text {
+  if business.left_in is not none { return "left" }
+  if business.panel == 0 { return "waiting" }
+  if business.is_renewed { "renewed" } else { "to_renew" }
 }

@@ -1,0 +1,237 @@
+// A plain model of NOTES.md, for the random seasons in routes.tests. It shares no code with the server.
+
+// `panel` is 0 for a newcomer, whose `year` is above any real one, so that they sort last. A leaver
+// keeps both. `number` tells businesses apart, whatever they're renamed.
+pub data Business {
+  number: Int,
+  name: Text,
+  year: Int,
+  panel: Int,
+  wishes: List<Int> = [],
+  left_in: Int? = none,
+  is_renewed: Bool = false,
+  has_moved: Bool = false,
+}
+
+// An open panel. It names businesses by their numbers.
+pub data Gap { offered: Int? = none, is_accepted: Bool = false, passed: List<Int> = [] }
+
+pub data Model {
+  season: Int = 2026,
+  panels: List<Int> = [1, 2, 3, 4, 5, 6],
+  businesses: List<Business> = [],
+  gaps: Map<Int, Gap> = Map(),
+  counter: Int = 9000,  // for numbers, and for newcomers' years
+}
+
+// `weight` is how often a season tries the step.
+pub table Step | weight: Int | is_managers: Bool {
+  wish         | 14 | false
+  unwish       | 2  | false
+  reorder      | 3  | false
+  renew        | 2  | false
+  rename       | 2  | false
+  join         | 1  | false
+  leave        | 4  | false
+  rejoin       | 2  | false
+  offer        | 14 | false
+  yes          | 3  | false
+  pass         | 5  | false
+  put_back     | 2  | false
+  move         | 6  | true
+  withdraw     | 2  | true
+  undo         | 3  | true
+  correct_year | 2  | true
+  strike_out   | 1  | true
+  enter        | 2  | true
+  open_panel   | 2  | true
+  add_panel    | 2  | true
+  remove_panel | 1  | true
+  next_season  | 1  | true
+}
+
+// Each step reads the fields that it needs. `who` is a position in the model's businesses.
+pub data Action {
+  step: Step,
+  by_manager: Bool = true,
+  who: Int = 0,
+  panel: Int = 0,
+  above: Int? = none,
+  name: Text = "",
+  year: Int = 0,
+}
+
+pub type Outcome = done | invalid | not_found | forbidden
+
+// ## What each step does
+
+pub fn Model.apply(edit self, action: Action) -> Outcome {
+  if action.step.is_managers and not action.by_manager { return :forbidden }
+  outcome = match action.step {
+    :wish | :unwish | :reorder => @change_wishes(action)
+    :renew | :leave | :rejoin | :undo => @change_standing(action)
+    :join | :enter | :rename | :correct_year | :strike_out => @change_entry(action)
+    :offer | :yes | :pass | :put_back | :move | :withdraw => @change_gap(action)
+    :open_panel | :add_panel | :remove_panel | :next_season => @change_rink(action)
+  }
+
+  for open in @gaps.keys() {
+    edit gap = @gaps.get(open) else never
+    if not @businesses.any(it => it.number == gap.offered and it.wants(open)) {
+      gap = Gap { passed: gap.passed }
+    }
+  }
+
+  outcome
+}
+
+fn Model.change_wishes(edit self, action: Action) -> Outcome {
+  panel = action.panel
+  edit business = @businesses[action.who]
+  if business.left_in is not none { return :invalid }
+  var others = business.wishes.filter(it => it != panel)
+  match action.step {
+    :wish if not @panels.has(panel) => return :not_found
+    :wish if business.panel == panel => return :invalid
+    :wish => if not business.wishes.has(panel) { business.wishes.push(panel) }
+    :unwish => business.wishes = others
+    else => {
+      at = if action.above is some(next) { others.find(next) } else { others.size }
+      if not business.wishes.has(panel) { return :invalid }
+      others.insert(at else return :invalid, panel)
+      business.wishes = others
+    }
+  }
+
+  :done
+}
+
+fn Model.change_standing(edit self, action: Action) -> Outcome {
+  edit business = @businesses[action.who]
+  if (business.left_in is not none) != (action.step is :undo | :rejoin) { return :invalid }
+  is_newcomer = business.panel == 0
+  match action.step {
+    :renew if is_newcomer => return :invalid
+    :renew => business.is_renewed = not business.is_renewed
+    :leave => if not is_newcomer { @gaps[business.panel] = Gap {} }
+    :undo if business.left_in != @season => return :invalid
+    :undo if is_newcomer => {}
+    :undo => {
+      gap = @gaps.get(business.panel) else return :invalid
+      if gap.offered is not none { return :invalid }
+      _ = @gaps.swap_remove(business.panel)
+    }
+    else => {
+      @counter += 1
+      business = Business { ..business, year: @counter, panel: 0, wishes: [] }
+    }
+  }
+
+  business.left_in = if action.step is :leave { @season } else { none }
+  :done
+}
+
+fn Model.change_entry(edit self, action: Action) -> Outcome {
+  Action { step, who, panel, name, year, .. } = action
+  if step is :enter | :correct_year and year > @season { return :invalid }
+  if step is :enter and not @panels.has(panel) { return :not_found }
+  namesake = @businesses.find_where(it => folded(it.name) == folded(name))
+  @counter += 1
+  match step {
+    :join | :enter if namesake is not none => return :invalid
+    :join => @businesses.push(Business { number: @counter, name, year: @counter, panel: 0 })
+    :enter if @holder(panel) is not none or @gaps.has(panel) => return :invalid
+    :enter => @businesses.push(Business { number: @counter, name, year, panel })
+    :rename if namesake is not none and namesake != who => return :invalid
+    :rename => @businesses[who].name = name
+    :correct_year if @businesses[who].panel == 0 => return :invalid
+    :correct_year => @businesses[who].year = year
+    else => {
+      if @businesses[who].has_moved { return :invalid }
+      @businesses.remove(who)
+    }
+  }
+
+  :done
+}
+
+fn Model.change_gap(edit self, action: Action) -> Outcome {
+  first = @line(action.panel).first_where(it => not @has_passed(it, action.panel))?.number
+  edit gap = @gaps.get(action.panel) else return :invalid
+  match (action.step, copy gap.offered) {
+    (:put_back, _) => gap.passed.retain(it => it != @businesses[action.who].number)
+    (:offer, none) if first is not none => gap.offered = first
+    (:yes, some(_)) => gap.is_accepted = true
+    (:pass, some(number)) => gap = Gap { passed: gap.passed + [number] }
+    (:withdraw, some(_)) => gap = Gap { passed: gap.passed }
+    (:move, some(number)) => @move(number, action.panel)
+    else => return :invalid
+  }
+
+  :done
+}
+
+fn Model.move(edit self, number: Int, panel: Int) {
+  edit business = @businesses.first_where(it => it.number == number) else never
+  _ = @gaps.swap_remove(panel)
+  if business.panel == 0 { business.year = @season } else { @gaps[business.panel] = Gap {} }
+  business = Business { ..business, panel, is_renewed: true, has_moved: true }
+  while business.wishes.has(panel) { _ = business.wishes.pop() }
+}
+
+fn Model.change_rink(edit self, action: Action) -> Outcome {
+  panel = action.panel
+  match action.step {
+    :next_season if @season == 2028 => return :invalid  // A scene takes place in 2027.
+    :next_season => {
+      @season += 1
+      for edit business in @businesses { business.is_renewed = false }
+    }
+    :add_panel if @panels.has(panel) => return :invalid
+    :add_panel => @panels = (@panels + [panel]).sorted()
+    _ if not @panels.has(panel) => return :not_found
+    _ if @holder(panel) is not none => return :invalid
+    :open_panel => if not @gaps.has(panel) { @gaps[panel] = Gap {} }
+    _ if @gaps.get(panel)?.offered is not none => return :invalid
+    else => {
+      @panels.retain(it => it != panel)
+      _ = @gaps.swap_remove(panel)
+      for edit business in @businesses { business.wishes.retain(it => it != panel) }
+    }
+  }
+
+  :done
+}
+
+// ## How things stand
+
+// This only knows the one accent that the seasons use.
+fn folded(name: Str) -> Text { name.replace("É", "E").lower_ascii() }
+
+fn Business.wants(self, panel: Int) -> Bool {
+  @left_in is none and (@panel == 0 or @wishes.has(panel))
+}
+
+pub fn Business.first_year(self) -> Int? { if @panel == 0 { none } else { @year } }
+
+pub fn Business.held(self) -> Int? { if @panel == 0 or @left_in is not none { none } else { @panel } }
+
+pub fn Model.holder(self, panel: Int) -> Business? { @businesses.first_where(it => it.held() == panel) }
+
+pub fn Model.by_seniority(self) -> List<Business> {
+  @businesses.sorted_by(it => "{it.year} {folded(it.name)}")
+}
+
+pub fn Model.line(self, panel: Int) -> List<Business> {
+  @by_seniority().filter(it => it.wants(panel))
+}
+
+pub fn Model.has_passed(self, business: Business, panel: Int) -> Bool {
+  @gaps.get(panel)?.passed.has(business.number) == true
+}
+
+// Whose turn it is for an open panel.
+pub fn Model.next_up(self, panel: Int) -> Business? {
+  offered = (try @gaps.get(panel)).offered
+  @line(panel).first_where(it => if offered is none { not @has_passed(it, panel) } else { it.number == offered })
+}
