@@ -235,3 +235,42 @@ pub fn Model.next_up(self, panel: Int) -> Business? {
   offered = (try @gaps.get(panel)).offered
   @line(panel).first_where(it => if offered is none { not @has_passed(it, panel) } else { it.number == offered })
 }
+
+// ## What would happen
+// These don't work out an answer. They play the steps on a copy of the model, and say what happened.
+
+// A copy in which the panel is open, because its sponsor has left if need be.
+fn Model.with_open(self, panel: Int) -> Model {
+  var future = copy self
+  _ = future.apply(match @businesses.find_where(it => it.held() == panel) {
+    some(who) => Action { step: :leave, who }
+    none => Action { step: :open_panel, panel }
+  })
+
+  future
+}
+
+// Each mover, as they were, with the panel that they took. Then the panel that stayed open.
+pub fn Model.chain_from(self, panel: Int) -> (List<(Business, Int)>, Int?) {
+  var future = @with_open(panel), moves = List<(Business, Int)>(), open = panel
+  while future.next_up(open) is some(mover) {
+    moves.push((mover, open))
+    _ = future.apply(Action { step: :offer, panel: open })  // It's refused if they have the offer.
+    expect future.apply(Action { step: :move, panel: open }) is :done
+    open = mover.held() else return (moves, none)
+  }
+
+  (moves, open)
+}
+
+// How many would have to pass before it's this business's turn, or none if it never would be.
+pub fn Model.ahead_of(self, business: Business, panel: Int) -> Int? {
+  var future = @with_open(panel), passes = 0
+  while (try future.next_up(panel)).number != business.number {
+    _ = future.apply(Action { step: :offer, panel })
+    expect future.apply(Action { step: :pass, panel }) is :done
+    passes += 1
+  }
+
+  passes
+}

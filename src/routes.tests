@@ -8,14 +8,14 @@ import ./account { signed_in }
 import ./entries { NewEntry }
 import ./main { play }
 import ./model { Action, Business, Model, Outcome, Step }
-import ./offers { Turn }
+import ./offers { Turn, whose_turn }
 import ./panel_setup { NewPanel, PanelDetails }
 import ./people { invited }
 import ./setup { usual_prices }
 import ./sponsor { BusinessName }
 import ./sponsors { details, file_of }
 
-const seed_count = 8
+const seed_count = 16
 const season_length = 250
 
 test "a random season goes as the model says" with scenarios {
@@ -26,22 +26,42 @@ test "a random season goes as the model says" with scenarios {
     season.manager.send(Server.setup.lay_out(2026, 2, 1, usual_prices))
     for action in old_book { season.take_step(action) }
     for _ in 0..season_length { season.take_step(draw(edit dice, season.model)) }
+    for panel in season.model.gaps.keys() { season.follow_preview(panel) }
   })
 }
 
-// A season in which a step is always refused would test nothing about it.
-test "the seasons succeed at each step several times" {
-  var done = List<Step>()
+// The seasons would test nothing about a step that's always refused, or a state that's never
+// reached.
+test "the seasons succeed at each step, and reach the previews that are hard to get right" {
+  var reached = List<Text>()
   for seed in 1..=seed_count {
     var dice = random.new(seed), model = Model {}
     for action in old_book { _ = model.apply(action) }
     for _ in 0..season_length {
       action = draw(edit dice, model)
-      if model.apply(action) is :done { done.push(action.step) }
+      if model.apply(action) is :done { reached.push(action.step.name) }
+      for panel, _ in model.gaps { reached.append(hard_previews(model, panel)) }
     }
   }
 
-  expect Step.all.filter(step => done.count(it => it == step) < 3) == []
+  previews: List<Text> = ["after a pass", "offer out of order", "several open", "moves twice"]
+  wanted = Step.all.map(step => Text(step.name)) + previews
+  expect wanted.filter(name => reached.count(it => it == name) < 3) == []
+}
+
+fn hard_previews(model: Model, panel: Int) -> List<Text> {
+  movers = model.chain_from(panel).0.map(((mover, _)) => mover.number)
+  if movers.size < 2 { return [] }
+  in_line = model.line(panel)
+  var found = List<Text>()
+  if in_line.any(it => model.has_passed(it, panel)) { found.push("after a pass") }
+  if in_line.first_where(it => not model.has_passed(it, panel))?.number != movers[0] {
+    found.push("offer out of order")
+  }
+
+  if model.gaps.size > 1 { found.push("several open") }
+  if Set.of(movers).size < movers.size { found.push("moves twice") }
+  found
 }
 
 // ## Choosing the steps
@@ -121,6 +141,20 @@ fn Season.take_step(edit self, action: Action) {
   expect (action, outcome) == (action, @model.apply(action))
   compare_boards(@volunteer, @model)
   compare_directory(@volunteer, @model)
+  for panel in @model.panels { compare_panel(@volunteer, @model, panel) }
+  compare_wishes(@volunteer, @model)
+}
+
+// Offers and records each move that the server previews, and expects it to go as it was shown.
+fn Season.follow_preview(edit self, panel: Int) {
+  preview = @volunteer.send(Server.panels.one(panel)).preview
+  for step in preview.steps {
+    @take_step(Action { step: :offer, panel: step.to })
+    @take_step(Action { step: :move, panel: step.to })
+    expect file_of(@volunteer, step.name).standing.panel == step.to
+  }
+
+  if preview.left_open is some(last) { expect whose_turn(@volunteer, last) == "nobody" }
 }
 
 // A refusal has to be one that explains itself, so a broken rule's 500 fails the test.
@@ -221,6 +255,35 @@ fn compare_directory(person: TestClient, model: Model) {
       wishes: List<Int> = if it.left_in is none { it.wishes } else { [] }
       (it.name, status(it), it.first_year(), it.held(), wishes)
     })
+}
+
+// The line and the preview on the panel's own page, whether it's open, held or blank.
+fn compare_panel(person: TestClient, model: Model, panel: Int) {
+  file = person.send(Server.panels.one(panel))
+  expect file.line.map(it => (it.name, it.first_year, it.panel, it.choice, it.has_passed))
+    == model.line(panel).map(it => {
+      choice = it.wishes.find(panel).map(index => index + 1)
+      (it.name, it.first_year(), it.held(), choice, model.has_passed(it, panel))
+    })
+
+  (moves, left_open) = model.chain_from(panel)
+  expect file.preview.steps.map(it => (it.name, it.first_year, it.from, it.to))
+    == moves.map(((mover, to)) => (mover.name, mover.first_year(), mover.held(), to))
+  expect file.preview.left_open == left_open
+  if file.vacancy is some(vacancy) {
+    expect vacancy.would_open == moves.filter_map(((mover, _)) => mover.held())
+  }
+}
+
+// How many are ahead of each business for each wish, and what's on offer to it.
+fn compare_wishes(person: TestClient, model: Model) {
+  rows = person.send(Server.directory.list()).rows
+  for index, business in model.by_seniority() {
+    file = person.send(Server.directory.one(rows[index].id))
+    expect file.wishes.map(wish => (wish.panel, wish.ahead))
+      == business.wishes.map(panel => (panel, model.ahead_of(business, panel)))
+    expect file.offered == model.panels.filter(it => model.gaps.get(it)?.offered == business.number)
+  }
 }
 
 fn status(business: Business) -> Text {
