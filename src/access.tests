@@ -84,6 +84,14 @@ test "only the manager can tell what a volunteer's email address is" with scenar
       () => manager.post_call(Server.people.invite("Ann", "ann@example.com", :volunteer)),
       () => manager.post_call(Server.people.invite("Ann", "amy@example.com", :volunteer)),
     )
+
+    // two_worlds can't make these calls up, since each needs the turn as it stands, or a sheet.
+    offer(bo, 1)
+    _ = bo.post_call(Server.offers.record_yes(turn(bo, 1)))
+    _ = bo.post_call(Server.moves.record(turn(bo, 1)))
+    _ = bo.post_call(Server.moves.withdraw_offer(turn(bo, 1)))
+    _ = bo.post_call(Server.offers.record_pass(turn(bo, 1)))
+    _ = bo.post_call(Server.sheet.paste("Panel,Business,Email\n,Cafe,ann@example.com"))
   })
 }
 
@@ -96,6 +104,8 @@ test "a visitor can't tell anything about what's in the book" with scenarios {
       offer(manager, 1)
       manager.post_call(Server.sponsors.add_newcomer(cafe))
     })
+
+    _ = invited("val")  // A visitor then uses a real link, which two_worlds can't make up.
   })
 }
 
