@@ -25,15 +25,13 @@ test "a sponsor is only entered on a panel that exists and is free, with a first
 
 test "of two managers who enter a sponsor on one panel at once, one succeeds" {
   play(() => {
-    simulate(only: [], () => {
-      managers = [small_rink(), invited("max", :manager).0]
-      replies = tasks.map_index(2, i => managers[i].post_call(Server.entries.add(1, NewEntry {
-        details: details("Shop {i}"),
-        first_year: 1990,
-      })))
-
-      expect replies.count(reply => reply.status() == 200) == 1
+    managers = [small_rink(), invited("max", :manager).0]
+    entries = [0, 1].map(i => NewEntry { details: details("Shop {i}"), first_year: 1990 })
+    replies = simulate(only: [], () => {
+      tasks.map_index(2, i => managers[i].post_call(Server.entries.add(1, entries[i])))
     })
+
+    expect replies.count(reply => reply.status() == 200) == 1
   })
 }
 

@@ -8,6 +8,7 @@ import ./renewals { leave }
 import ./sponsors { file_of, id_of, wishes_of }
 import ./directory
 import ./boards
+import ./panel_setup
 
 with scenarios
 
@@ -76,46 +77,55 @@ test "a sponsor with two offers keeps the other only if they like it better" {
   })
 }
 
+// Each person sends their call at the same moment. Just one may succeed, and this says which.
+fn race(people: [TestClient], actions: [calls.ExportCall<()>]) -> Int {
+  replies =
+    simulate(only: [], () => tasks.map_index(people.size, i => people[i].post_call(actions[i])))
+  expect replies.count(reply => reply.status() == 200) == 1
+
+  // The others are told why. A 500 would mean that only the rules had stopped them.
+  expect replies.all(reply => reply.status() < 500)
+  replies.find_where(reply => reply.status() == 200) else never
+}
+
 test "a move and a departure at the same moment don't both happen" {
   play(() => {
-    simulate(only: [], () => {
-      (manager, (val, _)) = (town(), invited("val"))
-      offer(val, 1)
-      moving = Server.moves.record(turn(manager, 1))
-      leaving = Server.renewals.record_departure(Seen.of(file_of(val, "Ace").standing))
-      replies = tasks.map_index(2, i => if i == 0 {
-        manager.post_call(moving)
-      } else {
-        val.post_call(leaving)
-      })
-
-      expect replies.count(reply => reply.status() == 200) == 1
-      first = if replies[0].status() == 200 { "1 Ace" } else { "1 open" }
-      expect who_is_where(val) == "{first}, 2 Cove, 4 open, 6 Bolt"
-    })
+    (manager, (val, _)) = (town(), invited("val"))
+    offer(val, 1)
+    moving = Server.moves.record(turn(manager, 1))
+    leaving = Server.renewals.record_departure(Seen.of(file_of(val, "Ace").standing))
+    first = ["1 Ace", "1 open"][race([manager, val], [moving, leaving])]
+    expect who_is_where(val) == "{first}, 2 Cove, 4 open, 6 Bolt"
   })
 }
 
 test "two managers and a volunteer who act on one offer at once get one outcome" {
   play(() => {
-    simulate(only: [], () => {
-      people = [town(), invited("max", :manager).0, invited("val").0]
-      offer(people[0], 1)
-      seen = turn(people[0], 1)
-      actions = [
-        Server.moves.record(seen),
-        Server.moves.record(seen),
-        Server.offers.record_pass(seen),
-      ]
-      replies = tasks.map_index(3, i => people[i].post_call(actions[i]))
-      expect replies.count(reply => reply.status() == 200) == 1
-      expect who_is_where(people[0])
-        == if replies[2].status() == 200 {
-          "1 open, 2 Cove, 4 Ace, 6 Bolt"
-        } else {
-          "1 Ace, 2 Cove, 4 open, 6 Bolt"
-        }
-    })
+    people = [town(), invited("max", :manager).0, invited("val").0]
+    offer(people[0], 1)
+    seen = turn(people[0], 1)
+    winner = race(people, [
+      Server.moves.record(seen),
+      Server.moves.record(seen),
+      Server.offers.record_pass(seen),
+    ])
+    expect who_is_where(people[0])
+      == if winner == 2 { "1 open, 2 Cove, 4 Ace, 6 Bolt" } else { "1 Ace, 2 Cove, 4 open, 6 Bolt" }
+  })
+}
+
+test "an open panel that's offered, given back and removed at once gets just one of those" {
+  play(() => {
+    people = [town(), invited("max", :manager).0, invited("val").0]
+    winner = race(people, [
+      undoing(people[0], "Old Mill"),
+      Server.panel_setup.remove(1),
+      Server.offers.make(turn(people[2], 1)),
+    ])
+
+    expect who_is_where(people[0])
+      == ["1 Old Mill, ", "", "1 open, "][winner] + "2 Cove, 4 Ace, 6 Bolt"
+    expect whose_turn(people[0], 1) == if winner == 2 { "Ace offered" } else { "nobody" }
   })
 }
 

@@ -97,12 +97,10 @@ test "a pass from a screen that's out of date skips nobody, and doesn't undo a y
 
 test "of three volunteers who offer a panel at once, one does" {
   play(() => {
-    simulate(only: [], () => {
-      offering = Server.offers.make(turn(town(), 1))
-      volunteers = ["val", "vic", "viv"].map(name => invited(name).0)
-      replies = tasks.map_index(3, i => volunteers[i].post_call(offering))
-      expect replies.count(reply => reply.status() == 200) == 1
-    })
+    offering = Server.offers.make(turn(town(), 1))
+    volunteers = ["val", "vic", "viv"].map(name => invited(name).0)
+    replies = simulate(only: [], () => tasks.map_index(3, i => volunteers[i].post_call(offering)))
+    expect replies.count(reply => reply.status() == 200) == 1
   })
 }
 

@@ -36,12 +36,13 @@ test "nobody wishes for their own panel, for one that doesn't exist, or after le
 
 test "two volunteers who add wishes at once both keep theirs" {
   play(() => {
-    simulate(only: [], () => {
-      ace = enter(small_rink(), "Ace", 1990, 5)
-      volunteers = [invited("val").0, invited("vic").0]
-      _ = tasks.map_index(2, i => volunteers[i].post_call(Server.wishes.add(ace, i + 1)))
-      expect wishes_of(volunteers[0], "Ace").sorted() == [1, 2]
+    ace = enter(small_rink(), "Ace", 1990, 5)
+    volunteers = [invited("val").0, invited("vic").0]
+    _ = simulate(only: [], () => {
+      tasks.map_index(2, i => volunteers[i].post_call(Server.wishes.add(ace, i + 1)))
     })
+
+    expect wishes_of(volunteers[0], "Ace").sorted() == [1, 2]
   })
 }
 
