@@ -1,4 +1,5 @@
-// A plain model of NOTES.md, for the random seasons in routes.tests. It shares no code with the server.
+// A plain model of NOTES.md, for the random seasons in routes.tests. It shares no code with the
+// server.
 
 // `panel` is 0 for a newcomer, whose `year` is above any real one, so that they sort last. A leaver
 // keeps both. `number` tells businesses apart, whatever they're renamed.
@@ -26,28 +27,28 @@ pub data Model {
 
 // `weight` is how often a season tries the step.
 pub table Step | weight: Int | is_managers: Bool {
-  wish         | 14 | false
-  unwish       | 2  | false
-  reorder      | 3  | false
-  renew        | 2  | false
-  rename       | 2  | false
-  join         | 1  | false
-  leave        | 4  | false
-  rejoin       | 2  | false
-  offer        | 14 | false
-  yes          | 3  | false
-  pass         | 5  | false
-  put_back     | 2  | false
-  move         | 6  | true
-  withdraw     | 2  | true
-  undo         | 3  | true
-  correct_year | 2  | true
-  strike_out   | 1  | true
-  enter        | 2  | true
-  open_panel   | 2  | true
-  add_panel    | 2  | true
-  remove_panel | 1  | true
-  next_season  | 1  | true
+  wish         | 14          | false
+  unwish       | 2           | false
+  reorder      | 3           | false
+  renew        | 2           | false
+  rename       | 2           | false
+  join         | 1           | false
+  leave        | 4           | false
+  rejoin       | 2           | false
+  offer        | 14          | false
+  yes          | 3           | false
+  pass         | 5           | false
+  put_back     | 2           | false
+  move         | 6           | true
+  withdraw     | 2           | true
+  undo         | 3           | true
+  correct_year | 2           | true
+  strike_out   | 1           | true
+  enter        | 2           | true
+  open_panel   | 2           | true
+  add_panel    | 2           | true
+  remove_panel | 1           | true
+  next_season  | 1           | true
 }
 
 // Each step reads the fields that it needs. `who` is a position in the model's businesses.
@@ -212,11 +213,17 @@ fn Business.wants(self, panel: Int) -> Bool {
   @left_in is none and (@panel == 0 or @wishes.has(panel))
 }
 
-pub fn Business.first_year(self) -> Int? { if @panel == 0 { none } else { @year } }
+pub fn Business.first_year(self) -> Int? {
+  if @panel == 0 { none } else { @year }
+}
 
-pub fn Business.held(self) -> Int? { if @panel == 0 or @left_in is not none { none } else { @panel } }
+pub fn Business.held(self) -> Int? {
+  if @panel == 0 or @left_in is not none { none } else { @panel }
+}
 
-pub fn Model.holder(self, panel: Int) -> Business? { @businesses.first_where(it => it.held() == panel) }
+pub fn Model.holder(self, panel: Int) -> Business? {
+  @businesses.first_where(it => it.held() == panel)
+}
 
 pub fn Model.by_seniority(self) -> List<Business> {
   @businesses.sorted_by(it => "{it.year} {folded(it.name)}")
@@ -233,11 +240,16 @@ pub fn Model.has_passed(self, business: Business, panel: Int) -> Bool {
 // Whose turn it is for an open panel.
 pub fn Model.next_up(self, panel: Int) -> Business? {
   offered = (try @gaps.get(panel)).offered
-  @line(panel).first_where(it => if offered is none { not @has_passed(it, panel) } else { it.number == offered })
+  @line(panel).first_where(it => if offered is none {
+    not @has_passed(it, panel)
+  } else {
+    it.number == offered
+  })
 }
 
 // ## What would happen
-// These don't work out an answer. They play the steps on a copy of the model, and say what happened.
+// These don't work out an answer. They play the steps on a copy of the model, and say what
+// happened.
 
 // A copy in which the panel is open, because its sponsor has left if need be.
 fn Model.with_open(self, panel: Int) -> Model {

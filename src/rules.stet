@@ -145,8 +145,8 @@ pub State is saved_state.Stored {
   // A release also runs these on the rows that it starts with, so the proofs begin with a sound
   // book.
   fn invariants(_before: State, after: State, edit checks: saved_state.Checks) {
-    are_keyed = are_ids_keys(after)
-    checks.guard_rule("a sponsor is saved under their own id", are_keyed)
+    are_right = are_ids_and_tickets_right(after)
+    checks.guard_rule("a sponsor's id is their key, and their ticket has been issued", are_right)
     are_alone = are_holders_alone(after)
     checks.guard_rule("two sponsors are never on one panel", are_alone)
     are_empty = are_open_panels_empty(after)
@@ -155,11 +155,9 @@ pub State is saved_state.Stored {
     checks.guard_rule("whoever has an offer still wants the panel, and hasn't passed", are_wanted)
     do_exist = do_used_panels_exist(after)
     checks.guard_rule("a panel that's held or open exists", do_exist)
-    are_issued = are_tickets_issued(after)
-    checks.guard_rule("no ticket is later than the last one", are_issued)
 
     proved require after.is_sound()
-      == (are_keyed and are_alone and are_empty and are_wanted and do_exist and are_issued)
+      == (are_right and are_alone and are_empty and are_wanted and do_exist)
   }
 }
 

@@ -62,12 +62,19 @@ pub spec fn State.is_blank(self, panel: Int) -> Bool {
 }
 
 // ## The checks
-// A rink is small, so these look at every row.
+// A rink is small, so these look at every panel in use. Only the first walks the waiting list,
+// which may be long.
 
-fn are_ids_keys(book: State) -> Bool {
-  claim result == book.has_ids_as_keys()
+fn are_ids_and_tickets_right(book: State) -> Bool {
+  claim result == (book.has_ids_as_keys() and book.has_issued_tickets())
 
-  book.sponsors.all().keys().all(id => book.sponsors.get(id)?.id == id)
+  for row in book.sponsors.all() {
+    sponsor = row.value()
+    if sponsor.id != row.key() { return false }
+    if sponsor.place is :waiting(wait) and wait.ticket > book.last_ticket { return false }
+  }
+
+  true
 }
 
 fn are_holders_alone(book: State) -> Bool {
@@ -98,13 +105,6 @@ fn do_used_panels_exist(book: State) -> Bool {
 
   held_panels(book).all(((_, panel)) => book.panels.has(panel))
     and book.openings.all().keys().all(panel => book.panels.has(panel))
-}
-
-fn are_tickets_issued(book: State) -> Bool {
-  claim result == book.has_issued_tickets()
-
-  sponsors = book.sponsors.all().values()
-  sponsors.all(sponsor => sponsor.place is not :waiting(wait) or wait.ticket <= book.last_ticket)
 }
 
 // Each panel that's held, after its sponsor's key. The index leaves out the waiting list.

@@ -85,9 +85,10 @@ test "two sponsors are never on one panel" {
   }) == rule
 }
 
-test "a sponsor is saved under their own id" {
-  expect broken_rule(:manager, book => book.sponsors.put("Cove", placed("Dale", 2010, 4)))
-    == "a sponsor is saved under their own id"
+test "a sponsor's id is their key, and their ticket has been issued" {
+  rule = "a sponsor's id is their key, and their ticket has been issued"
+  expect broken_rule(:manager, book => book.sponsors.put("Cove", placed("Dale", 2010, 4))) == rule
+  expect broken_rule(:manager, book => put(edit book, newcomer("Acme", 2))) == rule
 }
 
 test "the history is only added to" {
@@ -284,11 +285,6 @@ test "a newcomer joins the waiting list last, and keeps their place" {
   expect broken_rule(role, book => put(edit book, newcomer("Zed", 0))) == rule
   expect broken_rule(role, book => put(edit book, newcomer("Acme", 1))) == rule
   expect broken_rule(role, book => { book.last_ticket = 0 }) == rule
-}
-
-test "no ticket is later than the last one" {
-  expect broken_rule(:manager, book => put(edit book, newcomer("Acme", 2)))
-    == "no ticket is later than the last one"
 }
 
 fn after_departure(sponsor: Sponsor, season: Year) -> State {
