@@ -4,8 +4,9 @@ import ./account { signed_in }
 import ./main { play }
 import ./moves { who_is_where }
 import ./setup { small_rink, usual_prices }
-import ./sponsors { file_of, wishes_of }
+import ./sponsors { add_waiting, file_of, wishes_of }
 import ./boards
+import ./panels
 
 with scenarios
 
@@ -30,6 +31,18 @@ test "the sample fills a rink, with its wishes, contacts and newcomers" {
       and wishes_of(manager, "Gino's Pizza") == [6, 5]
     expect (gino.details.person, gino.details.phone) == ("Gino Marchetti", "555-0122")
     expect gino.details.email == "gino@ginos.example" and gino.details.notes.starts_with("Feeds")
+  })
+}
+
+// The rules only say that a paste's newcomers come after earlier ones, and the sample's are in
+// order of name.
+test "pasted newcomers join the waiting list in the order of their rows" {
+  play(() => {
+    manager = small_rink()
+    _ = add_waiting(manager, "Yew")
+    _ = manager.send(Server.sheet.paste("Panel,Business\n,Zed\n,Acme\n,Moss"))
+    expect manager.send(Server.panels.one(1)).line.map(it => it.name)
+      == ["Yew", "Zed", "Acme", "Moss"]
   })
 }
 
