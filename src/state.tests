@@ -30,11 +30,13 @@ fn on_offer_to_ace() -> State {
   book
 }
 
-fn move_to_three(edit book: State, name: BusinessName, from: Int) {
-  first_year = book.sponsors.get(name)?.first_year() else never
+fn take_three(edit book: State, name: BusinessName, first_year: Year) {
+  if book.sponsors.get(name)?.panel() is some(freed) {
+    book.openings.put(freed, Opening { since: Moment.epoch() })
+  }
+
   put(edit book, Sponsor { ..placed(name, first_year, 3), has_moved: true })
   book.openings.remove(3)
-  book.openings.put(from, Opening { since: Moment.epoch() })
 }
 
 fn entry(text: Str) -> Entry {
@@ -103,7 +105,7 @@ test "a move or a departure opens the old panel" {
   rule = "a move or a departure opens the old panel"
   expect broken_rule(:manager, book => put(edit book, gone)) == rule
   expect broken_rule(:manager, before: on_offer_to_ace(), book => {
-    move_to_three(edit book, "Ace", 1)
+    take_three(edit book, "Ace", 1990)
     book.openings.remove(1)
   }) == rule
 
@@ -149,9 +151,9 @@ test "whoever has an offer still wants the panel, and hasn't passed" {
 test "a panel only goes to whoever has its offer or left it, unless it's blank" {
   rule = "a panel only goes to whoever has its offer or left it, unless it's blank"
   offered = on_offer_to_ace()
-  expect broken_rule(:manager, before: offered, book => move_to_three(edit book, "Ace", 1)) is none
-  expect broken_rule(:manager, before: offered, book => move_to_three(edit book, "Bolt", 2)) == rule
-  expect broken_rule(:manager, book => move_to_three(edit book, "Ace", 1)) == rule
+  expect broken_rule(:manager, before: offered, book => take_three(edit book, "Ace", 1990)) is none
+  expect broken_rule(:manager, before: offered, book => take_three(edit book, "Bolt", 2000)) == rule
+  expect broken_rule(:manager, book => take_three(edit book, "Ace", 1990)) == rule
   expect broken_rule(:manager, book => put(edit book, placed("Ace", 1990, 4))) == rule
   expect broken_rule(:manager, book => put(edit book, placed("Zed", 2027, 4))) == rule
 }
@@ -173,7 +175,7 @@ test "a panel that's held or open exists" {
 test "a move closes the new panel's opening" {
   expect broken_rule(:manager, before: on_offer_to_ace(), book => {
     opening = book.openings.get(3) else never
-    move_to_three(edit book, "Ace", 1)
+    take_three(edit book, "Ace", 1990)
     book.openings.put(3, Opening { ..opening, offer: none })
   }) == "an open panel has no sponsor on it"
 }
@@ -200,13 +202,13 @@ test "a panel that's held or on offer is never removed" {
 test "whoever has taken up an offer is never struck out" {
   rule = "whoever has taken up an offer is never struck out"
   var moved = on_offer_to_ace()
-  move_to_three(edit moved, "Ace", 1)
+  take_three(edit moved, "Ace", 1990)
   expect broken_rule(:manager, before: moved, book => book.sponsors.remove("Ace")) == rule
   expect broken_rule(:manager, before: moved, book => book.sponsors.remove("Bolt")) is none
 
   // Nor is the move forgotten, at the time or later.
   expect broken_rule(:manager, before: each(copy moved, on_offer_to_ace()), book => {
-    move_to_three(edit book, "Ace", 1)
+    take_three(edit book, "Ace", 1990)
     put(edit book, placed("Ace", 1990, 3))
   }) == rule
 }
@@ -252,15 +254,6 @@ fn on_offer_to_zed() -> State {
   var book = sample()
   offer_to(edit book, "Zed", passed: ["Ace", "Bolt"])
   book
-}
-
-fn take_three(edit book: State, name: BusinessName, first_year: Year) {
-  if book.sponsors.get(name)?.panel() is some(freed) {
-    book.openings.put(freed, Opening { since: Moment.epoch() })
-  }
-
-  put(edit book, Sponsor { ..placed(name, first_year, 3), has_moved: true })
-  book.openings.remove(3)
 }
 
 test "a move keeps the first year, or starts a newcomer's" {
