@@ -15,6 +15,10 @@ The brief is silent on these. Each says what the app does today.
    newcomer. The manager can correct a first year.
 6. **Who may take back a yes?** Any volunteer can record a pass after it, for a sponsor who has
    changed their mind. Otherwise the manager withdraws the offer.
+7. **Should the manager be able to go round the line?** They can, in steps that each show in the
+   history: remove an open panel that's on offer to nobody and add it again, or strike out a sponsor
+   who has never moved. The panel is then blank, and anyone can be entered on it. Both are there to
+   mend mistakes in setting up the book.
 
 ## Rules that always hold
 

@@ -1,5 +1,6 @@
 // The rules that run after every change, whichever mutation made it. If one is broken, nothing is
-// saved. Those that a `proved require` names are also proved for every mutation.
+// saved. Each is also proved for every mutation, by the `proved require` that follows it or by one
+// at the end of `rules`.
 part of state
 
 pub State is saved_state.Stored {
