@@ -63,11 +63,9 @@ pub State is saved_state.Stored {
       tx.keeps_rule("only the manager undoes a departure, and only in its season", restored)
     proved require kept_departures
 
-    recalled = sponsors.all_changes(before.sponsors, (_, was, now) => {
-      now?.left_in is none or last_panel(now) == last_panel(was)
-    })
-
-    tx.guard_rule("a leaver's row names the panel that they left", recalled)
+    recalled =
+      sponsors.all_changes(before.sponsors, (_, was, now) => recalls_departure(before, was, now))
+    tx.guard_rule("a leaver's row says which panel they left, and when", recalled)
 
     deserved =
       sponsors.all_changes(before.sponsors, (id, was, now) => is_deserved(before, id, was, now))
@@ -205,6 +203,12 @@ fn is_restored(before: State, was: Sponsor?, now: Sponsor?) -> Bool {
 // The panel that they have, or had when they left.
 fn last_panel(sponsor: Sponsor?) -> Int? {
   if sponsor?.place is some(:placed(spot)) { spot.panel } else { none }
+}
+
+// Undoing a departure goes by the leaver's row, so that has to be true.
+fn recalls_departure(before: State, was: Sponsor?, now: Sponsor?) -> Bool {
+  left_in = now?.left_in else return true
+  last_panel(now) == last_panel(was) and left_in == (was?.left_in else before.season)
 }
 
 // A free panel that isn't open is blank, and only a business that's new to the book is entered on

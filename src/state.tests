@@ -319,10 +319,14 @@ test "a change to a sponsor or an open panel is written in the history" {
   expect broken_rule(:manager, writes_history: false, book => book.names.put("bo", "Bo")) is none
 }
 
-test "a leaver's row names the panel that they left" {
+test "a leaver's row says which panel they left, and when" {
   before = each(sample(), after_departure(placed("Ace", 1990, 1), 2027))
+  leaver = each(
+    Sponsor { ..placed("Ace", 1990, 3), left_in: 2027 },
+    Sponsor { ..placed("Ace", 1990, 1), left_in: 2028 },
+  )
   expect broken_rule(:volunteer, before: before, book => {
-    put(edit book, Sponsor { ..placed("Ace", 1990, 3), left_in: 2027 })
+    put(edit book, leaver)
     book.openings.put(1, Opening { since: Moment.epoch() })
-  }) == "a leaver's row names the panel that they left"
+  }) == "a leaver's row says which panel they left, and when"
 }
