@@ -2,7 +2,7 @@ import test_tabs { css }
 import server/scenarios
 import ./account { signed_in }
 import ./main { play }
-import ./offers { offer, town }
+import ./offers { offer, offer_and_pass, town }
 import ./setup { usual_prices }
 import ./sponsors { wishes_of }
 
@@ -45,6 +45,20 @@ test "a panel that's held or on offer isn't removed" {
       and e.message == "Cove has panel 2, so it can't be removed."
     expect manager.send(Server.panel_setup.remove(1)) fails e
       and e.message == "Panel 1 is on offer. Withdraw the offer first."
+  })
+}
+
+test "an open panel isn't removed until the sponsors in line for it have passed" {
+  play(() => {
+    manager = town()
+    for name in ["Ace", "Bolt"] {
+      expect manager.send(Server.panel_setup.remove(1)) fails e
+        and e.message.starts_with("{name} is in line for panel 1.")
+      offer_and_pass(manager, 1)
+    }
+
+    // Zed is still waiting, but a newcomer is in line for every panel.
+    manager.send(Server.panel_setup.remove(1))
   })
 }
 
