@@ -92,6 +92,13 @@ pub State is saved_state.Stored {
     kept_panels = tx.keeps_rule("a panel that's held or on offer is never removed", unused)
     proved require kept_panels
 
+    honored = panels.all_changes(before.panels, (panel, _, now) => {
+      now is not none or not is_owed(before, panel)
+    })
+
+    kept_line = tx.keeps_rule("a panel stays open while a sponsor is in line for it", honored)
+    proved require kept_line
+
     lasting = sponsors.all_changes(before.sponsors, (_, was, now) => remembers_move(was, now))
     kept_movers = tx.keeps_rule("whoever has taken up an offer is never struck out", lasting)
     proved require kept_movers
@@ -227,6 +234,12 @@ fn is_deserved(before: State, id: Str, was: Sponsor?, now: Sponsor?) -> Bool {
 fn frees_old_panel(after: State, was: Sponsor?, now: Sponsor?) -> Bool {
   panel = was?.panel() else return true
   now is none or now?.panel() == panel or after.openings.has(panel)
+}
+
+// Newcomers don't count, since they're in line for every panel.
+fn is_owed(book: State, panel: Int) -> Bool {
+  opening = book.openings.get(panel) else return false
+  book.first_in_line(panel, opening.passed)?.panel() is not none
 }
 
 fn is_unused(book: State, panel: Int) -> Bool {

@@ -167,7 +167,8 @@ test "only the manager changes a first year or deletes a sponsor" {
 
 test "a panel that's held or open exists" {
   rule = "a panel that's held or open exists"
-  expect broken_rule(:manager, book => book.panels.remove(3)) == rule
+  expect broken_rule(:manager, before: passed_by(["Ace", "Bolt"]), book => book.panels.remove(3))
+    == rule
   expect broken_rule(:manager, book => put(edit book, placed("Cove", 2010, 9))) == rule
   expect broken_rule(:manager, book => book.panels.remove(4)) is none
 }
@@ -196,7 +197,22 @@ test "a panel that's held or on offer is never removed" {
   expect broken_rule(:manager, book => remove_panel(edit book, 1)) == rule
   expect broken_rule(:manager, before: on_offer_to_ace(), book => remove_panel(edit book, 3))
     == rule
-  expect broken_rule(:manager, book => remove_panel(edit book, 3)) is none
+  expect broken_rule(:manager, book => remove_panel(edit book, 4)) is none
+}
+
+fn passed_by(passed: List<Text>) -> State {
+  var book = sample()
+  book.openings.put(3, Opening { since: Moment.epoch(), passed })
+  book
+}
+
+test "a panel stays open while a sponsor is in line for it" {
+  owed = each(sample(), passed_by(["Ace"]), passed_by(["Bolt", "Zed"]))
+  expect broken_rule(:manager, before: owed, book => remove_panel(edit book, 3))
+    == "a panel stays open while a sponsor is in line for it"
+  expect broken_rule(:manager, before: passed_by(["Ace", "Bolt"]), book => {
+    remove_panel(edit book, 3)
+  }) is none
 }
 
 test "whoever has taken up an offer is never struck out" {
