@@ -16,9 +16,9 @@ The brief is silent on these. Each says what the app does today.
 6. **Who may take back a yes?** Any volunteer can record a pass after it, for a sponsor who has
    changed their mind. Otherwise the manager withdraws the offer.
 7. **Should the manager be able to go round the line?** They can, in steps that each show in the
-   history: remove an open panel that's on offer to nobody and add it again, or strike out a sponsor
-   who has never moved. The panel is then blank, and anyone can be entered on it. Both are there to
-   mend mistakes in setting up the book.
+   history: strike out a sponsor who has never moved, or remove an open panel that only newcomers
+   are in line for and add it again. The panel is then blank, and anyone can be entered on it. Both
+   are there to mend mistakes in setting up the book.
 
 ## Rules that always hold
 
@@ -47,7 +47,8 @@ The brief is silent on these. Each says what the app does today.
 - Whoever has an offer still wants the panel, and hasn't passed on it.
 - An offer ends only with a move, a pass, the sponsor no longer wanting the panel, or the manager
   withdrawing it. While it stands, its date and a recorded yes stay as they are.
-- A panel that's held or on offer is never removed.
+- A panel that's held or on offer is never removed. Nor is an open one while a sponsor is in line for
+  it, though newcomers may be.
 - The history is only ever added to. Any change to a sponsor, apart from their contact details, or to
   an open panel adds a line.
 

@@ -194,6 +194,7 @@ fn Model.change_rink(edit self, action: Action) -> Outcome {
     _ if @holder(panel) is not none => return :invalid
     :open_panel => if not @gaps.has(panel) { @gaps[panel] = Gap {} }
     _ if @gaps.get(panel)?.offered is not none => return :invalid
+    _ if @next_up(panel)?.held() is not none => return :invalid
     else => {
       @panels.retain(it => it != panel)
       _ = @gaps.swap_remove(panel)

@@ -117,6 +117,7 @@ test "two managers and a volunteer who act on one offer at once get one outcome"
 test "an open panel that's offered, given back and removed at once gets just one of those" {
   play(() => {
     people = [town(), invited("max", :manager).0, invited("val").0]
+    for _ in ["Ace", "Bolt"] { offer_and_pass(people[0], 1) }  // so that it can be removed
     winner = race(people, [
       undoing(people[0], "Old Mill"),
       Server.panel_setup.remove(1),
@@ -125,7 +126,7 @@ test "an open panel that's offered, given back and removed at once gets just one
 
     expect who_is_where(people[0])
       == ["1 Old Mill, ", "", "1 open, "][winner] + "2 Cove, 4 Ace, 6 Bolt"
-    expect whose_turn(people[0], 1) == if winner == 2 { "Ace offered" } else { "nobody" }
+    expect whose_turn(people[0], 1) == if winner == 2 { "Zed offered" } else { "nobody" }
   })
 }
 

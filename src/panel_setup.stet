@@ -55,8 +55,16 @@ export mutation remove(_: Staff, edit db: State, edit tx: Tx, number: Int) {
     fail calls.invalid("{holder.name} has panel {number}, so it can't be removed.")
   }
 
-  if db.openings.get(number)?.offer is not none {
-    fail calls.invalid("Panel {number} is on offer. Withdraw the offer first.")
+  if db.openings.get(number) is some(opening) {
+    if opening.offer is not none {
+      fail calls.invalid("Panel {number} is on offer. Withdraw the offer first.")
+    }
+
+    if db.first_in_line(number, opening.passed) is some(next) and next.panel() is not none {
+      fail calls.invalid(
+        "{next.name} is in line for panel {number}. It can be removed once they've passed, or no longer ask for it."
+      )
+    }
   }
 
   db.panels.remove(number)

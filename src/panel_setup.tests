@@ -21,6 +21,7 @@ test "the manager adds a panel, regrades one and removes one, with the wishes fo
     tab.click("Add it")
     expect tab.texts(css(".wall-home_end .tile-number")) == ["8", "9"]
 
+    for _ in ["Ace", "Bolt"] { offer_and_pass(manager, 1) }
     tab.click("Change panel 1")
     tab.click("Remove")
     tab.click("Remove it")
