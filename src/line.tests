@@ -23,6 +23,11 @@ test "a tie goes by name, whatever its capitals and accents" {
   expect names(line_for(tied, 1)) == ["deli", "éclair", "Fern", "Zamboni"]
 }
 
+test "a stray space doesn't win a tie" {
+  tied = ["Dunn  Towing", "Dunn Fuel"].map(name => placed(name, 1999, 9, wishes: [1]))
+  expect next_in_line(tied, 1, [])?.name == "Dunn Fuel"
+}
+
 test "each pass gives the turn to the next in the line that's shown, until nobody is left" {
   var passed = List<Text>()
   for expected in line_for(town(), 1) {

@@ -45,6 +45,19 @@ test "a name is only in the book once, however it's typed" {
   })
 }
 
+test "a stray space or an invisible character doesn't make a new name" {
+  play(() => {
+    manager = town()
+    for typed in ["Old  Mill", "Old\nMill", "\u{200b}Old Mill"] {
+      expect add_waiting(manager, BusinessName.of(typed) else never) fails e
+        and e.message.starts_with("Old Mill is already in the book.")
+    }
+
+    expect add_waiting(manager, BusinessName.of("\u{200b}") else never) fails e
+      and e.message == "Enter a name."
+  })
+}
+
 test "nobody is added before the boards are laid out" {
   play(() => {
     expect signed_in("manager").send(Server.sponsors.add_newcomer(details("Zed"))) fails e
