@@ -68,7 +68,8 @@ The brief is silent on these. Each says what the app does today.
 - A sponsor who hasn't renewed keeps their panel and their place in line until a departure is recorded.
 - A departure can only be undone in the season in which it was recorded.
 - Each preview is of one panel alone, so two may count on the same sponsor.
-- No two businesses share a name, ignoring capitals and accents. A leading "The" counts in the order.
+- No two businesses share a name. Capitals, accents, extra spaces and invisible characters make no
+  difference to that, or to the order. A leading "The" does.
 - Starting a season makes everyone renew again, and keeps wishes, offers and passes. A season can't be
   started before the calendar year that precedes it, and no first year is later than the season.
 - A panel costs its grade's price, in whole dollars. Totals use today's prices, and the book doesn't

@@ -1,6 +1,6 @@
 // The rules that run after every change, whichever mutation made it. If one is broken, nothing is
-// saved. Each is also proved for every mutation, by the `proved require` that follows it or by one
-// at the end of `rules`.
+// saved. All but the one about businesses' names are also proved for every mutation, by the
+// `proved require` that follows each or by one at the end of `rules`.
 part of state
 
 pub State is saved_state.Stored {
@@ -40,6 +40,14 @@ pub State is saved_state.Stored {
       same_years or is_manager,
     )
     proved require kept_seniority
+
+    unique_names = sponsors.all_new_values(
+      before.sponsors,
+      sponsor => name_key(sponsor.name),
+      key => sponsors.count_by(it => it.name, key) == 1,
+    )
+
+    tx.guard_rule("a business isn't given another's name", unique_names)
 
     loyal = sponsors.all_changes(before.sponsors, (_, was, now) => {
       not is_move(was, now)

@@ -1,5 +1,6 @@
 // A business in the book, and what a move does to it. Nothing here touches the store.
 import text_search
+import unicode
 import ../share/rink { Year }
 
 pub type BusinessName = Text
@@ -61,8 +62,12 @@ pub fn Sponsor.wants(self, panel: Int) -> Bool {
   @is_newcomer() or (@spot() is some(spot) and spot.panel != panel and @wishes.has(panel))
 }
 
-// Names are compared and ordered by this, so that capitals and accents make no difference.
-pub fn name_key(name: Str) -> Text { text_search.fold(name) }
+// Names are compared and ordered by this, so that capitals, accents, extra spaces and invisible
+// characters make no difference.
+pub fn name_key(name: Str) -> Text {
+  visible = unicode.split_where(name, unicode.is_default_ignorable).join("")
+  unicode.words(text_search.fold(visible)).join(" ")
+}
 
 // Agreeing to a panel counts as renewing. A newcomer's first year is the season in which they get
 // one.

@@ -102,10 +102,11 @@ pub fn insert(
 }
 
 // No two businesses share a name, so a tie on first year always has an answer.
-fn unused_name(db: State, id: Str, typed: Str) -> BusinessName {
-  name =
-    BusinessName.of(unicode.trim(typed)) else fail calls.invalid("Enter a name.", field: "name")
-  if db.sponsors.find(it => it.name, name_key(name)) is some((other_id, other)) and other_id != id {
+fn unused_name(db: State, id: Str, typed: BusinessName) -> BusinessName {
+  key = name_key(typed)
+  if key.is_empty() { fail calls.invalid("Enter a name.", field: "name") }
+  namesakes = db.sponsors.all_with_key(it => it.name, key).values()
+  if namesakes.first_where(it => it.id != id) is some(other) {
     hint = if other.left_in is none {
       ""
     } else {
@@ -115,5 +116,5 @@ fn unused_name(db: State, id: Str, typed: Str) -> BusinessName {
     fail calls.invalid("{other.name} is already in the book.{hint}", field: "name")
   }
 
-  name
+  BusinessName.of(unicode.trim(typed)) else panic("a name is still one once it's trimmed")
 }

@@ -53,7 +53,7 @@ test "a stray space or an invisible character doesn't make a new name" {
         and e.message.starts_with("Old Mill is already in the book.")
     }
 
-    expect add_waiting(manager, BusinessName.of("\u{200b}") else never) fails e
+    expect add_waiting(manager, BusinessName.of("\u{ad}") else never) fails e
       and e.message == "Enter a name."
   })
 }

@@ -26,7 +26,9 @@ pub data SponsorIndexes { panel: store.Index<Int>, name: store.Index<Text> }
 
 pub SponsorIndexes is store.Indexes<Text, Sponsor> {
   fn add_keys(edit self, _id: Text, sponsor: Sponsor) {
-    @name.add_unique(name_key(sponsor.name))
+    // With add_unique, a book wouldn't open if an earlier release's name_key had told two of its
+    // names apart. A rule keeps new names unique instead.
+    @name.add(name_key(sponsor.name))
     if sponsor.panel() is some(panel) { @panel.add(panel) }
   }
 }

@@ -93,6 +93,20 @@ test "a sponsor's id is their key, and their ticket has been issued" {
   expect broken_rule(:manager, book => put(edit book, newcomer("Acme", 2))) == rule
 }
 
+test "a business isn't given another's name" {
+  twin = Sponsor { ..placed("Bolt", 2000, 2), name: "ACE " }
+  expect broken_rule(:manager, book => put(edit book, twin))
+    == "a business isn't given another's name"
+
+  // Two that an earlier release saved can still be worked on.
+  var saved = sample()
+  put(edit saved, twin)
+  expect broken_rule(:manager, before: saved, book => put(edit book, Sponsor {
+    ..twin,
+    wishes: [4],
+  })) is none
+}
+
 test "the history is only added to" {
   rule = "the history is only added to"
   expect broken_rule(:manager, book => book.history.remove("1")) == rule
