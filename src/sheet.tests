@@ -6,6 +6,7 @@ import ./moves { who_is_where }
 import ./setup { small_rink, usual_prices }
 import ./sponsors { add_waiting, file_of, wishes_of }
 import ./boards
+import ./directory
 import ./panels
 
 with scenarios
@@ -78,6 +79,26 @@ test "one wrong row is named, and nothing is saved" {
     expect manager.send(Server.sheet.paste("Panel,Business\n1,Ace,extra")) fails e
       and e.message.starts_with("That can't be read as a sheet")
     expect who_is_where(manager) == ""
+  })
+}
+
+test "a paste is refused if it would leave out wishes or a first year" {
+  play(() => {
+    manager = small_rink()
+    expect manager.send(
+      Server.sheet.paste("Panel,Business,First year,Wishes\n1,Ace,1990,2 3")
+    ) fails e and e.message.contains("“Wishes”")
+    expect manager.send(Server.sheet.paste("Panel,Business,First year\n,Ace,1990")) fails e
+      and e.message.starts_with("Row 2: Ace has a first year, but no panel.")
+    expect manager.send(Server.directory.list()).rows.is_empty()
+  })
+}
+
+test "a heading that wraps in its cell is still read" {
+  play(() => {
+    manager = small_rink()
+    pasted = "Panel\tBusiness\tFirst year\t\"Would rather\nhave\"\n1\tAce\t1990\t2 3"
+    expect manager.send(Server.sheet.paste(pasted)) == 1 and wishes_of(manager, "Ace") == [2, 3]
   })
 }
 
