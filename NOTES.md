@@ -75,4 +75,6 @@ The brief is silent on these. Each says what the app does today.
 - A panel costs its grade's price, in whole dollars. Totals use today's prices, and the book doesn't
   track payments.
 - A wall has up to 20 panels, in the order of their numbers. Removing one removes the wishes for it.
-- A pasted sheet is entered whole or not at all, and its renewals and prices are ignored.
+- A pasted sheet is entered whole or not at all, and its renewals and prices are ignored. It's refused
+  if anything else in it would be lost: a cell under a heading that the book doesn't know, or a first
+  year with no panel.

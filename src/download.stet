@@ -4,13 +4,9 @@ import csv
 import server/backend { User }
 import ./access
 import ./line
+import ./sheet_rows { headings }
 import ./sponsor { Sponsor }
 import ./state { Contact, State }
-
-const headings: List<Text> = [
-  "Panel", "Business", "First year", "Would rather have", "Contact", "Phone", "Email", "Notes",
-  "Price", "Renewed",
-]
 
 // Sponsors come in order of seniority, and then newcomers. Those who have left are left out.
 export query sheet(user: User, db: State) -> Text {

@@ -1,10 +1,19 @@
 // Reads the rows of a pasted spreadsheet. Nothing here touches the store.
 import calls { CallError }
 import csv
+import unicode
 import ../share/rink { PanelNumber, Year }
-import ./sponsor { BusinessName, Spot }
+import ./sponsor { BusinessName, name_key, Spot }
 import ./sponsors { Details }
 import ./state { ContactLine, ContactNotes }
+
+// The download's columns. A paste may have any of them, and the last two aren't read.
+pub const headings: List<Text> = [
+  "Panel", "Business", "First year", "Would rather have", "Contact", "Phone", "Email", "Notes",
+  "Price", "Renewed",
+]
+
+const known_headings: List<Text> = headings.map(name_key)
 
 // `number` is the one that a spreadsheet shows beside the row. A row with no spot is a newcomer.
 pub data Row { number: Int, details: Details, spot: Spot?, wishes: List<Int> }
@@ -21,7 +30,8 @@ pub fn refusal_at(number: Int, refusal: CallError) -> CallError {
 
 fn read_all(text: Str) -> List<Row> {
   var reader = csv.named_reader(text, csv.guess_separator(text), max_cells: 100)
-  reader.rename_columns(name => name.trim().lower_ascii())
+  typed_headings = copy reader.names
+  reader.rename_columns(name_key)
 
   // Without this test, a misspelled heading would make newcomers of all the sponsors.
   if not (reader.names.has("panel") and reader.names.has("business")) {
@@ -31,10 +41,22 @@ fn read_all(text: Str) -> List<Row> {
   var rows = List<Row>()
   while reader.next() {
     if reader.row.all(it => it.is_blank()) { continue }
+    check_columns(reader, typed_headings) catch refusal { fail refusal_at(reader.row_number, refusal) }
     rows.push(read_row(reader) catch refusal { fail refusal_at(reader.row_number, refusal) })
   }
 
   rows
+}
+
+// A paste can't be done over, so a cell that wouldn't be read is refused, and not skipped.
+fn check_columns(reader: csv.Reader, typed_headings: [Text]) {
+  for index, heading in typed_headings {
+    if reader.row[index].is_blank() or known_headings.has(reader.names[index]) { continue }
+    if heading.is_blank() { fail calls.invalid("Column {index + 1} has no heading.") }
+    fail calls.invalid(
+      "The book has no column called “{heading.first_bytes(40)}”. Rename it, or leave it out."
+    )
+  }
 }
 
 fn read_row(reader: csv.Reader) -> Row {
@@ -47,6 +69,12 @@ fn read_row(reader: csv.Reader) -> Row {
 
   if row.spot is some(spot) and row.wishes.has(spot.panel) {
     fail calls.invalid("{row.details.name} already has panel {spot.panel}.")
+  }
+
+  if row.spot is none and not cell(reader, "first year").is_empty() {
+    fail calls.invalid(
+      "{row.details.name} has a first year, but no panel. For a newcomer, leave both blank."
+    )
   }
 
   row
@@ -85,7 +113,7 @@ fn read_wishes(reader: csv.Reader) -> List<Int> {
 }
 
 fn cell(reader: csv.Reader, heading: Str) -> Text {
-  csv.unescape_formula((reader.get(heading) else "").trim())
+  csv.unescape_formula(unicode.trim(reader.get(heading) else ""))
 }
 
 fn panel_number(text: Str) -> PanelNumber {

@@ -19,7 +19,7 @@ view PasteScreen() at "/sponsors/paste" in Shell {
     <h1>"Paste from a spreadsheet"</h1>
     if @me.is_manager {
       <p>
-        "Copy your cells, with their headings, and paste them here. Only Panel, Business and First year are needed. A row with no panel joins the waiting list."
+        "Copy your cells, with their headings, and paste them here. Use the headings below, of which only Panel, Business and First year are needed. A row with no panel or first year joins the waiting list."
       </p>
       <pre>{example}</pre>
       <form
