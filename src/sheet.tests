@@ -56,6 +56,23 @@ test "cells that were copied from a spreadsheet are read by their headings" {
   })
 }
 
+// A spreadsheet only puts quotes around a copied cell if it has a line break or a tab.
+test "a quote in a cell that was copied from a spreadsheet is just a quote" {
+  play(() => {
+    manager = small_rink()
+    pasted = """
+      Panel\tBusiness\tFirst year\tNotes
+      1\t"Big" Al's\t1990\tThe sign is 96" wide.
+      2\tBolt\t2000\t"Ask for ""Red"".
+      Mornings only."
+      """
+
+    expect manager.send(Server.sheet.paste(pasted)) == 2
+    expect file_of(manager, `"Big" Al's`).details.notes == `The sign is 96" wide.`
+    expect file_of(manager, "Bolt").details.notes == "Ask for \"Red\".\nMornings only."
+  })
+}
+
 test "one wrong row is named, and nothing is saved" {
   play(() => {
     manager = small_rink()
