@@ -29,7 +29,11 @@ pub fn refusal_at(number: Int, refusal: CallError) -> CallError {
 }
 
 fn read_all(text: Str) -> List<Row> {
-  var reader = csv.named_reader(text, csv.guess_separator(text), max_cells: 100)
+  // Cells that are copied from a spreadsheet have tabs between them, and may have bare quotes.
+  separator = csv.guess_separator(text)
+  quotes: csv.QuoteMode = if separator == '\t' { :allow_stray } else { :strict }
+  strict_text = csv.repair(text, separator, csv.Leniency { quotes })
+  var reader = csv.named_reader(strict_text, separator, max_cells: 100)
   typed_headings = copy reader.names
   reader.rename_columns(name_key)
 
