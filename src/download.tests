@@ -5,7 +5,7 @@ import ./offers { town }
 import ./people { invited }
 import ./renewals
 import ./sheet_rows
-import ./sponsors { Details, id_of }
+import ./sponsors { add_waiting, Details, id_of }
 
 with scenarios
 
@@ -23,6 +23,19 @@ test "a volunteer downloads the book, without those who have left" with test_tab
       "6,Bolt,2000,1 4,,,,,400,",
       ",Zed,,,,,,,,",
     ]
+  })
+}
+
+// Without a byte-order mark, Excel reads the file in the computer's own encoding.
+test "the downloaded file says that it's UTF-8, and can be pasted back" with test_tabs {
+  play(() => {
+    manager = town()
+    _ = add_waiting(manager, "Café Rouge")
+    tab = manager.open_tab("/sponsors")
+    tab.click("Download")
+    text = tab.downloads()[0].text()
+    expect text.starts_with("\u{feff}Panel,Business,")
+    expect sheet_rows.read(text).last()?.details.name == "Café Rouge"
   })
 }
 
