@@ -18,7 +18,7 @@ export query sheet(user: User, db: State) -> Text {
     }
   }
 
-  sheet.take_text()
+  "\u{feff}{sheet.take_text()}"  // Without this mark, Excel garbles accents.
 }
 
 fn cells(db: State, sponsor: Sponsor, contact: Contact) -> List<Text> {
