@@ -159,6 +159,17 @@ test "the manager undoes a departure, with its first year and wishes" {
   })
 }
 
+test "a departure that arrives late doesn't undo the manager's correction" {
+  play(() => {
+    (manager, (val, _)) = (town(), invited("val"))
+    late = Server.renewals.record_departure(Seen.of(file_of(val, "Ace").standing))
+    leave(manager, "Ace")
+    manager.send(undoing(manager, "Ace"))
+    expect val.send(late) fails e and e.kind is :invalid
+    expect who_is_where(val) == "1 open, 2 Cove, 4 Ace, 6 Bolt"
+  })
+}
+
 test "a departure isn't undone once its panel has been offered or taken" {
   play(() => {
     manager = town()

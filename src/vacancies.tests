@@ -48,6 +48,20 @@ test "a volunteer whose offer is overtaken is told who has it" {
   })
 }
 
+test "a pass that arrives late doesn't answer a newer offer to the same sponsor" {
+  play(() => {
+    manager = town()
+    offer(manager, 1)
+    tab = invited("val").0.open_tab("/")
+    tab.set_network(:late_request(5s))
+    tab.click("They passed")
+    manager.send(Server.moves.withdraw_offer(turn(manager, 1)))
+    offer(manager, 1)
+    wait(20s)
+    expect whose_turn(manager, 1) == "Ace offered"
+  })
+}
+
 test "a press just after the card has changed to someone else is stopped" {
   play(() => {
     manager = town()
