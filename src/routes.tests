@@ -1,6 +1,6 @@
 // A volunteer and the manager play long, random seasons against the server and against the model in
 // model.tests. After each step, the two have to agree on what the screens show.
-import calls { Edit, Seen }
+import calls { Edit, ExportCall, Seen }
 import random
 import server/scenarios { TestClient }
 import ../share/rink { PanelNumber, Year }
@@ -13,7 +13,7 @@ import ./panel_setup { NewPanel, PanelDetails }
 import ./people { invited }
 import ./setup { usual_prices }
 import ./sponsor { BusinessName }
-import ./sponsors { details, file_of }
+import ./sponsors { details, file_of, Standing }
 
 const seed_count = 16
 const season_length = 250
@@ -134,11 +134,31 @@ fn aim(edit dice: random.Rng, choices: [Int], is_likely: fn(Int) -> Bool) -> Int
 
 // ## Taking them
 
-data Season { manager: TestClient, volunteer: TestClient, model: Model = Model {} }
+// `decided` has the latest decisions that changed something.
+data Season {
+  manager: TestClient,
+  volunteer: TestClient,
+  model: Model = Model {},
+  decided: List<(Action, ExportCall<()>)> = [],
+}
+
+const decisions_kept = 10
 
 fn Season.take_step(edit self, action: Action) {
+  (before, decision) = (copy @model, decision_for(@volunteer, @model, action))
   outcome = send(if action.by_manager { @manager } else { @volunteer }, @model, action)
   expect (action, outcome) == (action, @model.apply(action))
+  if decision is some(call) and outcome is :done and @model != before {
+    @decided.push((action, call))
+  }
+
+  if @decided.size > decisions_kept { _ = @decided.remove(0) }
+
+  // Someone else may have decided the same thing, on a screen that's now out of date.
+  for (earlier, call) in @decided {
+    expect (earlier, 400 <= @manager.post_call(call).status() < 500) == (earlier, true)
+  }
+
   compare_boards(@volunteer, @model)
   compare_directory(@volunteer, @model)
   for panel in @model.panels { compare_panel(@volunteer, @model, panel) }
@@ -167,7 +187,25 @@ fn send(person: TestClient, model: Model, action: Action) -> Outcome {
   :done
 }
 
+// The call for a step that decides on what a screen shows. It's none for any other step.
+fn decision_for(person: TestClient, model: Model, action: Action) -> ExportCall<()>? {
+  panel = action.panel
+  match action.step {
+    :offer => Server.offers.make(turn_shown(person, panel))
+    :yes => Server.offers.record_yes(turn_shown(person, panel))
+    :pass => Server.offers.record_pass(turn_shown(person, panel))
+    :move => Server.moves.record(turn_shown(person, panel))
+    :withdraw => Server.moves.withdraw_offer(turn_shown(person, panel))
+    :leave => Server.renewals.record_departure(standing_shown(person, model, action.who))
+    :rejoin => Server.renewals.rejoin(standing_shown(person, model, action.who).value.id)
+    :undo => Server.moves.undo_departure(standing_shown(person, model, action.who))
+    :strike_out => Server.entries.strike_out(standing_shown(person, model, action.who))
+    else => none
+  }
+}
+
 fn send_call(person: TestClient, model: Model, action: Action) {
+  if decision_for(person, model, action) is some(call) { return person.send(call) }
   (panel, year) = (action.panel, Year.of(action.year) else 1900)
   typed = details(BusinessName.of(action.name) else "No name")
   season = Year.of(model.season) else never
@@ -182,25 +220,16 @@ fn send_call(person: TestClient, model: Model, action: Action) {
     }))
     :remove_panel => person.send(Server.panel_setup.remove(panel))
     :next_season => person.send(Server.setup.start_next_season(Seen.of(season)))
-    :offer => person.send(Server.offers.make(turn_shown(person, panel)))
-    :yes => person.send(Server.offers.record_yes(turn_shown(person, panel)))
-    :pass => person.send(Server.offers.record_pass(turn_shown(person, panel)))
-    :move => person.send(Server.moves.record(turn_shown(person, panel)))
-    :withdraw => person.send(Server.moves.withdraw_offer(turn_shown(person, panel)))
     else => {
       file = file_of(person, model.businesses[action.who].name)
-      (id, standing) = (file.standing.id, Seen.of(file.standing))
+      id = file.standing.id
       match action.step {
         :wish => person.send(Server.wishes.add(id, panel))
         :unwish => person.send(Server.wishes.remove(id, panel))
         :reorder => person.send(Server.wishes.reorder(id, panel, action.above))
         :renew => person.send(Server.renewals.set_renewed(id, file.status is not :renewed, season))
         :rename => _ = person.send(Server.sponsors.update(id, Edit.of(file.details, typed)))
-        :leave => person.send(Server.renewals.record_departure(standing))
-        :rejoin => person.send(Server.renewals.rejoin(id))
         :put_back => person.send(Server.offers.undo_pass(panel, id))
-        :undo => person.send(Server.moves.undo_departure(standing))
-        :strike_out => person.send(Server.entries.strike_out(standing))
         else => _ = person.send(
           Server.entries.correct_first_year(id, Edit.of(file.first_year else year, year))
         )
@@ -213,6 +242,10 @@ fn send_call(person: TestClient, model: Model, action: Action) {
 fn turn_shown(person: TestClient, panel: Int) -> Seen<Turn> {
   vacancy = person.send(Server.boards.all()).vacancies.first_where(it => it.panel == panel)
   Seen.of(vacancy?.next?.turn else Turn { panel, sponsor_id: "", from: none, stage: :offered })
+}
+
+fn standing_shown(person: TestClient, model: Model, who: Int) -> Seen<Standing> {
+  Seen.of(file_of(person, model.businesses[who].name).standing)
 }
 
 // ## Comparing the screens
