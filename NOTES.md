@@ -64,6 +64,9 @@ The brief is silent on these. Each says what the app does today.
   move and no longer want it.
 - An offer never expires. After a week with no answer it's flagged for another call.
 - The manager can record a move as soon as there's an offer, without a recorded yes.
+- A decision about an offer or a departure is refused if another has been recorded since the screen
+  was drawn, even one that was then taken back. For a renewal, a wish or a place that's put back in
+  line, the last press to arrive counts.
 - A withdrawn offer isn't a pass, so the sponsor stays in line.
 - A sponsor who hasn't renewed keeps their panel and their place in line until a departure is recorded.
 - A departure can only be undone in the season in which it was recorded.

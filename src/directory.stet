@@ -66,7 +66,7 @@ pub data SponsorFile {
 export query one(user: User, db: State, id: Text) -> SponsorFile {
   (sponsor, season) = (db.sponsor(id), db.current_season())
   SponsorFile {
-    standing: sponsors.standing(sponsor),
+    standing: sponsors.standing(db, sponsor),
     details: sponsors.details_of(user, db, sponsor),
     season,
     status: status(sponsor, season),

@@ -51,7 +51,7 @@ export mutation strike_out(_: Staff, edit db: State, edit tx: Tx, seen: Seen<Sta
     fail calls.invalid("{sponsor.name} has taken up an offer, so record a departure instead.")
   }
 
-  seen.check_unchanged(sponsors.standing(sponsor))
+  seen.check_unchanged(sponsors.standing(db, sponsor))
   panels: List<Int> = if sponsor.panel() is some(panel) { [panel] } else { [] }
   history.add(
     edit db,

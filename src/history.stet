@@ -21,6 +21,24 @@ pub fn add(
   })
 }
 
+// Things can change and then change back, as when an offer is withdrawn and made again. So a
+// decision carries a revision, which is the id of the latest line that bears on it.
+pub fn panel_revision(db: State, panel: Int) -> Text? {
+  for row in db.history.all_with_key(it => it.panel, panel).reversed() {
+    if row.value().kind is not :wishes { return copy row.key() }
+  }
+
+  none
+}
+
+pub fn sponsor_revision(db: State, sponsor_id: Text) -> Text? {
+  for row in db.history.all_with_key(it => it.sponsor, sponsor_id).reversed() {
+    if row.value().kind is :departure | :move { return copy row.key() }
+  }
+
+  none
+}
+
 pub data Line { key id: Text, at: Moment, by: Text, kind: EntryKind, text: Text }
 
 // `older` is what to pass as `before` for the following page, if there is one.

@@ -44,7 +44,7 @@ export mutation undo_departure(_: Staff, edit db: State, edit tx: Tx, seen: Seen
   id = seen.value.id
   sponsor = db.sponsor(id)
   if undo_refusal(db, sponsor) is some(reason) { fail calls.invalid(reason) }
-  seen.check_unchanged(sponsors.standing(sponsor))
+  seen.check_unchanged(sponsors.standing(db, sponsor))
 
   back = Sponsor { ..sponsor, left_in: none }
   db.sponsors.put(id, back)

@@ -9,15 +9,16 @@ pub type Stage = to_offer | offered | accepted
 
 // Whose turn it is for a panel. Each decision passes back the turn that was on the screen, and is
 // refused if that's no longer how things stand. `from` is none for a newcomer.
-pub data Turn { key panel: Int, sponsor_id: Text, from: Int?, stage: Stage }
+pub data Turn { key panel: Int, sponsor_id: Text, from: Int?, stage: Stage, revision: Text? }
 
-pub fn turn_of(panel: Int, opening: Opening, sponsor: Sponsor) -> Turn {
+pub fn turn_of(db: State, panel: Int, opening: Opening, sponsor: Sponsor) -> Turn {
   stage: Stage = match opening.offer {
     none => :to_offer
     some(offer) => if offer.is_accepted { :accepted } else { :offered }
   }
 
-  Turn { panel, sponsor_id: sponsor.id, from: sponsor.panel(), stage }
+  revision = history.panel_revision(db, panel)
+  Turn { panel, sponsor_id: sponsor.id, from: sponsor.panel(), stage, revision }
 }
 
 export mutation make(_: User, edit db: State, edit tx: Tx, seen: Seen<Turn>) {
@@ -81,7 +82,7 @@ pub fn checked_turn(db: State, seen: Seen<Turn>) -> (Opening, Sponsor) {
   opening = opening_at(db, panel)
   sponsor = db.taker(panel, opening)
     else fail calls.invalid("Nobody is in line for panel {panel} any more.")
-  turn = turn_of(panel, opening, sponsor)
+  turn = turn_of(db, panel, opening, sponsor)
   seen.check_unchanged(turn, message: "Someone got there first. {describe(turn, sponsor.name)}")
   (opening, sponsor)
 }

@@ -70,7 +70,7 @@ test "a panel goes down the line one at a time, and reaches a newcomer last" {
 test "a made-up call can't offer out of turn, or pass for someone who hasn't been asked" {
   play(() => {
     manager = town()
-    for_bolt = Turn { panel: 1, sponsor_id: id_of(manager, "Bolt"), from: 6, stage: :to_offer }
+    for_bolt = Turn { ..turn(manager, 1).value, sponsor_id: id_of(manager, "Bolt"), from: 6 }
     expect manager.send(Server.offers.make(Seen.of(for_bolt))) fails e
       and e.message == "Someone got there first. Ace is now first in line for panel 1."
     expect manager.send(Server.offers.record_pass(turn(manager, 1))) fails e

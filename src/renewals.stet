@@ -38,7 +38,7 @@ export mutation record_departure(_: User, edit db: State, edit tx: Tx, seen: See
   id = seen.value.id
   sponsor = db.sponsor(id)
   if sponsor.left_in is not none { fail calls.invalid("{sponsor.name} has already left.") }
-  seen.check_unchanged(sponsors.standing(sponsor))
+  seen.check_unchanged(sponsors.standing(db, sponsor))
 
   db.sponsors.put(id, Sponsor { ..sponsor, left_in: db.current_season() })
   if sponsor.panel() is some(panel) {
@@ -59,11 +59,14 @@ export mutation record_departure(_: User, edit db: State, edit tx: Tx, seen: See
 }
 
 // Someone who has left comes back as a newcomer, behind those who are already waiting.
-export mutation rejoin(_: User, edit db: State, edit tx: Tx, id: Text) {
+export mutation rejoin(_: User, edit db: State, edit tx: Tx, seen: Seen<Standing>) {
+  id = seen.value.id
   sponsor = db.sponsor(id)
   if sponsor.left_in is none {
     fail calls.invalid("{sponsor.name} is already back in the book.")
   }
+
+  seen.check_unchanged(sponsors.standing(db, sponsor))
 
   wait = sponsors.take_ticket(edit db, tx.now)
   db.sponsors.put(id, Sponsor { ..sponsor, place: :waiting(wait), left_in: none, wishes: [] })

@@ -14,6 +14,10 @@ pub fn leave(person: TestClient, name: Str) {
   person.send(Server.renewals.record_departure(Seen.of(file_of(person, name).standing)))
 }
 
+fn bring_back(person: TestClient, name: Str) {
+  person.send(Server.renewals.rejoin(Seen.of(file_of(person, name).standing)))
+}
+
 test "a volunteer records a renewal and undoes it, but only for the season that's running" {
   play(() => {
     (ace, (val, _)) = (enter(small_rink(), "Ace", 1990, 1), invited("val"))
@@ -44,13 +48,12 @@ test "a departure is recorded once, and its panel can't then be renewed or hande
 test "a sponsor who comes back is a newcomer, behind those who are waiting" {
   play(() => {
     manager = small_rink()
-    ace = enter(manager, "Ace", 1990, 1)
-    expect manager.send(Server.renewals.rejoin(ace)) fails e
-      and e.message == "Ace is already back in the book."
+    _ = enter(manager, "Ace", 1990, 1)
+    expect bring_back(manager, "Ace") fails e and e.message == "Ace is already back in the book."
     leave(manager, "Ace")
     _ = add_waiting(manager, "Zed")
     expect add_waiting(manager, "Ace") fails e and e.message.contains("can rejoin")
-    manager.send(Server.renewals.rejoin(ace))
+    bring_back(manager, "Ace")
     rows = manager.send(Server.directory.list()).rows
     expect rows.map(row => (row.name[..], row.first_year)) == [("Zed", none), ("Ace", none)]
   })

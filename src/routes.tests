@@ -197,7 +197,7 @@ fn decision_for(person: TestClient, model: Model, action: Action) -> ExportCall<
     :move => Server.moves.record(turn_shown(person, panel))
     :withdraw => Server.moves.withdraw_offer(turn_shown(person, panel))
     :leave => Server.renewals.record_departure(standing_shown(person, model, action.who))
-    :rejoin => Server.renewals.rejoin(standing_shown(person, model, action.who).value.id)
+    :rejoin => Server.renewals.rejoin(standing_shown(person, model, action.who))
     :undo => Server.moves.undo_departure(standing_shown(person, model, action.who))
     :strike_out => Server.entries.strike_out(standing_shown(person, model, action.who))
     else => none
@@ -241,7 +241,8 @@ fn send_call(person: TestClient, model: Model, action: Action) {
 // If it's nobody's turn, this makes one up, which the server has to refuse.
 fn turn_shown(person: TestClient, panel: Int) -> Seen<Turn> {
   vacancy = person.send(Server.boards.all()).vacancies.first_where(it => it.panel == panel)
-  Seen.of(vacancy?.next?.turn else Turn { panel, sponsor_id: "", from: none, stage: :offered })
+  Seen.of(vacancy?.next?.turn
+    else Turn { panel, sponsor_id: "", from: none, stage: :offered, revision: none })
 }
 
 fn standing_shown(person: TestClient, model: Model, who: Int) -> Seen<Standing> {

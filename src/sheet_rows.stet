@@ -45,7 +45,10 @@ fn read_all(text: Str) -> List<Row> {
   var rows = List<Row>()
   while reader.next() {
     if reader.row.all(it => it.is_blank()) { continue }
-    check_columns(reader, typed_headings) catch refusal { fail refusal_at(reader.row_number, refusal) }
+    check_columns(reader, typed_headings) catch refusal {
+      fail refusal_at(reader.row_number, refusal)
+    }
+
     rows.push(read_row(reader) catch refusal { fail refusal_at(reader.row_number, refusal) })
   }
 

@@ -25,10 +25,15 @@ pub fn details_of(user: User, db: State, sponsor: Sponsor) -> Details {
 }
 
 // What someone saw of a sponsor when they chose to take them off the boards, or to put them back.
-pub data Standing { key id: Text, panel: Int?, has_left: Bool }
+pub data Standing { key id: Text, panel: Int?, has_left: Bool, revision: Text? }
 
-pub fn standing(sponsor: Sponsor) -> Standing {
-  Standing { id: sponsor.id, panel: sponsor.panel(), has_left: sponsor.left_in is not none }
+pub fn standing(db: State, sponsor: Sponsor) -> Standing {
+  Standing {
+    id: sponsor.id,
+    panel: sponsor.panel(),
+    has_left: sponsor.left_in is not none,
+    revision: history.sponsor_revision(db, sponsor.id),
+  }
 }
 
 export mutation update(

@@ -57,7 +57,7 @@ fn next_up(
 ) -> NextUp {
   contact = access.contact(user, db, sponsor.id)
   NextUp {
-    turn: offers.turn_of(panel, opening, sponsor),
+    turn: offers.turn_of(db, panel, opening, sponsor),
     name: sponsor.name,
     first_year: sponsor.first_year(),
     extra_cost: db.price_of(panel) - (sponsor.panel().map(held => db.price_of(held)) else 0),

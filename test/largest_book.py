@@ -73,9 +73,8 @@ with server():
     for row in call("directory/list")["rows"][1:PANELS:2]:
         call("renewals/record_departure", seen=call("directory/one", id=row["id"])["standing"])
 
-    turn = boards()["vacancies"][0]["next"]["turn"]
-    call("offers/make", seen=turn)
-    offered = turn | {"stage": "offered"}
+    call("offers/make", seen=boards()["vacancies"][0]["next"]["turn"])
+    offered = boards()["vacancies"][0]["next"]["turn"]
     with ThreadPoolExecutor(8) as pool:
         outcomes = list(pool.map(lambda _: is_accepted("moves/record", seen=offered), range(8)))
     assert outcomes.count(True) == 1, outcomes

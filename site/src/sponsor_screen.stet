@@ -75,7 +75,7 @@ view SeasonCard(file: SponsorFile, is_manager: Bool) {
   fn rejoin() {
     detail = "They'll start again as a newcomer, without their first year or their wishes, and their departure can no longer be undone."
     if await dialog.confirm("Is {@name} coming back?", detail: detail, accept: "Add them") {
-      await Server.renewals.rejoin(@id)
+      await Server.renewals.rejoin(@decision.seen)
     }
   }
 
