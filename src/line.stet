@@ -5,7 +5,7 @@ import ./sponsor { name_key, Sponsor }
 fn rank(sponsor: Sponsor) -> (Int, Int, Text) {
   match sponsor.place {
     :placed(spot) => (0, spot.first_year, name_key(sponsor.name))
-    :waiting(wait) => (1, wait.ticket, name_key(sponsor.name))
+    :waiting(wait) => (1, wait.ticket, "")
   }
 }
 
