@@ -8,17 +8,30 @@ The brief is silent on these. Each says what the app does today.
 2. **Does a pass cost a sponsor their wish?** No. It counts for that opening only, and they're asked
    again the next time that the panel opens.
 3. **What if a longer-standing sponsor asks for a panel that's already on offer?** The offer stands,
-   and they're next. The manager can withdraw it.
+   and they're next. The same goes for one who's put back in line, so a newcomer can be moved in
+   while a sponsor is waiting. The manager can withdraw the offer, but isn't warned.
 4. **Can a business have two panels?** Not under one name. Enter it twice, as "Dunn Fuel (oil)" and
    "Dunn Fuel (propane)".
 5. **Does a sponsor who leaves and comes back keep their first year?** No, they start again as a
-   newcomer. The manager can correct a first year.
+   newcomer. Any volunteer can record both steps, after a warning. If that was a mistake, the
+   manager can't undo it, and can only correct the first year once they have a panel again. The
+   alternative is that only the manager brings back a sponsor whose departure could still be undone.
 6. **Who may take back a yes?** Any volunteer can record a pass after it, for a sponsor who has
-   changed their mind. Otherwise the manager withdraws the offer.
+   changed their mind. Otherwise the manager withdraws the offer. A volunteer who records a pass and
+   then puts them back in line, or removes the wish and adds it again, has done as much. The
+   alternative is that only the manager ends an offer that has a yes.
 7. **Should the manager be able to go round the line?** They can, in steps that each show in the
    history: strike out a sponsor who has never moved, or remove an open panel that only newcomers
    are in line for and add it again. The panel is then blank, and anyone can be entered on it. Both
-   are there to mend mistakes in setting up the book.
+   are there to mend mistakes in setting up the book. The alternative is to allow them only until
+   the manager says that the book is set up. Undoing a departure also goes ahead of the line, even
+   if someone else has had the panel in between.
+8. **Who may rename a business?** Any volunteer, and it shows in the history. The business keeps its
+   panel and its first year, so a new name can win a tie, or hand both to someone else. The
+   alternative is that only the manager renames one.
+9. **Whose name does the history show?** The one that the account has now, which its owner chooses.
+   So a volunteer who calls themselves "Rink manager" changes the credit on all of their lines. The
+   alternative is to keep the name with each line, or to have the manager set names.
 
 ## Rules that always hold
 
