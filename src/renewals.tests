@@ -5,8 +5,10 @@ import ./moves { who_is_where }
 import ./offers { town }
 import ./people { invited }
 import ./setup { small_rink }
-import ./sponsors { add_waiting, enter, file_of, id_of }
+import ./sheet { sample_rink }
+import ./sponsors { add_waiting, enter, file_of, id_of, wishes_of }
 import ./directory
+import ./history
 
 with scenarios
 
@@ -82,5 +84,42 @@ test "a volunteer is warned that a sponsor who comes back starts again" with tes
     expect tab.has_text(css("dialog"), "without their first year")
     tab.click("Add them")
     expect tab.texts(css(".whereabouts, .season .badge")) == ["Newcomer", "On the waiting list"]
+  })
+}
+
+test "a volunteer's slip doesn't cost a sponsor their first year" with test_tabs {
+  play(() => {
+    (manager, (val, _)) = (sample_rink(), invited("val"))
+    page = "/sponsors/{id_of(val, "Gino's Pizza")}"
+    leave(val, "Gino's Pizza")
+    past = val.send(Server.history.list(none, none, none))
+    expect bring_back(val, "Gino's Pizza") fails e and e.kind is :forbidden
+    expect val.send(Server.history.list(none, none, none)) == past
+    tab = val.open_tab(page)
+    expect not tab.is_visible("Add to the waiting list")
+    expect tab.has_text(css(".season"), "ask the manager")
+
+    manager.open_tab(page).click("Undo the departure")
+    gino = file_of(val, "Gino's Pizza")
+    expect gino.standing.panel == 12 and gino.first_year == 1996
+    expect wishes_of(val, "Gino's Pizza") == [6, 5]
+  })
+}
+
+test "only the manager puts a leaver on the waiting list, until the next season" with test_tabs {
+  play(() => {
+    (manager, (val, _)) = (sample_rink(), invited("val"))
+    for name in ["Ironwood Brewing", "Olsen Roofing"] {
+      leave(val, name)
+      expect bring_back(val, name) fails e and e.kind is :forbidden
+    }
+
+    office = manager.open_tab("/sponsors/{id_of(manager, "Ironwood Brewing")}")
+    office.click("Add to the waiting list")
+    office.click("Add them")
+    manager.send(Server.setup.start_next_season(Seen.of(2027)))
+    bring_back(val, "Olsen Roofing")
+    expect val.open_tab("/waiting").texts(css(".line > li > div > a"))
+      == ["Paws & Claws Grooming", "Summit Solar", "Ironwood Brewing", "Olsen Roofing"]
   })
 }
