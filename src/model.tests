@@ -122,6 +122,7 @@ fn Model.change_standing(edit self, action: Action) -> Outcome {
       if gap.offered is not none { return :invalid }
       _ = @gaps.swap_remove(business.panel)
     }
+    :rejoin if business.left_in == @season and not action.by_manager => return :forbidden
     else => {
       @counter += 1
       business = Business { ..business, year: @counter, panel: 0, wishes: [] }

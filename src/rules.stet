@@ -71,6 +71,16 @@ pub State is saved_state.Stored {
       tx.keeps_rule("only the manager undoes a departure, and only in its season", restored)
     proved require kept_departures
 
+    stay_away = sponsors.all_changes(
+      before.sponsors,
+      (_, was, now) => not is_back_in_season(before, was, now),
+    )
+    kept_leavers = tx.keeps_rule(
+      "in the season in which a business left, only the manager brings it back",
+      stay_away or is_manager,
+    )
+    proved require kept_leavers
+
     recalled =
       sponsors.all_changes(before.sponsors, (_, was, now) => recalls_departure(before, was, now))
     tx.guard_rule("a leaver's row says which panel they left, and when", recalled)
@@ -205,7 +215,7 @@ fn keeps_queue(before: State, was: Sponsor?, now: Sponsor?) -> Bool {
   has_new_ticket(before, sponsor) and (was is none or was?.left_in is not none)
 }
 
-// Anyone may bring a leaver back as a newcomer, which undoes nothing.
+// Bringing a leaver back as a newcomer undoes nothing.
 fn is_undoing(before: State, was: Sponsor?, now: Sponsor?) -> Bool {
   sponsor = now else return false
   was?.left_in is not none and sponsor.left_in is none and not has_new_ticket(before, sponsor)
@@ -213,6 +223,12 @@ fn is_undoing(before: State, was: Sponsor?, now: Sponsor?) -> Bool {
 
 fn is_restored(before: State, was: Sponsor?, now: Sponsor?) -> Bool {
   was?.left_in == before.season and now?.place == was?.place
+}
+
+// This covers any way back, whether to their old place or to the end of the waiting list.
+fn is_back_in_season(before: State, was: Sponsor?, now: Sponsor?) -> Bool {
+  left_in = was?.left_in else return false
+  before.season == left_in and now is some(sponsor) and sponsor.left_in is none
 }
 
 // The panel that they have, or had when they left.

@@ -336,6 +336,14 @@ test "only the manager undoes a departure, and only in its season" {
     is none
 }
 
+test "in the season in which a business left, only the manager brings it back" {
+  leaver = each(newcomer("Zed", 1), placed("Ace", 1990, 1))
+  lately = after_departure(leaver, 2027)
+  expect broken_rule(:volunteer, before: lately, book => hand_ticket(edit book, leaver.name))
+    == "in the season in which a business left, only the manager brings it back"
+  expect broken_rule(:manager, before: lately, book => hand_ticket(edit book, leaver.name)) is none
+}
+
 test "an undone departure gives back just what the sponsor had" {
   gone = after_departure(placed("Ace", 1990, 1), 2027)
   expect broken_rule(:manager, before: gone, book => bring_back(edit book, placed("Ace", 1980, 1)))
