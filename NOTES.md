@@ -13,9 +13,7 @@ The brief is silent on these. Each says what the app does today.
 4. **Can a business have two panels?** Not under one name. Enter it twice, as "Dunn Fuel (oil)" and
    "Dunn Fuel (propane)".
 5. **Does a sponsor who leaves and comes back keep their first year?** No, they start again as a
-   newcomer. Any volunteer can record both steps, after a warning. If that was a mistake, the
-   manager can't undo it, and can only correct the first year once they have a panel again. The
-   alternative is that only the manager brings back a sponsor whose departure could still be undone.
+   newcomer. In the season in which they left, only the manager can bring them back.
 6. **Who may take back a yes?** Any volunteer can record a pass after it, for a sponsor who has
    changed their mind. Otherwise the manager withdraws the offer. A volunteer who records a pass and
    then puts them back in line, or removes the wish and adds it again, has done as much. The

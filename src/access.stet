@@ -3,9 +3,16 @@
 import server/backend { User }
 import server/private_rows { Private }
 import ./roles
+import ./sponsor { Sponsor }
 import ./state { Contact, State }
 
 pub fn is_manager(user: User) -> Bool { roles.with_rank(user.role) is :manager }
+
+// Coming back as a newcomer wipes a first year, so it's the manager's decision for as long as the
+// departure might be undone instead.
+pub fn may_bring_back(user: User, db: State, leaver: Sponsor) -> Bool {
+  is_manager(user) or leaver.left_in != db.season
+}
 
 // Contact details belong to the rink, and not to whoever typed them.
 const rink = "rink"

@@ -59,8 +59,9 @@ pub data SponsorFile {
   first_year: Year?,
   wishes: List<Wish>,
   has_moved: Bool,
-  offered: List<Int>,   // The panels that are on offer to them.
-  undo_refusal: Text?,  // Why their departure can't be undone.
+  offered: List<Int>,    // The panels that are on offer to them.
+  undo_refusal: Text?,   // Why their departure can't be undone.
+  may_bring_back: Bool,  // Whether this user may add them to the waiting list, if they've left.
 }
 
 export query one(user: User, db: State, id: Text) -> SponsorFile {
@@ -77,6 +78,7 @@ export query one(user: User, db: State, id: Text) -> SponsorFile {
       .keys()
       .filter(panel => db.openings.get(panel)?.offer?.sponsor_id == id),
     undo_refusal: moves.undo_refusal(db, sponsor),
+    may_bring_back: access.may_bring_back(user, db, sponsor),
   }
 }
 

@@ -2,6 +2,7 @@
 import calls { Seen }
 import server/backend { Tx, User }
 import ../share/rink { season_label, Year }
+import ./access
 import ./history
 import ./openings
 import ./sponsor { Spot, Sponsor }
@@ -59,11 +60,15 @@ export mutation record_departure(_: User, edit db: State, edit tx: Tx, seen: See
 }
 
 // Someone who has left comes back as a newcomer, behind those who are already waiting.
-export mutation rejoin(_: User, edit db: State, edit tx: Tx, seen: Seen<Standing>) {
+export mutation rejoin(user: User, edit db: State, edit tx: Tx, seen: Seen<Standing>) {
   id = seen.value.id
   sponsor = db.sponsor(id)
   if sponsor.left_in is none {
     fail calls.invalid("{sponsor.name} is already back in the book.")
+  }
+
+  if not access.may_bring_back(user, db, sponsor) {
+    fail calls.forbidden("{sponsor.name} left this season, so ask the manager to bring them back.")
   }
 
   seen.check_unchanged(sponsors.standing(db, sponsor))

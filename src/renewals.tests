@@ -69,7 +69,7 @@ test "a volunteer records a departure by mistake, and the manager undoes it" wit
     tab.click("Record a departure")
     expect tab.has_text(css("dialog"), "Panel 2 will open")
     tab.click("They're leaving")
-    expect tab.texts(css(".season :is(.badge, button)")) == ["Left", "Add to the waiting list"]
+    expect tab.texts(css(".season :is(.badge, button)")) == ["Left"]
     expect who_is_where(manager) == "1 open, 2 open, 4 Ace, 6 Bolt"
     manager.open_tab(page).click("Undo the departure")
     expect who_is_where(manager) == "1 open, 2 Cove, 4 Ace, 6 Bolt"
@@ -79,6 +79,7 @@ test "a volunteer records a departure by mistake, and the manager undoes it" wit
 test "a volunteer is warned that a sponsor who comes back starts again" with test_tabs {
   play(() => {
     manager = town()
+    manager.send(Server.setup.start_next_season(Seen.of(2027)))
     tab = invited("val").0.open_tab("/sponsors/{id_of(manager, "Old Mill")}")
     tab.click("Add to the waiting list")
     expect tab.has_text(css("dialog"), "without their first year")

@@ -87,7 +87,9 @@ view SeasonCard(file: SponsorFile, is_manager: Bool) {
     <div class="row">
       <RenewButton id={@id} name={@name} status={file.status} season={file.season} class="primary"/>
       if file.status is :left {
-        <button on.click={await rejoin()}>"Add to the waiting list"</button>
+        if file.may_bring_back {
+          <button on.click={await rejoin()}>"Add to the waiting list"</button>
+        }
         if is_manager and file.undo_refusal is none {
           <button on.click={await Server.moves.undo_departure(@decision.seen)}>
             "Undo the departure"
@@ -110,6 +112,8 @@ fn explanation(file: SponsorFile) -> Text {
     :to_renew => "They haven't answered yet. Their panel stays theirs until they leave."
     :renewed => "They're staying for the season."
     :waiting => "They'll be called about an open panel once every sponsor who wants it has passed."
+    :left if not file.may_bring_back =>
+      "They left this season. If that was a mistake, or they want to come back, ask the manager."
     :left => match file.undo_refusal {
       some(reason) => "{reason} They can come back as a newcomer."
       none => "They can come back as a newcomer. If this was a mistake, the manager can undo it."
