@@ -44,6 +44,9 @@ h2 { font: 700 1.45rem/1.2 var(--font-heading); letter-spacing: 0 }
 .side-by-side { align-items: start }
 .side-by-side > div { flex: 1 1 7rem }
 
+.fixed-name { overflow-wrap: anywhere }
+.fixed-name small { display: block; color: var(--muted-foreground) }
+
 .notes { color: var(--muted-foreground); white-space: pre-line; overflow-wrap: anywhere }
 
 .wish { display: flex; flex: 1; align-items: center; gap: .5rem }

@@ -1,5 +1,6 @@
 // Who may see and do what. Only people whom the manager has invited can sign in, and they all keep
 // the same book. An export that takes `Staff` is the manager's alone.
+import calls
 import server/backend { User }
 import server/private_rows { Private }
 import ./roles
@@ -7,6 +8,11 @@ import ./sponsor { Sponsor }
 import ./state { Contact, State }
 
 pub fn is_manager(user: User) -> Bool { roles.with_rank(user.role) is :manager }
+
+// A name breaks ties in the line.
+pub fn check_may_rename_business(user: User) {
+  if not is_manager(user) { fail calls.forbidden("Only the manager can change a business's name.") }
+}
 
 // Coming back as a newcomer wipes a first year, so it's the manager's decision for as long as the
 // departure might be undone instead.

@@ -137,6 +137,10 @@ fn Model.change_entry(edit self, action: Action) -> Outcome {
   Action { step, who, panel, name, year, .. } = action
   if step is :enter | :correct_year and year > @season { return :invalid }
   if step is :enter and not @panels.has(panel) { return :not_found }
+  if step is :rename and name != @businesses[who].name and not action.by_manager {
+    return :forbidden
+  }
+
   namesake = @businesses.find_where(it => folded(it.name) == folded(name))
   @counter += 1
   match step {

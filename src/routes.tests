@@ -108,7 +108,7 @@ fn draw(edit dice: random.Rng, model: Model) -> Action {
 
   Action {
     step,
-    by_manager: dice.below(10) < if step.is_managers { 9 } else { 3 },
+    by_manager: dice.below(10) < if step.is_managers or step is :rename { 9 } else { 3 },
     who,
     panel,
     above: if dice.below(4) == 0 {

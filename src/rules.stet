@@ -1,6 +1,6 @@
 // The rules that run after every change, whichever mutation made it. If one is broken, nothing is
-// saved. All but the one about businesses' names are also proved for every mutation, by the
-// `proved require` that follows each or by one at the end of `rules`.
+// saved. All but the one that keeps businesses' names unique are also proved for every mutation, by
+// the `proved require` that follows each or by one at the end of `rules`.
 part of state
 
 pub State is saved_state.Stored {
@@ -40,6 +40,11 @@ pub State is saved_state.Stored {
       same_years or is_manager,
     )
     proved require kept_seniority
+
+    same_names = sponsors.all_changes(before.sponsors, (_, was, now) => not is_renamed(was, now))
+    kept_business_names =
+      tx.keeps_rule("only the manager renames a business", same_names or is_manager)
+    proved require kept_business_names
 
     unique_names = sponsors.all_new_values(
       before.sponsors,
@@ -202,6 +207,10 @@ fn keeps_seniority(was: Sponsor?, now: Sponsor?) -> Bool {
   sponsor = now else return false
   is_coming_back = sponsor.is_newcomer() and was?.left_in is not none
   sponsor.first_year() == was?.first_year() or is_coming_back
+}
+
+fn is_renamed(was: Sponsor?, now: Sponsor?) -> Bool {
+  was is some(earlier) and now is some(later) and later.name != earlier.name
 }
 
 // A ticket that's handed out in this change is behind all the others, since the book is sound.

@@ -45,7 +45,7 @@ export mutation update(
 ) -> Details {
   sponsor = db.sponsor(id)
   typed = change.over(details_of(user, db, sponsor))
-  name = unused_name(db, id, typed.name)
+  name = name_to_save(user, db, sponsor, typed.name)
   db.contacts.put(id, access.seal(typed.contact()))
 
   // A name breaks ties in the line, so a new one goes in the history.
@@ -55,6 +55,14 @@ export mutation update(
   }
 
   Details { ..typed, name }
+}
+
+// A saved name isn't checked again. An earlier release may have let in one that's now refused, and
+// a volunteer couldn't mend it.
+fn name_to_save(user: User, db: State, sponsor: Sponsor, typed: BusinessName) -> BusinessName {
+  if typed == sponsor.name or unicode.trim(typed) == sponsor.name { return sponsor.name }
+  access.check_may_rename_business(user)
+  unused_name(db, sponsor.id, typed)
 }
 
 export mutation add_newcomer(_: User, edit db: State, edit tx: Tx, details: Details) -> Text {

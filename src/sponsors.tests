@@ -4,10 +4,13 @@ import ../share/rink { Year }
 import ./directory { SponsorFile }
 import ./account { signed_in }
 import ./main { play }
-import ./offers { offer, town }
+import ./offers { offer, town, whose_turn }
 import ./people { invited }
+import ./renewals { leave }
 import ./setup { small_rink }
+import ./sheet { sample_rink }
 import ./entries
+import ./history
 
 with scenarios
 
@@ -65,11 +68,11 @@ test "nobody is added before the boards are laid out" {
   })
 }
 
-test "two volunteers edit one sponsor's details, and neither undoes the other" with test_tabs {
+test "two people edit one sponsor's details, and neither undoes the other" with test_tabs {
   play(() => {
     manager = town()
     page = "/sponsors/{id_of(manager, "Ace")}"
-    (val, vic) = (invited("val").0.open_tab(page), invited("vic").0.open_tab(page))
+    (val, vic) = (invited("val").0.open_tab(page), invited("vic", :manager).0.open_tab(page))
     val.click("Edit details")
     vic.click("Edit details")
     val.type("Phone", "555-0100")
@@ -82,6 +85,65 @@ test "two volunteers edit one sponsor's details, and neither undoes the other" w
     vic.type("Business", "Ace Hardware")
     vic.click("Save")
     expect vic.texts(css("h1, .contact li")) == ["Ace Hardware", "555-0100"]
+  })
+}
+
+test "a volunteer's open form follows the manager's renaming, and still saves" with test_tabs {
+  play(() => {
+    manager = town()
+    tab = invited("val").0.open_tab("/sponsors/{id_of(manager, "Ace")}")
+    tab.click("Edit details")
+    tab.type("Phone", "555-0100")
+    rename(manager, "Ace", "Ace Hardware")
+    scenarios.wait(10s)
+    tab.click("Save")  // This press is stopped, to show the manager's change.
+    tab.click("Save")
+    expect tab.texts(css("h1, .contact li")) == ["Ace Hardware", "555-0100"]
+  })
+}
+
+fn rename(person: TestClient, name: Str, new_name: BusinessName) {
+  saved = file_of(person, name).details
+  change = Edit.of(saved, Details { ..saved, name: new_name })
+  _ = person.send(Server.sponsors.update(id_of(person, name), change))
+}
+
+test "a volunteer's save that would rename a business is refused whole" {
+  play(() => {
+    (manager, (val, _)) = (sample_rink(), invited("val"))
+    leave(val, "Miller's Feed & Seed")
+    (id, saved) = (id_of(val, "Gino's Pizza"), file_of(val, "Gino's Pizza").details)
+    typed = Details { ..saved, name: "A Gino's Pizza", phone: "555-0199" }
+    saving = Server.sponsors.update(id, Edit.of(saved, typed))
+    expect val.send(saving) fails e and e.kind is :forbidden
+    expect file_of(val, "Gino's Pizza").details.phone == "555-0122"
+    expect whose_turn(val, 6) == "Eastside Grocery to_offer"
+
+    expect manager.send(saving) == typed
+    expect whose_turn(val, 6) == "A Gino's Pizza to_offer"
+    expect val.send(Server.history.list(id, none, none)).lines[0].text
+      == "Gino's Pizza was renamed A Gino's Pizza."
+  })
+}
+
+test "a volunteer edits contact details and adds a newcomer, but can't change a capital letter"
+    with test_tabs {
+  play(() => {
+    (manager, (val, _)) = (sample_rink(), invited("val"))
+    tab = val.open_tab("/sponsors/{id_of(val, "Gino's Pizza")}")
+    tab.click("Edit details")
+    expect tab.has_text(css("form"), "Gino's Pizza") and not tab.is_visible("Business")
+    tab.type("Phone", "555-0199")
+    tab.click("Save")
+    expect file_of(val, "Gino's Pizza").details.phone == "555-0199"
+
+    tab.click("Waiting")
+    tab.type("Business", "zenith glass")
+    tab.click("Add to the waiting list")
+    expect rename(val, "zenith glass", "Zenith Glass") fails e and e.kind is :forbidden
+    rename(val, "zenith glass", " zenith glass ")  // That's the same name once it's trimmed.
+    rename(manager, "zenith glass", "Zenith Glass")
+    expect val.send(Server.directory.list()).rows.last()?.name == "Zenith Glass"
   })
 }
 

@@ -93,6 +93,17 @@ test "a sponsor's id is their key, and their ticket has been issued" {
   expect broken_rule(:manager, book => put(edit book, newcomer("Acme", 2))) == rule
 }
 
+test "only the manager renames a business" {
+  renamed = each(
+    Sponsor { ..placed("Bolt", 2000, 2, wishes: [3]), name: "BOLT" },
+    Sponsor { ..newcomer("Zed", 1), name: "Acme" },
+  )
+
+  expect broken_rule(:volunteer, book => put(edit book, renamed))
+    == "only the manager renames a business"
+  expect broken_rule(:manager, book => put(edit book, renamed)) is none
+}
+
 test "a business isn't given another's name" {
   twin = Sponsor { ..placed("Bolt", 2000, 2), name: "ACE " }
   expect broken_rule(:manager, book => put(edit book, twin))

@@ -5,6 +5,10 @@ import ./layout { Field }
 
 pub view DetailsFields(edit details: Draft<Details>) {
   <Field label="Business" value={edit @details.name} required autocomplete="off"/>
+  <ContactFields details={edit @details}/>
+}
+
+pub view ContactFields(edit details: Draft<Details>) {
   <div class="row side-by-side">
     <Field label="Contact person" value={edit @details.person} autocomplete="off"/>
     <Field label="Phone" type="tel" value={edit @details.phone} autocomplete="off"/>

@@ -12,7 +12,7 @@ import ../../src/renewals
 import ../../src/sponsors { Details }
 import ./contact_links { ContactLinks }
 import ./corrections { Corrections }
-import ./details_fields { DetailsFields }
+import ./details_fields { ContactFields, DetailsFields }
 import ./history_screen { RecentHistory }
 import ./layout { Shell }
 import ./renewal_views { RenewButton, StatusBadge }
@@ -44,7 +44,7 @@ view SponsorScreen(id: Text) at "/sponsors/{id}" in Shell {
     }
     <div class="halves even">
       <SeasonCard file={@file} is_manager={@me.is_manager}/>
-      <ContactCard id={id} details={@file.details}/>
+      <ContactCard id={id} details={@file.details} is_manager={@me.is_manager}/>
     </div>
     if @file.status is not :left { <WishEditor file={@file} tiles={@rink.tiles}/> }
     <RecentHistory page={@past} more="/history?sponsor={id}"/>
@@ -121,7 +121,7 @@ fn explanation(file: SponsorFile) -> Text {
   }
 }
 
-view ContactCard(id: Text, details: Details) {
+view ContactCard(id: Text, details: Details, is_manager: Bool) {
   var is_editing = false
 
   <div class="card stack">
@@ -132,7 +132,7 @@ view ContactCard(id: Text, details: Details) {
       }
     </div>
     if @is_editing {
-      <DetailsEditor id={id} details={details} on.close={@is_editing = false}/>
+      <DetailsEditor id={id} details={details} is_manager={is_manager} on.close={@is_editing = false}/>
     } else {
       <ContactLinks person={details.person} phone={details.phone} email={details.email}/>
       if not details.notes.is_blank() { <p class="notes">{details.notes}</p> }
@@ -140,7 +140,7 @@ view ContactCard(id: Text, details: Details) {
   </div>
 }
 
-view DetailsEditor(id: Text, details: Details, on.close) {
+view DetailsEditor(id: Text, details: Details, is_manager: Bool, on.close) {
   var draft = Draft.of(details)
 
   <form
@@ -151,7 +151,14 @@ view DetailsEditor(id: Text, details: Details, on.close) {
       on.close()
     }
   >
-    <DetailsFields details={edit @draft}/>
+    if is_manager {
+      <DetailsFields details={edit @draft}/>
+    } else {
+      <p class="fixed-name">
+        <strong>{details.name}</strong><small>"Only the manager can change the name."</small>
+      </p>
+      <ContactFields details={edit @draft}/>
+    }
     <footer>
       <button class="primary">"Save"</button>
       <button type="button" on.click={on.close()}>"Cancel"</button>
