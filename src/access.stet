@@ -11,7 +11,9 @@ pub fn is_manager(user: User) -> Bool { roles.with_rank(user.role) is :manager }
 
 // A name breaks ties in the line.
 pub fn check_may_rename_business(user: User) {
-  if not is_manager(user) { fail calls.forbidden("Only the manager can change a business's name.") }
+  if not is_manager(user) {
+    fail calls.forbidden("Only the manager can change a business's name.")
+  }
 }
 
 // Coming back as a newcomer wipes a first year, so it's the manager's decision for as long as the

@@ -26,7 +26,7 @@ test "each route refuses those who may not use it" with scenarios {
 // The test above only tries the calls that it can make up, so this sends ones that would work.
 test "a volunteer and a visitor are refused each thing that only the manager does" with scenarios {
   play(() => {
-    (manager, (val, _)) = (signed_in("manager"), invited("val"))
+    (manager, (val, val_id)) = (signed_in("manager"), invited("val"))
     crew = Crew { manager: copy manager, volunteer: val }
     crew.manager_only(Server.setup.lay_out(2027, 3, 1, usual_prices))
     crew.manager_only(
@@ -60,6 +60,8 @@ test "a volunteer and a visitor are refused each thing that only the manager doe
     crew.manager_only(Server.setup.settings())
     crew.manager_only(Server.setup.set_prices(Edit.of(usual_prices, Prices { prime: 1 })))
     crew.manager_only(Server.setup.start_next_season(Seen.of(2027)))
+    crew.manager_only(Server.account.rename(Edit.of("Rink manager", "Marge")))
+    crew.manager_only(Server.people.rename(val_id, Edit.of("val", "Valerie")))
   })
 }
 
@@ -111,9 +113,10 @@ test "a visitor can't tell anything about what's in the book" with scenarios {
 
 // What others may use is listed after `except`, so that a route that's added later is refused too.
 const only_for_the_manager = """
-  /_calls/* except /_calls/account/* /_calls/boards/* /_calls/directory/* /_calls/download/*
-  /_calls/history/* /_calls/offers/* /_calls/panels/* /_calls/renewals/* /_calls/reset/*
-  /_calls/sponsors/* /_calls/wishes/* /_calls/session /_calls/sign_out
+  /_calls/* except /_calls/account/me /_calls/account/sign_in /_calls/account/change_password
+  /_calls/boards/* /_calls/directory/* /_calls/download/* /_calls/history/* /_calls/offers/*
+  /_calls/panels/* /_calls/renewals/* /_calls/reset/* /_calls/sponsors/* /_calls/wishes/*
+  /_calls/session /_calls/sign_out
   """
 
 const only_when_signed_in =

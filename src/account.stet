@@ -1,6 +1,6 @@
 // Signing in, and a user's own account.
 import calls { Edit }
-import server/backend { Password, Session, Tx, User }
+import server/backend { Password, Session, Staff, Tx, User }
 import ./access
 import ./state { database, State }
 
@@ -18,8 +18,8 @@ export query me(user: User, db: State) -> Me {
   Me { name: own_name(db, user.id), is_manager: access.is_manager(user) }
 }
 
-// The history credits people by this name.
-export mutation rename(edit db: State, edit tx: Tx, change: Edit<UserName>) -> UserName {
+// The history credits people by this name, so a volunteer can't choose their own.
+export mutation rename(_: Staff, edit db: State, edit tx: Tx, change: Edit<UserName>) -> UserName {
   name = change.over(own_name(db, tx.user_id))
   db.names.put(tx.user_id, name)
   name

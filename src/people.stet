@@ -1,8 +1,9 @@
 // What a manager does to other people's accounts. Managers can demote or disable each other, but
-// nobody can change their own account, so a manager is always left.
+// nobody can do that to themselves, so a manager is always left.
 //
 // Nothing here sets a password or an address, since whoever can do that can sign in as anyone, and
 // read what's private to them. People choose their own passwords, by a link that's mailed to them.
+import calls { Edit }
 import server/backend { After, Staff, Tx }
 import server/members
 import server/password_reset
@@ -69,6 +70,12 @@ Invitation is backend.Change {
 export mutation withdraw(staff: Staff, edit db: State, edit tx: Tx, id: Text) {
   members.withdraw_invitation(edit tx, id, members.as_staff(staff), database)
   db.names.remove(id)
+}
+
+export mutation rename(_: Staff, edit db: State, id: Text, change: Edit<UserName>) -> UserName {
+  name = change.over(db.names.get(id) else fail calls.not_found("There's no such account."))
+  db.names.put(id, name)
+  name
 }
 
 export mutation set_role(staff: Staff, edit _db: State, edit tx: Tx, id: Text, role: Role) {

@@ -1,22 +1,28 @@
-import test_tabs { open_tab }
+import tasks
+import test_tabs { css, open_tab }
 import server/scenarios { TestClient, anonymous, checkpoint }
 import ./account { mailed_code, signed_in }
+import ./history
 import ./main { play }
 import ./people
 import ./reset
 import ./roles { Role }
+import ./sheet { sample_rink }
+import ./sponsors
+import ./renewals
 
 // Returns someone whom the manager has invited, and their account's id.
 pub fn invited(name: Str, role: Role = :volunteer) -> (TestClient, Text) {
   (manager, since) = (signed_in("manager"), checkpoint())
-  manager.send(Server.people.invite(name, "{name}@example.com", role))
+  manager.send(Server.people.invite(name, "{name.lower_ascii()}@example.com", role))
   anonymous().send(Server.reset.set_password(mailed_code(name, since), "a-password"))
   (signed_in(name), id_of(manager, name))
 }
 
 fn id_of(manager: TestClient, name: Str) -> Text {
   everyone = manager.send(Server.people.list())
-  copy (everyone.first_where(it => it.email == "{name}@example.com") else panic("not listed")).id
+  copy (everyone.first_where(it => it.email == "{name.lower_ascii()}@example.com")
+    else panic("not listed")).id
 }
 
 test "a manager invites another, demotes them, and disables them" with scenarios, test_tabs {
@@ -54,5 +60,48 @@ test "a manager can disable another, even the first, but not themselves" with sc
     ann.send(Server.people.set_disabled(id_of(ann, "manager"), true))
     expect first.send(Server.people.list()) fails e and e.kind is :signed_out
     expect ann.send(Server.people.set_disabled(ann_id, true)) fails e and e.kind is :forbidden
+  })
+}
+
+test "only the manager changes a volunteer's name, and the history follows it"
+    with scenarios, test_tabs {
+  play(() => {
+    (manager, (vi, _)) = (sample_rink(), invited("Vi"))
+    vi.send(Server.renewals.set_renewed(sponsors.id_of(vi, "Dunn Fuel"), true, 2027))
+    expect vi.send(Server.account.rename(Edit.of("Vi", "Rink manager"))) fails e
+      and e.kind is :forbidden
+    tab = vi.open_tab("/account")
+    expect tab.is_visible("Only the manager can change your name.")
+    expect not tab.is_visible("Your name") and not tab.is_visible("Save your name")
+    tab.click("History")
+    expect tab.texts(css(".history small"))[0].ends_with("· Vi")
+
+    office = manager.open_tab("/people")
+    office.click("Rename vi@example.com")
+    office.type("Name", "Vi Larsen")
+    office.click("Save")
+    tab.reload()
+    expect tab.texts(css(".history .sentence"))[0] == "Dunn Fuel renewed for 2027–28."
+    expect tab.texts(css(".history small"))[0].ends_with("· Vi Larsen")
+    expect manager.send(Server.account.me()).name == "Rink manager"
+  })
+}
+
+test "of two managers who rename someone at once, one does" with scenarios {
+  play(() => {
+    (managers, (val, id)) = ([signed_in("manager"), invited("max", :manager).0], invited("val"))
+    names: List<UserName> = ["Valerie", "Valentina"]
+    replies = simulate(only: [], () => {
+      tasks.map_index(
+        2,
+        i => managers[i].post_call(Server.people.rename(id, Edit.of("val", names[i]))),
+      )
+    })
+
+    expect replies.count(reply => reply.status() == 200) == 1
+    winner = replies.find_where(reply => reply.status() == 200) else never
+    expect val.send(Server.account.me()).name == names[winner]
+    expect managers[0].send(Server.people.rename("nobody", Edit.of("val", "Val"))) fails e
+      and e.kind is :not_found
   })
 }

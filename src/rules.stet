@@ -15,9 +15,8 @@ pub State is saved_state.Stored {
 
     is_manager = tx.role >= Role.manager.rank()
 
-    only_own_name = names.all_changes(before.names, (member_id, _, _) => member_id == tx.user_id)
-    kept_names =
-      tx.keeps_rule("only the manager can set someone else's name", only_own_name or is_manager)
+    same_people = names.all_changes(before.names, (_, _, _) => false)
+    kept_names = tx.keeps_rule("only the manager sets an account's name", same_people or is_manager)
     proved require kept_names
 
     same_rink = season == before.season

@@ -57,11 +57,14 @@ fn broken_rule(
   tx.broken_rule.map(broken => Text(broken.text()))
 }
 
-test "only the manager can set someone else's name" {
-  rule = "only the manager can set someone else's name"
-  expect broken_rule(:volunteer, book => book.names.put("ann", "Ann")) is none
-  expect broken_rule(:volunteer, book => book.names.put("bo", "Bo")) == rule
-  expect broken_rule(:manager, book => book.names.put("bo", "Bo")) is none
+test "only the manager sets an account's name" {
+  (rule, id) = ("only the manager sets an account's name", each("ann", "bo"))
+  var named = sample()
+  named.names.put(id, "Vi")
+  before = each(sample(), copy named)
+  expect broken_rule(:volunteer, before: before, book => book.names.put(id, "Boss")) == rule
+  expect broken_rule(:volunteer, before: named, book => book.names.remove(id)) == rule
+  expect broken_rule(:manager, before: before, book => book.names.put(id, "Boss")) is none
 }
 
 test "only the manager changes the panels, prices or season" {

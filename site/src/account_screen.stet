@@ -10,7 +10,13 @@ view AccountScreen() at "/account" in Shell {
   <title>"Your account"</title>
   <main class="flow narrow">
     <h1>"Your account"</h1>
-    <NameForm name={@me.name}/>
+    if @me.is_manager {
+      <NameForm name={@me.name}/>
+    } else {
+      <div class="card fixed-name">
+        <strong>{@me.name}</strong><small>"Only the manager can change your name."</small>
+      </div>
+    }
     <PasswordForm/>
   </main>
 }

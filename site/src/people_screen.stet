@@ -1,6 +1,9 @@
 // The manager's list of accounts. For anyone else the query is refused, and they get the error
 // page.
 import avatar { Avatar }
+import editing { Draft }
+import widgets/dialog
+import ../../src/account { UserName }
 import ../../src/people { Person }
 import ../../src/roles { Role }
 import ./layout { Field, Shell }
@@ -41,6 +44,8 @@ view PeopleScreen() at "/people" in Shell {
 }
 
 view PersonRow(person: Person) {
+  var is_renaming = false
+
   <li tabindex="-1">
     <Avatar name={person.name}/>
     <div>
@@ -51,6 +56,7 @@ view PersonRow(person: Person) {
       <small>{person.email}</small>
     </div>
     if person.may_change {
+      <button aria-label="Rename {person.email}" on.click={@is_renaming = true}>"Rename"</button>
       for role in Role.all.filter(it => it != person.role) key role {
         <button
           aria-label="Make {person.email} {role.name}"
@@ -75,5 +81,31 @@ view PersonRow(person: Person) {
         </button>
       }
     }
+    if @is_renaming and UserName.of(person.name) is some(name) {
+      <RenameDialog id={person.id} name={name} on.close={@is_renaming = false}/>
+    }
   </li>
+}
+
+view RenameDialog(id: Text, name: UserName, on.close) {
+  var draft = Draft.of(name)
+
+  <dialog.Dialog aria-label="Rename {name}" on.close={on.close()}>
+    <form
+      edits={edit @draft}
+      key={id}
+      on.submit={
+        await Server.people.rename(id, form)
+        on.close()
+      }
+    >
+      <h2>"Rename {name}"</h2>
+      <Field label="Name" value={edit @draft} required autocomplete="off"/>
+      <p class="muted">"The history will show this name on everything that they've recorded."</p>
+      <footer>
+        <button class="primary">"Save"</button>
+        <button type="button" on.click={on.close()}>"Cancel"</button>
+      </footer>
+    </form>
+  </dialog.Dialog>
 }
