@@ -253,6 +253,13 @@ pub fn Model.next_up(self, panel: Int) -> Business? {
   })
 }
 
+// The first in line for a panel that's on offer to someone else.
+pub fn Model.overtaker(self, panel: Int) -> Business? {
+  offered = try @gaps.get(panel)?.offered
+  waiting = @line(panel).filter(it => not @has_passed(it, panel))
+  if waiting[0].number == offered { none } else { waiting[0] }
+}
+
 // ## What would happen
 // These don't work out an answer. They play the steps on a copy of the model, and say what
 // happened.

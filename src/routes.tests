@@ -259,6 +259,8 @@ fn compare_boards(person: TestClient, model: Model) {
   expect boards.vacancies.map(
     it => (it.panel, it.next.map(next => "{next.name} {next.turn.stage.name}"))
   ) == model.gaps.keys().sorted().map(panel => (panel, model_turn(model, panel)))
+  expect boards.vacancies.map(it => it.next?.overtaken_by)
+    == model.gaps.keys().sorted().map(panel => model.overtaker(panel)?.name)
 }
 
 fn model_tile(model: Model, panel: Int) -> Text {

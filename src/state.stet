@@ -156,3 +156,25 @@ pub fn State.taker(self, panel: Int, opening: Opening) -> Sponsor? {
     @first_in_line(panel, opening.passed)
   }
 }
+
+// The first in line, if the panel is on offer to someone else.
+pub fn State.overtaker(self, panel: Int, opening: Opening) -> Sponsor? {
+  claim if result is some(first) {
+    opening.offer is some(offer)
+      and first.id != offer.sponsor_id
+      and first == @first_in_line(panel, opening.passed)
+  }
+
+  // The harm: someone who ranks above the business with the offer is waiting, and nobody is told.
+  claim if @is_sound() and result is none and opening.offer is some(offer) {
+    every _, other in @sponsors.contents() {
+      if other.wants(panel) and not opening.passed.has(other.id) {
+        @sponsors.row(offer.sponsor_id) is some(offered) and not line.goes_before(other, offered)
+      }
+    }
+  }
+
+  offer = try opening.offer
+  first = try @first_in_line(panel, opening.passed)
+  if first.id == offer.sponsor_id { none } else { first }
+}

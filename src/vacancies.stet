@@ -19,7 +19,8 @@ pub data Vacancy {
   would_open: List<Int>,
 }
 
-// `extra_cost` is how much more the panel costs than the one that they have.
+// `extra_cost` is how much more the panel costs than the one that they have. `overtaken_by` names
+// the first in line, if they have the offer and that's someone else.
 pub data NextUp {
   turn: Turn,
   name: Text,
@@ -29,6 +30,7 @@ pub data NextUp {
   phone: Text,
   email: Text,
   offer: OfferMade?,
+  overtaken_by: Text?,
 }
 
 pub data OfferMade { at: Moment, by: Text, is_overdue: Bool }
@@ -65,6 +67,7 @@ fn next_up(
     phone: contact.phone,
     email: contact.email,
     offer: opening.offer.map(offer => offer_made(db, now, offer)),
+    overtaken_by: db.overtaker(panel, opening).map(first => Text(first.name)),
   }
 }
 

@@ -1,5 +1,5 @@
 import test_tabs { BrowserTab, css }
-import server/scenarios { becomes_true, wait }
+import server/scenarios { TestClient, becomes_true, wait }
 import ./account { signed_in }
 import ./main { play }
 import ./moves { who_is_where }
@@ -7,6 +7,8 @@ import ./offers { offer, offer_and_pass, town, turn, whose_turn }
 import ./people { invited }
 import ./renewals { leave }
 import ./sheet { sample_rink }
+import ./sponsors { add_waiting, file_of, id_of }
+import ./wishes
 
 with scenarios, test_tabs
 
@@ -115,5 +117,73 @@ test "the card, the table and the waiting list say whom to call, and on what num
     expect tab.texts(css("tbody tr:first-child td"))[4..6] == ["Nils Halvorsen", "555-0115"]
     tab.click("Waiting")
     expect tab.texts(css(".contact li"))[..2] == ["Max Feldman", "555-0139"]
+  })
+}
+
+// ## An offer that has been overtaken
+
+// What the card warns of, which has to be the same on the boards and on the panel's own page.
+fn warnings(person: TestClient, panel: Int) -> List<Text> {
+  tab = person.open_tab("/")
+  on_boards = tab.texts(css(".vacancy .alert"))
+  tab.click("See the line for panel {panel}")
+  expect tab.texts(css(".vacancy .alert")) == on_boards
+  tab.close()
+  on_boards
+}
+
+test "a yes stands when a sponsor is put back in line, and the manager is warned before the move" {
+  play(() => {
+    (manager, (val, _)) = (sample_rink(), invited("val"))
+    leave(val, "Dunn Fuel")
+    for _ in ["Pine Ridge Motors", "The Penalty Box Pub"] { offer_and_pass(val, 7) }
+    offer(val, 7)
+    val.send(Server.offers.record_yes(turn(val, 7)))
+    expect warnings(val, 7) == []
+
+    val.send(Server.offers.undo_pass(7, id_of(val, "Pine Ridge Motors")))
+    warning = "Pine Ridge Motors is now first in line, but Ironwood Brewing has the offer."
+    expect warnings(val, 7) == [warning] and warnings(manager, 7) == [warning]
+    office = manager.open_tab("/")
+    expect caller(office)[..2] == ["Said yes", "Ironwood Brewing"]
+    office.click("Record the move")
+    expect office.has_text(css("dialog"), warning)
+    office.click("Move them")
+    expect file_of(val, "Ironwood Brewing").standing.panel == 7
+  })
+}
+
+test "the card names whoever is first in line, until the offer is withdrawn" {
+  play(() => {
+    (manager, (val, _)) = (sample_rink(), invited("val"))
+    leave(val, "Miller's Feed & Seed")
+    offer(val, 6)
+    val.send(Server.wishes.add(id_of(val, "Keller Law Office"), 6))
+    expect warnings(val, 6) == []
+
+    for name in ["Kowalski Funeral Home", "Halvorsen Hardware"] {
+      val.send(Server.wishes.add(id_of(val, name), 6))
+    }
+
+    expect warnings(val, 6)
+      == ["Halvorsen Hardware is now first in line, but Eastside Grocery has the offer."]
+    val.send(Server.wishes.remove(id_of(val, "Halvorsen Hardware"), 6))
+    expect warnings(val, 6)
+      == ["Kowalski Funeral Home is now first in line, but Eastside Grocery has the offer."]
+
+    manager.open_tab("/").click("Withdraw")
+    expect warnings(val, 6) == []
+    expect caller(val.open_tab("/"))[..2] == ["First in line", "Kowalski Funeral Home"]
+  })
+}
+
+test "a newcomer who is put back in line overtakes a later one" {
+  play(() => {
+    manager = town()
+    _ = add_waiting(manager, "Acme")
+    for _ in ["Ace", "Bolt", "Zed"] { offer_and_pass(manager, 1) }
+    offer(manager, 1)
+    manager.send(Server.offers.undo_pass(1, id_of(manager, "Zed")))
+    expect warnings(manager, 1) == ["Zed is now first in line, but Acme has the offer."]
   })
 }

@@ -22,6 +22,9 @@ pub view VacancyCard(vacancy: Vacancy, is_manager: Bool, on.move: Int?, children
     </header>
     if vacancy.next is some(next) {
       <Caller next={next}/>
+      if overtaken_warning(next) is some(warning) {
+        <p class="alert warning">{warning}</p>
+      }
       <Answers next={next} is_manager={is_manager} on.move={on.move(value)}/>
     } else {
       <p class="muted">
@@ -30,6 +33,10 @@ pub view VacancyCard(vacancy: Vacancy, is_manager: Bool, on.move: Int?, children
     }
     children()
   </div>
+}
+
+fn overtaken_warning(next: NextUp) -> Text? {
+  "{try next.overtaken_by} is now first in line, but {next.name} has the offer."
 }
 
 view Caller(next: NextUp) {
@@ -65,11 +72,13 @@ view Answers(next: NextUp, is_manager: Bool, on.move: Int?) {
 
   fn record_move() {
     (mover, to, from) = (copy @name, @panel, next.turn.from)
-    detail = if from is some(freed) {
+    var detail = if from is some(freed) {
       "Panel {freed} opens at the same time."
     } else {
       "They come off the waiting list."
     }
+
+    if overtaken_warning(next) is some(warning) { detail = "{warning} {detail}" }
 
     if await dialog.confirm(
       "Move {mover} to panel {to}?",
