@@ -9,10 +9,21 @@ import ./sponsors { Standing }
 import ./state { Opening, State }
 
 // The sponsor takes the panel that they were offered, and their old one opens, in one change.
-export mutation record(_: Staff, edit db: State, edit tx: Tx, seen: Seen<Turn>) {
+// `warned_of` is the business that the manager was told had overtaken the offer. It isn't part of
+// the turn, since it has no bearing on a yes or a pass.
+export mutation record(
+  _: Staff,
+  edit db: State,
+  edit tx: Tx,
+  seen: Seen<Turn>,
+  warned_of: Text? = none,
+) {
   panel = seen.value.panel
   (opening, sponsor) = offers.checked_turn(db, seen)
   id = offers.offer_of(panel, opening, sponsor).sponsor_id
+  if db.overtaker(panel, opening) is some(first) and warned_of != first.name {
+    fail calls.invalid("{first.name} is now first in line for panel {panel}. Have another look.")
+  }
 
   db.openings.remove(panel)
   db.sponsors.put(id, sponsor.moved_to(panel, db.current_season()))

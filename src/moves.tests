@@ -9,6 +9,7 @@ import ./sponsors { file_of, id_of, wishes_of }
 import ./directory
 import ./boards
 import ./panel_setup
+import ./wishes
 
 with scenarios
 
@@ -96,6 +97,23 @@ test "a move and a departure at the same moment don't both happen" {
     leaving = Server.renewals.record_departure(Seen.of(file_of(val, "Ace").standing))
     first = ["1 Ace", "1 open"][race([manager, val], [moving, leaving])]
     expect who_is_where(val) == "{first}, 2 Cove, 4 open, 6 Bolt"
+  })
+}
+
+test "a wish that arrives with a move stops it, or comes after it" {
+  play(() => {
+    people = [town(), invited("val").0]
+    offer(people[0], 1)
+    cove = id_of(people[0], "Cove")
+    (moving, asking) = (Server.moves.record(turn(people[0], 1)), Server.wishes.add(cove, 1))
+    replies = simulate(only: [], () => {
+      tasks.map_index(2, i => people[i].post_call(if i == 0 { moving } else { asking }))
+    })
+
+    latest = people[0].send(Server.history.list(none, 1, none)).lines
+    expect latest[0].text == "Cove asked for panel 1."
+    expect (replies[0].status(), latest[1].text) is (200, "Ace moved from panel 4 to panel 1.")
+      | (400, "Panel 1 was offered to Ace.")
   })
 }
 

@@ -119,6 +119,22 @@ test "an offer stands when someone senior asks late or is put back in line, and 
   })
 }
 
+test "a yes or a pass from before the offer was overtaken still counts" {
+  play(() => {
+    manager = town()
+    offer(manager, 1)
+    seen = turn(manager, 1)
+    manager.send(Server.wishes.add(id_of(manager, "Cove"), 1))
+    (answer, expected) = each(
+      (Server.offers.record_yes(seen), "Ace accepted"),
+      (Server.offers.record_pass(seen), "Cove to_offer"),
+    )
+
+    manager.send(answer)
+    expect whose_turn(manager, 1) == expected
+  })
+}
+
 test "an offer ends if its sponsor drops the wish or leaves" {
   play(() => {
     manager = town()

@@ -194,7 +194,7 @@ fn decision_for(person: TestClient, model: Model, action: Action) -> ExportCall<
     :offer => Server.offers.make(turn_shown(person, panel))
     :yes => Server.offers.record_yes(turn_shown(person, panel))
     :pass => Server.offers.record_pass(turn_shown(person, panel))
-    :move => Server.moves.record(turn_shown(person, panel))
+    :move => Server.moves.record(turn_shown(person, panel), model.overtaker(panel)?.name)
     :withdraw => Server.moves.withdraw_offer(turn_shown(person, panel))
     :leave => Server.renewals.record_departure(standing_shown(person, model, action.who))
     :rejoin => Server.renewals.rejoin(standing_shown(person, model, action.who))

@@ -187,3 +187,28 @@ test "a newcomer who is put back in line overtakes a later one" {
     expect warnings(manager, 1) == ["Zed is now first in line, but Acme has the offer."]
   })
 }
+
+test "a move isn't recorded if someone became first in line while its question was open" {
+  play(() => {
+    manager = town()
+    offer_and_pass(manager, 1)
+    offer(manager, 1)
+    if each(false, true) {
+      manager.send(Server.offers.undo_pass(1, id_of(manager, "Ace")))
+    }
+
+    office = manager.open_tab("/")
+    office.click("Record the move")
+    manager.send(Server.wishes.add(id_of(manager, "Cove"), 1))
+    wait(each(0s, 15s))  // The page may or may not have heard.
+    office.click("Move them")
+    expect office.has_text(css("body"), "Cove is now first in line for panel 1. Have another look.")
+    expect whose_turn(manager, 1) == "Bolt offered"
+
+    wait(15s)
+    office.click("Record the move")
+    expect office.has_text(css("dialog"), "Cove is now first in line, but Bolt has the offer.")
+    office.click("Move them")
+    expect who_is_where(manager) == "1 Bolt, 2 Cove, 4 Ace, 6 open"
+  })
+}

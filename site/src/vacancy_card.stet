@@ -72,6 +72,7 @@ view Answers(next: NextUp, is_manager: Bool, on.move: Int?) {
 
   fn record_move() {
     (mover, to, from) = (copy @name, @panel, next.turn.from)
+    warned_of = copy next.overtaken_by  // The line may change while the question is open.
     var detail = if from is some(freed) {
       "Panel {freed} opens at the same time."
     } else {
@@ -85,7 +86,7 @@ view Answers(next: NextUp, is_manager: Bool, on.move: Int?) {
       detail: "{detail} A move can't be undone.",
       accept: "Move them",
     ) {
-      await Server.moves.record(@decision.seen)
+      await Server.moves.record(@decision.seen, warned_of)
       toasts.show("{mover} is now on panel {to}.", kind: :success)
       await on.move(from)
     }
