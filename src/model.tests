@@ -1,5 +1,6 @@
 // A plain model of NOTES.md, for the random seasons in routes.tests. It shares no code with the
 // server.
+import ../share/rink { Grade, Wall }
 
 // `panel` is 0 for a newcomer, whose `year` is above any real one, so that they sort last. A leaver
 // keeps both. `number` tells businesses apart, whatever they're renamed.
@@ -32,6 +33,7 @@ pub table Step | weight: Int | is_managers: Bool {
   reorder      | 3           | false
   renew        | 2           | false
   rename       | 2           | false
+  edit_contact | 1           | false
   join         | 1           | false
   leave        | 4           | false
   rejoin       | 2           | false
@@ -47,6 +49,8 @@ pub table Step | weight: Int | is_managers: Bool {
   enter        | 2           | true
   open_panel   | 2           | true
   add_panel    | 2           | true
+  edit_panel   | 2           | true
+  set_prices   | 1           | true
   remove_panel | 1           | true
   next_season  | 1           | true
 }
@@ -60,6 +64,8 @@ pub data Action {
   above: Int? = none,
   name: Text = "",
   year: Int = 0,
+  grade: Grade = :prime,
+  wall: Wall = :benches,
 }
 
 pub type Outcome = done | invalid | not_found | forbidden
@@ -74,6 +80,10 @@ pub fn Model.apply(edit self, action: Action) -> Outcome {
     :join | :enter | :rename | :correct_year | :strike_out => @change_entry(action)
     :offer | :yes | :pass | :put_back | :move | :withdraw => @change_gap(action)
     :open_panel | :add_panel | :remove_panel | :next_season => @change_rink(action)
+
+    // These change nothing that the model keeps, so the seasons notice if they touch a line.
+    :edit_panel if not @panels.has(action.panel) => :not_found
+    :edit_panel | :set_prices | :edit_contact => :done
   }
 
   for open in @gaps.keys() {

@@ -1,9 +1,13 @@
 import test_tabs { css }
 import server/scenarios
+import ../share/rink { Prices }
 import ./account { signed_in }
 import ./main { play }
 import ./offers { offer, offer_and_pass, town }
+import ./panels
+import ./renewals { leave }
 import ./setup { usual_prices }
+import ./sheet { sample_rink }
 import ./sponsors { wishes_of }
 
 with scenarios, test_tabs
@@ -35,6 +39,23 @@ test "the manager adds a panel, regrades one and removes one, with the wishes fo
     expect tab.texts(css(".grade-prime .tile-number")) == ["2", "3", "4"]
     tab.visit("/panels/4")
     expect tab.is_visible("Away end · Prime · $900 a season · Behind the net")
+  })
+}
+
+test "a new grade and new prices cost nobody a wish" {
+  play(() => {
+    manager = sample_rink()
+    prime = PanelDetails { wall: :benches, grade: :prime }
+    standard = PanelDetails { ..prime, grade: :standard }
+    _ = manager.send(Server.panel_setup.update(6, Edit.of(prime, standard)))
+    dearer = Prices { prime: 1_000, standard: 700, budget: 500 }
+    _ = manager.send(Server.setup.set_prices(Edit.of(usual_prices, dearer)))
+    leave(manager, "Miller's Feed & Seed")
+    expect manager.send(Server.panels.one(6)).line.map(it => it.name) == [
+      "Eastside Grocery", "Gino's Pizza", "Birch & Main Realty", "Lakeside Dental",
+      "The Penalty Box Pub", "Ironwood Brewing", "Paws & Claws Grooming", "Summit Solar",
+    ]
+    expect wishes_of(manager, "The Penalty Box Pub") == [5, 6, 7]
   })
 }
 

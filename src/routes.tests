@@ -3,7 +3,7 @@
 import calls { Edit, ExportCall, Seen }
 import random
 import server/scenarios { TestClient }
-import ../share/rink { PanelNumber, Year }
+import ../share/rink { Grade, PanelNumber, Prices, Wall, Year }
 import ./account { signed_in }
 import ./entries { NewEntry }
 import ./main { play }
@@ -13,7 +13,7 @@ import ./panel_setup { NewPanel, PanelDetails }
 import ./people { invited }
 import ./setup { usual_prices }
 import ./sponsor { BusinessName }
-import ./sponsors { details, file_of, Standing }
+import ./sponsors { Details, details, file_of, Standing }
 
 const seed_count = 16
 const season_length = 250
@@ -97,7 +97,7 @@ fn draw(edit dice: random.Rng, model: Model) -> Action {
   )
   wishes = model.businesses[who].wishes
   panel = aim(edit dice, panel_numbers, number => match step {
-    :wish => true
+    :wish | :edit_panel => true
     :unwish | :reorder => wishes.has(number)
     :offer => model.gaps.get(number) is some(gap) and gap.offered is none
     :yes | :pass | :move | :withdraw => model.gaps.get(number)?.offered is not none
@@ -118,6 +118,8 @@ fn draw(edit dice: random.Rng, model: Model) -> Action {
     },
     name: pick(edit dice, names),
     year: pick(edit dice, years),
+    grade: pick(edit dice, Grade.all),
+    wall: pick(edit dice, Wall.all),
   }
 }
 
@@ -218,6 +220,16 @@ fn send_call(person: TestClient, model: Model, action: Action) {
       number: PanelNumber.of(panel) else never,
       details: PanelDetails { wall: :stands, grade: :budget },
     }))
+    :edit_panel => {
+      tile = person.send(Server.boards.all()).tiles.first_where(it => it.number == panel)
+      wanted = PanelDetails { wall: action.wall, grade: action.grade, note: typed.name }
+      shown = tile.map(it => PanelDetails { wall: it.wall, grade: it.grade, note: it.note })
+      _ = person.send(Server.panel_setup.update(panel, Edit.of(shown else wanted, wanted)))
+    }
+    :set_prices => {
+      prices = person.send(Server.setup.settings()).prices
+      _ = person.send(Server.setup.set_prices(Edit.of(prices, Prices { ..prices, prime: year })))
+    }
     :remove_panel => person.send(Server.panel_setup.remove(panel))
     :next_season => person.send(Server.setup.start_next_season(Seen.of(season)))
     else => {
@@ -229,6 +241,10 @@ fn send_call(person: TestClient, model: Model, action: Action) {
         :reorder => person.send(Server.wishes.reorder(id, panel, action.above))
         :renew => person.send(Server.renewals.set_renewed(id, file.status is not :renewed, season))
         :rename => _ = person.send(Server.sponsors.update(id, Edit.of(file.details, typed)))
+        :edit_contact => _ = person.send(Server.sponsors.update(id, Edit.of(file.details, Details {
+          ..file.details,
+          person: typed.name,
+        })))
         :put_back => person.send(Server.offers.undo_pass(panel, id))
         else => _ = person.send(
           Server.entries.correct_first_year(id, Edit.of(file.first_year else year, year))

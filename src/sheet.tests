@@ -47,6 +47,17 @@ test "pasted newcomers join the waiting list in the order of their rows" {
   })
 }
 
+test "a paste keeps each row's wishes in their order, for sponsors and newcomers" {
+  play(() => {
+    manager = small_rink()
+    pasted =
+      "Panel,Business,First year,Would rather have\n1,Ace,1990,5 2 8\n,Zed,,8 1 3\n2,Bolt,2000,1"
+    _ = manager.send(Server.sheet.paste(pasted))
+    expect wishes_of(manager, "Ace") == [5, 2, 8] and wishes_of(manager, "Zed") == [8, 1, 3]
+    expect wishes_of(manager, "Bolt") == [1]
+  })
+}
+
 test "cells that were copied from a spreadsheet are read by their headings" {
   play(() => {
     manager = small_rink()
