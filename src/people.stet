@@ -22,7 +22,11 @@ pub fn add_first_manager() {
     "ADMIN_PASSWORD",
     database,
     Role.manager.rank(),
-    (draft, manager) => { draft.state.names.insert(manager.id, "Rink manager") },
+    (draft, manager) => {
+      // Only a manager sets a name, and a proof can't tell whose change this is.
+      if draft.tx.role < Role.manager.rank() { panic("the new manager makes this change") }
+      draft.state.names.insert(manager.id, "Rink manager")
+    },
   )
 }
 

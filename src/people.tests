@@ -2,7 +2,6 @@ import tasks
 import test_tabs { css, open_tab }
 import server/scenarios { TestClient, anonymous, checkpoint }
 import ./account { mailed_code, signed_in }
-import ./history
 import ./main { play }
 import ./people
 import ./reset

@@ -132,7 +132,12 @@ view ContactCard(id: Text, details: Details, is_manager: Bool) {
       }
     </div>
     if @is_editing {
-      <DetailsEditor id={id} details={details} is_manager={is_manager} on.close={@is_editing = false}/>
+      <DetailsEditor
+        id={id}
+        details={details}
+        is_manager={is_manager}
+        on.close={@is_editing = false}
+      />
     } else {
       <ContactLinks person={details.person} phone={details.phone} email={details.email}/>
       if not details.notes.is_blank() { <p class="notes">{details.notes}</p> }
