@@ -15,7 +15,6 @@ pub fn end_unwanted_offers(edit db: State, edit tx: Tx, sponsor_id: Str) {
     db.openings.row(panel) == without_unwanted_offer(old db, panel, sponsor_id)
   }
 
-  sponsor = db.sponsors.get(sponsor_id)  // It's none if they've been struck out.
   panels = db.openings.all().keys()
   for done, panel in panels {
     invariant every number: Int {
@@ -27,13 +26,20 @@ pub fn end_unwanted_offers(edit db: State, edit tx: Tx, sponsor_id: Str) {
         }
     }
 
-    opening = db.openings.get(panel) else continue
-    if opening.offer?.sponsor_id != sponsor_id or sponsor?.wants(panel) == true { continue }
-
-    db.openings.put(panel, Opening { ..opening, offer: none })
-    text = "The offer of panel {panel} to {sponsor?.name else "a mistaken entry"} ended."
-    history.add(edit db, edit tx, :offer, text, sponsor_id: sponsor?.id, panels: [panel])
+    end_offer_if_unwanted(edit db, edit tx, sponsor_id, panel)
   }
+}
+
+// This is enough if they've only changed their mind about one panel.
+pub fn end_offer_if_unwanted(edit db: State, edit tx: Tx, sponsor_id: Str, panel: Int) {
+  opening = db.openings.get(panel) else return
+  if opening.offer?.sponsor_id != sponsor_id { return }
+  sponsor = db.sponsors.get(sponsor_id)  // It's none if they've been struck out.
+  if sponsor?.wants(panel) == true { return }
+
+  db.openings.put(panel, Opening { ..opening, offer: none })
+  text = "The offer of panel {panel} to {sponsor?.name else "a mistaken entry"} ended."
+  history.add(edit db, edit tx, :offer, text, sponsor_id: sponsor?.id, panels: [panel])
 }
 
 spec fn without_unwanted_offer(book: State, panel: Int, sponsor_id: Str) -> Opening? {

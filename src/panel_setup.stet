@@ -78,9 +78,14 @@ fn drop_wishes_for(edit db: State, panel: Int) {
     is_same_but_for_wish((old db).sponsors.row(id), db.sponsors.row(id), panel)
   }
 
-  for id in db.sponsors.all().keys() {
+  ids = db.sponsors.all().keys()
+  for done, id in ids {
     invariant every other: Text {
-      is_same_but_for_wish((old db).sponsors.row(other), db.sponsors.row(other), panel)
+      if ids[..done].has(other) {
+        is_same_but_for_wish((old db).sponsors.row(other), db.sponsors.row(other), panel)
+      } else {
+        identical(db.sponsors.row(other), (old db).sponsors.row(other))
+      }
     }
 
     _ = db.sponsors.update(id, sponsor => sponsor.wishes.retain(wish => wish != panel))
@@ -90,7 +95,7 @@ fn drop_wishes_for(edit db: State, panel: Int) {
 spec fn is_same_but_for_wish(was: Sponsor?, now: Sponsor?, panel: Int) -> Bool {
   (some(earlier), some(later)) = (was, now) else return was is none and now is none
   identical(later, Sponsor { ..earlier, wishes: later.wishes })
-    and every wish in earlier.wishes { wish == panel or later.wishes.has(wish) }
+    and later.wishes == earlier.wishes.filter(wish => wish != panel)
 }
 
 fn check_room(db: State, wall: Wall) {

@@ -67,6 +67,19 @@ pub State is saved_state.Stored {
       tx.keeps_rule("a newcomer joins the waiting list last, and keeps their place", queued)
     proved require kept_queue
 
+    remembered = sponsors.all_changes(before.sponsors, (id, was, now) => {
+      keeps_wishes(before, after, was, now)
+        or not history.all_changes(
+          before.history,
+          (_, _, entry) => not is_edit(entry, id, was, now),
+        )
+    })
+
+    tx.guard_rule(
+      "wishes only change by an edit, a move, a return or a panel's removal",
+      remembered,
+    )
+
     restored = sponsors.all_changes(before.sponsors, (_, was, now) => {
       not is_undoing(before, was, now) or (is_manager and is_restored(before, was, now))
     })
@@ -164,6 +177,7 @@ pub State is saved_state.Stored {
     // without the guards in `invariants`. Only the tests skip proofs (package.stet).
     if not tx.skips_proof {
       proved require if before.is_sound() { after.is_sound() }
+      proved require if before.is_sound() { remembered }
       proved require if before.is_sound() { recalled }
       proved require if before.is_sound() { closed }
       proved require if before.is_sound() { stands }
@@ -221,6 +235,30 @@ fn keeps_queue(before: State, was: Sponsor?, now: Sponsor?) -> Bool {
   sponsor = now else return true
   if sponsor.place is :placed(_) or sponsor.place == was?.place { return true }
   has_new_ticket(before, sponsor) and (was is none or was?.left_in is not none)
+}
+
+// Says whether the wishes are as they should be, if nobody has edited them.
+fn keeps_wishes(before: State, after: State, was: Sponsor?, now: Sponsor?) -> Bool {
+  (some(earlier), some(later)) = (was, now) else return true
+  if is_move(was, now) and later.panel() is some(panel) {
+    return later.wishes == earlier.wishes[..earlier.wishes.find(panel) else earlier.wishes.size]
+  }
+
+  is_starting_again =
+    earlier.left_in is not none and later.is_newcomer() and has_new_ticket(before, later)
+  later.wishes == earlier.wishes
+    or (is_starting_again and later.wishes.is_empty())
+    or later.wishes
+      == earlier.wishes.filter(wish => after.panels.has(wish) or not before.panels.has(wish))
+}
+
+// An edit is known by its line in the history, which has to name the business, and each wish that
+// was lost.
+fn is_edit(entry: Entry?, id: Str, was: Sponsor?, now: Sponsor?) -> Bool {
+  (some(edited), some(earlier), some(later)) = (entry, was, now) else return false
+  edited.kind is :wishes
+    and edited.sponsor_id == id
+    and earlier.wishes.all(wish => later.wishes.has(wish) or edited.panels.has(wish))
 }
 
 // Bringing a leaver back as a newcomer undoes nothing.

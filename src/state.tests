@@ -43,6 +43,20 @@ fn entry(text: Str) -> Entry {
   Entry { at: Moment.epoch(), by: "ann", kind: :rink, text, sponsor_id: none, panels: [] }
 }
 
+fn set_wishes(edit book: State, id: Text, wishes: List<Int>) {
+  expect book.sponsors.update(id, sponsor => { sponsor.wishes = copy wishes })
+}
+
+fn drop_wish_for_three(edit book: State, id: Text) {
+  set_wishes(edit book, id, [])
+  book.history.put("2", Entry {
+    ..entry("It was dropped."),
+    kind: :wishes,
+    sponsor_id: id,
+    panels: [3],
+  })
+}
+
 // Returns the name of the rule that stops Ann, in this role, from making this edit to the sample.
 fn broken_rule(
   role: Role,
@@ -108,17 +122,15 @@ test "only the manager renames a business" {
 }
 
 test "a business isn't given another's name" {
-  twin = Sponsor { ..placed("Bolt", 2000, 2), name: "ACE " }
+  twin = Sponsor { ..placed("Bolt", 2000, 2, wishes: [3]), name: "ACE " }
   expect broken_rule(:manager, book => put(edit book, twin))
     == "a business isn't given another's name"
 
   // Two that an earlier release saved can still be worked on.
   var saved = sample()
   put(edit saved, twin)
-  expect broken_rule(:manager, before: saved, book => put(edit book, Sponsor {
-    ..twin,
-    wishes: [4],
-  })) is none
+  expect broken_rule(:manager, before: saved, book => drop_wish_for_three(edit book, "Bolt"))
+    is none
 }
 
 test "the history is only added to" {
@@ -129,7 +141,7 @@ test "the history is only added to" {
 }
 
 test "a move or a departure opens the old panel" {
-  gone = Sponsor { ..placed("Ace", 1990, 1), left_in: 2027 }
+  gone = Sponsor { ..placed("Ace", 1990, 1, wishes: [3]), left_in: 2027 }
   rule = "a move or a departure opens the old panel"
   expect broken_rule(:manager, book => put(edit book, gone)) == rule
   expect broken_rule(:manager, before: on_offer_to_ace(), book => {
@@ -169,7 +181,7 @@ test "nobody loses their turn without having had the offer" {
 test "whoever has an offer still wants the panel, and hasn't passed" {
   rule = "whoever has an offer still wants the panel, and hasn't passed"
   offered = on_offer_to_ace()
-  expect broken_rule(:volunteer, before: offered, book => put(edit book, placed("Ace", 1990, 1)))
+  expect broken_rule(:volunteer, before: offered, book => drop_wish_for_three(edit book, "Ace"))
     == rule
   expect broken_rule(:volunteer, before: offered, book => offer_to(edit book, "Ace", passed: [
     "Ace",
@@ -182,7 +194,7 @@ test "a panel only goes to whoever has its offer or left it, unless it's blank" 
   expect broken_rule(:manager, before: offered, book => take_three(edit book, "Ace", 1990)) is none
   expect broken_rule(:manager, before: offered, book => take_three(edit book, "Bolt", 2000)) == rule
   expect broken_rule(:manager, book => take_three(edit book, "Ace", 1990)) == rule
-  expect broken_rule(:manager, book => put(edit book, placed("Ace", 1990, 4))) == rule
+  expect broken_rule(:manager, book => put(edit book, placed("Ace", 1990, 4, wishes: [3]))) == rule
   expect broken_rule(:manager, book => put(edit book, placed("Zed", 2027, 4))) == rule
 }
 
@@ -190,7 +202,7 @@ test "only the manager changes a first year or deletes a sponsor" {
   rule = "only the manager changes a first year or deletes a sponsor"
   expect broken_rule(:volunteer, book => put(edit book, placed("Bolt", 1950, 2))) == rule
   expect broken_rule(:volunteer, book => book.sponsors.remove("Bolt")) == rule
-  expect broken_rule(:manager, book => put(edit book, placed("Bolt", 1950, 2))) is none
+  expect broken_rule(:manager, book => put(edit book, placed("Bolt", 1950, 2, wishes: [3]))) is none
 }
 
 test "a panel that's held or open exists" {
@@ -274,7 +286,7 @@ test "only the manager withdraws an offer" {
     == "only the manager withdraws an offer"
   expect broken_rule(:manager, before: offered, book => edit_offer(edit book, _ => none)) is none
   expect broken_rule(:volunteer, before: offered, book => {
-    put(edit book, placed("Ace", 1990, 1))
+    drop_wish_for_three(edit book, "Ace")
     edit_offer(edit book, _ => none)
   }) is none
 }
@@ -372,13 +384,77 @@ test "a change to a sponsor or an open panel is written in the history" {
 }
 
 test "a leaver's row says which panel they left, and when" {
-  before = each(sample(), after_departure(placed("Ace", 1990, 1), 2027))
+  before = each(sample(), after_departure(placed("Ace", 1990, 1, wishes: [3]), 2027))
   leaver = each(
-    Sponsor { ..placed("Ace", 1990, 3), left_in: 2027 },
-    Sponsor { ..placed("Ace", 1990, 1), left_in: 2028 },
+    Sponsor { ..placed("Ace", 1990, 3, wishes: [3]), left_in: 2027 },
+    Sponsor { ..placed("Ace", 1990, 1, wishes: [3]), left_in: 2028 },
   )
   expect broken_rule(:volunteer, before: before, book => {
     put(edit book, leaver)
     book.openings.put(1, Opening { since: Moment.epoch() })
   }) == "a leaver's row says which panel they left, and when"
+}
+
+// ## Wishes
+
+const wishes_rule = "wishes only change by an edit, a move, a return or a panel's removal"
+
+// Panel 3 is on offer to Ace, who would rather have 2, 3 and then 4.
+fn wishful() -> State {
+  var book = on_offer_to_ace()
+  set_wishes(edit book, "Ace", [2, 3, 4])
+  book
+}
+
+test "wishes aren't lost, added to or reordered in passing" {
+  wishes: List<Int> = each([2, 3], [3, 2, 4], [2, 3, 4, 5])
+  expect broken_rule(each(:volunteer, :manager), before: wishful(), book => {
+    set_wishes(edit book, "Ace", wishes)
+  }) == wishes_rule
+}
+
+test "an edit's own line has to name the business, and each wish that it loses" {
+  edited = Entry { ..entry("Ace dropped 4."), kind: :wishes, sponsor_id: "Ace", panels: [4] }
+  written = each(
+    copy edited,
+    Entry { ..edited, kind: :rink },
+    Entry { ..edited, sponsor_id: "Bolt" },
+    Entry { ..edited, panels: [2] },
+  )
+
+  expect broken_rule(:volunteer, before: wishful(), book => {
+    set_wishes(edit book, "Ace", [2, 3])
+    book.history.put("2", written)
+  }) == if written == edited { none } else { some(Text(wishes_rule)) }
+
+  // A line from an earlier change doesn't count.
+  var before = wishful()
+  before.history.put("2", edited)
+  expect broken_rule(:volunteer, before: before, book => set_wishes(edit book, "Ace", [2, 3]))
+    == wishes_rule
+}
+
+test "a move drops just that panel and those below it" {
+  wishes: List<Int> = each([2], [], [2, 4], [2, 3, 4])
+  expect broken_rule(:manager, before: wishful(), book => {
+    take_three(edit book, "Ace", 1990)
+    set_wishes(edit book, "Ace", wishes)
+  }) == if wishes == [2] { none } else { some(Text(wishes_rule)) }
+}
+
+test "a removal drops just that panel" {
+  wishes: List<Int> = each([2, 3], [3], [3, 2])
+  expect broken_rule(:manager, before: wishful(), book => {
+    remove_panel(edit book, 4)
+    set_wishes(edit book, "Ace", wishes)
+  }) == if wishes == [2, 3] { none } else { some(Text(wishes_rule)) }
+}
+
+test "a leaver keeps their wishes, unless they come back as a newcomer" {
+  (wishing, content) = (placed("Ace", 1990, 1, wishes: [3]), placed("Ace", 1990, 1))
+  gone = after_departure(wishing, 2027)
+  expect broken_rule(:volunteer, book => { book = after_departure(content, 2027) }) == wishes_rule
+  expect broken_rule(:manager, before: gone, book => bring_back(edit book, content)) == wishes_rule
+  expect broken_rule(:manager, before: gone, book => bring_back(edit book, wishing)) is none
+  expect broken_rule(:manager, before: gone, book => hand_ticket(edit book, "Ace")) is none
 }

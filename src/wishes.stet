@@ -28,11 +28,16 @@ export mutation remove(_: User, edit db: State, edit tx: Tx, id: Text, panel: In
   var sponsor = wisher(db, id)
   if not sponsor.wishes.has(panel) { return }
 
+  spec earlier = sponsor
   sponsor.wishes.retain(other => other != panel)
+  prove every other: Int {
+    if other != panel and earlier.wants(other) { sponsor.wants(other) }
+  }
+
   db.sponsors.put(id, sponsor)
   text = "{sponsor.name} no longer asks for panel {panel}."
   history.add(edit db, edit tx, :wishes, text, sponsor_id: id, panels: [panel])
-  openings.end_unwanted_offers(edit db, edit tx, id)
+  openings.end_offer_if_unwanted(edit db, edit tx, id, panel)
 }
 
 // Puts `panel` just above `before`, or last if that's none.
