@@ -84,6 +84,15 @@ pub fn Sponsor.moved_to(self, panel: Int, season: Year) -> Sponsor {
   Sponsor { ..self, place: :placed(spot), wishes: better_than(@wishes, panel), has_moved: true }
 }
 
+pub fn Sponsor.without_wish(self, panel: Int) -> Sponsor {
+  claim identical(result, Sponsor { ..self, wishes: result.wishes })
+  claim result.wishes == @wishes.filter(wish => wish != panel)
+  claim every wish in @wishes { wish == panel or result.wishes.has(wish) }
+  claim every other: Int { other == panel or result.wants(other) == @wants(other) }
+
+  Sponsor { ..self, wishes: @wishes.filter(wish => wish != panel) }
+}
+
 // The wishes that rank above `panel`. That's all of them if it wasn't a wish.
 fn better_than(wishes: [Int], panel: Int) -> List<Int> {
   claim not result.has(panel)

@@ -33,16 +33,10 @@ export mutation add(_: User, edit db: State, edit tx: Tx, id: Text, panel: Int) 
 export mutation remove(_: User, edit db: State, edit tx: Tx, id: Text, panel: Int) {
   claim if succeeds { wishes_in(db, id) == without(wishes_in(old db, id), panel) }
 
-  var sponsor = wisher(db, id)
+  sponsor = wisher(db, id)
   if not sponsor.wishes.has(panel) { return }
 
-  spec earlier = sponsor
-  sponsor.wishes.retain(other => other != panel)
-  prove every other: Int {
-    if other != panel and earlier.wants(other) { sponsor.wants(other) }
-  }
-
-  db.sponsors.put(id, sponsor)
+  db.sponsors.put(id, sponsor.without_wish(panel))
   text = "{sponsor.name} no longer asks for panel {panel}."
   history.add(edit db, edit tx, :wishes, text, sponsor_id: id, panels: [panel])
   openings.end_offer_if_unwanted(edit db, edit tx, id, panel)
