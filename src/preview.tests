@@ -20,7 +20,7 @@ fn moves_made(manager: TestClient, panel: Int) -> List<Text> {
   var made = List<Text>(), open: Int? = panel
   while open is some(to) and manager.send(Server.panels.one(to)).vacancy?.next is some(next) {
     if next.offer is none { offer(manager, to) }
-    manager.send(Server.moves.record(turn(manager, to)))
+    manager.send(Server.moves.record(turn(manager, to), next.overtaken_by))
     expect file_of(manager, next.name).standing.panel == to
     made.push("{next.name} to {to}")
     open = next.turn.from
