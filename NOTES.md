@@ -53,15 +53,16 @@ None.
 - The manager can strike out an entry as a mistake, unless that business has taken up an offer. Its
   panel is then blank again.
 - The manager has to be able to mend the book, so they can go round the line, in steps that each show
-  in the history. They can strike out a sponsor, or remove an open panel that only newcomers are in
-  line for and add it again, and then enter anyone on the blank panel. Undoing a departure also goes
-  ahead of the line, even if someone else has had the panel in between.
+  in the history. They can strike out a sponsor who has never moved, or remove an open panel that only
+  newcomers are in line for and add it again, and then enter anyone on the blank panel. Undoing a
+  departure also goes ahead of the line, even if someone else has had the panel in between.
 - A pass counts for that opening only. The sponsor keeps their wish, and is asked again the next time
   that the panel opens.
 - An offer stands when someone who ranks higher asks for the panel or is put back in line. Whenever
   the first in line isn't the business that has the offer, the panel's card names them to everyone,
   and so does the question before a move. The manager may still record the move, or withdraw the
-  offer. A move is refused if its question didn't name whoever is first in line by then.
+  offer. If someone new overtakes it after that question was asked, the move is refused until the
+  manager has been asked again.
 - Any volunteer can record a pass after a yes, for a sponsor who has changed their mind. Otherwise the
   manager withdraws the offer, though a volunteer who records a pass and then puts them back in line,
   or removes the wish and adds it again, has done as much.
