@@ -1,7 +1,8 @@
 # Notes
 
 ## Open questions
-None.
+- A card that says to wait names who would get its panel. If the plan fills that panel twice, should
+  that be the first business or the last? It's the first, whose step the card gives.
 
 ## Rules that always hold
 
@@ -10,9 +11,9 @@ None.
   book. Sponsors don't sign in.
 - A **volunteer** sees the whole book. They record renewals, departures, wishes and contact details,
   add newcomers, make offers and record the answers. They can put someone who passed back in line.
-- The **manager** does all that too. Only the manager records a move, withdraws an offer, undoes a
-  departure, enters or strikes out a sponsor from the old book, corrects a first year, changes the
-  panels, the prices or the season, and sees or changes people's accounts.
+- The **manager** does all that too. Only the manager records a move or the agreed moves, withdraws
+  an offer, undoes a departure, enters or strikes out a sponsor from the old book, corrects a first
+  year, changes the panels, the prices or the season, and sees or changes people's accounts.
 - In the season in which a business left, only a manager can bring it back, even if it only left the
   waiting list. In a later season, any volunteer can add it to the waiting list.
 - Only a manager changes the name of a business, even by a capital letter. A volunteer's save that
@@ -47,6 +48,13 @@ None.
 - The history is only ever added to. Any change to a sponsor, apart from their contact details, or to
   an open panel adds a line.
 
+### The plan
+- The plan always ends, never puts two sponsors on one panel, and is what really happens when its
+  steps are offered and recorded in order.
+- The agreed moves are recorded all together or not at all, whoever else is acting, and each goes to a
+  business that had the offer and said yes.
+- Looking at a plan, real or supposed, changes nothing in the book.
+
 ## Other rules
 - A panel that's new to the book is *blank*, and not open. The manager enters its present sponsor, or
   opens it. That's the only way onto the boards without an offer.
@@ -79,7 +87,35 @@ None.
 - A departure can only be undone in the season in which it was recorded.
 - A business that left and is added to the waiting list starts again as a newcomer, without its first
   year or its wishes. Its departure can then no longer be undone.
-- Each preview is of one panel alone, so two may count on the same sponsor.
+- The preview on a panel's own page is of that panel alone, so two may count on the same sponsor.
+- The plan plays out all the open panels together, as if everyone asked says yes. A panel's *turn*
+  belongs to whoever has its offer, or else to its first in line. Until nobody has a turn:
+  1. Of the businesses that have one, the highest-ranking moves: by first year and then name, and
+     then newcomers in waiting order.
+  2. Of the panels where it has the turn, a sponsor takes its highest wish, even if it has said yes to
+     another. A newcomer prefers one that it has said yes to, then one on offer to it. Its ties go to
+     its highest wish, then the dearest panel, then the lowest number.
+  3. The move has its usual effects on panels, wishes and offers. A newcomer becomes a sponsor, and
+     anyone may move again.
+- A step is *agreed* if it takes up a recorded yes.
+- The plan names the panels left open, and totals the held panels now and afterwards. It has one sign
+  to move for each business that moves, however often, in the order of their final panels.
+- An open panel's card gives the first step that fills it. The boards list the cards in that order,
+  with unfilled panels last, by number.
+- If that step isn't the card's business, or there's none, the card says to wait, where that business
+  would end up, and who would get the panel. It then has no arrow on the boards, but its buttons still
+  work. A card with nobody in line has nobody to wait for, and doesn't say so.
+- Anyone can tick sponsors on the Plan page, and see the plan as if they had left. The total for now
+  stays the real one, and the cards and other screens don't change. The ticks are in the page's
+  address, and aren't saved.
+- A ticked sponsor who no longer has a panel is ignored. If they all are, the page isn't supposing.
+- The manager can record all the plan's agreed steps with one press, in order, unless the page is
+  supposing. Each has the effects and history of a move recorded singly, and nothing else is offered
+  or recorded.
+- The question before that lists the moves with their cards' warnings, as they are before any is made.
+  The press is refused whole if the list or a warning has since changed, even by going away, or if
+  anything has since been decided about one of those offers. A change to the plan's other steps
+  doesn't stop it.
 - No two businesses share a name. Capitals, accents, extra spaces and invisible characters make no
   difference to that, or to the order. A leading "The" does.
 - A business can't have two panels under one name. Enter it twice, as "Dunn Fuel (oil)" and
