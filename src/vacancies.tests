@@ -147,7 +147,7 @@ test "a yes stands when a sponsor is put back in line, and the manager is warned
     office = manager.open_tab("/")
     expect caller(office)[..2] == ["Said yes", "Ironwood Brewing"]
     office.click("Record the move")
-    expect office.has_text(css("dialog"), warning)
+    expect office.has_text(css("dialog"), "{warning} Ironwood Brewing comes off the waiting list.")
     office.click("Move them")
     expect file_of(val, "Ironwood Brewing").standing.panel == 7
   })

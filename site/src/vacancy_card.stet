@@ -76,7 +76,7 @@ view Answers(next: NextUp, is_manager: Bool, on.move: Int?) {
     var detail = if from is some(freed) {
       "Panel {freed} opens at the same time."
     } else {
-      "They come off the waiting list."
+      "{mover} comes off the waiting list."
     }
 
     if overtaken_warning(next) is some(warning) { detail = "{warning} {detail}" }
