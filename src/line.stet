@@ -11,6 +11,8 @@ fn rank(sponsor: Sponsor) -> (Int, Int, Text) {
 
 pub fn by_seniority(sponsors: [Sponsor]) -> List<Sponsor> { sponsors.sorted_by(rank) }
 
+pub fn sort_by_seniority(edit sponsors: [Sponsor]) { sponsors.sort_by(rank) }
+
 // Everyone who wants the panel, including any who have passed on it.
 pub fn line_for(sponsors: [Sponsor], panel: Int) -> List<Sponsor> {
   claim is_permutation(result, sponsors.filter(sponsor => is_hoping(sponsor, panel, [])))
