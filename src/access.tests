@@ -115,8 +115,8 @@ test "a visitor can't tell anything about what's in the book" with scenarios {
 const only_for_the_manager = """
   /_calls/* except /_calls/account/me /_calls/account/sign_in /_calls/account/change_password
   /_calls/boards/* /_calls/directory/* /_calls/download/* /_calls/history/* /_calls/offers/*
-  /_calls/panels/* /_calls/renewals/* /_calls/reset/* /_calls/sponsors/* /_calls/wishes/*
-  /_calls/session /_calls/sign_out
+  /_calls/panels/* /_calls/plan/* /_calls/renewals/* /_calls/reset/* /_calls/sponsors/*
+  /_calls/wishes/* /_calls/session /_calls/sign_out
   """
 
 const only_when_signed_in =

@@ -35,7 +35,9 @@ export query all(user: User, db: State, now: Now) -> Boards {
   }
 }
 
-fn tiles(db: State) -> List<Tile> { db.panels.all().map(row => tile(db, row.key(), row.value())) }
+pub fn tiles(db: State) -> List<Tile> {
+  db.panels.all().map(row => tile(db, row.key(), row.value()))
+}
 
 pub fn tile(db: State, number: Int, panel: Panel) -> Tile {
   holder = db.holder(number)

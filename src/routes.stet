@@ -13,6 +13,7 @@ import ./offers
 import ./panel_setup
 import ./panels
 import ./people
+import ./plan
 import ./renewals
 import ./reset
 import ./setup
@@ -40,6 +41,7 @@ pub fn add(edit router: backend.Router) {
   panel_setup.add_routes(edit router)
   panels.add_routes(edit router)
   people.add_routes(edit router)
+  plan.add_routes(edit router)
   renewals.add_routes(edit router)
   reset.add_routes(edit router)
   setup.add_routes(edit router)

@@ -268,14 +268,14 @@ fn standing_shown(person: TestClient, model: Model, who: Int) -> Seen<Standing> 
 // ## Comparing the screens
 
 fn compare_boards(person: TestClient, model: Model) {
-  boards = person.send(Server.boards.all())
-  expect boards.season == model.season
-  expect boards.tiles.map(tile => "{tile.number} {tile.state.name} {tile.sponsor else ""}")
+  shown = person.send(Server.boards.all())
+  expect shown.season == model.season
+  expect shown.tiles.map(tile => "{tile.number} {tile.state.name} {tile.sponsor else ""}")
     == model.panels.map(panel => model_tile(model, panel))
-  expect boards.vacancies.map(
+  expect shown.vacancies.map(
     it => (it.panel, it.next.map(next => "{next.name} {next.turn.stage.name}"))
   ) == model.gaps.keys().sorted().map(panel => (panel, model_turn(model, panel)))
-  expect boards.vacancies.map(it => it.next?.overtaken_by)
+  expect shown.vacancies.map(it => it.next?.overtaken_by)
     == model.gaps.keys().sorted().map(panel => model.overtaker(panel)?.name)
 }
 

@@ -125,6 +125,11 @@ pub fn State.grade_of(self, panel: Int) -> Grade {
 
 pub fn State.price_of(self, panel: Int) -> Int { @prices.of(@grade_of(panel)) }
 
+// How much more a business would pay after a move. `from` is none for a newcomer.
+pub fn State.extra_cost(self, from: Int?, to: Int) -> Int {
+  @price_of(to) - (from.map(held => @price_of(held)) else 0)
+}
+
 pub fn State.holder(self, panel: Int) -> Sponsor? {
   if @holder_count(panel) == 0 { return none }
   @sponsors.all_with_key(it => it.panel, panel).values().first() else panic("one was counted")

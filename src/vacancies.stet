@@ -62,7 +62,7 @@ fn next_up(
     turn: offers.turn_of(db, panel, opening, sponsor),
     name: sponsor.name,
     first_year: sponsor.first_year(),
-    extra_cost: db.price_of(panel) - (sponsor.panel().map(held => db.price_of(held)) else 0),
+    extra_cost: db.extra_cost(sponsor.panel(), panel),
     person: contact.person,
     phone: contact.phone,
     email: contact.email,

@@ -1,0 +1,159 @@
+// The ticket's cases start from the sample sheet.
+import server/scenarios { TestClient }
+import ./main { play }
+import ./moves
+import ./offers { offer, offer_and_pass, turn }
+import ./renewals { leave }
+import ./sheet { sample_rink }
+import ./sponsors { id_of }
+import ./wishes
+
+with scenarios
+
+pub const the_four: List<Text> = [
+  "Miller's Feed & Seed",
+  "Dunn Fuel",
+  "Sunrise Diner",
+  "Olsen Roofing",
+]
+
+pub const steps_after_the_four: List<Text> = [
+  "Eastside Grocery 27 to 6",
+  "Pine Ridge Motors 9 to 7",
+  "Corner Drug Store 18 to 9",
+  "Maple Leaf Bakery 15 to 27",
+  "Ironwood Brewing to 15",
+  "Paws & Claws Grooming to 18",
+  "Summit Solar to 20",
+]
+
+// Returns the manager.
+pub fn sample_without(leavers: [Text]) -> TestClient {
+  manager = sample_rink()
+  for name in leavers { leave(manager, name) }
+  manager
+}
+
+pub fn offer_and_yes(person: TestClient, panel: Int) {
+  offer(person, panel)
+  person.send(Server.offers.record_yes(turn(person, panel)))
+}
+
+pub fn plan_of(person: TestClient) -> Plan { person.send(Server.plan.show()) }
+
+pub fn planned(person: TestClient) -> List<Text> {
+  plan_of(person).steps.map(step => {
+    from = step.from.map(panel => " {panel}") else ""
+    "{step.name}{from} to {step.to}{if step.is_agreed { ", agreed" } else { "" }}"
+  })
+}
+
+test "case 1: the plan for four departures is what then happens" {
+  play(() => {
+    manager = sample_without(the_four)
+    expect planned(manager) == steps_after_the_four
+    plan = plan_of(manager)
+    expect (plan.left_open, plan.total_now, plan.total_after) == ([22], 15_200, 17_400)
+
+    var expected = plan.tiles.map(tile => tile.sponsor)
+    for step in plan.steps {
+      moves.offer_and_move(manager, step.to)
+      if step.from is some(from) { expected[from - 1] = none }
+      expected[step.to - 1] = step.name
+      expect manager.send(Server.boards.all()).tiles.map(tile => tile.sponsor) == expected
+    }
+
+    done = plan_of(manager)
+    expect done.steps == [] and (done.left_open, done.total_now) == ([22], 17_400)
+  })
+}
+
+test "case 2: a pass changes who goes where" {
+  play(() => {
+    manager = sample_without(the_four)
+    offer_and_pass(manager, 6)
+    expect planned(manager) == [
+      "Gino's Pizza 12 to 6",
+      "Pine Ridge Motors 9 to 7",
+      "Corner Drug Store 18 to 12",
+      "Ironwood Brewing to 9",
+      "Paws & Claws Grooming to 18",
+      "Summit Solar to 20",
+    ]
+  })
+}
+
+// Gino's has said yes to panel 5, but would rather have 6.
+pub fn case_three() -> TestClient {
+  manager = sample_without(["Halvorsen Hardware", "Miller's Feed & Seed"])
+  offer_and_pass(manager, 6)
+  offer_and_yes(manager, 5)
+  manager
+}
+
+test "case 3: a sponsor takes its highest wish, though it has said yes to another" {
+  play(() => {
+    manager = case_three()
+    others: List<Text> = [
+      "Lakeside Dental 1 to 5",
+      "Corner Drug Store 18 to 12",
+      "Fairview Florist 25 to 1",
+      "Sunrise Diner 20 to 18",
+      "Ironwood Brewing to 25",
+      "Paws & Claws Grooming to 20",
+    ]
+
+    expect planned(manager) == [Text("Gino's Pizza 12 to 6")] + others
+    offer_and_yes(manager, 6)
+    expect planned(manager) == [Text("Gino's Pizza 12 to 6, agreed")] + others
+  })
+}
+
+// Corner Drug's wishes become 17, 12, 9.
+pub fn case_four() -> TestClient {
+  manager = sample_without(["Pine Ridge Motors", "Big Al's Towing"])
+  drug_store = id_of(manager, "Corner Drug Store")
+  manager.send(Server.wishes.add(drug_store, 17))
+  manager.send(Server.wishes.reorder(drug_store, 17, 12))
+  manager
+}
+
+test "case 4: a sponsor moves twice" {
+  play(() => {
+    expect planned(case_four()) == [
+      "Corner Drug Store 18 to 9",
+      "Snowline Plowing 17 to 26",
+      "Corner Drug Store 9 to 17",
+      "Sunrise Diner 20 to 18",
+      "Ironwood Brewing to 9",
+      "Paws & Claws Grooming to 20",
+    ]
+  })
+}
+
+pub fn case_five() -> TestClient {
+  manager = sample_without(["Sunrise Diner", "Olsen Roofing", "Keller Law Office"])
+  manager.send(Server.wishes.add(id_of(manager, "Ironwood Brewing"), 22))
+  manager
+}
+
+test "case 5: a newcomer takes the panel on offer to it, and then moves on to its wish" {
+  play(() => {
+    manager = case_five()
+    expect planned(manager) == [
+      "Main Street Barbers 24 to 28",
+      "Ironwood Brewing to 22",
+      "Paws & Claws Grooming to 20",
+      "Summit Solar to 24",
+    ]
+
+    offer(manager, 20)
+    expect planned(manager) == [
+      "Main Street Barbers 24 to 28",
+      "Ironwood Brewing to 20",
+      "Ironwood Brewing 20 to 22",
+      "Paws & Claws Grooming to 20",
+      "Summit Solar to 24",
+    ]
+  })
+}
