@@ -21,9 +21,18 @@ pub data Gap { offered: Int? = none, is_accepted: Bool = false, passed: List<Int
 pub data Model {
   season: Int = 2026,
   panels: List<Int> = [1, 2, 3, 4, 5, 6],
+  grades: Map<Int, Grade> = usual_grades(2, 1),
+  prime_price: Int = 900,
   businesses: List<Business> = [],
   gaps: Map<Int, Gap> = Map(),
   counter: Int = 9000,  // for numbers, and for newcomers' years
+}
+
+// The grades of a rink that has just been laid out.
+pub fn usual_grades(on_each_side: Int, on_each_end: Int) -> Map<Int, Grade> {
+  end = List.filled(on_each_end, Grade.standard)
+  grades = List.filled(on_each_side, Grade.prime) + end + List.filled(on_each_side, Grade.budget) + end
+  Map.of(List.filled_by(grades.size, i => i), i => (i + 1, grades[i]))
 }
 
 // `weight` is how often a season tries the step.
@@ -81,9 +90,17 @@ pub fn Model.apply(edit self, action: Action) -> Outcome {
     :offer | :yes | :pass | :put_back | :move | :withdraw => @change_gap(action)
     :open_panel | :add_panel | :remove_panel | :next_season => @change_rink(action)
 
-    // These change nothing that the model keeps, so the seasons notice if they touch a line.
+    // These change no business in the model, so the seasons notice if they touch a line.
     :edit_panel if not @panels.has(action.panel) => :not_found
-    :edit_panel | :set_prices | :edit_contact => :done
+    :edit_panel => {
+      @grades[action.panel] = action.grade
+      :done
+    }
+    :set_prices => {
+      @prime_price = action.year
+      :done
+    }
+    :edit_contact => :done
   }
 
   for open in @gaps.keys() {
@@ -204,7 +221,10 @@ fn Model.change_rink(edit self, action: Action) -> Outcome {
       for edit business in @businesses { business.is_renewed = false }
     }
     :add_panel if @panels.has(panel) => return :invalid
-    :add_panel => @panels = (@panels + [panel]).sorted()
+    :add_panel => {
+      @panels = (@panels + [panel]).sorted()
+      @grades[panel] = :budget
+    }
     _ if not @panels.has(panel) => return :not_found
     _ if @holder(panel) is not none => return :invalid
     :open_panel => if not @gaps.has(panel) { @gaps[panel] = Gap {} }
@@ -239,6 +259,18 @@ pub fn Business.held(self) -> Int? {
 
 pub fn Model.holder(self, panel: Int) -> Business? {
   @businesses.first_where(it => it.held() == panel)
+}
+
+pub fn Model.price(self, panel: Int) -> Int {
+  match @grades[panel] {
+    :prime => @prime_price
+    :standard => 600
+    :budget => 400
+  }
+}
+
+pub fn Model.held_total(self) -> Int {
+  @businesses.filter_map(it => it.held()).sum(panel => @price(panel))
 }
 
 pub fn Model.by_seniority(self) -> List<Business> {
@@ -296,6 +328,40 @@ pub fn Model.chain_from(self, panel: Int) -> (List<(Business, Int)>, Int?) {
   }
 
   (moves, open)
+}
+
+// `mover` is as they were just before the step.
+pub data Planned { mover: Business, to: Int, is_agreed: Bool }
+
+// The plan's steps, and how things stand after them.
+pub fn Model.plan(self) -> (List<Planned>, Model) {
+  var future = copy self, steps = List<Planned>()
+  while future.next_step() is some(step) {
+    _ = future.apply(Action { step: :offer, panel: step.to })
+    expect future.apply(Action { step: :move, panel: step.to }) is :done
+    steps.push(step)
+  }
+
+  (steps, future)
+}
+
+fn Model.next_step(self) -> Planned? {
+  turns = @panels.filter_map(panel => (panel, (try @next_up(panel)).number))
+  mover = try @by_seniority().first_where(it => turns.any(turn => turn.1 == it.number))
+  var choices = turns.filter(turn => turn.1 == mover.number).map(turn => turn.0)
+  if mover.panel == 0 {
+    choices = narrowed(choices, panel => @gaps[panel].is_accepted)
+    choices = narrowed(choices, panel => @gaps[panel].offered is not none)
+  }
+
+  dearest = choices.map(panel => @price(panel)).max()
+  to = mover.wishes.first_where(wish => choices.has(wish))
+    else choices.filter(panel => @price(panel) == dearest)[0]
+  Planned { mover, to, is_agreed: @gaps[to].is_accepted }
+}
+
+fn narrowed(panels: [Int], is_preferred: fn(Int) -> Bool) -> List<Int> {
+  if panels.any(is_preferred) { panels.filter(is_preferred) } else { copy panels }
 }
 
 // How many would have to pass before it's this business's turn, or none if it never would be.

@@ -7,10 +7,11 @@ import ../share/rink { Grade, PanelNumber, Prices, Wall, Year }
 import ./account { signed_in }
 import ./entries { NewEntry }
 import ./main { play }
-import ./model { Action, Business, Model, Outcome, Step }
+import ./model { Action, Business, Model, Outcome, Step, usual_grades }
 import ./offers { Turn, whose_turn }
 import ./panel_setup { NewPanel, PanelDetails }
 import ./people { invited }
+import ./plan { Plan, plan_of }
 import ./setup { usual_prices }
 import ./sponsor { BusinessName }
 import ./sponsors { Details, details, file_of, Standing }
@@ -64,6 +65,87 @@ fn hard_previews(model: Model, panel: Int) -> List<Text> {
   found
 }
 
+// ## A rush
+// A season seldom has many panels open at once, or several yeses. A rush has a larger rink, and
+// fills no panel until its end.
+
+const rush_count = 24
+
+test "a random rush goes as the model says, and its plan is what then happens" with scenarios {
+  set_time_limit(4m)
+  var dice = random.new(each(1..=rush_count))
+  play(() => {
+    var season = Season {
+      manager: signed_in("manager"),
+      volunteer: invited("val").0,
+      model: larger_rink(),
+    }
+
+    season.manager.send(Server.setup.lay_out(2026, 4, 2, usual_prices))
+    for action in rush(edit dice) { season.take_step(action) }
+    season.follow_plan()
+  })
+}
+
+test "the rushes reach the plans that are hard to get right" {
+  var reached = List<Text>()
+  for seed in 1..=rush_count {
+    var dice = random.new(seed), model = larger_rink()
+    for action in rush(edit dice) { _ = model.apply(action) }
+    reached.append(hard_plans(model))
+  }
+
+  wanted: List<Text> = [
+    "moves twice",
+    "newcomer moves twice",
+    "yes not taken up",
+    "several agreed",
+    "agreed but overtaken",
+  ]
+  expect wanted.filter(name => reached.count(it => it == name) < 3) == []
+}
+
+fn hard_plans(model: Model) -> List<Text> {
+  steps = model.plan().0
+  agreed = steps.filter(step => step.is_agreed)
+  twice = steps.filter(step => steps.count(it => it.mover.number == step.mover.number) > 1)
+  var found = List<Text>()
+  if not twice.is_empty() { found.push("moves twice") }
+  if twice.any(step => step.mover.panel == 0) { found.push("newcomer moves twice") }
+  if model.gaps.count((_, gap) => gap.is_accepted) > agreed.size { found.push("yes not taken up") }
+  if agreed.size > 1 { found.push("several agreed") }
+  if agreed.any(step => model.overtaker(step.to) is not none) { found.push("agreed but overtaken") }
+  found
+}
+
+fn larger_rink() -> Model {
+  Model { panels: List.filled_by(12, i => i + 1), grades: usual_grades(4, 2) }
+}
+
+fn rush(edit dice: random.Rng) -> List<Action> {
+  var actions = List<Action>(), model = larger_rink()
+  for index, name in ["Ash", "Elm", "Fir", "Oak", "Yew", "Bay", "Box", "Gum"] {
+    year = pick(edit dice, [1990, 2026])
+    actions.push(Action { step: :enter, name, year, panel: index + 1 })
+  }
+
+  for name in ["Zed", "Acme", "Moss"] { actions.push(Action { step: :join, name }) }
+  for panel in 9..=12 { actions.push(Action { step: :open_panel, panel }) }
+  for action in actions { expect model.apply(action) is :done }
+
+  steps: List<Step> = [
+    :wish, :wish, :wish, :wish, :wish, :offer, :offer, :yes, :yes, :pass, :put_back,
+  ]
+  for count in 1..=45 {
+    step: Step = if count % 20 == 0 { :leave } else { pick(edit dice, steps) }
+    action = aimed(edit dice, model, step, model.panels)
+    _ = model.apply(action)
+    actions.push(action)
+  }
+
+  actions
+}
+
 // ## Choosing the steps
 
 // Dale and Cove tie on their first year, and Bolt's is the season. Panel 6 is blank.
@@ -85,10 +167,14 @@ const names: List<Text> = [
 const years: List<Int> = [1980, 1990, 2026, 2027, 2028]
 const panel_numbers: List<Int> = [1, 2, 3, 4, 5, 6, 7]
 
-// Most steps are aimed where they might succeed, and the rest anywhere.
 fn draw(edit dice: random.Rng, model: Model) -> Action {
   if model.businesses.is_empty() { return Action { step: :join, name: "Ace" } }
   step = pick(edit dice, Step.all.flat_map(it => List.filled(it.weight, it)))
+  aimed(edit dice, model, step, panel_numbers)
+}
+
+// Most steps are aimed where they might succeed, and the rest anywhere.
+fn aimed(edit dice: random.Rng, model: Model, step: Step, panels: [Int]) -> Action {
   everyone = List.filled_by(model.businesses.size, i => i)
   who = aim(
     edit dice,
@@ -96,7 +182,7 @@ fn draw(edit dice: random.Rng, model: Model) -> Action {
     i => (model.businesses[i].left_in is not none) == (step is :undo | :rejoin),
   )
   wishes = model.businesses[who].wishes
-  panel = aim(edit dice, panel_numbers, number => match step {
+  panel = aim(edit dice, panels, number => match step {
     :wish | :edit_panel => true
     :unwish | :reorder => wishes.has(number)
     :offer => model.gaps.get(number) is some(gap) and gap.offered is none
@@ -111,11 +197,7 @@ fn draw(edit dice: random.Rng, model: Model) -> Action {
     by_manager: dice.below(10) < if step.is_managers or step is :rename { 9 } else { 3 },
     who,
     panel,
-    above: if dice.below(4) == 0 {
-      none
-    } else {
-      aim(edit dice, panel_numbers, it => wishes.has(it))
-    },
+    above: if dice.below(4) == 0 { none } else { aim(edit dice, panels, it => wishes.has(it)) },
     name: pick(edit dice, names),
     year: pick(edit dice, years),
     grade: pick(edit dice, Grade.all),
@@ -165,6 +247,7 @@ fn Season.take_step(edit self, action: Action) {
   compare_directory(@volunteer, @model)
   for panel in @model.panels { compare_panel(@volunteer, @model, panel) }
   compare_wishes(@volunteer, @model)
+  compare_plan(plan_of(@volunteer), @model)
 }
 
 // Offers and records each move that the server previews, and expects it to go as it was shown.
@@ -177,6 +260,22 @@ fn Season.follow_preview(edit self, panel: Int) {
   }
 
   if preview.left_open is some(last) { expect whose_turn(@volunteer, last) == "nobody" }
+}
+
+// The same for the plan. What's left of it after each step has to be the plan from there.
+fn Season.follow_plan(edit self) {
+  plan = plan_of(@volunteer)
+  for done, step in plan.steps {
+    expect plan_of(@volunteer).steps == plan.steps[done..]
+    @take_step(Action { step: :offer, panel: step.to })
+    @take_step(Action { step: :move, panel: step.to })
+    expect file_of(@volunteer, step.name).standing.panel == step.to
+  }
+
+  after = plan_of(@volunteer)
+  expect after.steps == [] and after.total_now == plan.total_after
+  vacancies = @volunteer.send(Server.boards.all()).vacancies
+  expect vacancies.map(it => it.panel) == plan.left_open and vacancies.all(it => it.next is none)
 }
 
 // A refusal has to be one that explains itself, so a broken rule's 500 fails the test.
@@ -325,6 +424,14 @@ fn compare_panel(person: TestClient, model: Model, panel: Int) {
   if file.vacancy is some(vacancy) {
     expect vacancy.would_open == moves.filter_map(((mover, _)) => mover.held())
   }
+}
+
+fn compare_plan(shown: Plan, model: Model) {
+  (steps, after) = model.plan()
+  expect shown.steps.map(it => (it.name, it.from, it.to, it.is_agreed))
+    == steps.map(it => (it.mover.name, it.mover.held(), it.to, it.is_agreed))
+  expect shown.left_open == after.gaps.keys().sorted()
+  expect (shown.total_now, shown.total_after) == (model.held_total(), after.held_total())
 }
 
 // How many are ahead of each business for each wish, and what's on offer to it.
