@@ -20,9 +20,10 @@ h2 { font: 700 1.45rem/1.2 var(--font-heading); letter-spacing: 0 }
 .shell > header { border-bottom: 3px solid var(--gold) }
 .brand { font: 700 1.25rem var(--font-heading); text-transform: uppercase; white-space: nowrap }
 
-/* On a tablet, the manager's six links leave no room for these. */
-@media (width < 68rem) { .my-name { display: none } }
-@media (40rem < width < 60rem) { .brand-name { display: none } }
+/* On a tablet, the manager's seven links leave no room for these. */
+@media (width < 74rem) { .my-name { display: none } }
+@media (40rem < width < 66rem) { .brand-name { display: none } }
+@media (48rem < width < 58rem) { .shell > header nav svg { display: none } }
 
 /* Two columns, which become one on a phone. */
 .halves { display: grid; gap: 2rem 2.5rem; align-items: start; grid-template-columns: repeat(auto-fit, minmax(min(27rem, 100%), 1fr)) }

@@ -1,14 +1,17 @@
 // The ticket's cases start from the sample sheet.
+import test_tabs { BrowserTab, css }
 import server/scenarios { TestClient }
+import ./account { signed_in }
 import ./main { play }
 import ./moves
-import ./offers { offer, offer_and_pass, turn }
+import ./offers { offer, offer_and_pass, town, turn }
+import ./people { invited }
 import ./renewals { leave }
 import ./sheet { sample_rink }
 import ./sponsors { id_of }
 import ./wishes
 
-with scenarios
+with scenarios, test_tabs
 
 pub const the_four: List<Text> = [
   "Miller's Feed & Seed",
@@ -155,5 +158,59 @@ test "case 5: a newcomer takes the panel on offer to it, and then moves on to it
       "Paws & Claws Grooming to 20",
       "Summit Solar to 24",
     ]
+  })
+}
+
+// ## The page
+
+// Each step, as in "Ace 4 1", or "Zed New 6".
+fn steps_shown(tab: BrowserTab) -> List<Text> {
+  tab.texts(css(".chain :is(a, .hop b)")).chunks(3).map(parts => parts.join(" "))
+}
+
+fn totals_shown(tab: BrowserTab) -> List<Text> { tab.texts(css(".stats dt + dd")) }
+
+const shown_after_the_four: List<Text> = [
+  "Eastside Grocery 27 6",
+  "Pine Ridge Motors 9 7",
+  "Corner Drug Store 18 9",
+  "Maple Leaf Bakery 15 27",
+  "Ironwood Brewing New 15",
+  "Paws & Claws Grooming New 18",
+  "Summit Solar New 20",
+]
+
+test "a volunteer sees the steps, on the rink too, with what's agreed, left open and totaled" {
+  play(() => {
+    manager = sample_without(the_four)
+    offer(manager, 6)
+    offer_and_yes(manager, 7)
+    tab = invited("val").0.open_tab("/")
+    tab.click("Plan")
+    expect steps_shown(tab) == shown_after_the_four
+    expect tab.texts(css(".chain small"))[3..5]
+      == ["moves from panel 15 to panel 27", "takes panel 15 as a newcomer"]
+    expect tab.texts(css(".chain li:has(.badge) :is(a, .badge)")) == ["Pine Ridge Motors", "Agreed"]
+    expect tab.is_visible("Panel 22 is left open.") and totals_shown(tab) == ["$15,200", "$17,400"]
+    expect tab.texts(css(".move text")) == ["1", "2", "3", "4", "5", "6", "7"]
+
+    // The first arrow goes from the home end to panel 6, and the last ends at panel 20.
+    first = tab.attribute(css(".wall-names + .move path"), "d") else ""
+    last = tab.attribute(css(".move:last-child path"), "d") else ""
+    expect first.starts_with("M3") and first.contains(" 110") and last.contains(" 69")
+  })
+}
+
+test "a plan with no steps says why" {
+  play(() => {
+    tab = signed_in("manager").open_tab("/plan")
+    expect tab.is_visible("No panel is open, so there's nothing to plan.")
+
+    manager = town()
+    for _ in ["Ace", "Bolt", "Zed"] { offer_and_pass(manager, 1) }
+    tab.reload()
+    expect tab.texts(css(".empty, .chain-end"))[..2]
+      == ["Nobody is in line for any open panel, so nobody would move.", "Panel 1 is left open."]
+    expect totals_shown(tab) == ["$1,900", "$1,900"]
   })
 }

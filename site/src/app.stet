@@ -9,6 +9,7 @@ import ./history_screen
 import ./panel_screen
 import ./paste_screen
 import ./people_screen
+import ./plan_screen
 import ./reset_screens
 import ./setup_screen
 import ./sign_in { Welcome }

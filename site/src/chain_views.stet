@@ -34,12 +34,16 @@ view ChainStep(step: Step) {
         }
       </small>
     </div>
-    <span class="hop" aria-hidden="true">
-      <b>
-        if step.from is some(from) { "{from}" } else { "New" }
-      </b>
-      <Icon name={icons.move_right}/>
-      <b>"{step.to}"</b>
-    </span>
+    <Hop from={step.from} to={step.to}/>
   </li>
+}
+
+pub view Hop(from: Int?, to: Int) {
+  <span class="hop" aria-hidden="true">
+    <b>
+      if from is some(panel) { "{panel}" } else { "New" }
+    </b>
+    <Icon name={icons.move_right}/>
+    <b>"{to}"</b>
+  </span>
 }

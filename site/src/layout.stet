@@ -40,6 +40,7 @@ pub view Shell(children: view()) in Layout {
       </a>
       <nav>
         <a href="/" aria-current={current("")}><Icon name={icons.layout_panel_top}/>"Boards"</a>
+        <a href="/plan" aria-current={current("plan")}><Icon name={icons.route}/>"Plan"</a>
         <a href="/sponsors" aria-current={current("sponsors")}>
           <Icon name={icons.store}/>"Sponsors"
         </a>

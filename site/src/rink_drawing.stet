@@ -4,8 +4,8 @@ import ../../share/rink { Grade, Wall }
 import ../../src/boards { Tile }
 import ./rink_plan { Curve, Point }
 
-// `step` is the number that's written on it, if any.
-pub data Arrow { from: Int, to: Int, step: Int? = none }
+// `from` is none for a newcomer. `step` is the number that's written on it, if any.
+pub data Arrow { from: Int?, to: Int, step: Int? = none }
 
 // `panel` draws each tile's link or button, which should have a `TileFace` in it.
 pub view Rink(tiles: List<Tile>, arrows: List<Arrow> = [], panel: view(Tile)) {
@@ -30,13 +30,18 @@ pub view Rink(tiles: List<Tile>, arrows: List<Arrow> = [], panel: view(Tile)) {
           <text transform="translate(6 36) rotate(-90)">{Wall.home_end.label}</text>
         </g>
         for i, arrow in arrows key i {
-          from = point_for(tiles, arrow.from) else continue
-          to = point_for(tiles, arrow.to) else continue
-          <Path curve={rink_plan.curve(from, to)} step={arrow.step}/>
+          curve = curve_for(tiles, arrow) else continue
+          <Path curve={curve} step={arrow.step}/>
         }
       </Ice>
     </div>
   </div>
+}
+
+fn curve_for(tiles: [Tile], arrow: Arrow) -> Curve? {
+  to = try point_for(tiles, arrow.to)
+  from = arrow.from else return rink_plan.entrance(to)
+  rink_plan.curve(try point_for(tiles, from), to)
 }
 
 fn point_for(tiles: [Tile], number: Int) -> Point? {

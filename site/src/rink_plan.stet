@@ -32,6 +32,12 @@ pub fn curve(from: Point, to: Point) -> Curve {
   Curve { from, bend, to }
 }
 
+// A newcomer comes from no panel, so skates straight in from partway to center ice.
+pub fn entrance(to: Point) -> Curve {
+  from = Point { x: to.x + (width / 2.0 - to.x) * 0.25, y: to.y + (height / 2.0 - to.y) * 0.6 }
+  Curve { from, bend: halfway(from, to), to }
+}
+
 pub fn Curve.middle(self) -> Point { halfway(halfway(@from, @to), @bend) }
 
 fn halfway(a: Point, b: Point) -> Point { Point { x: (a.x + b.x) / 2.0, y: (a.y + b.y) / 2.0 } }

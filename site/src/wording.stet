@@ -19,6 +19,15 @@ pub fn would_open(panels: [Int]) -> Text {
 expect would_open([4]) == "Panel 4 would open."
 expect would_open([]) == "No other panel would open."
 
+pub fn left_open(panels: [Int]) -> Text {
+  last = panels.last() else return "No panel is left open."
+  if panels.size == 1 { return "Panel {last} is left open." }
+  "Panels {panels[..panels.size - 1].map(panel => "{panel}").join(", ")} and {last} are left open."
+}
+
+expect left_open([]) == "No panel is left open."
+expect left_open([4, 9, 22]) == "Panels 4, 9 and 22 are left open."
+
 pub fn place_in_line(ahead: Int?) -> Text {
   match ahead {
     none => "Passed"

@@ -46,3 +46,8 @@
 
 .hop { display: flex; align-items: center; gap: .35rem; color: var(--muted-foreground) }
 .hop b { min-width: 2.3rem; padding: .2rem .3rem; border: 1px solid var(--border); border-radius: 5px; background: var(--card); color: var(--foreground); font-family: var(--font-heading); text-align: center }
+
+/* The plan. */
+.legend + .halves { margin-top: 1.5rem }
+.chain .badge { margin-inline-start: .5rem }
+.chain li:target { border-radius: var(--radius); background: var(--selected) }
