@@ -214,3 +214,16 @@ test "a plan with no steps says why" {
     expect totals_shown(tab) == ["$1,900", "$1,900"]
   })
 }
+
+test "case 4: each business has one sign, in the order of their final panels" {
+  play(() => {
+    tab = case_four().open_tab("/plan")
+    expect tab.texts(css("tbody td")).chunks(4).map(cells => cells.join(", ")) == [
+      "Ironwood Brewing, New, 9, $900 more",
+      "Corner Drug Store, 18, 17, The same",
+      "Sunrise Diner, 20, 18, The same",
+      "Paws & Claws Grooming, New, 20, $400 more",
+      "Snowline Plowing, 17, 26, $200 more",
+    ]
+  })
+}

@@ -431,6 +431,14 @@ fn compare_plan(shown: Plan, model: Model) {
   expect shown.steps.map(it => (it.name, it.from, it.to, it.is_agreed))
     == steps.map(it => (it.mover.name, it.mover.held(), it.to, it.is_agreed))
   expect shown.left_open == after.gaps.keys().sorted()
+  movers = after.businesses.filter(it => steps.any(step => step.mover.number == it.number))
+  expect shown.signs.map(it => (it.name, it.from, it.to, it.extra_cost))
+    == movers.sorted_by(it => it.panel).map(it => {
+      from = model.businesses.first_where(earlier => earlier.number == it.number)?.held()
+      paid = from.map(panel => model.price(panel)) else 0
+      (it.name, from, it.panel, model.price(it.panel) - paid)
+    })
+
   expect (shown.total_now, shown.total_after) == (model.held_total(), after.held_total())
 }
 

@@ -1,6 +1,8 @@
 // One plan for all the open panels.
 import icons { Icon }
-import ../../src/plan { Plan }
+import extra/data_table
+import ../../share/rink { max_panels_on_wall, Wall }
+import ../../src/plan { Plan, Sign }
 import ../../src/playout { Step }
 import ./chain_views { Hop }
 import ./layout { Shell }
@@ -23,7 +25,10 @@ view PlanScreen() at "/plan" in Shell {
       view panel(tile) { <TileLink tile={tile}/> }
     </Rink>
     <Legend><li><Icon name={icons.move_right} class="legend-arrow"/>"A step. A newcomer's starts on the ice."</li></Legend>
-    <div class="halves"><Steps shown={@shown}/></div>
+    <div class="halves">
+      <Steps shown={@shown}/>
+      if not @shown.signs.is_empty() { <Signs signs={@shown.signs}/> }
+    </div>
   </main>
 }
 
@@ -75,4 +80,31 @@ view PlanStep(number: Int, step: Step) {
     </div>
     <Hop from={step.from} to={step.to}/>
   </li>
+}
+
+view Signs(signs: List<Sign>) {
+  live columns = [
+    data_table.column("name", "Business", sortable: false),
+    data_table.column("from", "Now", sortable: false),
+    data_table.column("to", "Afterwards", sortable: false),
+    data_table.column("extra_cost", "Price", sortable: false),
+  ]
+
+  // No two signs end on one panel, so they all fit on one page.
+  live query = data_table.Query { page_size: Wall.all.size * max_panels_on_wall }
+  live table = data_table.table(signs, sign => sign.sponsor_id, @columns, @query)
+
+  <section>
+    <h2>"Signs to move"</h2>
+    <data_table.Table table={@table} label="Signs to move" cards={false}>
+      view cell(sign, field) {
+        match field {
+          "name" => <a href="/sponsors/{sign.sponsor_id}">{sign.name}</a>
+          "from" => if sign.from is some(panel) { "{panel}" } else { "New" }
+          "to" => "{sign.to}"
+          else => "{wording.more_or_less(sign.extra_cost)}"
+        }
+      }
+    </data_table.Table>
+  </section>
 }

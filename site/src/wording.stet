@@ -2,9 +2,14 @@
 
 pub fn dollars(amount: Int) -> Text { "${amount.with_commas()}" }
 
+pub fn more_or_less(extra_cost: Int) -> Text {
+  if extra_cost == 0 { return "The same" }
+  "{dollars(extra_cost.abs())} {if extra_cost > 0 { "more" } else { "less" }}"
+}
+
 pub fn price_change(extra_cost: Int) -> Text {
   if extra_cost == 0 { return "The price is the same." }
-  "This one costs {dollars(extra_cost.abs())} {if extra_cost > 0 { "more" } else { "less" }}."
+  "This one costs {more_or_less(extra_cost)}."
 }
 
 expect price_change(1_300) == "This one costs $1,300 more."
