@@ -1,6 +1,7 @@
 // The boards as a whole, for the first screen and the drawing of the rink.
 import server/backend { Now, User }
 import ../share/rink { Grade, Wall, Year }
+import ./plan
 import ./state { Panel, PanelNote, State }
 import ./vacancies { describe, Vacancy }
 
@@ -23,14 +24,17 @@ pub data Tile {
   sponsor: Text?,
 }
 
-// The tiles and the vacancies are in the order of their numbers.
+// The tiles are in the order of their numbers. The vacancies are in the order that the plan fills
+// them, and then by number.
 pub data Boards { season: Year?, tiles: List<Tile>, vacancies: List<Vacancy>, newcomers: Int }
 
 export query all(user: User, db: State, now: Now) -> Boards {
+  steps = plan.play_out(db).steps
+  vacancies = db.openings.all().map(row => describe(user, db, now, row.key(), row.value(), steps))
   Boards {
     season: db.season,
     tiles: tiles(db),
-    vacancies: db.openings.all().map(row => describe(user, db, now, row.key(), row.value())),
+    vacancies: vacancies.sorted_by(it => (it.step is none, it.step else 0, it.panel)),
     newcomers: db.sponsors.all().values().count(sponsor => sponsor.is_newcomer()),
   }
 }

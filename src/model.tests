@@ -31,7 +31,8 @@ pub data Model {
 // The grades of a rink that has just been laid out.
 pub fn usual_grades(on_each_side: Int, on_each_end: Int) -> Map<Int, Grade> {
   end = List.filled(on_each_end, Grade.standard)
-  grades = List.filled(on_each_side, Grade.prime) + end + List.filled(on_each_side, Grade.budget) + end
+  grades =
+    List.filled(on_each_side, Grade.prime) + end + List.filled(on_each_side, Grade.budget) + end
   Map.of(List.filled_by(grades.size, i => i), i => (i + 1, grades[i]))
 }
 

@@ -2,6 +2,7 @@
 import server/backend { Now, User }
 import ./boards { Tile }
 import ./line
+import ./plan
 import ./preview { Preview }
 import ./sponsor { Sponsor }
 import ./state { State }
@@ -35,7 +36,9 @@ export query one(user: User, db: State, now: Now, number: Int) -> PanelFile {
     tile: boards.tile(db, number, panel),
     holder: db.holder(number)
       .map(it => Holder { id: it.id, name: it.name, first_year: it.first_year() }),
-    vacancy: opening.map(it => vacancies.describe(user, db, now, number, it)),
+    vacancy: opening.map(
+      it => vacancies.describe(user, db, now, number, it, plan.play_out(db).steps)
+    ),
     line: hopefuls.map(sponsor => in_line(sponsor, number, passed)),
     preview: preview.of_panel(db, number),
   }

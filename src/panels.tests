@@ -15,7 +15,7 @@ test "a panel's page shows its line and its chain, and both follow a pass" {
   play(() => {
     manager = town()
     tab = invited("val").0.open_tab("/")
-    expect tab.is_visible("Panels 4, then 6 would open.")
+    expect tab.is_visible("Step 1 of the plan")
     tab.click("Panel 1: Open")
     expect tab.texts(css(".line :is(a, small, .badge)")) == [
       "Ace", "Since 1990 · on panel 4 · choice 1", "Next",

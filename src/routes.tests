@@ -15,6 +15,7 @@ import ./plan { Plan, plan_of }
 import ./setup { usual_prices }
 import ./sponsor { BusinessName }
 import ./sponsors { Details, details, file_of, Standing }
+import ./vacancies { Vacancy }
 
 const seed_count = 16
 const season_length = 250
@@ -371,11 +372,14 @@ fn compare_boards(person: TestClient, model: Model) {
   expect shown.season == model.season
   expect shown.tiles.map(tile => "{tile.number} {tile.state.name} {tile.sponsor else ""}")
     == model.panels.map(panel => model_tile(model, panel))
+  filled = model.plan().0.map(step => step.to) + model.panels
+  in_order = model.gaps.keys().sorted_by(panel => filled.find(panel) else never)
   expect shown.vacancies.map(
     it => (it.panel, it.next.map(next => "{next.name} {next.turn.stage.name}"))
-  ) == model.gaps.keys().sorted().map(panel => (panel, model_turn(model, panel)))
+  ) == in_order.map(panel => (panel, model_turn(model, panel)))
   expect shown.vacancies.map(it => it.next?.overtaken_by)
-    == model.gaps.keys().sorted().map(panel => model.overtaker(panel)?.name)
+    == in_order.map(panel => model.overtaker(panel)?.name)
+  for card in shown.vacancies { compare_advice(card, model) }
 }
 
 fn model_tile(model: Model, panel: Int) -> Text {
@@ -421,8 +425,21 @@ fn compare_panel(person: TestClient, model: Model, panel: Int) {
   expect file.preview.steps.map(it => (it.name, it.first_year, it.from, it.to))
     == moves.map(((mover, to)) => (mover.name, mover.first_year(), mover.held(), to))
   expect file.preview.left_open == left_open
-  if file.vacancy is some(vacancy) {
-    expect vacancy.would_open == moves.filter_map(((mover, _)) => mover.held())
+  if file.vacancy is some(vacancy) { compare_advice(vacancy, model) }
+}
+
+fn compare_advice(card: Vacancy, model: Model) {
+  (steps, after) = model.plan()
+  index = steps.find_where(step => step.to == card.panel)
+  filler = index.map(it => steps[it].mover)
+  expect card.step == index.map(it => it + 1)
+  if model.next_up(card.panel) is some(next) and next.number != filler?.number {
+    ends_on = after.businesses.first_where(it => it.number == next.number)?.held()
+    expect card.wait?.ends_on == ends_on
+      and card.wait is some(wait)
+      and wait.goes_to == filler?.name
+  } else {
+    expect card.wait is none
   }
 }
 

@@ -4,20 +4,24 @@ import ../share/rink { Grade, Year }
 import ./access
 import ./account
 import ./offers { Turn }
-import ./preview
+import ./playout { Step }
 import ./sponsor { Sponsor }
 import ./state { Offer, Opening, State }
 
-// `next` is none if nobody is left in line. `would_open` has the vacancies that would follow, in
-// order.
+// `next` is none if nobody is left in line. `step` is the number of the plan's first step that
+// fills the panel, if any does. `wait` is there unless that step is `next`'s.
 pub data Vacancy {
   key panel: Int,
   grade: Grade,
   price: Int,
   since: Moment,
   next: NextUp?,
-  would_open: List<Int>,
+  step: Int?,
+  wait: Wait?,
 }
+
+// Where the plan leaves the business that's next, and who it gives this panel to instead.
+pub data Wait { ends_on: Int, goes_to: Text? }
 
 // `extra_cost` is how much more the panel costs than the one that they have. `overtaken_by` names
 // the first in line, if they have the offer and that's someone else.
@@ -38,15 +42,33 @@ pub data OfferMade { at: Moment, by: Text, is_overdue: Bool }
 // An offer never expires, but after a week with no answer the screens suggest another call.
 const patience = 168h
 
-pub fn describe(user: User, db: State, now: Moment, panel: Int, opening: Opening) -> Vacancy {
+// `steps` are the plan's.
+pub fn describe(
+  user: User,
+  db: State,
+  now: Moment,
+  panel: Int,
+  opening: Opening,
+  steps: [Step],
+) -> Vacancy {
+  taker = db.taker(panel, opening)
   Vacancy {
     panel,
     grade: db.grade_of(panel),
     price: db.price_of(panel),
     since: opening.since,
-    next: db.taker(panel, opening).map(sponsor => next_up(user, db, now, panel, opening, sponsor)),
-    would_open: preview.of_panel(db, panel).steps.filter_map(step => step.from),
+    next: taker.map(sponsor => next_up(user, db, now, panel, opening, sponsor)),
+    step: steps.find_where(step => step.to == panel).map(index => index + 1),
+    wait: if taker is some(sponsor) { reason_to_wait(steps, panel, sponsor.id) } else { none },
   }
+}
+
+fn reason_to_wait(steps: [Step], panel: Int, sponsor_id: Str) -> Wait? {
+  filling = steps.first_where(step => step.to == panel)
+  if filling?.sponsor_id == sponsor_id { return none }
+  last = steps.last_where(step => step.sponsor_id == sponsor_id)
+    else panic("a business keeps its turn in the plan until it has moved")
+  Wait { ends_on: last.to, goes_to: filling?.name }
 }
 
 fn next_up(

@@ -5,6 +5,7 @@ import ./main { play }
 import ./moves { who_is_where }
 import ./offers { offer, offer_and_pass, town, turn, whose_turn }
 import ./people { invited }
+import ./plan { case_five, case_four, case_three, sample_without, the_four }
 import ./renewals { leave }
 import ./sheet { sample_rink }
 import ./sponsors { add_waiting, file_of, id_of }
@@ -210,5 +211,92 @@ test "a move isn't recorded if someone became first in line while its question w
     expect office.has_text(css("dialog"), "Cove is now first in line, but Bolt has the offer.")
     office.click("Move them")
     expect who_is_where(manager) == "1 Bolt, 2 Cove, 4 Ace, 6 open"
+  })
+}
+
+// ## What the plan says about each card
+
+fn advice(tab: BrowserTab) -> List<Text> {
+  tab.texts(css(".vacancy :is(.panel-plate, h3, .wait, footer a:first-child)"))
+}
+
+test "case 1: the cards come in the plan's order, and two say to wait" {
+  play(() => {
+    tab = sample_without(the_four).open_tab("/")
+    for_twenty: List<Text> = [
+      "20",
+      "Ironwood Brewing",
+      "Wait. Ironwood Brewing would end up on panel 15, and Summit Solar would get this one.",
+      "Step 7 of the plan",
+    ]
+
+    expect advice(tab)[..6] == [
+      "6", "Eastside Grocery", "Step 1 of the plan",
+      "7", "Pine Ridge Motors", "Step 2 of the plan",
+    ]
+    expect advice(tab)[6..10] == for_twenty
+    expect advice(tab)[10..] == [
+      "22",
+      "Ironwood Brewing",
+      "Wait. Ironwood Brewing would end up on panel 15, and nobody would get this one.",
+      "The plan leaves it open",
+    ]
+
+    // The panel's own page has the same advice, beside its preview of that panel alone.
+    tab.click("See the line for panel 20")
+    expect advice(tab) == for_twenty and tab.texts(css(".chain a")) == ["Ironwood Brewing"]
+    tab.click("Step 7 of the plan")
+    expect tab.address().starts_with("/plan") and tab.texts(css("#step-7 a")) == ["Summit Solar"]
+  })
+}
+
+test "case 3: a card that says to wait comes at its own step, and has no arrow" {
+  play(() => {
+    tab = case_three().open_tab("/")
+    expect advice(tab) == [
+      "6",
+      "Gino's Pizza",
+      "Step 1 of the plan",
+      "5",
+      "Gino's Pizza",
+      "Wait. Gino's Pizza would end up on panel 6, and Lakeside Dental would get this one.",
+      "Step 2 of the plan",
+    ]
+
+    // Panel 6 is the sixth of ten on the bench side.
+    expect tab.count(css(".move")) == 1
+    expect (tab.attribute(css(".move path"), "d") else "").contains(" 110")
+  })
+}
+
+test "case 4: a card gives the first of two steps that fill its panel" {
+  play(() => {
+    expect advice(case_four().open_tab("/")) == [
+      "9", "Corner Drug Store", "Step 1 of the plan",
+      "26", "Snowline Plowing", "Step 2 of the plan",
+    ]
+  })
+}
+
+test "case 5: a volunteer can offer a panel whose card says to wait" {
+  play(() => {
+    _ = case_five()
+    tab = invited("val").0.open_tab("/")
+    expect tab.texts(css(".wait")) == [
+      "Wait. Ironwood Brewing would end up on panel 22, and Paws & Claws Grooming would get this one.",
+    ]
+    tab.click("Offer panel 20 to Ironwood Brewing")
+    expect advice(tab)[3..] == [
+      "20", "Ironwood Brewing", "Step 2 of the plan",
+      "22", "Ironwood Brewing", "Step 3 of the plan",
+    ]
+  })
+}
+
+test "a card with nobody in line doesn't say to wait" {
+  play(() => {
+    manager = town()
+    for _ in ["Ace", "Bolt", "Zed"] { offer_and_pass(manager, 1) }
+    expect advice(manager.open_tab("/")) == ["1", "The plan leaves it open"]
   })
 }

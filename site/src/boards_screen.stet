@@ -43,16 +43,13 @@ view BoardsScreen() at "/" in Shell {
         <div class="vacancies">
           for vacancy in @boards.vacancies {
             <VacancyCard vacancy={vacancy} is_manager={@me.is_manager}>
-              <footer class="row">
-                <span class="muted">{wording.would_open(vacancy.would_open)}</span>
-                <a
-                  class="end"
-                  href="/panels/{vacancy.panel}"
-                  aria-label="See the line for panel {vacancy.panel}"
-                >
-                  "See the line"
-                </a>
-              </footer>
+              <a
+                class="end"
+                href="/panels/{vacancy.panel}"
+                aria-label="See the line for panel {vacancy.panel}"
+              >
+                "See the line"
+              </a>
             </VacancyCard>
           }
         </div>
@@ -71,10 +68,9 @@ view BoardsScreen() at "/" in Shell {
 }
 
 fn next_moves(boards: Boards) -> List<Arrow> {
-  boards.vacancies.filter_map(vacancy => Arrow {
-    from: try vacancy.next?.turn.from,
-    to: vacancy.panel,
-  })
+  boards.vacancies
+    .filter(vacancy => vacancy.wait is none)
+    .filter_map(vacancy => Arrow { from: try vacancy.next?.turn.from, to: vacancy.panel })
 }
 
 view BlankPanels(count: Int) {

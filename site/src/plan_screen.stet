@@ -24,7 +24,12 @@ view PlanScreen() at "/plan" in Shell {
     <Rink tiles={@shown.tiles} arrows={arrows(@shown.steps)}>
       view panel(tile) { <TileLink tile={tile}/> }
     </Rink>
-    <Legend><li><Icon name={icons.move_right} class="legend-arrow"/>"A step. A newcomer's starts on the ice."</li></Legend>
+    <Legend>
+      <li>
+        <Icon name={icons.move_right} class="legend-arrow"/>
+        "A step. A newcomer's starts on the ice."
+      </li>
+    </Legend>
     <div class="halves">
       <Steps shown={@shown}/>
       if not @shown.signs.is_empty() { <Signs signs={@shown.signs}/> }
@@ -39,7 +44,9 @@ fn arrows(steps: [Step]) -> List<Arrow> {
 view Totals(shown: Plan) {
   <dl class="stats">
     <div><dt>"Now"</dt><dd>{dollars(shown.total_now)}</dd><dd>"for the held panels"</dd></div>
-    <div><dt>"Afterwards"</dt><dd>{dollars(shown.total_after)}</dd><dd>"at today's prices"</dd></div>
+    <div>
+      <dt>"Afterwards"</dt><dd>{dollars(shown.total_after)}</dd><dd>"at today's prices"</dd>
+    </div>
   </dl>
 }
 

@@ -6,11 +6,11 @@ import widgets/relative_time { RelativeTime }
 import widgets/toasts
 import ../../src/moves
 import ../../src/offers
-import ../../src/vacancies { NextUp, OfferMade, Vacancy }
+import ../../src/vacancies { NextUp, OfferMade, Vacancy, Wait }
 import ./contact_links { ContactLinks }
 import ./wording { dollars, price_change }
 
-// `on.move` is told which panel a recorded move has opened, if any.
+// `on.move` is told which panel a recorded move has opened, if any. `children` go in the footer.
 pub view VacancyCard(vacancy: Vacancy, is_manager: Bool, on.move: Int?, children: view()) {
   <div class="card vacancy" role="group" aria-label="Open panel {vacancy.panel}">
     <header class="row">
@@ -25,14 +25,31 @@ pub view VacancyCard(vacancy: Vacancy, is_manager: Bool, on.move: Int?, children
       if overtaken_warning(next) is some(warning) {
         <p class="alert warning">{warning}</p>
       }
+      if vacancy.wait is some(wait) { <WaitAdvice name={next.name} wait={wait}/> }
       <Answers next={next} is_manager={is_manager} on.move={on.move(value)}/>
     } else {
       <p class="muted">
         "Nobody is left in line. It stays open until a sponsor asks for it, or a newcomer joins the waiting list."
       </p>
     }
-    children()
+    <footer class="row">
+      if vacancy.step is some(number) {
+        <a href="/plan#step-{number}">"Step {number} of the plan"</a>
+      } else {
+        <a href="/plan">"The plan leaves it open"</a>
+      }
+      children()
+    </footer>
   </div>
+}
+
+view WaitAdvice(name: Str, wait: Wait) {
+  <p class="alert wait">
+    <span>
+      <strong>"Wait."</strong>
+      " {name} would end up on panel {wait.ends_on}, and {wait.goes_to else "nobody"} would get this one."
+    </span>
+  </p>
 }
 
 fn overtaken_warning(next: NextUp) -> Text? {

@@ -15,15 +15,6 @@ pub fn price_change(extra_cost: Int) -> Text {
 expect price_change(1_300) == "This one costs $1,300 more."
 expect price_change(-200) == "This one costs $200 less."
 
-pub fn would_open(panels: [Int]) -> Text {
-  if panels.is_empty() { return "No other panel would open." }
-  numbers = panels.map(panel => "{panel}").join(", then ")
-  "{if panels.size == 1 { "Panel" } else { "Panels" }} {numbers} would open."
-}
-
-expect would_open([4]) == "Panel 4 would open."
-expect would_open([]) == "No other panel would open."
-
 pub fn left_open(panels: [Int]) -> Text {
   last = panels.last() else return "No panel is left open."
   if panels.size == 1 { return "Panel {last} is left open." }
