@@ -1,10 +1,11 @@
 // The ticket's cases start from the sample sheet.
 import test_tabs { BrowserTab, css }
-import server/scenarios { TestClient }
+import server/scenarios { TestClient, becomes_true }
 import ./account { signed_in }
+import ./history
 import ./main { play }
 import ./moves
-import ./offers { offer, offer_and_pass, town, turn }
+import ./offers { offer, offer_and_pass, town, turn, whose_turn }
 import ./people { invited }
 import ./renewals { leave }
 import ./sheet { sample_rink }
@@ -225,5 +226,72 @@ test "case 4: each business has one sign, in the order of their final panels" {
       "Paws & Claws Grooming, New, 20, $400 more",
       "Snowline Plowing, 17, 26, $200 more",
     ]
+  })
+}
+
+// ## What if they leave?
+
+fn history_of(person: TestClient) -> List<Text> {
+  person.send(Server.history.list(none, none, none)).lines.map(line => line.text)
+}
+
+test "case 8: a volunteer supposes four departures, and nothing changes for anyone else" {
+  play(() => {
+    (manager, (val, _)) = (sample_rink(), invited("val"))
+    (before, office, tab) = (history_of(manager), manager.open_tab("/plan"), val.open_tab("/plan"))
+    nothing_open = "No panel is open, so there's nothing to plan."
+    expect tab.is_visible(nothing_open) and tab.count(css(".supposing")) == 0
+
+    tab.click("What if they leave?")
+    for i, panel in [6, 7, 20, 22] { tab.click("{the_four[i]} ({panel})") }
+    expect steps_shown(tab) == shown_after_the_four and totals_shown(tab) == ["$17,800", "$17,400"]
+    expect tab.texts(css(".supposing p")) == [
+      "Supposing the departure of Miller's Feed & Seed, Dunn Fuel, Sunrise Diner and Olsen Roofing. Nothing has been recorded.",
+    ]
+    expect tab.texts(css(".is-open .tile-number")) == ["6", "7", "20", "22"]
+
+    office.reload()
+    expect office.is_visible(nothing_open) and history_of(manager) == before
+    expect val.send(Server.boards.all()).vacancies == []
+
+    tab.click("Olsen Roofing (22)")
+    expect tab.is_visible("No panel is left open.")
+    tab.click("Clear the ticks")
+    expect tab.is_visible(nothing_open) and tab.count(css(".supposing")) == 0
+    expect not tab.is_checked("Dunn Fuel (7)")
+  })
+}
+
+test "case 8: a supposed departure ends the sponsor's offer only in the plan" {
+  play(() => {
+    manager = sample_without(["Miller's Feed & Seed"])
+    offer_and_yes(manager, 6)
+    tab = manager.open_tab("/plan")
+    tab.click("What if they leave?")
+    tab.click("Eastside Grocery (27)")
+    expect steps_shown(tab) == [
+      "Gino's Pizza 12 6",
+      "Corner Drug Store 18 12",
+      "Maple Leaf Bakery 15 27",
+      "Sunrise Diner 20 18",
+      "Ironwood Brewing New 15",
+      "Paws & Claws Grooming New 20",
+    ]
+    expect whose_turn(manager, 6) == "Eastside Grocery accepted"
+  })
+}
+
+test "a ticked sponsor who no longer has a panel is ignored" {
+  play(() => {
+    manager = town()
+    tab = manager.open_tab("/plan")
+    tab.click("What if they leave?")
+    tab.click("Ace (4)")
+    leave(manager, "Ace")
+    expect becomes_true(15s, () => tab.count(css(".supposing")) == 0)
+    expect steps_shown(tab) == ["Bolt 6 1", "Zed New 4"]
+
+    no_panels = [id_of(manager, "Ace"), id_of(manager, "Zed"), "made up"]
+    expect manager.send(Server.plan.show(no_panels)) == plan_of(manager)
   })
 }

@@ -14,7 +14,7 @@ import ./people { invited }
 import ./plan { Plan, plan_of }
 import ./setup { usual_prices }
 import ./sponsor { BusinessName }
-import ./sponsors { Details, details, file_of, Standing }
+import ./sponsors { Details, details, file_of, id_of, Standing }
 import ./vacancies { Vacancy }
 
 const seed_count = 16
@@ -84,6 +84,7 @@ test "a random rush goes as the model says, and its plan is what then happens" w
 
     season.manager.send(Server.setup.lay_out(2026, 4, 2, usual_prices))
     for action in rush(edit dice) { season.take_step(action) }
+    season.suppose(season.model.businesses.filter(_ => dice.below(4) == 0))
     season.follow_plan()
   })
 }
@@ -248,7 +249,7 @@ fn Season.take_step(edit self, action: Action) {
   compare_directory(@volunteer, @model)
   for panel in @model.panels { compare_panel(@volunteer, @model, panel) }
   compare_wishes(@volunteer, @model)
-  compare_plan(plan_of(@volunteer), @model)
+  compare_plan(plan_of(@volunteer), @model, @model.held_total())
 }
 
 // Offers and records each move that the server previews, and expects it to go as it was shown.
@@ -277,6 +278,20 @@ fn Season.follow_plan(edit self) {
   expect after.steps == [] and after.total_now == plan.total_after
   vacancies = @volunteer.send(Server.boards.all()).vacancies
   expect vacancies.map(it => it.panel) == plan.left_open and vacancies.all(it => it.next is none)
+}
+
+// Any of the ticked businesses may be a newcomer, or have left already.
+fn Season.suppose(self, ticked: [Business]) {
+  var supposed = copy @model
+  for who, business in @model.businesses {
+    if ticked.has(business) and business.held() is not none {
+      expect supposed.apply(Action { step: :leave, who }) is :done
+    }
+  }
+
+  shown = @volunteer.send(Server.plan.show(ticked.map(it => id_of(@volunteer, it.name))))
+  compare_plan(shown, supposed, @model.held_total())
+  compare_boards(@manager, @model)
 }
 
 // A refusal has to be one that explains itself, so a broken rule's 500 fails the test.
@@ -443,7 +458,7 @@ fn compare_advice(card: Vacancy, model: Model) {
   }
 }
 
-fn compare_plan(shown: Plan, model: Model) {
+fn compare_plan(shown: Plan, model: Model, total_now: Int) {
   (steps, after) = model.plan()
   expect shown.steps.map(it => (it.name, it.from, it.to, it.is_agreed))
     == steps.map(it => (it.mover.name, it.mover.held(), it.to, it.is_agreed))
@@ -456,7 +471,9 @@ fn compare_plan(shown: Plan, model: Model) {
       (it.name, from, it.panel, model.price(it.panel) - paid)
     })
 
-  expect (shown.total_now, shown.total_after) == (model.held_total(), after.held_total())
+  expect (shown.total_now, shown.total_after) == (total_now, after.held_total())
+  expect shown.tiles.map(tile => "{tile.number} {tile.state.name} {tile.sponsor else ""}")
+    == model.panels.map(panel => model_tile(model, panel))
 }
 
 // How many are ahead of each business for each wish, and what's on offer to it.

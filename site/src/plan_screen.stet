@@ -2,15 +2,17 @@
 import icons { Icon }
 import extra/data_table
 import ../../share/rink { max_panels_on_wall, Wall }
-import ../../src/plan { Plan, Sign }
+import ../../src/plan { Holder, Plan, Sign }
 import ../../src/playout { Step }
 import ./chain_views { Hop }
 import ./layout { Shell }
 import ./rink_drawing { Arrow, Legend, Rink, TileLink }
 import ./wording { dollars }
 
-view PlanScreen() at "/plan" in Shell {
-  live shown = await Server.plan.show()
+// `leaving` has the ids of the ticked sponsors, separated by spaces.
+view PlanScreen(edit leaving: Text = "") at "/plan" in Shell {
+  live shown = await Server.plan.show(ids_in(@leaving))
+  live leavers = @shown.holders.filter(holder => holder.is_leaving)
 
   <title>"The plan"</title>
   <main class="flow">
@@ -20,6 +22,15 @@ view PlanScreen() at "/plan" in Shell {
         <p>"All the open panels together, if everyone who is asked says yes"</p>
       </hgroup>
     </header>
+    <Ticks holders={@shown.holders} leaving={edit @leaving}/>
+    if not @leavers.is_empty() {
+      <div class="alert warning row supposing" role="status">
+        <p>
+          "Supposing the departure of {wording.listed(@leavers.map(it => it.name))}. Nothing has been recorded."
+        </p>
+        <button class="end" on.click={@leaving = ""}>"Clear the ticks"</button>
+      </div>
+    }
     <Totals shown={@shown}/>
     <Rink tiles={@shown.tiles} arrows={arrows(@shown.steps)}>
       view panel(tile) { <TileLink tile={tile}/> }
@@ -35,6 +46,35 @@ view PlanScreen() at "/plan" in Shell {
       if not @shown.signs.is_empty() { <Signs signs={@shown.signs}/> }
     </div>
   </main>
+}
+
+fn ids_in(leaving: Str) -> List<Text> { leaving.words().list().map(id => Text(id)) }
+
+view Ticks(holders: List<Holder>, edit leaving: Text) {
+  fn set_ticked(id: Str, is_ticked: Bool) {
+    var ids = ids_in(@leaving).filter(other => other != id)
+    if is_ticked { ids.push(id) }
+    @leaving = ids.join(" ")
+  }
+
+  if not holders.is_empty() {
+    <details>
+      <summary>"What if they leave?"</summary>
+      <fieldset class="ticks">
+        <legend>"Tick the sponsors who might not renew"</legend>
+        for holder in holders {
+          <label>
+            <input
+              type="checkbox"
+              checked={ids_in(@leaving).has(holder.id)}
+              on.change={set_ticked(holder.id, checked)}
+            />
+            "{holder.name} ({holder.panel})"
+          </label>
+        }
+      </fieldset>
+    </details>
+  }
 }
 
 fn arrows(steps: [Step]) -> List<Arrow> {

@@ -15,10 +15,15 @@ pub fn price_change(extra_cost: Int) -> Text {
 expect price_change(1_300) == "This one costs $1,300 more."
 expect price_change(-200) == "This one costs $200 less."
 
+pub fn listed(items: [Text]) -> Text {
+  if items.size < 2 { return items.join("") }
+  "{items[..items.size - 1].join(", ")} and {items[items.size - 1]}"
+}
+
 pub fn left_open(panels: [Int]) -> Text {
-  last = panels.last() else return "No panel is left open."
-  if panels.size == 1 { return "Panel {last} is left open." }
-  "Panels {panels[..panels.size - 1].map(panel => "{panel}").join(", ")} and {last} are left open."
+  if panels.is_empty() { return "No panel is left open." }
+  numbers = listed(panels.map(panel => "{panel}"))
+  if panels.size == 1 { "Panel {numbers} is left open." } else { "Panels {numbers} are left open." }
 }
 
 expect left_open([]) == "No panel is left open."

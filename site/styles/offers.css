@@ -51,3 +51,5 @@
 .legend + .halves { margin-top: 1.5rem }
 .chain .badge { margin-inline-start: .5rem }
 .chain li:target { border-radius: var(--radius); background: var(--selected) }
+.ticks { display: grid; gap: .5rem 1.5rem; grid-template-columns: repeat(auto-fill, minmax(min(14rem, 100%), 1fr)) }
+.ticks label, .supposing p { overflow-wrap: anywhere }
