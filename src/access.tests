@@ -9,11 +9,12 @@ import ./main { play }
 import ./offers { offer, town, turn }
 import ./panel_setup { NewPanel, PanelDetails }
 import ./people { invited }
+import ./plan { offer_and_yes }
 import ./renewals { leave }
 import ./setup { usual_prices }
-import ./sponsors { Details, details, file_of, id_of }
+import ./sponsors { add_waiting, Details, details, file_of, id_of }
 import ./sheet
-import ./moves
+import ./moves { recording_agreed }
 
 // This fails if a volunteer can use what's only for the manager, or if someone who has been signed
 // out or disabled can use anything. It finds each export by itself. Everyone keeps the same book,
@@ -45,6 +46,9 @@ test "a volunteer and a visitor are refused each thing that only the manager doe
     crew.manager_only(Server.moves.withdraw_offer(turn(manager, 1)))
     offer(manager, 1)
     crew.manager_only(Server.moves.record(turn(manager, 1)))
+    _ = add_waiting(manager, "Zed")
+    offer_and_yes(manager, 2)
+    crew.manager_only(recording_agreed(manager))
     leave(manager, "Bolt")
     crew.manager_only(Server.moves.undo_departure(Seen.of(file_of(manager, "Bolt").standing)))
     crew.manager_only(Server.entries.strike_out(Seen.of(file_of(manager, "Bolt").standing)))
@@ -91,9 +95,11 @@ test "only the manager can tell what a volunteer's email address is" with scenar
     offer(bo, 1)
     _ = bo.post_call(Server.offers.record_yes(turn(bo, 1)))
     _ = bo.post_call(Server.moves.record(turn(bo, 1)))
+    _ = bo.post_call(recording_agreed(bo))
     _ = bo.post_call(Server.moves.withdraw_offer(turn(bo, 1)))
     _ = bo.post_call(Server.offers.record_pass(turn(bo, 1)))
     _ = bo.post_call(Server.sheet.paste("Panel,Business,Email\n,Cafe,ann@example.com"))
+    _ = bo.post_call(Server.plan.show([id_of(bo, "Ace")]))
   })
 }
 

@@ -52,6 +52,7 @@ pub table Step | weight: Int | is_managers: Bool {
   pass         | 5           | false
   put_back     | 2           | false
   move         | 6           | true
+  move_agreed  | 2           | true
   withdraw     | 2           | true
   undo         | 3           | true
   correct_year | 2           | true
@@ -89,6 +90,7 @@ pub fn Model.apply(edit self, action: Action) -> Outcome {
     :renew | :leave | :rejoin | :undo => @change_standing(action)
     :join | :enter | :rename | :correct_year | :strike_out => @change_entry(action)
     :offer | :yes | :pass | :put_back | :move | :withdraw => @change_gap(action)
+    :move_agreed => @move_agreed()
     :open_panel | :add_panel | :remove_panel | :next_season => @change_rink(action)
 
     // These change no business in the model, so the seasons notice if they touch a line.
@@ -203,6 +205,15 @@ fn Model.change_gap(edit self, action: Action) -> Outcome {
   }
 
   :done
+}
+
+fn Model.move_agreed(edit self) -> Outcome {
+  agreed = @plan().0.filter(step => step.is_agreed)
+  for step in agreed {
+    expect @apply(Action { step: :move, panel: step.to }) is :done
+  }
+
+  if agreed.is_empty() { :invalid } else { :done }
 }
 
 fn Model.move(edit self, number: Int, panel: Int) {

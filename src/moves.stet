@@ -4,6 +4,7 @@ import server/backend { Staff, Tx }
 import ./history
 import ./offers { Turn }
 import ./openings
+import ./plan { AgreedMove }
 import ./sponsor { Sponsor }
 import ./sponsors { Standing }
 import ./state { Opening, State }
@@ -25,6 +26,26 @@ export mutation record(
     fail calls.invalid("{first.name} is now first in line for panel {panel}. Have another look.")
   }
 
+  make_move(edit db, edit tx, id, sponsor, panel)
+}
+
+// Records all of the plan's agreed steps, in order. It's one change, so if any fails, none is
+// saved.
+export mutation record_agreed(_: Staff, edit db: State, edit tx: Tx, seen: Seen<List<AgreedMove>>) {
+  agreed = plan.agreed_moves(db, plan.play_out(db).steps)
+  seen.check_unchanged(
+    agreed,
+    message: "The agreed moves have changed, so none was recorded. Have another look.",
+  )
+  if agreed.is_empty() { fail calls.invalid("No move has been agreed.") }
+
+  for move in agreed {
+    (panel, id) = (move.turn.panel, move.turn.sponsor_id)
+    make_move(edit db, edit tx, id, db.sponsor(id), panel)
+  }
+}
+
+fn make_move(edit db: State, edit tx: Tx, id: Text, sponsor: Sponsor, panel: Int) {
   db.openings.remove(panel)
   db.sponsors.put(id, sponsor.moved_to(panel, db.current_season()))
   if sponsor.panel() is some(freed) {

@@ -1,13 +1,15 @@
-import calls
+import calls { Edit }
 import tasks
 import server/scenarios { TestClient, kill, start }
 import ./main { play }
 import ./offers { offer, offer_and_pass, town, turn, whose_turn }
 import ./people { invited }
+import ./plan { case_three, history_of, offer_and_yes, plan_of, sample_without, the_four }
 import ./renewals { leave }
 import ./sponsors { file_of, id_of, wishes_of }
 import ./directory
 import ./boards
+import ./entries
 import ./panel_setup
 import ./wishes
 
@@ -197,5 +199,162 @@ test "a departure isn't undone once its panel has been offered or taken" {
     manager.send(Server.moves.record(turn(manager, 1)))
     expect manager.send(undoing(manager, "Old Mill")) fails e
       and e.message == "Ace has panel 1 now."
+  })
+}
+
+// ## The agreed moves
+
+// The decision that the person's Plan page would send now.
+pub fn recording_agreed(person: TestClient) -> calls.ExportCall<()> {
+  Server.moves.record_agreed(Seen.of(plan_of(person).to_record))
+}
+
+// The four's panels each have a yes, and then Kowalski overtakes the offer of 7.
+pub fn case_six() -> TestClient {
+  manager = sample_without(the_four)
+  for panel in [6, 7, 20, 22] { offer_and_yes(manager, panel) }
+  manager.send(Server.wishes.add(id_of(manager, "Kowalski Funeral Home"), 7))
+  manager
+}
+
+// Newest first, as the history has them.
+const case_six_lines: List<Text> = [
+  "The offer of panel 22 to Ironwood Brewing ended.",
+  "Ironwood Brewing joined the boards on panel 20.",
+  "Pine Ridge Motors moved from panel 9 to panel 7.",
+  "Eastside Grocery moved from panel 27 to panel 6.",
+  "Kowalski Funeral Home asked for panel 7.",
+]
+
+const changed = "The agreed moves have changed, so none was recorded. Have another look."
+
+fn open_panels(person: TestClient) -> List<Int> {
+  person.send(Server.boards.all()).vacancies.map(it => it.panel).sorted()
+}
+
+test "case 3: a yes that the plan doesn't take up isn't recorded" {
+  play(() => {
+    manager = case_three()
+    expect manager.send(recording_agreed(manager)) fails e
+      and e.message == "No move has been agreed."
+    offer_and_yes(manager, 6)
+    manager.send(recording_agreed(manager))
+    expect history_of(manager)[..3] == [
+      "The offer of panel 5 to Gino's Pizza ended.",
+      "Gino's Pizza moved from panel 12 to panel 6.",
+      "Gino's Pizza said yes to panel 6.",
+    ]
+    expect whose_turn(manager, 5) == "Lakeside Dental to_offer"
+  })
+}
+
+test "case 6: the agreed moves are recorded once, just as they would be singly" {
+  play(() => {
+    (manager, (val, _)) = (case_six(), invited("val"))
+    expect val.send(recording_agreed(val)) fails e and e.kind is :forbidden
+    decision = recording_agreed(manager)
+    if each(true, false) {
+      manager.send(decision)
+    } else {
+      for panel in [6, 7, 20] {
+        manager.send(Server.moves.record(turn(manager, panel), "Kowalski Funeral Home"))
+      }
+    }
+
+    expect history_of(manager)[..5] == case_six_lines and open_panels(manager) == [9, 22, 27]
+    expect manager.send(Server.boards.all()).tiles.all(tile => tile.state is not :on_offer)
+    expect manager.send(decision) fails e and e.message == changed
+  })
+}
+
+test "the agreed moves are refused if their list, a warning or one of their offers has changed" {
+  play(() => {
+    manager = case_six()
+    decision = recording_agreed(manager)
+    match each(0..7) {
+      0 => manager.send(Server.wishes.add(id_of(manager, "Halvorsen Hardware"), 6))
+      1 => manager.send(Server.wishes.add(id_of(manager, "Halvorsen Hardware"), 7))
+      2 => manager.send(Server.wishes.remove(id_of(manager, "Kowalski Funeral Home"), 7))
+      3 => manager.send(Server.wishes.add(id_of(manager, "Ironwood Brewing"), 22))
+      4 => _ = manager.send(
+        Server.entries.correct_first_year(id_of(manager, "Eastside Grocery"), Edit.of(1996, 2005))
+      )
+      5 => {
+        leave(manager, "Halvorsen Hardware")
+        offer_and_yes(manager, 5)
+      }
+      else => {
+        manager.send(Server.moves.withdraw_offer(turn(manager, 6)))
+        offer_and_yes(manager, 6)
+      }
+    }
+
+    before = history_of(manager)
+    expect manager.send(decision) fails e and e.message == changed
+    expect history_of(manager) == before
+  })
+}
+
+test "the agreed moves aren't stopped by a change to the plan's other steps" {
+  play(() => {
+    manager = case_six()
+    decision = recording_agreed(manager)
+    leave(manager, "Halvorsen Hardware")
+    offer(manager, 5)
+    manager.send(decision)
+    expect open_panels(manager) == [5, 9, 22, 27]
+    expect whose_turn(manager, 5) == "Gino's Pizza offered"
+  })
+}
+
+test "an agreed move goes ahead when an earlier one has taken away the business that overtook it" {
+  play(() => {
+    manager = sample_without(the_four)
+    for panel in [6, 7] { offer_and_yes(manager, panel) }
+    for name in ["Eastside Grocery", "Gino's Pizza"] {
+      manager.send(Server.wishes.add(id_of(manager, name), 7))
+    }
+
+    expect plan_of(manager).to_record[1].overtaken_by == "Eastside Grocery"
+    manager.send(recording_agreed(manager))
+    expect open_panels(manager) == [9, 20, 22, 27]
+  })
+}
+
+test "a made-up list of agreed moves is refused" {
+  play(() => {
+    manager = case_six()
+    real = plan_of(manager).to_record
+    spare = plan.AgreedMove { ..real[2], turn: turn(manager, 22).value }
+    made_up = each(copy real[..2], real.reversed(), real + [spare], real + real)
+    expect manager.send(Server.moves.record_agreed(Seen.of(made_up))) fails e
+      and e.message == changed
+  })
+}
+
+test "the agreed moves race another manager, a single move and a pass, and are whole or absent" {
+  play(() => {
+    people = [case_six(), invited("max", :manager).0, invited("mo", :manager).0, invited("val").0]
+    (together, seen) = (recording_agreed(people[0]), turn(people[0], 20))
+    winner =
+      race(people, [together, together, Server.moves.record(seen), Server.offers.record_pass(seen)])
+    outcomes: List<List<Int>> = [[9, 22, 27], [9, 22, 27], [6, 7, 22], [6, 7, 20, 22]]
+    expect open_panels(people[0]) == outcomes[winner]
+  })
+}
+
+test "the agreed moves are whole or absent after a crash, and are made once if they're sent again" {
+  play(() => {
+    manager = town()
+    leave(manager, "Cove")
+    for panel in [1, 2] { offer_and_yes(manager, panel) }
+    (same_call, moving) = (manager.with_header("idempotency-key", "k1"), recording_agreed(manager))
+    _ = simulate(() => same_call.post_call(moving))
+    expect who_is_where(manager) is "1 open, 2 open, 4 Ace, 6 Bolt" | "1 Ace, 2 Zed, 4 open, 6 Bolt"
+    same_call.send(moving)
+    kill()
+    start([])
+    same_call.send(moving)
+    expect who_is_where(manager) == "1 Ace, 2 Zed, 4 open, 6 Bolt"
   })
 }

@@ -2,6 +2,7 @@
 import fields
 import server/backend { Now, User }
 import ./boards { Tile }
+import ./offers { Turn }
 import ./openings
 import ./playout { Playout, Step }
 import ./sponsor { Sponsor }
@@ -15,8 +16,12 @@ pub Sign is fields.Fields
 // A sponsor who is on the boards, and whether the plan supposes that they leave.
 pub data Holder { key id: Text, name: Text, panel: Int, is_leaving: Bool }
 
+// An agreed step, as its panel's card has it. The step's number is left out, since a change to the
+// other steps doesn't stop the manager from recording it.
+pub data AgreedMove { turn: Turn, name: Text, overtaken_by: Text? }
+
 // The totals are of the held panels, at today's prices. `holders` and `total_now` are the real
-// ones, whatever is supposed.
+// ones, whatever is supposed, and a supposed plan has nothing `to_record`.
 pub data Plan {
   holders: List<Holder>,
   tiles: List<Tile>,
@@ -25,12 +30,14 @@ pub data Plan {
   signs: List<Sign>,
   total_now: Int,
   total_after: Int,
+  to_record: List<AgreedMove>,
 }
 
 // The plan as if the sponsors in `leaving` had left. Any id that has no panel is ignored.
 export query show(_: User, db: State, now: Now, leaving: List<Text> = []) -> Plan {
   holders = db.sponsors.all_by(it => it.panel).values()
-  book = supposing(db, holders.filter(sponsor => leaving.has(sponsor.id)), now)
+  leavers = holders.filter(sponsor => leaving.has(sponsor.id))
+  book = supposing(db, leavers, now)
   Playout { steps, left_open } = play_out(book)
   Plan {
     holders: holders.filter_map(sponsor => Holder {
@@ -45,6 +52,7 @@ export query show(_: User, db: State, now: Now, leaving: List<Text> = []) -> Pla
     signs: signs(db, steps),
     total_now: held_total(db),
     total_after: held_total(book) + steps.sum(step => db.extra_cost(step.from, step.to)),
+    to_record: if leavers.is_empty() { agreed_moves(db, steps) } else { [] },
   }
 }
 
@@ -69,6 +77,19 @@ pub fn play_out(db: State) -> Playout {
   season = db.season else return Playout { steps: [], left_open: [] }
   prices = Map.of(db.panels.all().keys(), panel => (panel, db.price_of(panel)))
   playout.play(db.sponsors.all().values(), db.openings.all().to_map(), prices, season)
+}
+
+// An agreed step is always its business's first, so it doesn't depend on the steps before it.
+pub fn agreed_moves(db: State, steps: [Step]) -> List<AgreedMove> {
+  steps.filter(step => step.is_agreed).map(step => {
+    opening = db.openings.get(step.to) else panic("a yes is to an open panel")
+    sponsor = db.sponsors.get(step.sponsor_id) else panic("whoever moves is in the book")
+    AgreedMove {
+      turn: offers.turn_of(db, step.to, opening, sponsor),
+      name: sponsor.name,
+      overtaken_by: db.overtaker(step.to, opening).map(first => Text(first.name)),
+    }
+  })
 }
 
 // Each business has one, however often it moves. They're in the order of their final panels.

@@ -231,7 +231,7 @@ test "case 4: each business has one sign, in the order of their final panels" {
 
 // ## What if they leave?
 
-fn history_of(person: TestClient) -> List<Text> {
+pub fn history_of(person: TestClient) -> List<Text> {
   person.send(Server.history.list(none, none, none)).lines.map(line => line.text)
 }
 

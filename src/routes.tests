@@ -8,6 +8,7 @@ import ./account { signed_in }
 import ./entries { NewEntry }
 import ./main { play }
 import ./model { Action, Business, Model, Outcome, Step, usual_grades }
+import ./moves { recording_agreed }
 import ./offers { Turn, whose_turn }
 import ./panel_setup { NewPanel, PanelDetails }
 import ./people { invited }
@@ -85,6 +86,7 @@ test "a random rush goes as the model says, and its plan is what then happens" w
     season.manager.send(Server.setup.lay_out(2026, 4, 2, usual_prices))
     for action in rush(edit dice) { season.take_step(action) }
     season.suppose(season.model.businesses.filter(_ => dice.below(4) == 0))
+    if each(false, true) { season.take_step(Action { step: :move_agreed }) }
     season.follow_plan()
   })
 }
@@ -249,7 +251,9 @@ fn Season.take_step(edit self, action: Action) {
   compare_directory(@volunteer, @model)
   for panel in @model.panels { compare_panel(@volunteer, @model, panel) }
   compare_wishes(@volunteer, @model)
-  compare_plan(plan_of(@volunteer), @model, @model.held_total())
+  shown = plan_of(@volunteer)
+  compare_plan(shown, @model, @model.held_total())
+  compare_agreed(shown, @model)
 }
 
 // Offers and records each move that the server previews, and expects it to go as it was shown.
@@ -312,6 +316,7 @@ fn decision_for(person: TestClient, model: Model, action: Action) -> ExportCall<
     :yes => Server.offers.record_yes(turn_shown(person, panel))
     :pass => Server.offers.record_pass(turn_shown(person, panel))
     :move => Server.moves.record(turn_shown(person, panel), model.overtaker(panel)?.name)
+    :move_agreed => recording_agreed(person)
     :withdraw => Server.moves.withdraw_offer(turn_shown(person, panel))
     :leave => Server.renewals.record_departure(standing_shown(person, model, action.who))
     :rejoin => Server.renewals.rejoin(standing_shown(person, model, action.who))
@@ -474,6 +479,12 @@ fn compare_plan(shown: Plan, model: Model, total_now: Int) {
   expect (shown.total_now, shown.total_after) == (total_now, after.held_total())
   expect shown.tiles.map(tile => "{tile.number} {tile.state.name} {tile.sponsor else ""}")
     == model.panels.map(panel => model_tile(model, panel))
+}
+
+fn compare_agreed(shown: Plan, model: Model) {
+  agreed = model.plan().0.filter(step => step.is_agreed)
+  expect shown.to_record.map(it => (it.name, it.turn.from, it.turn.panel, it.overtaken_by))
+    == agreed.map(it => (it.mover.name, it.mover.held(), it.to, model.overtaker(it.to)?.name))
 }
 
 // How many are ahead of each business for each wish, and what's on offer to it.
