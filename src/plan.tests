@@ -1,10 +1,10 @@
 // The ticket's cases start from the sample sheet.
 import test_tabs { BrowserTab, css }
-import server/scenarios { TestClient, becomes_true }
+import server/scenarios { TestClient, becomes_true, wait }
 import ./account { signed_in }
 import ./history
 import ./main { play }
-import ./moves
+import ./moves { case_six, who_is_where }
 import ./offers { offer, offer_and_pass, town, turn, whose_turn }
 import ./people { invited }
 import ./renewals { leave }
@@ -277,7 +277,9 @@ test "case 8: a supposed departure ends the sponsor's offer only in the plan" {
       "Ironwood Brewing New 15",
       "Paws & Claws Grooming New 20",
     ]
-    expect whose_turn(manager, 6) == "Eastside Grocery accepted"
+    expect not tab.is_visible(record) and whose_turn(manager, 6) == "Eastside Grocery accepted"
+    tab.click("Clear the ticks")
+    expect tab.is_visible(record)
   })
 }
 
@@ -293,5 +295,82 @@ test "a ticked sponsor who no longer has a panel is ignored" {
 
     no_panels = [id_of(manager, "Ace"), id_of(manager, "Zed"), "made up"]
     expect manager.send(Server.plan.show(no_panels)) == plan_of(manager)
+  })
+}
+
+// ## Recording the agreed moves
+
+const record = "Record the agreed moves"
+
+fn question(tab: BrowserTab) -> List<Text> { tab.texts(css("dialog li p")) }
+
+const after_eastside: List<Text> = [
+  "Pine Ridge Motors moves from panel 9 to panel 7.",
+  "Kowalski Funeral Home is now first in line, but Pine Ridge Motors has the offer.",
+  "Ironwood Brewing takes panel 20 as a newcomer.",
+]
+
+test "case 3: there's no button until a step is agreed" {
+  play(() => {
+    manager = case_three()
+    tab = manager.open_tab("/plan")
+    expect not tab.is_visible(record) and not tab.is_visible("Agreed")
+    offer_and_yes(manager, 6)
+    expect becomes_true(15s, () => tab.is_visible(record))
+    tab.click(record)
+    expect question(tab) == ["Gino's Pizza moves from panel 12 to panel 6."]
+    tab.click("Record them")
+    expect steps_shown(tab)[0] == "Lakeside Dental 1 5" and not tab.is_visible(record)
+  })
+}
+
+test "case 6: the manager records the listed moves, and a second screen is then refused" {
+  play(() => {
+    manager = case_six()
+    expect not invited("val").0.open_tab("/plan").is_visible(record)
+    (office, home) = (manager.open_tab("/plan"), signed_in("manager").open_tab("/plan"))
+    for tab in [office, home] { tab.click(record) }
+    expect question(office)
+      == [Text("Eastside Grocery moves from panel 27 to panel 6.")] + after_eastside
+    office.click("Record them")
+    expect office.has_text(css("body"), "3 moves were recorded.")
+    expect office.texts(css(".is-open .tile-number")) == ["9", "22", "27"]
+
+    recorded = history_of(manager)
+    wait(each(0s, 15s))  // The page may or may not have heard.
+    home.click("Record them")
+    expect home.has_text(css("body"), "The agreed moves have changed, so none was recorded.")
+    expect history_of(manager) == recorded
+  })
+}
+
+test "case 7: a pass while the question is open stops every move, until it's asked again" {
+  play(() => {
+    (manager, (val, _)) = (case_six(), invited("val"))
+    (before, tab) = (who_is_where(manager), manager.open_tab("/plan"))
+    tab.click(record)
+    val.send(Server.offers.record_pass(turn(val, 6)))
+    wait(each(0s, 15s))
+    tab.click("Record them")
+    expect tab.has_text(css("body"), "The agreed moves have changed, so none was recorded.")
+    expect who_is_where(manager) == before
+
+    tab.click(record)
+    expect question(tab) == after_eastside
+    tab.click("Record them")
+    expect tab.texts(css(".is-open .tile-number")) == ["6", "9", "22"]
+  })
+}
+
+test "nothing is recorded if the question is canceled, and there's no button while supposing" {
+  play(() => {
+    manager = case_six()
+    (before, tab) = (history_of(manager), manager.open_tab("/plan"))
+    tab.click(record)
+    tab.click("Cancel")
+    tab.click("What if they leave?")
+    tab.click("Keller Law Office (28)")
+    expect tab.count(css(".chain .badge")) == 3 and not tab.is_visible(record)
+    expect history_of(manager) == before
   })
 }

@@ -2,8 +2,10 @@
 import icons { Icon }
 import extra/data_table
 import ../../share/rink { max_panels_on_wall, Wall }
+import ../../src/account
 import ../../src/plan { Holder, Plan, Sign }
 import ../../src/playout { Step }
+import ./agreed_moves { RecordAgreed }
 import ./chain_views { Hop }
 import ./layout { Shell }
 import ./rink_drawing { Arrow, Legend, Rink, TileLink }
@@ -11,6 +13,7 @@ import ./wording { dollars }
 
 // `leaving` has the ids of the ticked sponsors, separated by spaces.
 view PlanScreen(edit leaving: Text = "") at "/plan" in Shell {
+  live me = await Server.account.me()
   live shown = await Server.plan.show(ids_in(@leaving))
   live leavers = @shown.holders.filter(holder => holder.is_leaving)
 
@@ -21,6 +24,7 @@ view PlanScreen(edit leaving: Text = "") at "/plan" in Shell {
         <h1>"The plan"</h1>
         <p>"All the open panels together, if everyone who is asked says yes"</p>
       </hgroup>
+      if @me.is_manager { <RecordAgreed agreed={@shown.to_record}/> }
     </header>
     <Ticks holders={@shown.holders} leaving={edit @leaving}/>
     if not @leavers.is_empty() {
@@ -117,13 +121,7 @@ view PlanStep(number: Int, step: Step) {
     <div>
       <a href="/sponsors/{step.sponsor_id}">{step.name}</a>
       if step.is_agreed { <span class="badge success">"Agreed"</span> }
-      <small>
-        if step.from is some(from) {
-          "moves from panel {from} to panel {step.to}"
-        } else {
-          "takes panel {step.to} as a newcomer"
-        }
-      </small>
+      <small>{wording.move(step.from, step.to)}</small>
     </div>
     <Hop from={step.from} to={step.to}/>
   </li>

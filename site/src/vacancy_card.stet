@@ -53,7 +53,7 @@ view WaitAdvice(name: Str, wait: Wait) {
 }
 
 fn overtaken_warning(next: NextUp) -> Text? {
-  "{try next.overtaken_by} is now first in line, but {next.name} has the offer."
+  wording.overtaken(try next.overtaken_by, next.name)
 }
 
 view Caller(next: NextUp) {

@@ -15,6 +15,16 @@ pub fn price_change(extra_cost: Int) -> Text {
 expect price_change(1_300) == "This one costs $1,300 more."
 expect price_change(-200) == "This one costs $200 less."
 
+// What a business does in a move. `from` is none for a newcomer.
+pub fn move(from: Int?, to: Int) -> Text {
+  held = from else return "takes panel {to} as a newcomer"
+  "moves from panel {held} to panel {to}"
+}
+
+pub fn overtaken(first_in_line: Str, offered: Str) -> Text {
+  "{first_in_line} is now first in line, but {offered} has the offer."
+}
+
 pub fn listed(items: [Text]) -> Text {
   if items.size < 2 { return items.join("") }
   "{items[..items.size - 1].join(", ")} and {items[items.size - 1]}"
