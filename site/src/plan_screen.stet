@@ -129,7 +129,7 @@ view PlanStep(number: Int, step: Step) {
 
 view Signs(signs: List<Sign>) {
   live columns = [
-    data_table.column("name", "Business", sortable: false),
+    data_table.column("name", "Business", sortable: false, cell_class: "sign-name"),
     data_table.column("from", "Now", sortable: false),
     data_table.column("to", "Afterwards", sortable: false),
     data_table.column("extra_cost", "Price", sortable: false),
