@@ -1,5 +1,5 @@
 #!/usr/bin/env python3
-"""Runs the built server on the largest rink and the largest paste, races a move, and kills it."""
+"""Runs the built server on the largest rink and the largest paste, races moves, and kills it."""
 import contextlib, json, os, subprocess, time, urllib.error, urllib.request
 from concurrent.futures import ThreadPoolExecutor
 
@@ -11,8 +11,8 @@ browser = urllib.request.build_opener(
 
 
 @contextlib.contextmanager
-def server():
-    settings = {"ADMIN_EMAIL": MANAGER["email"], "ADMIN_PASSWORD": MANAGER["password"]}
+def server(**settings):
+    settings |= {"ADMIN_EMAIL": MANAGER["email"], "ADMIN_PASSWORD": MANAGER["password"]}
     process = subprocess.Popen(
         [os.environ["PROGRAM"]],
         env=os.environ | settings,
@@ -47,11 +47,15 @@ def is_accepted(route, **arguments):
         return False
 
 
-def largest_sheet():
-    """Every sponsor wants every other panel, in an order that makes the chains very long."""
+def every_other_panel(panel):
+    """These are in an order that makes the chains very long."""
+    return [(panel - step - 1) % PANELS + 1 for step in range(PANELS - 1, 0, -1)]
+
+
+def largest_sheet(wishes_of):
     sheet = "Panel,Business,First year,Would rather have\n"
     for panel in range(1, PANELS + 1):
-        wishes = " ".join(str((panel - step - 1) % PANELS + 1) for step in range(PANELS - 1, 0, -1))
+        wishes = " ".join(map(str, wishes_of(panel)))
         sheet += f"{panel},Sponsor {panel},{1940 + panel},{wishes}\n"
     while len(sheet) < PASTE_BYTES - 30:
         sheet += f",Newcomer {len(sheet)},,\n"
@@ -65,19 +69,59 @@ def boards():
     return shown
 
 
-with server():
+def plan(leaving=()):
+    began = time.monotonic()
+    shown = call("plan/show", leaving=list(leaving))
+    print(f"a plan of {len(shown['steps'])} steps took {time.monotonic() - began:.2f} s")
+    return shown
+
+
+def race(route, **arguments):
+    began = time.monotonic()
+    with ThreadPoolExecutor(8) as pool:
+        outcomes = list(pool.map(lambda _: is_accepted(route, **arguments), range(8)))
+    assert outcomes.count(True) == 1, outcomes
+    print(f"eight calls of {route} took {time.monotonic() - began:.2f} s")
+
+
+def turn(panel):
+    return call("panels/one", number=panel)["vacancy"]["next"]["turn"]
+
+
+def start_book(wishes_of):
     prices = {"prime": 900, "standard": 600, "budget": 400}
     season = time.gmtime().tm_year
     call("setup/lay_out", season=season, on_each_side=20, on_each_end=20, prices=prices)
-    call("sheet/paste", text=largest_sheet())
+    call("sheet/paste", text=largest_sheet(wishes_of))
+
+
+def open_even_panels():
     for row in call("directory/list")["rows"][1:PANELS:2]:
         call("renewals/record_departure", seen=call("directory/one", id=row["id"])["standing"])
 
-    call("offers/make", seen=boards()["vacancies"][0]["next"]["turn"])
-    offered = boards()["vacancies"][0]["next"]["turn"]
-    with ThreadPoolExecutor(8) as pool:
-        outcomes = list(pool.map(lambda _: is_accepted("moves/record", seen=offered), range(8)))
-    assert outcomes.count(True) == 1, outcomes
+
+with server():
+    start_book(every_other_panel)
+    everyone = [holder["id"] for holder in plan()["holders"]]
+    assert len(plan(everyone)["steps"]) == PANELS
+    plan(everyone[:1])
+    open_even_panels()
+    boards()
+    call("offers/make", seen=turn(2))
+    race("moves/record", seen=turn(2))
 
 with server():
     assert [tile.get("sponsor") for tile in boards()["tiles"][:3]] == [None, "Sponsor 1", "Sponsor 3"]
+
+# In a second book, each of 40 sponsors says yes to the next panel along.
+with server(DATA="agreed"):
+    start_book(lambda panel: [panel % PANELS + 1])
+    open_even_panels()
+    for panel in range(2, PANELS + 1, 2):
+        call("offers/make", seen=turn(panel))
+        call("offers/record_yes", seen=turn(panel))
+    race("moves/record_agreed", seen=plan()["to_record"])
+
+with server(DATA="agreed"):
+    holders = [tile.get("sponsor") for tile in boards()["tiles"]]
+    assert holders == [f"Sponsor {i}" if i % 2 else None for i in range(PANELS)], holders
