@@ -12,6 +12,8 @@ pub view RecordAgreed(agreed: List<AgreedMove>) {
 
   fn record() {
     listed = @asked.take() else return
+
+    // allow(unchecked-edit): This is the list that the question showed, which no refresh changes.
     await Server.moves.record_agreed(Seen.of(listed))
     toasts.show("{listed.size.with_noun("move was", "moves were")} recorded.", kind: :success)
   }

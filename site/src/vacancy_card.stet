@@ -52,9 +52,7 @@ view WaitAdvice(name: Str, wait: Wait) {
   </p>
 }
 
-fn overtaken_warning(next: NextUp) -> Text? {
-  wording.overtaken(try next.overtaken_by, next.name)
-}
+fn overtaken_warning(next: NextUp) -> Text? { wording.overtaken(try next.overtaken_by, next.name) }
 
 view Caller(next: NextUp) {
   <div class="caller">
