@@ -21,6 +21,10 @@ pub fn add(
   })
 }
 
+pub spec fn is_kept(before: State, after: State) -> Bool {
+  every id, entry in before.history.contents() { identical(after.history.row(id), some(entry)) }
+}
+
 // Things can change and then change back, as when an offer is withdrawn and made again. So a
 // decision carries a revision, which is the id of the latest line that bears on it.
 pub fn panel_revision(db: State, panel: Int) -> Text? {

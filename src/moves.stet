@@ -32,6 +32,27 @@ export mutation record(
 // Records all of the plan's agreed steps, in order. It's one change, so if any fails, none is
 // saved.
 export mutation record_agreed(_: Staff, edit db: State, edit tx: Tx, seen: Seen<List<AgreedMove>>) {
+  claim if succeeds {
+    every move in seen.value {
+      db.sponsors.row(move.turn.sponsor_id)?.panel() == move.turn.panel
+    }
+  }
+
+  // The harm: a business is moved to a panel that it hasn't agreed to.
+  claim every id: Text {
+    identical(db.sponsors.row(id), (old db).sponsors.row(id)) or has_taken_up_yes(old db, db, id)
+  }
+
+  // The rules' proofs need these.
+  claim if succeeds {
+    every panel: Int { is_kept_freed_or_taken(old db, db, panel) }
+  }
+
+  claim if succeeds and (old db).is_sound() { db.is_sound() }
+  claim if succeeds {
+    db.history.size() > (old db).history.size() and history.is_kept(old db, db)
+  }
+
   agreed = plan.agreed_moves(db, plan.play_out(db).steps)
   seen.check_unchanged(
     agreed,
@@ -39,13 +60,44 @@ export mutation record_agreed(_: Staff, edit db: State, edit tx: Tx, seen: Seen<
   )
   if agreed.is_empty() { fail calls.invalid("No move has been agreed.") }
 
-  for move in agreed {
+  unmoved = copy db.sponsors
+  for done, move in agreed {
+    invariant every id: Text {
+      identical(db.sponsors.row(id), (old db).sponsors.row(id)) or has_taken_up_yes(old db, db, id)
+    }
+
+    invariant every panel: Int { is_kept_freed_or_taken(old db, db, panel) }
+    invariant every i in 0..done {
+      db.sponsors.row(agreed[i].turn.sponsor_id)?.panel() == agreed[i].turn.panel
+        and db.sponsors.row(agreed[i].turn.sponsor_id) != unmoved.row(agreed[i].turn.sponsor_id)
+    }
+
+    invariant if (old db).is_sound() { db.is_sound() }
+    invariant db.history.size() >= (old db).history.size() + done
+    invariant history.is_kept(old db, db)
+
     (panel, id) = (move.turn.panel, move.turn.sponsor_id)
-    make_move(edit db, edit tx, id, db.sponsor(id), panel)
+    sponsor = db.sponsor(id)
+    if sponsor != unmoved.get(id)
+        or not sponsor.wants(panel)
+        or not has_said_yes(db.openings.get(panel), id) {
+      panic("an agreed step is its business's first, and takes up a yes that stands")
+    }
+
+    make_move(edit db, edit tx, id, sponsor, panel)
   }
 }
 
+fn has_said_yes(opening: Opening?, id: Str) -> Bool {
+  opening?.offer is some(offer) and offer.sponsor_id == id and offer.is_accepted
+}
+
 fn make_move(edit db: State, edit tx: Tx, id: Text, sponsor: Sponsor, panel: Int) {
+  spec is_open_to_them =
+    identical((old db).sponsors.row(id), some(sponsor)) and (old db).openings.row(panel) is not none
+  claim if succeeds and is_open_to_them and (old db).is_sound() { db.is_sound() }
+  claim history.is_kept(old db, db)
+
   db.openings.remove(panel)
   db.sponsors.put(id, sponsor.moved_to(panel, db.current_season()))
   if sponsor.panel() is some(freed) {
@@ -99,4 +151,33 @@ pub fn undo_refusal(db: State, sponsor: Sponsor) -> Text? {
   opening = db.openings.get(spot.panel) else return "Panel {spot.panel} is no longer open."
   if opening.offer is none { return none }
   "Panel {spot.panel} is on offer to someone else. That offer would have to be withdrawn first."
+}
+
+// ## What the agreed moves do to each row
+
+// The business has moved once, to a panel that it had said yes to, and its old one is open.
+spec fn has_taken_up_yes(before: State, after: State, id: Str) -> Bool {
+  (some(was), some(now)) = (before.sponsors.row(id), after.sponsors.row(id)) else return false
+  (some(panel), some(season)) = (now.panel(), before.season) else return false
+  offer = before.openings.row(panel)?.offer else return false
+  offer.sponsor_id == id
+    and offer.is_accepted
+    and was.wants(panel)
+    and identical(now, was.moved_to(panel, season))
+    and if was.panel() is some(freed) {
+      after.openings.row(freed) is some(opening) and opening.offer is none
+    }
+}
+
+// No offer is made, and nobody is marked as having passed.
+spec fn is_kept_freed_or_taken(before: State, after: State, panel: Int) -> Bool {
+  was = before.openings.row(panel)
+  match after.openings.row(panel) {
+    some(now) => identical(was, some(now))
+      or (now.offer is none and (now.passed.is_empty() or now.passed == was?.passed))
+    none => was is none
+      or (was?.offer is some(offer)
+        and after.sponsors.row(offer.sponsor_id)?.panel() == panel
+        and before.sponsors.row(offer.sponsor_id)?.panel() != panel)
+  }
 }

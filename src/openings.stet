@@ -11,12 +11,14 @@ pub fn open(edit db: State, panel: Int, now: Moment) {
 // on.
 pub fn end_unwanted_offers(edit db: State, edit tx: Tx, sponsor_id: Str) {
   claim db.history.size() >= old db.history.size()
+  claim history.is_kept(old db, db)
   claim every panel: Int {
     db.openings.row(panel) == without_unwanted_offer(old db, panel, sponsor_id)
   }
 
   panels = db.openings.all().keys()
   for done, panel in panels {
+    invariant history.is_kept(old db, db)
     invariant every number: Int {
       db.openings.row(number)
         == if panels[..done].has(number) {

@@ -74,9 +74,50 @@ fn supposing(db: State, leavers: [Sponsor], now: Moment) -> State {
 }
 
 pub fn play_out(db: State) -> Playout {
+  // The harm: a step puts a business on a panel that another is still on.
+  claim if db.is_sound() {
+    every done in 0..=result.steps.size {
+      every panel: Int {
+        playout.count_after(everyone_in(db), result.steps[..done], panel) <= 1
+      }
+    }
+  }
+
+  (everyone, open) = (db.sponsors.all().values(), db.openings.all().to_map())
+  prove identical(everyone[..], everyone_in(db))
+  prove if db.is_sound() {
+    every i in 0..everyone.size {
+      every j in 0..i {
+        everyone[i].panel() is none or everyone[i].panel() != everyone[j].panel()
+      }
+    }
+  }
+
+  prove every panel: Int {
+    if db.is_sound() { playout.count_on(everyone, panel) <= 1 }
+  } by {
+    at_most_one_on(everyone, panel)
+  }
+
+  prove if db.is_sound() { playout.has_room(everyone, open) }
+
   season = db.season else return Playout { steps: [], left_open: [] }
   prices = Map.of(db.panels.all().keys(), panel => (panel, db.price_of(panel)))
-  playout.play(db.sponsors.all().values(), db.openings.all().to_map(), prices, season)
+  playout.play(everyone, open, prices, season)
+}
+
+spec fn everyone_in(db: State) -> [Sponsor] { db.sponsors.entries().map(entry => entry.1) }
+
+proof fn at_most_one_on(everyone: [Sponsor], panel: Int) {
+  claim if every i in 0..everyone.size {
+    every j in 0..i {
+      everyone[i].panel() is none or everyone[i].panel() != everyone[j].panel()
+    }
+  } {
+    playout.count_on(everyone, panel) <= 1
+  }
+
+  if everyone.size > 0 { at_most_one_on(everyone[..everyone.size - 1], panel) }
 }
 
 // An agreed step is always its business's first, so it doesn't depend on the steps before it.
