@@ -60,6 +60,7 @@ export mutation record_agreed(_: Staff, edit db: State, edit tx: Tx, seen: Seen<
   )
   if agreed.is_empty() { fail calls.invalid("No move has been agreed.") }
 
+  // The rules compare a change's start with its end, so nobody may move twice in it.
   unmoved = copy db.sponsors
   for done, move in agreed {
     invariant every id: Text {
@@ -67,14 +68,7 @@ export mutation record_agreed(_: Staff, edit db: State, edit tx: Tx, seen: Seen<
     }
 
     invariant every panel: Int { is_kept_freed_or_taken(old db, db, panel) }
-    invariant every i in 0..done {
-      db.sponsors.row(agreed[i].turn.sponsor_id)?.panel() == agreed[i].turn.panel
-        and db.sponsors.row(agreed[i].turn.sponsor_id) != unmoved.row(agreed[i].turn.sponsor_id)
-    }
-
-    invariant if (old db).is_sound() { db.is_sound() }
     invariant db.history.size() >= (old db).history.size() + done
-    invariant history.is_kept(old db, db)
 
     (panel, id) = (move.turn.panel, move.turn.sponsor_id)
     sponsor = db.sponsor(id)

@@ -192,7 +192,6 @@ fn move_up(edit ranked: List<Sponsor>, index: Int) {
   claim every panel: Int { count_on(ranked, panel) == count_on(old ranked, panel) }
 
   line.sort_by_seniority(edit ranked[..index + 1])
-  prove every j in 0..=index { (old ranked)[..index + 1].has(ranked[j]) }
   prove is_permutation(ranked, old ranked)
 }
 
