@@ -50,7 +50,6 @@
 /* The plan. */
 .legend + .halves { margin-top: 1.5rem }
 .chain .badge { margin-inline-start: .5rem }
-.chain li:target { border-radius: var(--radius); background: var(--selected) }
 .ticks { display: grid; gap: .5rem 1.5rem; grid-template-columns: repeat(auto-fill, minmax(min(14rem, 100%), 1fr)) }
 .ticks label, .supposing p { overflow-wrap: anywhere }
 .agreed li > p { margin-block: .25rem; overflow-wrap: anywhere }
