@@ -11,7 +11,11 @@ fn rank(sponsor: Sponsor) -> (Int, Int, Text) {
 
 pub fn by_seniority(sponsors: [Sponsor]) -> List<Sponsor> { sponsors.sorted_by(rank) }
 
-pub fn sort_by_seniority(edit sponsors: [Sponsor]) { sponsors.sort_by(rank) }
+// An older book may have two names that count as one. A line then has them as the store does, by
+// id.
+pub fn sort_by_seniority(edit sponsors: [Sponsor]) {
+  sponsors.sort_by(sponsor => (rank(sponsor), sponsor.id[..]))
+}
 
 // Everyone who wants the panel, including any who have passed on it.
 pub fn line_for(sponsors: [Sponsor], panel: Int) -> List<Sponsor> {

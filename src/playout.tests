@@ -83,3 +83,11 @@ test "a newcomer who has moved ranks among that season's sponsors by name" {
   expect steps(everyone, [open(1), offered(2, "Zed"), offered(3, "Zed")])
     == ["Acme to 1", "Zed to 3", "Acme to 2"]
 }
+
+test "two names that count as one go in the order that a panel's line has them" {
+  (twin, other) =
+    (Sponsor { ..newcomer("ACME", 1), wishes: [2] }, placed("Acme", 2027, 5, wishes: [2]))
+  expect line.next_in_line([twin.moved_to(1, 2027), other], 2, [])?.name == "ACME"
+  expect steps([twin, other, newcomer("Zed", 2)], [open(1), offered(2, "Zed"), offered(3, "Zed")])
+    == ["ACME to 1", "Zed to 3", "ACME to 2"]
+}
