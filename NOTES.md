@@ -1,8 +1,11 @@
 # Notes
 
 ## Open questions
-- A card that says to wait names who would get its panel. If the plan fills that panel twice, should
-  that be the first business or the last? It's the first, whose step the card gives.
+- What should "Make the offers" do with a panel whose first step goes to a business that isn't first
+  in line for it yet? If Miller's and Halvorsen leave and Eastside passes on 6, the plan gives 6 to
+  Gino's and 5 to Lakeside, but Gino's is first in line for 5 until it has moved. The ticket would offer
+  5 to Lakeside, and that breaks the rule that an offer goes to the first in line. So the press leaves
+  such a panel out. Its card says to wait, and can still offer it to the first in line.
 
 ## Rules that always hold
 
@@ -53,6 +56,9 @@
   steps are offered and recorded in order.
 - The agreed moves are recorded all together or not at all, whoever else is acting, and each goes to a
   business that had the offer and said yes.
+- The plan's offers are made all together or not at all, whoever else is acting, and are just those
+  that the question listed.
+- Making them moves nobody, and records no answer for anyone.
 - Looking at a plan, real or supposed, changes nothing in the book.
 
 ## Other rules
@@ -97,14 +103,15 @@
      its highest wish, then the dearest panel, then the lowest number.
   3. The move has its usual effects on panels, wishes and offers. A newcomer becomes a sponsor, and
      anyone may move again.
-- A step is *agreed* if it takes up a recorded yes.
+- A step is *agreed* if it takes up a recorded yes, and *offered* if it takes up an offer with no yes
+  yet.
 - The plan names the panels left open, and totals the held panels now and afterwards. It has one sign
   to move for each business that moves, however often, in the order of their final panels.
 - An open panel's card gives the first step that fills it. The boards list the cards in that order,
   with unfilled panels last, by number.
 - If that step isn't the card's business, or there's none, the card says to wait, where that business
-  would end up, and who would get the panel. It then has no arrow on the boards, but its buttons still
-  work. A card with nobody in line has nobody to wait for, and doesn't say so.
+  would end up, and who would get the panel first. It then has no arrow on the boards, but its buttons
+  still work. A card with nobody in line has nobody to wait for, and doesn't say so.
 - Anyone can tick sponsors on the Plan page, and see the plan as if they had left. The total for now
   stays the real one, and the cards and other screens don't change. The ticks are in the page's
   address, and aren't saved.
@@ -116,6 +123,15 @@
   The press is refused whole if the list or a warning has since changed, even by going away, or if
   anything has since been decided about one of those offers. A change to the plan's other steps
   doesn't stop it.
+- A volunteer or the manager can make the plan's offers with one press. It offers each panel that's
+  open now, and on offer to nobody, to the business in the first step that fills it, if that business
+  is first in line for it. Offers, yeses and passes that are already recorded stay as they are. There's
+  no button while supposing, or with no offer to make.
+- The question before that lists each offer's business and panel, in the order of their steps. They're
+  made in that order, and each has the effects and history of an offer made singly by that person.
+  The press is refused whole if the list has since changed, or anything has since been decided about
+  one of its panels. A change to the plan's other steps doesn't stop it.
+- In a plan of up to a dozen steps, the numbers on the rink don't touch.
 - No two businesses share a name. Capitals, accents, extra spaces and invisible characters make no
   difference to that, or to the order. A leading "The" does.
 - A business can't have two panels under one name. Enter it twice, as "Dunn Fuel (oil)" and
