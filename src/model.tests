@@ -343,7 +343,7 @@ pub fn Model.chain_from(self, panel: Int) -> (List<(Business, Int)>, Int?) {
 }
 
 // `mover` is as they were just before the step.
-pub data Planned { mover: Business, to: Int, is_agreed: Bool }
+pub data Planned { mover: Business, to: Int, is_agreed: Bool, is_offered: Bool }
 
 // The plan's steps, and how things stand after them.
 pub fn Model.plan(self) -> (List<Planned>, Model) {
@@ -369,7 +369,9 @@ fn Model.next_step(self) -> Planned? {
   dearest = choices.map(panel => @price(panel)).max()
   to = mover.wishes.first_where(wish => choices.has(wish))
     else choices.filter(panel => @price(panel) == dearest)[0]
-  Planned { mover, to, is_agreed: @gaps[to].is_accepted }
+  gap = @gaps[to]
+  is_offered = gap.offered == mover.number and not gap.is_accepted
+  Planned { mover, to, is_agreed: gap.is_accepted, is_offered }
 }
 
 fn narrowed(panels: [Int], is_preferred: fn(Int) -> Bool) -> List<Int> {

@@ -169,6 +169,11 @@ fn steps_shown(tab: BrowserTab) -> List<Text> {
   tab.texts(css(".chain :is(a, .hop b)")).chunks(3).map(parts => parts.join(" "))
 }
 
+// Each step that has a mark, as in "Ace: Agreed".
+fn marks_shown(tab: BrowserTab) -> List<Text> {
+  tab.texts(css(".chain li:has(.badge) :is(a, .badge)")).chunks(2).map(parts => parts.join(": "))
+}
+
 fn totals_shown(tab: BrowserTab) -> List<Text> { tab.texts(css(".stats dt + dd")) }
 
 const shown_after_the_four: List<Text> = [
@@ -181,7 +186,7 @@ const shown_after_the_four: List<Text> = [
   "Summit Solar New 20",
 ]
 
-test "a volunteer sees the steps, on the rink too, with what's agreed, left open and totaled" {
+test "a volunteer sees the steps, on the rink too, with their marks, what's left open and totals" {
   play(() => {
     manager = sample_without(the_four)
     offer(manager, 6)
@@ -191,7 +196,7 @@ test "a volunteer sees the steps, on the rink too, with what's agreed, left open
     expect steps_shown(tab) == shown_after_the_four
     expect tab.texts(css(".chain small"))[3..5]
       == ["moves from panel 15 to panel 27", "takes panel 15 as a newcomer"]
-    expect tab.texts(css(".chain li:has(.badge) :is(a, .badge)")) == ["Pine Ridge Motors", "Agreed"]
+    expect marks_shown(tab) == ["Eastside Grocery: Offered", "Pine Ridge Motors: Agreed"]
     expect tab.is_visible("Panel 22 is left open.") and totals_shown(tab) == ["$15,200", "$17,400"]
     expect tab.texts(css(".move text")) == ["1", "2", "3", "4", "5", "6", "7"]
 

@@ -5,8 +5,16 @@ import ./line
 import ./sponsor { Sponsor }
 import ./state { Opening }
 
-// `from` is none for a newcomer. An agreed step takes up a recorded yes.
-pub data Step { sponsor_id: Text, name: Text, from: Int?, to: Int, is_agreed: Bool }
+// `from` is none for a newcomer. An agreed step takes up a recorded yes, and an offered one takes
+// up an offer with no yes yet.
+pub data Step {
+  sponsor_id: Text,
+  name: Text,
+  from: Int?,
+  to: Int,
+  is_agreed: Bool,
+  is_offered: Bool,
+}
 
 // `left_open` is in the order of the panels' numbers.
 pub data Playout { steps: List<Step>, left_open: List<Int> }
@@ -176,7 +184,8 @@ fn Book.make_move(edit self, index: Int, to: Int, season: Year) -> Step {
   }
 
   is_agreed = taken.offer?.is_accepted == true
-  Step { sponsor_id: mover.id, name: mover.name, from: mover.panel(), to, is_agreed }
+  is_offered = taken.offer?.is_accepted == false
+  Step { sponsor_id: mover.id, name: mover.name, from: mover.panel(), to, is_agreed, is_offered }
 }
 
 // A newcomer's rank only goes up, so the rest of a long waiting list needn't be sorted again.

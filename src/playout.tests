@@ -9,6 +9,11 @@ fn steps(everyone: List<Sponsor>, gaps: List<(Int, Opening)>) -> List<Text> {
     .map(step => "{step.name} to {step.to}{if step.is_agreed { ", agreed" } else { "" }}")
 }
 
+fn offered_steps(everyone: List<Sponsor>, gaps: List<(Int, Opening)>) -> List<Bool> {
+  play(everyone, Map.of(gaps, it => it), Map.of(prices, it => it), 2027).steps
+    .map(step => step.is_offered)
+}
+
 fn open(panel: Int, passed: List<Text> = []) -> (Int, Opening) {
   (panel, Opening { since: Moment.epoch(), passed })
 }
@@ -90,4 +95,12 @@ test "two names that count as one go in the order that a panel's line has them" 
   expect line.next_in_line([twin.moved_to(1, 2027), other], 2, [])?.name == "ACME"
   expect steps([twin, other, newcomer("Zed", 2)], [open(1), offered(2, "Zed"), offered(3, "Zed")])
     == ["ACME to 1", "Zed to 3", "ACME to 2"]
+}
+
+test "a step is offered only if it takes up an offer that has no yes yet" {
+  expect offered_steps([zed([3])], [offered(1, "Zed"), open(3)]) == [true, false]
+
+  // Ace's offer of panel 1 ends when it takes 2, and Bolt hasn't been asked.
+  everyone = [placed("Ace", 1990, 5, wishes: [2, 1]), placed("Bolt", 2000, 6, wishes: [1])]
+  expect offered_steps(everyone, [offered(1, "Ace"), accepted(2, "Ace")]) == [false, false]
 }

@@ -465,8 +465,8 @@ fn compare_advice(card: Vacancy, model: Model) {
 
 fn compare_plan(shown: Plan, model: Model, total_now: Int) {
   (steps, after) = model.plan()
-  expect shown.steps.map(it => (it.name, it.from, it.to, it.is_agreed))
-    == steps.map(it => (it.mover.name, it.mover.held(), it.to, it.is_agreed))
+  expect shown.steps.map(it => (it.name, it.from, it.to, it.is_agreed, it.is_offered))
+    == steps.map(it => (it.mover.name, it.mover.held(), it.to, it.is_agreed, it.is_offered))
   expect shown.left_open == after.gaps.keys().sorted()
   movers = after.businesses.filter(it => steps.any(step => step.mover.number == it.number))
   expect shown.signs.map(it => (it.name, it.from, it.to, it.extra_cost))

@@ -121,6 +121,7 @@ view PlanStep(number: Int, step: Step) {
     <div>
       <a href="/sponsors/{step.sponsor_id}">{step.name}</a>
       if step.is_agreed { <span class="badge success">"Agreed"</span> }
+      if step.is_offered { <span class="badge warning">"Offered"</span> }
       <small>{wording.move(step.from, step.to)}</small>
     </div>
     <Hop from={step.from} to={step.to}/>
