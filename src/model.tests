@@ -357,6 +357,18 @@ pub fn Model.plan(self) -> (List<Planned>, Model) {
   (steps, future)
 }
 
+// Each offer that the plan calls for now, as its business and its panel. They're those of the
+// panels' first steps that a single offer would give to the same business.
+pub fn Model.planned_offers(self) -> List<(Business, Int)> {
+  steps = @plan().0
+  firsts = @gaps.keys().filter_map(panel => steps.find_where(step => step.to == panel)).sorted()
+  firsts.map(index => (steps[index].mover, steps[index].to)).filter(((mover, panel)) => {
+    var future = copy self
+    future.apply(Action { step: :offer, panel }) is :done
+      and future.gaps[panel].offered == mover.number
+  })
+}
+
 fn Model.next_step(self) -> Planned? {
   turns = @panels.filter_map(panel => (panel, (try @next_up(panel)).number))
   mover = try @by_seniority().first_where(it => turns.any(turn => turn.1 == it.number))

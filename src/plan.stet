@@ -2,6 +2,7 @@
 import fields
 import server/backend { Now, User }
 import ./boards { Tile }
+import ./history
 import ./offers { Turn }
 import ./openings
 import ./playout { Playout, Step }
@@ -20,8 +21,11 @@ pub data Holder { key id: Text, name: Text, panel: Int, is_leaving: Bool }
 // other steps doesn't stop the manager from recording it.
 pub data AgreedMove { turn: Turn, name: Text, overtaken_by: Text? }
 
+// An offer that the plan calls for now. `revision` changes with each decision about the panel.
+pub data PlannedOffer { key panel: Int, sponsor_id: Text, name: Text, revision: Text? }
+
 // The totals are of the held panels, at today's prices. `holders` and `total_now` are the real
-// ones, whatever is supposed, and a supposed plan has nothing `to_record`.
+// ones, whatever is supposed, and a supposed plan has nothing `to_offer` or `to_record`.
 pub data Plan {
   holders: List<Holder>,
   tiles: List<Tile>,
@@ -30,6 +34,7 @@ pub data Plan {
   signs: List<Sign>,
   total_now: Int,
   total_after: Int,
+  to_offer: List<PlannedOffer>,
   to_record: List<AgreedMove>,
 }
 
@@ -52,6 +57,7 @@ export query show(_: User, db: State, now: Now, leaving: List<Text> = []) -> Pla
     signs: signs(db, steps),
     total_now: held_total(db),
     total_after: held_total(book) + steps.sum(step => db.extra_cost(step.from, step.to)),
+    to_offer: if leavers.is_empty() { planned_offers(db, steps) } else { [] },
     to_record: if leavers.is_empty() { agreed_moves(db, steps) } else { [] },
   }
 }
@@ -118,6 +124,25 @@ proof fn at_most_one_on(everyone: [Sponsor], panel: Int) {
   }
 
   if everyone.size > 0 { at_most_one_on(everyone[..everyone.size - 1], panel) }
+}
+
+// A panel is left out if its first step waits on another business's move, since that business is
+// still first in line for it.
+pub fn planned_offers(db: State, steps: [Step]) -> List<PlannedOffer> {
+  var filled = Set<Int>(), planned = List<PlannedOffer>()
+  for step in steps {
+    panel = step.to
+    if filled.has(panel) { continue }
+    filled.add(panel)
+
+    opening = db.openings.get(panel) else continue
+    if opening.offer is none and db.first_in_line(panel, opening.passed)?.id == step.sponsor_id {
+      revision = history.panel_revision(db, panel)
+      planned.push(PlannedOffer { panel, sponsor_id: step.sponsor_id, name: step.name, revision })
+    }
+  }
+
+  planned
 }
 
 // An agreed step is always its business's first, so it doesn't depend on the steps before it.

@@ -162,6 +162,44 @@ test "case 5: a newcomer takes the panel on offer to it, and then moves on to it
   })
 }
 
+// ## The offers that it calls for
+
+// Each of them, as in "Ace for 1".
+pub fn to_offer(person: TestClient) -> List<Text> {
+  plan_of(person).to_offer.map(it => "{it.name} for {it.panel}")
+}
+
+test "a panel isn't listed if its step would go round the line, or if no step fills it" {
+  play(() => {
+    // Ironwood is first in line for 20 and 22. The plan gives Summit Solar 20, and leaves 22 open.
+    expect to_offer(sample_without(the_four))
+      == ["Eastside Grocery for 6", "Pine Ridge Motors for 7"]
+  })
+}
+
+test "a panel that's filled twice is listed once, for its first step" {
+  play(() => {
+    expect to_offer(case_four()) == ["Corner Drug Store for 9", "Snowline Plowing for 26"]
+  })
+}
+
+test "a panel isn't listed while its first in line has a better one to take" {
+  play(() => {
+    manager = sample_without(["Miller's Feed & Seed", "Halvorsen Hardware", "Dunn Fuel"])
+    offer_and_pass(manager, 6)
+    expect planned(manager).has("Lakeside Dental 1 to 5")
+    expect to_offer(manager) == ["Gino's Pizza for 6", "Pine Ridge Motors for 7"]
+  })
+}
+
+test "a panel is listed for a business's second step, if it's first in line already" {
+  play(() => {
+    manager = case_five()
+    offer(manager, 20)
+    expect to_offer(manager) == ["Main Street Barbers for 28", "Ironwood Brewing for 22"]
+  })
+}
+
 // ## The page
 
 // Each step, as in "Ace 4 1", or "Zed New 6".

@@ -254,6 +254,8 @@ fn Season.take_step(edit self, action: Action) {
   shown = plan_of(@volunteer)
   compare_plan(shown, @model, @model.held_total())
   compare_agreed(shown, @model)
+  expect shown.to_offer.map(it => (it.name, it.panel))
+    == @model.planned_offers().map(((business, panel)) => (business.name, panel))
 }
 
 // Offers and records each move that the server previews, and expects it to go as it was shown.
@@ -295,6 +297,7 @@ fn Season.suppose(self, ticked: [Business]) {
 
   shown = @volunteer.send(Server.plan.show(ticked.map(it => id_of(@volunteer, it.name))))
   compare_plan(shown, supposed, @model.held_total())
+  expect supposed == @model or shown.to_offer == []
   compare_boards(@manager, @model)
 }
 
