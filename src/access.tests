@@ -6,7 +6,7 @@ import ../share/rink { Prices }
 import ./account { signed_in }
 import ./entries { NewEntry }
 import ./main { play }
-import ./offers { offer, town, turn }
+import ./offers { making_planned, offer, town, turn }
 import ./panel_setup { NewPanel, PanelDetails }
 import ./people { invited }
 import ./plan { offer_and_yes }
@@ -98,6 +98,7 @@ test "only the manager can tell what a volunteer's email address is" with scenar
     _ = bo.post_call(recording_agreed(bo))
     _ = bo.post_call(Server.moves.withdraw_offer(turn(bo, 1)))
     _ = bo.post_call(Server.offers.record_pass(turn(bo, 1)))
+    _ = bo.post_call(making_planned(bo))
     _ = bo.post_call(Server.sheet.paste("Panel,Business,Email\n,Cafe,ann@example.com"))
     _ = bo.post_call(Server.plan.show([id_of(bo, "Ace")]))
   })

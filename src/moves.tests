@@ -81,7 +81,7 @@ test "a sponsor with two offers keeps the other only if they like it better" {
 }
 
 // Each person sends their call at the same moment. Just one may succeed, and this says which.
-fn race(people: [TestClient], actions: [calls.ExportCall<()>]) -> Int {
+pub fn race(people: [TestClient], actions: [calls.ExportCall<()>]) -> Int {
   replies =
     simulate(only: [], () => tasks.map_index(people.size, i => people[i].post_call(actions[i])))
   expect replies.count(reply => reply.status() == 200) == 1

@@ -2,6 +2,7 @@
 import calls { Seen }
 import server/backend { Tx, User }
 import ./history
+import ./plan { PlannedOffer }
 import ./sponsor { Sponsor }
 import ./state { Offer, Opening, State }
 
@@ -28,6 +29,26 @@ export mutation make(_: User, edit db: State, edit tx: Tx, seen: Seen<Turn>) {
     fail calls.invalid("Panel {panel} is already on offer to {sponsor.name}.")
   }
 
+  make_offer(edit db, edit tx, panel, opening, sponsor)
+}
+
+// Makes all the offers that the plan calls for, in order. It's one change, so if any fails, none is
+// saved.
+export mutation make_planned(_: User, edit db: State, edit tx: Tx, seen: Seen<List<PlannedOffer>>) {
+  planned = plan.planned_offers(db, plan.play_out(db).steps)
+  seen.check_unchanged(
+    planned,
+    message: "The plan's offers have changed, so none was made. Have another look.",
+  )
+  if planned.is_empty() { fail calls.invalid("The plan has no offer to make.") }
+
+  for offer in planned {
+    opening = db.openings.get(offer.panel) else panic("a planned offer is of an open panel")
+    make_offer(edit db, edit tx, offer.panel, opening, db.sponsor(offer.sponsor_id))
+  }
+}
+
+fn make_offer(edit db: State, edit tx: Tx, panel: Int, opening: Opening, sponsor: Sponsor) {
   offer = Offer { sponsor_id: sponsor.id, made_at: tx.now, made_by: tx.user_id }
   db.openings.put(panel, Opening { ..opening, offer })
   text = "Panel {panel} was offered to {sponsor.name}."
