@@ -48,6 +48,7 @@ pub table Step | weight: Int | is_managers: Bool {
   leave        | 4           | false
   rejoin       | 2           | false
   offer        | 14          | false
+  offer_all    | 2           | false
   yes          | 3           | false
   pass         | 5           | false
   put_back     | 2           | false
@@ -90,6 +91,7 @@ pub fn Model.apply(edit self, action: Action) -> Outcome {
     :renew | :leave | :rejoin | :undo => @change_standing(action)
     :join | :enter | :rename | :correct_year | :strike_out => @change_entry(action)
     :offer | :yes | :pass | :put_back | :move | :withdraw => @change_gap(action)
+    :offer_all => @offer_all()
     :move_agreed => @move_agreed()
     :open_panel | :add_panel | :remove_panel | :next_season => @change_rink(action)
 
@@ -205,6 +207,16 @@ fn Model.change_gap(edit self, action: Action) -> Outcome {
   }
 
   :done
+}
+
+fn Model.offer_all(edit self) -> Outcome {
+  planned = @planned_offers()
+  for (business, panel) in planned {
+    expect @apply(Action { step: :offer, panel }) is :done
+    expect @gaps[panel].offered == business.number
+  }
+
+  if planned.is_empty() { :invalid } else { :done }
 }
 
 fn Model.move_agreed(edit self) -> Outcome {

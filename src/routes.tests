@@ -9,7 +9,7 @@ import ./entries { NewEntry }
 import ./main { play }
 import ./model { Action, Business, Model, Outcome, Step, usual_grades }
 import ./moves { recording_agreed }
-import ./offers { Turn, whose_turn }
+import ./offers { making_planned, Turn, whose_turn }
 import ./panel_setup { NewPanel, PanelDetails }
 import ./people { invited }
 import ./plan { Plan, plan_of }
@@ -86,7 +86,11 @@ test "a random rush goes as the model says, and its plan is what then happens" w
     season.manager.send(Server.setup.lay_out(2026, 4, 2, usual_prices))
     for action in rush(edit dice) { season.take_step(action) }
     season.suppose(season.model.businesses.filter(_ => dice.below(4) == 0))
-    if each(false, true) { season.take_step(Action { step: :move_agreed }) }
+    if each(false, true) {
+      season.take_step(Action { step: :offer_all, by_manager: false })
+      season.take_step(Action { step: :move_agreed })
+    }
+
     season.follow_plan()
   })
 }
@@ -105,6 +109,8 @@ test "the rushes reach the plans that are hard to get right" {
     "yes not taken up",
     "several agreed",
     "agreed but overtaken",
+    "several to offer",
+    "first step is out of turn",
   ]
   expect wanted.filter(name => reached.count(it => it == name) < 3) == []
 }
@@ -119,6 +125,13 @@ fn hard_plans(model: Model) -> List<Text> {
   if model.gaps.count((_, gap) => gap.is_accepted) > agreed.size { found.push("yes not taken up") }
   if agreed.size > 1 { found.push("several agreed") }
   if agreed.any(step => model.overtaker(step.to) is not none) { found.push("agreed but overtaken") }
+  to_offer = model.planned_offers().size
+  if to_offer > 1 { found.push("several to offer") }
+  if model.gaps.count((panel, gap) => gap.offered is none and steps.any(it => it.to == panel))
+      > to_offer {
+    found.push("first step is out of turn")
+  }
+
   found
 }
 
@@ -316,6 +329,7 @@ fn decision_for(person: TestClient, model: Model, action: Action) -> ExportCall<
   panel = action.panel
   match action.step {
     :offer => Server.offers.make(turn_shown(person, panel))
+    :offer_all => making_planned(person)
     :yes => Server.offers.record_yes(turn_shown(person, panel))
     :pass => Server.offers.record_pass(turn_shown(person, panel))
     :move => Server.moves.record(turn_shown(person, panel), model.overtaker(panel)?.name)
