@@ -1,16 +1,20 @@
-// The ticket's cases start from the sample sheet.
+// The tickets' cases start from the sample sheet.
 import test_tabs { BrowserTab, css }
-import server/scenarios { TestClient, becomes_true, wait }
+import server/scenarios { TestClient, anonymous, becomes_true, wait }
 import ./account { signed_in }
 import ./history
 import ./main { play }
 import ./moves { case_six, who_is_where }
-import ./offers { offer, offer_and_pass, town, turn, whose_turn }
+import ./offers {
+  credited, making_planned, next_up, offer, offer_and_pass, offers_changed, panels_on_offer, town,
+  turn, whose_turn, without_millers_and_dunn,
+}
 import ./people { invited }
 import ./renewals { leave }
 import ./sheet { sample_rink }
 import ./sponsors { id_of }
 import ./wishes
+import ./panels
 
 with scenarios, test_tabs
 
@@ -415,5 +419,146 @@ test "nothing is recorded if the question is canceled, and there's no button whi
     tab.click("Keller Law Office (28)")
     expect tab.count(css(".chain .badge")) == 3 and not tab.is_visible(record)
     expect history_of(manager) == before
+  })
+}
+
+// ## Making the offers
+// These cases are from the ticket that added the button.
+
+const make = "Make the offers"
+
+const first_two: List<Text> = ["Eastside Grocery for panel 6", "Pine Ridge Motors for panel 7"]
+
+fn ask(tab: BrowserTab) -> List<Text> {
+  tab.click(make)
+  question(tab)
+}
+
+test "offers, cases 1 and 2: a volunteer makes a round of offers, and then the next" {
+  play(() => {
+    (manager, (val, _)) = (without_millers_and_dunn(), invited("val"))
+    (before, places, tab) = (credited(val), who_is_where(val), val.open_tab("/plan"))
+    expect ask(tab) == first_two
+    tab.click("Cancel")
+    expect credited(val) == before and panels_on_offer(val) == [] and marks_shown(tab) == []
+
+    expect ask(tab) == first_two
+    tab.click("Make them")
+    expect tab.has_text(css("body"), "2 offers were made.")
+    expect credited(val)[..3] == [
+      "val: Panel 7 was offered to Pine Ridge Motors.",
+      "val: Panel 6 was offered to Eastside Grocery.",
+      before[0],
+    ]
+    expect val.open_tab("/").texts(css(".vacancy :is(.panel-plate, .badge, h3)"))
+      == ["6", "On offer", "Eastside Grocery", "7", "On offer", "Pine Ridge Motors"]
+    expect marks_shown(tab) == ["Eastside Grocery: Offered", "Pine Ridge Motors: Offered"]
+    expect steps_shown(tab).size == 7 and who_is_where(val) == places and not tab.is_visible(make)
+
+    for panel in [6, 7] { val.send(Server.offers.record_yes(turn(val, panel))) }
+    office = manager.open_tab("/plan")
+    expect marks_shown(office) == ["Eastside Grocery: Agreed", "Pine Ridge Motors: Agreed"]
+    office.click(record)
+    office.click("Record them")
+    expect becomes_true(15s, () => tab.is_visible(make))
+    expect ask(tab) == ["Corner Drug Store for panel 9", "Maple Leaf Bakery for panel 27"]
+  })
+}
+
+// Eastside has passed on panel 6, and Pine Ridge has said yes to 7.
+pub fn offers_case_three() -> TestClient {
+  manager = without_millers_and_dunn()
+  offer_and_pass(manager, 6)
+  offer_and_yes(manager, 7)
+  manager
+}
+
+test "offers, case 3: a pass and a yes stay as they are" {
+  play(() => {
+    manager = offers_case_three()
+    pine_ridge = next_up(manager, 7)
+    wait(1h)
+    tab = manager.open_tab("/plan")
+    expect tab.is_visible(record) and ask(tab) == ["Gino's Pizza for panel 6"]
+    tab.click("Make them")
+    expect marks_shown(tab) == ["Gino's Pizza: Offered", "Pine Ridge Motors: Agreed"]
+    passed = manager.send(Server.panels.one(6)).line.filter(it => it.has_passed)
+    expect passed.map(it => it.name) == ["Eastside Grocery"]
+    expect next_up(manager, 7) == pine_ridge and pine_ridge?.offer is not none
+  })
+}
+
+test "offers, case 4: of two volunteers who go ahead, one is refused" {
+  play(() => {
+    manager = sample_without(["Miller's Feed & Seed", "Halvorsen Hardware"])
+    (before, tabs) = (credited(manager), ["val", "vic"].map(it => invited(it).0.open_tab("/plan")))
+    for tab in tabs {
+      expect ask(tab) == ["Eastside Grocery for panel 6", "Gino's Pizza for panel 5"]
+    }
+
+    tabs[0].click("Make them")
+    wait(each(0s, 15s))  // The page may or may not have heard.
+    tabs[1].click("Make them")
+    expect tabs[1].has_text(css("body"), offers_changed)
+    expect credited(manager)[..3] == [
+      "val: Panel 5 was offered to Gino's Pizza.",
+      "val: Panel 6 was offered to Eastside Grocery.",
+      before[0],
+    ]
+  })
+}
+
+test "offers, case 5: the next newcomer is listed after a pass" {
+  play(() => {
+    manager = sample_without(["Olsen Roofing"])
+    tab = manager.open_tab("/plan")
+    expect ask(tab) == ["Ironwood Brewing for panel 22"]
+    tab.click("Make them")
+    expect whose_turn(manager, 22) == "Ironwood Brewing offered"
+    manager.send(Server.offers.record_pass(turn(manager, 22)))
+    expect becomes_true(15s, () => tab.is_visible(make))
+    expect ask(tab) == ["Paws & Claws Grooming for panel 22"]
+  })
+}
+
+test "offers, cases 6 and 7: a new wish or a withdrawn offer stops the press, until it's asked again" {
+  play(() => {
+    (manager, (val, _)) = (without_millers_and_dunn(), invited("val"))
+    tab = val.open_tab("/plan")
+    var expected = ask(tab)
+    if each(6, 7) == 6 {
+      manager.send(Server.wishes.add(id_of(manager, "Kowalski Funeral Home"), 7))
+      expected = ["Kowalski Funeral Home for panel 7", "Eastside Grocery for panel 6"]
+    } else {
+      offer(manager, 6)
+      manager.send(Server.moves.withdraw_offer(turn(manager, 6)))
+    }
+
+    wait(each(0s, 15s))
+    expect question(tab) == first_two
+    tab.click("Make them")
+    expect tab.has_text(css("body"), offers_changed) and panels_on_offer(val) == []
+
+    expect ask(tab) == expected
+    tab.click("Make them")
+    expect marks_shown(tab) == expected.map(it => "{it.cut_text(" for ").0}: Offered")
+    expect panels_on_offer(val) == [6, 7]
+  })
+}
+
+test "offers, case 8: there's no button with nothing open, or while supposing, or for a visitor" {
+  play(() => {
+    (manager, (val, _)) = (sample_rink(), invited("val"))
+    tab = val.open_tab("/plan")
+    expect not tab.is_visible(make)
+    leave(manager, "Miller's Feed & Seed")
+    expect becomes_true(15s, () => tab.is_visible(make))
+    tab.click("What if they leave?")
+    tab.click("Dunn Fuel (7)")
+    expect not tab.is_visible(make)
+    tab.click("Clear the ticks")
+    expect ask(tab) == ["Eastside Grocery for panel 6"]
+    expect anonymous().post_call(making_planned(val)).status() == 401
+    expect panels_on_offer(val) == []
   })
 }

@@ -22,7 +22,7 @@ pub view RecordAgreed(agreed: List<AgreedMove>) {
     <button class="primary" on.click={@asked = agreed}>"Record the agreed moves"</button>
   }
   if @asked is some(asked) {
-    <dialog.AlertDialog class="confirm agreed" aria-labelledby="agreed" on.close={@asked = none}>
+    <dialog.AlertDialog class="confirm listing" aria-labelledby="agreed" on.close={@asked = none}>
       <h2 id="agreed">"Record {asked.size.with_noun("agreed move", "agreed moves")}?"</h2>
       <ol>
         for move in asked key move.turn.panel { <Listed move={move}/> }

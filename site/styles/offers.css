@@ -52,5 +52,5 @@
 .chain .badge { margin-inline-start: .5rem }
 .ticks { display: grid; gap: .5rem 1.5rem; grid-template-columns: repeat(auto-fill, minmax(min(14rem, 100%), 1fr)) }
 .ticks label, .supposing p { overflow-wrap: anywhere }
-.agreed li > p { margin-block: .25rem; overflow-wrap: anywhere }
+.listing li > p { margin-block: .25rem; overflow-wrap: anywhere }
 td.sign-name { white-space: normal; overflow-wrap: anywhere }
