@@ -131,7 +131,8 @@
   made in that order, and each has the effects and history of an offer made singly by that person.
   The press is refused whole if the list has since changed, or anything has since been decided about
   one of its panels. A change to the plan's other steps doesn't stop it.
-- In a plan of up to a dozen steps, the numbers on the rink don't touch.
+- The steps' numbers on the rink don't touch, in a plan or a preview of up to 20 steps. A number slides
+  along its arrow to find room, or else the arrow bends.
 - No two businesses share a name. Capitals, accents, extra spaces and invisible characters make no
   difference to that, or to the order. A leading "The" does.
 - A business can't have two panels under one name. Enter it twice, as "Dunn Fuel (oil)" and

@@ -488,6 +488,21 @@ test "offers, case 3: a pass and a yes stay as they are" {
   })
 }
 
+test "offers, case 3: no two numbers on the rink touch" {
+  play(() => {
+    tab = offers_case_three().open_tab("/plan")
+    expect tab.texts(css(".move text")) == ["1", "2", "3", "4", "5", "6"]
+    spots = List.filled_by(6, i => ["x", "y"].map(axis => {
+      tab.attribute(css(".move text", text: "{i + 1}"), axis)?.to_float() else never
+    }))
+
+    // A number's disc is 8.4 across.
+    for a in spots {
+      expect spots.count(b => (a[0] - b[0]).hypot(a[1] - b[1]) < 10.0) == 1
+    }
+  })
+}
+
 test "offers, case 4: of two volunteers who go ahead, one is refused" {
   play(() => {
     manager = sample_without(["Miller's Feed & Seed", "Halvorsen Hardware"])

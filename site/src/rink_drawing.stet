@@ -2,7 +2,7 @@
 import icons { Icon }
 import ../../share/rink { Grade, Wall }
 import ../../src/boards { Tile }
-import ./rink_plan { Curve, Point }
+import ./rink_plan { Curve, number_radius, Numbers, Point }
 
 // `from` is none for a newcomer. `step` is the number that's written on it, if any.
 pub data Arrow { from: Int?, to: Int, step: Int? = none }
@@ -29,13 +29,21 @@ pub view Rink(tiles: List<Tile>, arrows: List<Arrow> = [], panel: view(Tile)) {
           <text x="114" y="66">{Wall.stands.label}</text>
           <text transform="translate(6 36) rotate(-90)">{Wall.home_end.label}</text>
         </g>
-        for i, arrow in arrows key i {
-          curve = curve_for(tiles, arrow) else continue
-          <Path curve={curve} step={arrow.step}/>
-        }
+        for i, (curve, step) in curves_for(tiles, arrows) key i { <Path curve={curve} step={step}/> }
       </Ice>
     </div>
   </div>
+}
+
+// Each arrow's curve, with its number.
+fn curves_for(tiles: [Tile], arrows: [Arrow]) -> List<(Curve, Int?)> {
+  var numbers = Numbers(), curves = List<(Curve, Int?)>()
+  for arrow in arrows {
+    curve = curve_for(tiles, arrow) else continue
+    curves.push((if arrow.step is none { curve } else { numbers.place(curve) }, arrow.step))
+  }
+
+  curves
 }
 
 fn curve_for(tiles: [Tile], arrow: Arrow) -> Curve? {
@@ -129,14 +137,14 @@ view Ice(children: view()) {
 }
 
 view Path(curve: Curve, step: Int?) {
-  (from, bend, to, middle) = (curve.from, curve.bend, curve.to, curve.middle())
+  (from, bend, to, spot) = (curve.from, curve.bend, curve.to, curve.number_spot())
 
   <g class="move">
     <path d="M{from.x} {from.y}Q{bend.x} {bend.y} {to.x} {to.y}"/>
     <circle cx="{from.x}" cy="{from.y}" r="1.2"/>
     if step is some(number) {
-      <circle cx="{middle.x}" cy="{middle.y}" r="4.2"/>
-      <text x="{middle.x}" y="{middle.y}">"{number}"</text>
+      <circle cx="{spot.x}" cy="{spot.y}" r="{number_radius}"/>
+      <text x="{spot.x}" y="{spot.y}">"{number}"</text>
     }
   </g>
 }

@@ -18,8 +18,8 @@ pub fn in_front_of(wall: Wall, index: Int, count: Int) -> Point {
   }
 }
 
-// A skater's path from one panel to another.
-pub data Curve { from: Point, bend: Point, to: Point }
+// A skater's path from one panel to another. Its number goes `along` that part of the way.
+pub data Curve { from: Point, bend: Point, to: Point, along: F64 = 0.5 }
 
 // It bends toward center ice, so that a move along one wall doesn't hide against the boards.
 pub fn curve(from: Point, to: Point) -> Curve {
@@ -38,11 +38,50 @@ pub fn entrance(to: Point) -> Curve {
   Curve { from, bend: halfway(from, to), to }
 }
 
-pub fn Curve.middle(self) -> Point { halfway(halfway(@from, @to), @bend) }
+pub fn Curve.number_spot(self) -> Point {
+  toward(toward(@from, @bend, @along), toward(@bend, @to, @along), @along)
+}
 
-fn halfway(a: Point, b: Point) -> Point { Point { x: (a.x + b.x) / 2.0, y: (a.y + b.y) / 2.0 } }
+fn toward(a: Point, b: Point, part: F64) -> Point {
+  Point { x: a.x + (b.x - a.x) * part, y: a.y + (b.y - a.y) * part }
+}
+
+fn halfway(a: Point, b: Point) -> Point { toward(a, b, 0.5) }
 
 expect in_front_of(:benches, 0, 4) == Point { x: 25.0, y: 3.0 }
 expect in_front_of(:away_end, 0, 2) == Point { x: 197.0, y: 18.0 }
 expect in_front_of(:stands, 0, 4) == Point { x: 175.0, y: 69.0 }
 expect in_front_of(:home_end, 0, 2) == Point { x: 3.0, y: 54.0 }
+
+// ## Keeping the numbers apart
+
+pub const number_radius = 4.2
+const least_distance = 2.5 * number_radius
+
+// Where the numbers have gone so far, and the spots of a grid that are still clear of them.
+pub type Numbers { taken: List<Point>, clear: List<Point> }
+
+// The 85 spots are over `least_distance` apart, so a number spoils four at most, and 20 always fit.
+pub fn Numbers.new() -> Numbers {
+  grid = List.filled_by(17 * 5, i => Point { x: F64(12 + i % 17 * 11), y: F64(14 + i / 17 * 11) })
+  Numbers { taken: [], clear: grid }
+}
+
+// Slides the curve's number along it, away from the earlier ones. If there's no room on the curve,
+// it's bent through the nearest clear spot. Once the ice is full, curves stay as they are.
+pub fn Numbers.place(edit self, wanted: Curve) -> Curve {
+  middle = wanted.number_spot()
+  nearest = @clear.min_by(spot => distance(spot, middle)) else return wanted
+  placed = [0.5, 0.6, 0.4, 0.7, 0.3]
+      .map(along => Curve { ..wanted, along })
+      .first_where(
+        slid => @taken.all(other => distance(other, slid.number_spot()) >= least_distance)
+      )
+    else Curve { ..wanted, bend: toward(halfway(wanted.from, wanted.to), nearest, 2.0) }
+
+  @taken.push(placed.number_spot())
+  @clear.retain(spot => distance(spot, placed.number_spot()) >= least_distance)
+  placed
+}
+
+fn distance(a: Point, b: Point) -> F64 { (a.x - b.x).hypot(a.y - b.y) }
