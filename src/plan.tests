@@ -443,7 +443,7 @@ test "offers, cases 1 and 2: a volunteer makes a round of offers, and then the n
     expect credited(val) == before and panels_on_offer(val) == [] and marks_shown(tab) == []
 
     expect ask(tab) == first_two
-    tab.click("Make them")
+    tab.click("Go ahead")
     expect tab.has_text(css("body"), "2 offers were made.")
     expect credited(val)[..3] == [
       "val: Panel 7 was offered to Pine Ridge Motors.",
@@ -480,7 +480,7 @@ test "offers, case 3: a pass and a yes stay as they are" {
     wait(1h)
     tab = manager.open_tab("/plan")
     expect tab.is_visible(record) and ask(tab) == ["Gino's Pizza for panel 6"]
-    tab.click("Make them")
+    tab.click("Go ahead")
     expect marks_shown(tab) == ["Gino's Pizza: Offered", "Pine Ridge Motors: Agreed"]
     passed = manager.send(Server.panels.one(6)).line.filter(it => it.has_passed)
     expect passed.map(it => it.name) == ["Eastside Grocery"]
@@ -511,9 +511,9 @@ test "offers, case 4: of two volunteers who go ahead, one is refused" {
       expect ask(tab) == ["Eastside Grocery for panel 6", "Gino's Pizza for panel 5"]
     }
 
-    tabs[0].click("Make them")
+    tabs[0].click("Go ahead")
     wait(each(0s, 15s))  // The page may or may not have heard.
-    tabs[1].click("Make them")
+    tabs[1].click("Go ahead")
     expect tabs[1].has_text(css("body"), offers_changed)
     expect credited(manager)[..3] == [
       "val: Panel 5 was offered to Gino's Pizza.",
@@ -528,7 +528,7 @@ test "offers, case 5: the next newcomer is listed after a pass" {
     manager = sample_without(["Olsen Roofing"])
     tab = manager.open_tab("/plan")
     expect ask(tab) == ["Ironwood Brewing for panel 22"]
-    tab.click("Make them")
+    tab.click("Go ahead")
     expect whose_turn(manager, 22) == "Ironwood Brewing offered"
     manager.send(Server.offers.record_pass(turn(manager, 22)))
     expect becomes_true(15s, () => tab.is_visible(make))
@@ -551,11 +551,11 @@ test "offers, cases 6 and 7: a new wish or a withdrawn offer stops the press, un
 
     wait(each(0s, 15s))
     expect question(tab) == first_two
-    tab.click("Make them")
+    tab.click("Go ahead")
     expect tab.has_text(css("body"), offers_changed) and panels_on_offer(val) == []
 
     expect ask(tab) == expected
-    tab.click("Make them")
+    tab.click("Go ahead")
     expect marks_shown(tab) == expected.map(it => "{it.cut_text(" for ").0}: Offered")
     expect panels_on_offer(val) == [6, 7]
   })

@@ -29,7 +29,7 @@ pub view MakeOffers(planned: List<PlannedOffer>, is_primary: Bool) {
       <p>"Nobody moves, and no answer is recorded. A panel whose card says to wait is left out."</p>
       <div class="confirm-buttons">
         <button on.click={@asked = none}>"Cancel"</button>
-        <button class="primary" on.click={await make()}>"Make them"</button>
+        <button class="primary" on.click={await make()}>"Go ahead"</button>
       </div>
     </dialog.AlertDialog>
   }
