@@ -1,5 +1,5 @@
 #!/usr/bin/env python3
-"""Runs the built server on the largest rink and the largest paste, races moves, and kills it."""
+"""Runs the built server on the largest rink and the largest paste, races presses, and kills it."""
 import contextlib, json, os, subprocess, time, urllib.error, urllib.request
 from concurrent.futures import ThreadPoolExecutor
 
@@ -125,3 +125,13 @@ with server(DATA="agreed"):
 with server(DATA="agreed"):
     holders = [tile.get("sponsor") for tile in boards()["tiles"]]
     assert holders == [f"Sponsor {i}" if i % 2 else None for i in range(PANELS)], holders
+
+# In a third, those 40 are all asked with one press.
+with server(DATA="offers"):
+    start_book(lambda panel: [panel % PANELS + 1])
+    open_even_panels()
+    race("offers/make_planned", seen=plan()["to_offer"])
+
+with server(DATA="offers"):
+    offered = [(step["name"], step["to"]) for step in plan()["steps"] if step["is_offered"]]
+    assert offered == [(f"Sponsor {i}", i + 1) for i in range(1, PANELS, 2)], offered
