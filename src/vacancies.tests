@@ -5,7 +5,7 @@ import ./main { play }
 import ./moves { who_is_where }
 import ./offers { offer, offer_and_pass, town, turn, whose_turn }
 import ./people { invited }
-import ./plan { case_five, case_four, case_three, sample_without, the_four }
+import ./plan { case_five, case_four, case_three, planned, sample_without, the_four }
 import ./renewals { leave }
 import ./sheet { sample_rink }
 import ./sponsors { add_waiting, file_of, id_of }
@@ -275,6 +275,18 @@ test "case 4: a card gives the first of two steps that fill its panel" {
       "9", "Corner Drug Store", "Step 1 of the plan",
       "26", "Snowline Plowing", "Step 2 of the plan",
     ]
+  })
+}
+
+test "a card that says to wait names the first of two businesses that would get its panel" {
+  play(() => {
+    manager = case_three()
+    manager.send(Server.wishes.add(id_of(manager, "Lakeside Dental"), 18))
+    manager.send(Server.wishes.reorder(id_of(manager, "Lakeside Dental"), 18, 5))
+    expect planned(manager).filter(it => it.ends_with(" to 5"))
+      == ["Lakeside Dental 1 to 5", "The Penalty Box Pub 10 to 5"]
+    expect manager.open_tab("/").texts(css(".wait"))
+      == ["Wait. Gino's Pizza would end up on panel 6, and Lakeside Dental would get this one."]
   })
 }
 
