@@ -29,12 +29,39 @@ export mutation make(_: User, edit db: State, edit tx: Tx, seen: Seen<Turn>) {
     fail calls.invalid("Panel {panel} is already on offer to {sponsor.name}.")
   }
 
-  make_offer(edit db, edit tx, panel, opening, sponsor)
+  make_offer(edit db, edit tx, panel, opening, sponsor.id, sponsor.name)
 }
 
 // Makes all the offers that the plan calls for, in order. It's one change, so if any fails, none is
 // saved.
 export mutation make_planned(_: User, edit db: State, edit tx: Tx, seen: Seen<List<PlannedOffer>>) {
+  claim if succeeds {
+    every offer in seen.value { is_newly_offered(old db, db, offer.panel, offer.sponsor_id) }
+  }
+
+  claim every panel: Int {
+    seen.value.any(offer => offer.panel == panel)
+      or identical(db.openings.row(panel), (old db).openings.row(panel))
+  }
+
+  claim if succeeds {
+    db.history.size() == (old db).history.size() + seen.value.size
+  }
+
+  // The harms: the press moves a business, or answers for one.
+  claim identical(db.sponsors, (old db).sponsors)
+  claim every panel: Int {
+    has_same_answers((old db).openings.row(panel), db.openings.row(panel))
+  }
+
+  // The rules' proofs need these.
+  claim every offer in seen.value {
+    if succeeds { plan.is_due(old db, offer) }
+  }
+
+  claim if succeeds and (old db).is_sound() { db.is_sound() }
+  claim history.is_kept(old db, db)
+
   planned = plan.planned_offers(db, plan.play_out(db).steps)
   seen.check_unchanged(
     planned,
@@ -42,17 +69,30 @@ export mutation make_planned(_: User, edit db: State, edit tx: Tx, seen: Seen<Li
   )
   if planned.is_empty() { fail calls.invalid("The plan has no offer to make.") }
 
-  for offer in planned {
+  for done, offer in planned {
+    invariant every i in 0..done {
+      is_newly_offered(old db, db, planned[i].panel, planned[i].sponsor_id)
+    }
+
+    invariant every panel: Int {
+      planned[..done].any(it => it.panel == panel)
+        or identical(db.openings.row(panel), (old db).openings.row(panel))
+    }
+
+    invariant if (old db).is_sound() { db.is_sound() }
+    invariant history.is_kept(old db, db)
+    invariant db.history.size() == (old db).history.size() + done
+
     opening = db.openings.get(offer.panel) else panic("a planned offer is of an open panel")
-    make_offer(edit db, edit tx, offer.panel, opening, db.sponsor(offer.sponsor_id))
+    make_offer(edit db, edit tx, offer.panel, opening, offer.sponsor_id, offer.name)
   }
 }
 
-fn make_offer(edit db: State, edit tx: Tx, panel: Int, opening: Opening, sponsor: Sponsor) {
-  offer = Offer { sponsor_id: sponsor.id, made_at: tx.now, made_by: tx.user_id }
+fn make_offer(edit db: State, edit tx: Tx, panel: Int, opening: Opening, id: Text, name: Str) {
+  offer = Offer { sponsor_id: id, made_at: tx.now, made_by: tx.user_id }
   db.openings.put(panel, Opening { ..opening, offer })
-  text = "Panel {panel} was offered to {sponsor.name}."
-  history.add(edit db, edit tx, :offer, text, sponsor_id: sponsor.id, panels: [panel])
+  text = "Panel {panel} was offered to {name}."
+  history.add(edit db, edit tx, :offer, text, sponsor_id: id, panels: [panel])
 }
 
 // A yes keeps the panel for the sponsor until the manager records the move.
@@ -123,4 +163,17 @@ fn opening_at(db: State, panel: Int) -> Opening {
 
 pub fn offer_of(panel: Int, opening: Opening, sponsor: Sponsor) -> Offer {
   opening.offer else fail calls.invalid("Panel {panel} hasn't been offered to {sponsor.name} yet.")
+}
+
+// ## What the plan's offers do to each open panel
+
+spec fn is_newly_offered(before: State, after: State, panel: Int, sponsor_id: Str) -> Bool {
+  before.openings.row(panel) is some(was)
+    and was.offer is none
+    and after.openings.row(panel)?.offer?.sponsor_id == sponsor_id
+}
+
+spec fn has_same_answers(was: Opening?, now: Opening?) -> Bool {
+  now?.passed == was?.passed
+    and if was?.offer is none { now?.offer?.is_accepted != true } else { now?.offer == was?.offer }
 }

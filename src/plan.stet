@@ -129,6 +129,11 @@ proof fn at_most_one_on(everyone: [Sponsor], panel: Int) {
 // A panel is left out if its first step waits on another business's move, since that business is
 // still first in line for it.
 pub fn planned_offers(db: State, steps: [Step]) -> List<PlannedOffer> {
+  claim every offer in result { is_due(db, offer) }
+  claim every i in 0..result.size {
+    every j in 0..i { result[i].panel != result[j].panel }
+  }
+
   var filled = Set<Int>(), planned = List<PlannedOffer>()
   for step in steps {
     panel = step.to
@@ -143,6 +148,17 @@ pub fn planned_offers(db: State, steps: [Step]) -> List<PlannedOffer> {
   }
 
   planned
+}
+
+// The panel is open and on offer to nobody, and the business is first in line for it.
+pub spec fn is_due(db: State, offer: PlannedOffer) -> Bool {
+  db.openings.row(offer.panel) is some(opening)
+    and opening.offer is none
+    and db.first_in_line(offer.panel, opening.passed)?.id == offer.sponsor_id
+    and not opening.passed.has(offer.sponsor_id)
+    and if db.is_sound() {
+      db.sponsors.row(offer.sponsor_id)?.wants(offer.panel) == true
+    }
 }
 
 // An agreed step is always its business's first, so it doesn't depend on the steps before it.

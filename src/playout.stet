@@ -42,6 +42,10 @@ pub fn play(
     if step.is_agreed { is_yes_from(openings.get(step.to), step.sponsor_id) }
   }
 
+  claim every step in result.steps {
+    if step.is_offered { is_unanswered_by(openings.get(step.to), step.sponsor_id) }
+  }
+
   var book = Book { ranked: everyone.filter(sponsor => sponsor.left_in is none), openings }
   line.sort_by_seniority(edit book.ranked)
   var steps = List<Step>()
@@ -64,6 +68,10 @@ pub fn play(
 
     invariant every step in steps {
       if step.is_agreed { is_yes_from(openings.get(step.to), step.sponsor_id) }
+    }
+
+    invariant every step in steps {
+      if step.is_offered { is_unanswered_by(openings.get(step.to), step.sponsor_id) }
     }
 
     decreases (newcomer_count(book.ranked), wish_count(book.ranked))
@@ -147,6 +155,7 @@ fn Book.make_move(edit self, index: Int, to: Int, season: Year) -> Step {
   claim is_by_seniority(@ranked)
   claim result.sponsor_id == was.id and result.from == was.panel() and result.to == to
   claim result.is_agreed == is_yes_from((old @openings).get(to), result.sponsor_id)
+  claim result.is_offered == is_unanswered_by((old @openings).get(to), result.sponsor_id)
   claim every panel: Int {
     count_on(@ranked, panel)
       == count_on(old @ranked, panel)
@@ -244,6 +253,10 @@ spec fn Book.prefers(self, business: Sponsor, a: Int, b: Int, prices: Map<Int, I
 
 spec fn is_yes_from(opening: Opening?, sponsor_id: Str) -> Bool {
   opening?.offer is some(offer) and offer.sponsor_id == sponsor_id and offer.is_accepted
+}
+
+spec fn is_unanswered_by(opening: Opening?, sponsor_id: Str) -> Bool {
+  opening?.offer is some(offer) and offer.sponsor_id == sponsor_id and not offer.is_accepted
 }
 
 // No panel has two sponsors, and an open one has none.

@@ -25,7 +25,10 @@ view PlanScreen(edit leaving: Text = "") at "/plan" in Shell {
         <h1>"The plan"</h1>
         <p>"All the open panels together, if everyone who is asked says yes"</p>
       </hgroup>
-      <MakeOffers planned={@shown.to_offer} is_primary={not @me.is_manager or @shown.to_record.is_empty()}/>
+      <MakeOffers
+        planned={@shown.to_offer}
+        is_primary={not @me.is_manager or @shown.to_record.is_empty()}
+      />
       if @me.is_manager { <RecordAgreed agreed={@shown.to_record}/> }
     </header>
     <Ticks holders={@shown.holders} leaving={edit @leaving}/>

@@ -29,7 +29,9 @@ pub view Rink(tiles: List<Tile>, arrows: List<Arrow> = [], panel: view(Tile)) {
           <text x="114" y="66">{Wall.stands.label}</text>
           <text transform="translate(6 36) rotate(-90)">{Wall.home_end.label}</text>
         </g>
-        for i, (curve, step) in curves_for(tiles, arrows) key i { <Path curve={curve} step={step}/> }
+        for i, (curve, step) in curves_for(tiles, arrows) key i {
+          <Path curve={curve} step={step}/>
+        }
       </Ice>
     </div>
   </div>
