@@ -36,7 +36,9 @@ export mutation make(_: User, edit db: State, edit tx: Tx, seen: Seen<Turn>) {
 // saved.
 export mutation make_planned(_: User, edit db: State, edit tx: Tx, seen: Seen<List<PlannedOffer>>) {
   claim if succeeds {
-    every offer in seen.value { is_newly_offered(old db, db, offer.panel, offer.sponsor_id) }
+    every offer in seen.value {
+      plan.is_due(old db, offer) and is_newly_offered(old db, db, offer.panel, offer.sponsor_id)
+    }
   }
 
   claim every panel: Int {
@@ -55,10 +57,6 @@ export mutation make_planned(_: User, edit db: State, edit tx: Tx, seen: Seen<Li
   }
 
   // The rules' proofs need these.
-  claim every offer in seen.value {
-    if succeeds { plan.is_due(old db, offer) }
-  }
-
   claim if succeeds and (old db).is_sound() { db.is_sound() }
   claim history.is_kept(old db, db)
 

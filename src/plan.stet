@@ -129,13 +129,18 @@ proof fn at_most_one_on(everyone: [Sponsor], panel: Int) {
 // A panel is left out if its first step waits on another business's move, since that business is
 // still first in line for it.
 pub fn planned_offers(db: State, steps: [Step]) -> List<PlannedOffer> {
+  claim every offer in result { is_first_to_fill(steps, offer) }
+
+  // The harms: an offer goes round the line, or a panel is offered twice.
   claim every offer in result { is_due(db, offer) }
   claim every i in 0..result.size {
     every j in 0..i { result[i].panel != result[j].panel }
   }
 
   var filled = Set<Int>(), planned = List<PlannedOffer>()
-  for step in steps {
+  for done, step in steps {
+    invariant every panel: Int { filled.has(panel) == steps[..done].any(it => it.to == panel) }
+
     panel = step.to
     if filled.has(panel) { continue }
     filled.add(panel)
@@ -159,6 +164,10 @@ pub spec fn is_due(db: State, offer: PlannedOffer) -> Bool {
     and if db.is_sound() {
       db.sponsors.row(offer.sponsor_id)?.wants(offer.panel) == true
     }
+}
+
+spec fn is_first_to_fill(steps: [Step], offer: PlannedOffer) -> Bool {
+  steps.first_where(step => step.to == offer.panel)?.sponsor_id == offer.sponsor_id
 }
 
 // An agreed step is always its business's first, so it doesn't depend on the steps before it.
