@@ -99,6 +99,7 @@ test "only the manager can tell what a volunteer's email address is" with scenar
     _ = bo.post_call(Server.moves.withdraw_offer(turn(bo, 1)))
     _ = bo.post_call(Server.offers.record_pass(turn(bo, 1)))
     _ = bo.post_call(making_planned(bo))
+    _ = bo.post_call(Server.moves.undo_departure(Seen.of(file_of(bo, "Old Mill").standing)))
     _ = bo.post_call(Server.sheet.paste("Panel,Business,Email\n,Cafe,ann@example.com"))
     _ = bo.post_call(Server.plan.show([id_of(bo, "Ace")]))
   })
