@@ -1,11 +1,7 @@
 # Notes
 
 ## Open questions
-- What should "Make the offers" do with a panel whose first step goes to a business that isn't first
-  in line for it yet? If Miller's and Halvorsen leave and Eastside passes on 6, the plan gives 6 to
-  Gino's and 5 to Lakeside, but Gino's is first in line for 5 until it has moved. The ticket would offer
-  5 to Lakeside, and that breaks the rule that an offer goes to the first in line. So the press leaves
-  such a panel out. Its card says to wait, and can still offer it to the first in line.
+None.
 
 ## Rules that always hold
 
@@ -125,8 +121,8 @@
   doesn't stop it.
 - A volunteer or the manager can make the plan's offers with one press. It offers each panel that's
   open now, and on offer to nobody, to the business in the first step that fills it, if that business
-  is first in line for it. Offers, yeses and passes that are already recorded stay as they are. There's
-  no button while supposing, or with no offer to make.
+  is first in line for it. If it isn't yet, the panel is left out. Offers, yeses and passes that are
+  already recorded stay as they are. There's no button while supposing, or with no offer to make.
 - The question before that lists each offer's business and panel, in the order of their steps. They're
   made in that order, and each has the effects and history of an offer made singly by that person.
   The press is refused whole if the list has since changed, or anything has since been decided about
