@@ -84,6 +84,58 @@ test "a quote in a cell that was copied from a spreadsheet is just a quote" {
   })
 }
 
+fn check_quotes(row: Int) -> Text {
+  "Row {row}: A cell has a tab in it, so it may have run into the next ones. Check its quote marks. Nothing was saved."
+}
+
+test "copied cells are refused if their quote marks would join two into one" {
+  play(() => {
+    manager = small_rink()
+    notes = "Panel\tBusiness\tFirst year\tNotes\n1\tAce\t1990\t"
+    contacts = "Panel\tBusiness\tContact\tFirst year\n1\tAce\tPat\t1990\n"
+    for (pasted, row) in [
+      ("{notes}Pays by check\n2\tBolt\t1995\t\"\n3\tCove\t1980\t\"", 3),
+      ("{contacts}2\tBolt\t\"\t1995\n3\tCove\t\"\t1980", 3),
+      ("{notes}\"Call first\n2\tBolt\t1995\t\n3\tCove\t1980\tSign is 96\"", 2),
+    ] {
+      expect manager.send(Server.sheet.paste(SheetText.of(pasted) else never)) fails e
+        and e.message == check_quotes(row)
+    }
+
+    expect manager.send(Server.directory.list()).rows.is_empty()
+  })
+}
+
+test "the sample's cells are refused with two ditto marks, and entered without them" {
+  play(() => {
+    manager = signed_in("manager")
+    manager.send(Server.setup.lay_out(2027, 10, 4, usual_prices))
+    cells = sample.utf8_lossy().replace(",", "\t")
+    dittoed = cells
+      .replace("pawsclaws.example\t", "pawsclaws.example\t\"")
+      .replace("summitsolar.example\t", "summitsolar.example\t\"")
+    expect manager.send(Server.sheet.paste(SheetText.of(dittoed) else never)) fails e
+      and e.message == check_quotes(31)
+    expect manager.send(Server.sheet.paste(SheetText.of(cells) else never)) == 31
+  })
+}
+
+test "a copied note keeps its lines, and a later one its inch mark" {
+  play(() => {
+    manager = small_rink()
+    pasted = """
+      Panel\tBusiness\tFirst year\tNotes
+      1\tAce\t1990\t"Pays by check.
+      Call after 2."
+      2\tBolt\t1995\tSign is 96"
+      """
+
+    expect manager.send(Server.sheet.paste(pasted)) == 2
+    expect file_of(manager, "Ace").details.notes == "Pays by check.\nCall after 2."
+    expect file_of(manager, "Bolt").details.notes == `Sign is 96"`
+  })
+}
+
 test "one wrong row is named, and nothing is saved" {
   play(() => {
     manager = small_rink()
