@@ -57,6 +57,9 @@ None.
 - Making them moves nobody, and records no answer for anyone.
 - Looking at a plan, real or supposed, changes nothing in the book.
 
+### Pasting and editing
+- A paste of copied cells enters every row as its own business, or is refused whole.
+
 ## Other rules
 - A panel that's new to the book is *blank*, and not open. The manager enters its present sponsor, or
   opens it. That's the only way onto the boards without an offer.
@@ -144,3 +147,5 @@ None.
 - A pasted sheet is entered whole or not at all, and its renewals and prices are ignored. It's refused
   if anything else in it would be lost: a cell under a heading that the book doesn't know, or a first
   year with no panel.
+- A paste with tabs between its cells is refused if a cell would itself hold a tab, as when two ditto
+  marks enclose the cells between them. The refusal names the row where the first such cell starts.

@@ -47,7 +47,7 @@ test "odd details aren't formulas in the download, and read back as they were" {
       person: "@Jo",
       phone: "+1 555 0100",
       email: "jo@x.example",
-      notes: "a\nb",
+      notes: "a, b\tc\nd",
     }
 
     _ = manager.send(Server.sponsors.add_newcomer(details))

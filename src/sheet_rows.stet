@@ -29,16 +29,15 @@ pub fn refusal_at(number: Int, refusal: CallError) -> CallError {
 }
 
 fn read_all(text: Str) -> List<Row> {
-  // Cells that are copied from a spreadsheet have tabs between them, and may have bare quotes.
-  separator = csv.guess_separator(text)
-  quotes: csv.QuoteMode = if separator == '\t' { :allow_stray } else { :strict }
-  strict_text = csv.repair(text, separator, csv.Leniency { quotes })
+  separator = separator_of(text)
+  strict_text = repaired(text, separator)
+  if separator == '\t' { check_no_cell_has_tab(strict_text) }
   var reader = csv.named_reader(strict_text, separator, max_cells: 100)
   typed_headings = copy reader.names
   reader.rename_columns(name_key)
 
   // Without this test, a misspelled heading would make newcomers of all the sponsors.
-  if not (reader.names.has("panel") and reader.names.has("business")) {
+  if not has_main_headings(reader.names) {
     fail calls.invalid("The first row needs the headings “Panel” and “Business”.")
   }
 
@@ -53,6 +52,40 @@ fn read_all(text: Str) -> List<Row> {
   }
 
   rows
+}
+
+// The headings decide if they can, since the lines inside a quoted cell may mislead a guess.
+fn separator_of(text: Str) -> csv.Separator {
+  usual: [csv.Separator] = ['\t', ',']
+  for separator in usual {
+    strict_text = repaired(text, separator)
+    reader = csv.named_reader(strict_text, separator, max_cells: 100) catch _ { continue }
+    if has_main_headings(reader.names.map(name_key)) { return separator }
+  }
+
+  csv.guess_separator(text)
+}
+
+fn has_main_headings(keys: [Text]) -> Bool { keys.has("panel") and keys.has("business") }
+
+// Cells that are copied from a spreadsheet have tabs between them, and may have bare quotes.
+fn repaired(text: Str, separator: csv.Separator) -> Text {
+  quotes: csv.QuoteMode = if separator == '\t' { :allow_stray } else { :strict }
+  csv.repair(text, separator, csv.Leniency { quotes })
+}
+
+// Two bare quotes, such as ditto marks, make one cell of all that's between them, even whole rows.
+// This reads rows of any length, since such a cell may leave its row with too few or too many. Text
+// that can't be read at all is left for `read_all` to refuse.
+fn check_no_cell_has_tab(strict_text: Str) {
+  var reader = csv.reader(strict_text, '\t')
+  while reader.next() catch _ { false } {
+    if reader.row.any(it => it.has('\t')) {
+      reason =
+        "A cell has a tab in it, so it may have run into the next ones. Check its quote marks."
+      fail refusal_at(reader.row_number, calls.invalid(reason))
+    }
+  }
 }
 
 // A paste can't be done over, so a cell that wouldn't be read is refused, and not skipped.
