@@ -1,11 +1,12 @@
 import tasks
-import test_tabs { css }
+import test_tabs { BoundingBox, BrowserTab, css }
 import server/scenarios
 import ./main { play }
 import ./offers { offer, offer_and_pass, town }
 import ./people { invited }
 import ./renewals { leave }
 import ./setup { small_rink }
+import ./sheet { sample_rink }
 import ./sponsors { enter, id_of, wishes_of }
 
 with scenarios
@@ -73,5 +74,33 @@ test "a place in line leaves out those who have passed, and counts whoever has t
     manager.send(Server.wishes.add(id_of(manager, "Cove"), 1))
     ahead = ["Ace", "Bolt", "Cove"].map(name => sponsors.file_of(manager, name).wishes[0].ahead)
     expect ahead == [none, some(0), some(1)]
+  })
+}
+
+// Touches the rink where the box was, whatever is there now, and waits a second.
+fn tap_at(tab: BrowserTab, box: BoundingBox) {
+  rink = tab.bounding_box(css(".rink"))
+  tab.finger_down(css(".rink"), box.x + box.width / 2.0 - rink.x, box.y + box.height / 2.0 - rink.y)
+  tab.finger_up()
+  scenarios.wait(1s)
+}
+
+// Scrolls until the top of the rink is this far down the screen, or as near as the page allows.
+fn scroll_rink_to(tab: BrowserTab, y: F64) {
+  tab.scroll_by(css("h1"), 0.0, tab.bounding_box(css(".rink")).y - y)
+}
+
+test "taps where the panels were before the first tap ask for those panels" with test_tabs {
+  play(() => {
+    (_, (val, _)) = (sample_rink(), invited("val"))
+    (width, height) = each((390, 844), (1280, 900))
+    (name, panels): (Str, List<Int>) =
+      each(("Gino's Pizza", [13, 14]), ("Dunn Fuel", [13, 14]), ("Gino's Pizza", [1, 2, 3, 4]))
+    had = wishes_of(val, name)
+    tab = val.open_tab("/sponsors/{id_of(val, name)}")
+    tab.resize(width, height)
+    scroll_rink_to(tab, 400.0)
+    for box in panels.map(panel => tab.bounding_box("Ask for panel {panel}")) { tap_at(tab, box) }
+    expect wishes_of(val, name) == had + panels
   })
 }
