@@ -91,6 +91,7 @@ fn scroll_rink_to(tab: BrowserTab, y: F64) {
 }
 
 test "taps where the panels were before the first tap ask for those panels" with test_tabs {
+  set_time_limit(2m)
   play(() => {
     (_, (val, _)) = (sample_rink(), invited("val"))
     (width, height) = each((390, 844), (1280, 900))
@@ -102,5 +103,28 @@ test "taps where the panels were before the first tap ask for those panels" with
     scroll_rink_to(tab, 400.0)
     for box in panels.map(panel => tab.bounding_box("Ask for panel {panel}")) { tap_at(tab, box) }
     expect wishes_of(val, name) == had + panels
+  })
+}
+
+// A page also shifts if it gets shorter while it's scrolled to its end, as when a long line leaves
+// the history. So the name is long, and the history is either new or at its full length.
+test "the rink stays where it is as every panel is asked for, on any screen" with test_tabs {
+  set_time_limit(5m)
+  play(() => {
+    manager = small_rink()
+    id = enter(manager, "The Greater Lakeside Plumbing, Heating and Fuel Cooperative", 1990, 8)
+    for i in 0..each(0, 7) {
+      manager.send(Server.renewals.set_renewed(id, i % 2 == 0, 2027))
+    }
+
+    (width, height) = each((320, 568), (390, 1100), (768, 1024), (1280, 900))
+    tab = manager.open_tab("/sponsors/{id}")
+    tab.resize(width, height)
+    scroll_rink_to(tab, each(F64(height) - 300.0, 100.0))
+    rink = tab.bounding_box(css(".rink"))
+    for panel in 1..=7 {
+      tap_at(tab, tab.bounding_box("Ask for panel {panel}"))
+      expect tab.count(css(".wish")) == panel and tab.bounding_box(css(".rink")) == rink
+    }
   })
 }
