@@ -132,6 +132,7 @@ None.
   one of its panels. A change to the plan's other steps doesn't stop it.
 - The steps' numbers on the rink don't touch, in a plan or a preview of up to 20 steps. A number slides
   along its arrow to find room, or else the arrow bends.
+- Adding a wish leaves the rink where it is on the screen, at any width.
 - No two businesses share a name. Capitals, accents, extra spaces and invisible characters make no
   difference to that, or to the order. A leading "The" does.
 - A business can't have two panels under one name. Enter it twice, as "Dunn Fuel (oil)" and

@@ -50,6 +50,13 @@ h2 { font: 700 1.45rem/1.2 var(--font-heading); letter-spacing: 0 }
 
 .notes { color: var(--muted-foreground); white-space: pre-line; overflow-wrap: anywhere }
 
+/* The list of wishes is under the rink, or to its left if there's room. */
+.wish-picker { direction: rtl }
+.wish-picker > * { direction: ltr }
+
+/* Otherwise the rink would shift when a new wish brings a scroll bar. */
+:root:has(.wish-picker) { scrollbar-gutter: stable }
+
 .wish { display: flex; flex: 1; align-items: center; gap: .5rem }
 .wish > div { flex: 1; min-width: 0 }
 .wish small { display: block; color: var(--muted-foreground) }

@@ -29,9 +29,14 @@ pub view WishEditor(file: SponsorFile, tiles: List<Tile>) {
         }
       </p>
     </hgroup>
-    <div class="halves">
+    // The rink comes first, so that a new wish can't push it from under the next tap.
+    <div class="halves wish-picker">
+      <Rink tiles={tiles}>
+        view panel(tile) { <TilePicker file={file} tile={tile}/> }
+      </Rink>
       if @listed.is_empty() {
-        <p class="empty">"They haven't asked for any panel."</p>
+        // This is shorter than a wish, since a page that's scrolled to its end shifts if it shrinks.
+        <p class="muted">"They haven't asked for any panel."</p>
       } else {
         <Sortable
           items={@listed}
@@ -44,9 +49,6 @@ pub view WishEditor(file: SponsorFile, tiles: List<Tile>) {
           view row(wish) { <WishRow id={@id} wish={wish} tiles={tiles}/> }
         </Sortable>
       }
-      <Rink tiles={tiles}>
-        view panel(tile) { <TilePicker file={file} tile={tile}/> }
-      </Rink>
     </div>
   </section>
 }
