@@ -1,6 +1,6 @@
 import tasks
 import test_tabs { css, open_tab }
-import server/scenarios { TestClient, anonymous, checkpoint }
+import server/scenarios { TestClient, anonymous, checkpoint, kill, start }
 import ./account { mailed_code, signed_in }
 import ./main { play }
 import ./people
@@ -102,5 +102,41 @@ test "of two managers who rename someone at once, one does" with scenarios {
     expect val.send(Server.account.me()).name == names[winner]
     expect managers[0].send(Server.people.rename("nobody", Edit.of("val", "Val"))) fails e
       and e.kind is :not_found
+  })
+}
+
+// Returns the code in their link.
+fn send_invitation(sender: TestClient, name: Str, role: Role) -> Text {
+  since = checkpoint()
+  sender.send(Server.people.invite(name, "{name.lower_ascii()}@example.com", role))
+  mailed_code(name, since)
+}
+
+fn accepts(code: Text) -> Bool {
+  anonymous().post_call(Server.reset.set_password(code, "a-password")).status() == 200
+}
+
+test "a manager's unused invitations go when they're disabled or made a volunteer"
+    with scenarios, test_tabs {
+  play(() => {
+    (first, (vi, vi_id)) = (signed_in("manager"), invited("Vi", :manager))
+    (ann, bo) = (send_invitation(vi, "Ann", :manager), send_invitation(vi, "Bo", :volunteer))
+    expect accepts(send_invitation(vi, "Cy", :volunteer))
+    _ = send_invitation(vi, "Di", :volunteer)
+    di = send_invitation(first, "Di", :volunteer)
+
+    office = first.open_tab("/people")
+    office.click(each("Disable vi@example.com", "Make vi@example.com volunteer"))
+    expect office.texts(css(".list small")).sorted()
+      == ["cy@example.com", "di@example.com", "manager@example.com", "vi@example.com"]
+    expect not accepts(ann) and not accepts(bo)
+
+    kill()
+    start([])
+    first.send(Server.people.set_disabled(vi_id, false))
+    first.send(Server.people.set_role(vi_id, :manager))
+    expect not accepts(ann) and not accepts(bo)
+    expect signed_in("cy").send(Server.account.me()).name == "Cy"
+    expect accepts(di) and accepts(send_invitation(first, "Ann", :manager))
   })
 }
