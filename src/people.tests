@@ -1,3 +1,4 @@
+import random
 import tasks
 import test_tabs { css, open_tab }
 import server/scenarios { TestClient, anonymous, checkpoint, kill, start }
@@ -138,5 +139,90 @@ test "a manager's unused invitations go when they're disabled or made a voluntee
     expect not accepts(ann) and not accepts(bo)
     expect signed_in("cy").send(Server.account.me()).name == "Cy"
     expect accepts(di) and accepts(send_invitation(first, "Ann", :manager))
+  })
+}
+
+// ## Random invitations
+// The first manager disables, demotes and restores two others, while all three invite some guests.
+
+type OfficeStep = invite | accept | withdraw | toggle_disabled | toggle_role | restart
+
+data Sender { name: Text, id: Text, is_manager: Bool = true, is_disabled: Bool = false }
+
+// `sender` is none once the latest link should no longer work.
+data Guest { name: Text, code: Text? = none, sender: Text? = none, has_joined: Bool = false }
+
+test "a link works just while its last sender has stayed a manager who can sign in" with scenarios {
+  set_time_limit(2m)
+  var dice = random.new(each(1..=12))
+  play(() => {
+    first = signed_in("manager")
+    var senders: List<Sender> = [Sender { name: "manager", id: id_of(first, "manager") }]
+    for name in ["vi", "max"] { senders.push(Sender { name, id: invited(name, :manager).1 }) }
+    var guests = ["ann", "bo", "cy", "di"].map(name => Guest { name })
+    for _ in 0..30 {
+      edit guest = guests[dice.below(guests.size)]
+      step = if dice.below(4) == 0 { :invite } else { OfficeStep.all[dice.below(6)] }
+      edit sender = senders[if step is :invite { dice.below(3) } else { 1 + dice.below(2) }]
+      match step {
+        :invite => if sender.is_manager and not sender.is_disabled and not guest.has_joined {
+          guest.code = send_invitation(signed_in(sender.name), guest.name, Role.all[dice.below(2)])
+          guest.sender = sender.name
+        }
+        :accept => if guest.code is some(code) {
+          expect accepts(code) == (guest.sender is not none)
+          if guest.sender.take() is not none { guest.has_joined = true }
+        }
+        :withdraw => if guest.sender.take() is not none {
+          first.send(Server.people.withdraw(id_of(first, guest.name)))
+        }
+        :toggle_disabled => {
+          sender.is_disabled = not sender.is_disabled
+          first.send(Server.people.set_disabled(sender.id, sender.is_disabled))
+        }
+        :toggle_role => {
+          sender.is_manager = not sender.is_manager
+          role: Role = if sender.is_manager { :manager } else { :volunteer }
+          first.send(Server.people.set_role(sender.id, role))
+        }
+        :restart => {
+          kill()
+          start([])
+        }
+      }
+
+      if sender.is_disabled or not sender.is_manager {
+        for edit other in guests {
+          if other.sender == sender.name { other.sender = none }
+        }
+      }
+
+      listed = guests.filter(it => it.has_joined or it.sender is not none).map(it => copy it.name)
+      expect first.send(Server.people.list())[3..].map(it => copy it.name).sorted() == listed
+    }
+
+    for guest in guests {
+      if guest.code is some(code) { expect accepts(code) == (guest.sender is not none) }
+    }
+  })
+}
+
+test "no invitation outlasts its sender by being sent or accepted at the same time" with scenarios {
+  play(() => {
+    (first, (vi, vi_id)) = (signed_in("manager"), invited("vi", :manager))
+    code = send_invitation(vi, "ann", :manager)
+    removal =
+      each(Server.people.set_disabled(vi_id, true), Server.people.set_role(vi_id, :volunteer))
+    (removed, _, has_joined) = simulate(only: [], () => {
+      tasks.all(
+        () => first.post_call(removal),
+        () => vi.post_call(Server.people.invite("bo", "bo@example.com", :manager)),
+        () => accepts(code),
+      )
+    })
+
+    expect removed.status() == 200
+    others = first.send(Server.people.list())[2..].map(it => "{it.name} {it.is_invited}")
+    expect others.join(", ") == if has_joined { "ann false" } else { "" }
   })
 }
