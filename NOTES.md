@@ -18,6 +18,8 @@ None.
 - Only a manager changes the name of a business, even by a capital letter. A volunteer's save that
   would change it is refused whole.
 - Only a manager changes the name of an account, whether it's their own or anyone else's.
+- An unused invitation works only while its sender has stayed a manager who can sign in. That leaves
+  out those that were sent before the book recorded senders.
 
 ### Wishes
 - A business's wishes, and their order, change only when someone edits them, it moves, it comes back
@@ -139,6 +141,10 @@ None.
   "Dunn Fuel (propane)".
 - A renamed business keeps its panel, its first year and its place on the waiting list. Its new name
   counts in a tie.
+- An invitation belongs to whoever sent it last. When a manager is disabled or made a volunteer, their
+  unused invitations are deleted in the same change, whatever the role, and People says so. Enabling or
+  promoting them brings none back. Accounts that have accepted stay, as do invitations with no recorded
+  sender.
 - The history credits each line to its account's present name.
 - Starting a season makes everyone renew again, and keeps wishes, offers and passes. A season can't be
   started before the calendar year that precedes it, and no first year is later than the season.

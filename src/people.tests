@@ -127,6 +127,7 @@ test "a manager's unused invitations go when they're disabled or made a voluntee
     di = send_invitation(first, "Di", :volunteer)
 
     office = first.open_tab("/people")
+    expect office.has_text(css("main"), "their unused invitations are deleted")
     office.click(each("Disable vi@example.com", "Make vi@example.com volunteer"))
     expect office.texts(css(".list small")).sorted()
       == ["cy@example.com", "di@example.com", "manager@example.com", "vi@example.com"]

@@ -1,5 +1,5 @@
 // The rules that run after every change, whichever mutation made it. If one is broken, nothing is
-// saved. All but the one that keeps businesses' names unique are also proved for every mutation, by
+// saved. All but those about unique names and invitations are also proved for every mutation, by
 // the `proved require` that follows each or by one at the end of `rules`.
 part of state
 
@@ -10,14 +10,33 @@ pub State is saved_state.Stored {
 
   fn rules(before: State, after: State, edit tx: saved_state.Tx) {
     // A new table won't compile until it's listed here.
-    State { season, prices, names, panels, sponsors, contacts: _, openings, last_ticket, history } =
-      after
+    State {
+      season,
+      prices,
+      names,
+      inviters,
+      panels,
+      sponsors,
+      contacts: _,
+      openings,
+      last_ticket,
+      history,
+    } = after
 
     is_manager = tx.role >= Role.manager.rank()
 
     same_people = names.all_changes(before.names, (_, _, _) => false)
     kept_names = tx.keeps_rule("only the manager sets an account's name", same_people or is_manager)
     proved require kept_names
+
+    // This looks at every row, since it's a change to the sender's account that would break it.
+    vouched = inviters.all().values().all(id => {
+      tx.members.get(id) is some(sender)
+        and sender.role >= Role.manager.rank()
+        and not sender.disabled
+    })
+
+    tx.guard_rule("an invitation's sender is a manager who can sign in", vouched)
 
     same_rink = season == before.season
       and prices == before.prices

@@ -76,7 +76,9 @@ pub type State {
   pub season: Year? = none,
   pub prices: Prices = Prices {},
   pub names: store.Table<Text, UserName> = store.Table(),  // by account id
-  pub panels: store.Table<Int, Panel> = store.Table(),     // by number
+  // The manager who last invited each account, by their ids. Earlier releases didn't record it.
+  pub inviters: store.Table<Text, Text> = store.Table(),
+  pub panels: store.Table<Int, Panel> = store.Table(),  // by number
   pub sponsors: store.Table<Text, Sponsor, store.InMemory, SponsorIndexes> = store.Table(),
   pub contacts: store.Table<Text, Private<Contact>> = store.Table(),  // by sponsor id
   pub openings: store.Table<Int, Opening> = store.Table(),  // by panel

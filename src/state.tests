@@ -81,6 +81,11 @@ test "only the manager sets an account's name" {
   expect broken_rule(:manager, before: before, book => book.names.put(id, "Boss")) is none
 }
 
+test "an invitation's sender is a manager who can sign in" {
+  expect broken_rule(:manager, book => book.inviters.put("bo", "nobody"))
+    == "an invitation's sender is a manager who can sign in"
+}
+
 test "only the manager changes the panels, prices or season" {
   rule = "only the manager changes the panels, prices or season"
   expect broken_rule(:volunteer, book => { book.season = 2028 }) == rule

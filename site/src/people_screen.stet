@@ -17,6 +17,9 @@ view PeopleScreen() at "/people" in Shell {
     <ul class="list">
       for person in @everyone { <PersonRow person={person}/> }
     </ul>
+    <p class="muted">
+      "When a manager is disabled or made a volunteer, their unused invitations are deleted."
+    </p>
     <h2>"Invite someone"</h2>
     <form
       class="card"
