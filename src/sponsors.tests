@@ -159,3 +159,30 @@ test "a sponsor's page says where they stand, and what they've been offered" wit
       == ["Newcomer", "On the waiting list"]
   })
 }
+
+test "a pasted cell of two lines is edited with a space between them" with test_tabs {
+  play(() => {
+    (manager, (val, _)) = (small_rink(), invited("val"))
+    _ = manager.send(Server.sheet.paste("""
+      Panel\tBusiness\tFirst year\tContact\tPhone
+      1\t"Dunn
+      Fuel"\t1990\t"Pat
+      Sam"\t"555-0111
+      555-0112"
+      """))
+
+    id = copy val.send(Server.directory.list()).rows[0].id
+    (office, home) = (manager.open_tab("/sponsors/{id}"), val.open_tab("/sponsors/{id}"))
+    office.click("Edit details")
+    expect ["Business", "Contact person", "Phone"].map(field => office.value(field))
+      == ["Dunn Fuel", "Pat Sam", "555-0111 555-0112"]
+
+    home.click("Edit details")
+    home.type("Phone", "{home.value("Phone")} (cell)")
+    home.click("Save")
+    expect file_of(val, "Dunn Fuel").details
+      == Details { name: "Dunn Fuel", person: "Pat Sam", phone: "555-0111 555-0112 (cell)" }
+    expect val.send(Server.history.list(id, none, none)).lines.map(line => copy line.text)
+      == ["Dunn Fuel, a sponsor since 1990, was entered on panel 1."]
+  })
+}
