@@ -1,3 +1,4 @@
+import csv
 import test_tabs { css }
 import server/scenarios { TestClient }
 import ../share/rink { Year }
@@ -8,7 +9,7 @@ import ./offers { offer, town, whose_turn }
 import ./people { invited }
 import ./renewals { leave }
 import ./setup { small_rink }
-import ./sheet { sample_rink }
+import ./sheet { sample_rink, SheetText }
 import ./entries
 import ./history
 
@@ -184,5 +185,73 @@ test "a pasted cell of two lines is edited with a space between them" with test_
       == Details { name: "Dunn Fuel", person: "Pat Sam", phone: "555-0111 555-0112 (cell)" }
     expect val.send(Server.history.list(id, none, none)).lines.map(line => copy line.text)
       == ["Dunn Fuel, a sponsor since 1990, was entered on panel 1."]
+  })
+}
+
+// `shown` is what it should become in a field of one line.
+table Gap | typed: Str | shown: Str {
+  space   | " "        | " "
+  unix    | "\n"       | " "
+  windows | "\r\n"     | " "
+  old_mac | "\r"       | " "
+  blank   | "\n\n"     | "  "
+  spaced  | ", \n"     | ",  "
+}
+
+type WayIn = pasted | newcomer | entered | edited
+
+// The words are joined by `gap`, and the notes' by `notes_gap`.
+fn gapped(gap: Str, notes_gap: Str) -> Details {
+  Details {
+    name: BusinessName.of("Dunn{gap}Fuel") else never,
+    person: ContactLine.of("Pat{gap}Sam{gap}Jo") else never,
+    phone: ContactLine.of("555-0111{gap}555-0112") else never,
+    email: ContactLine.of("pat@x.example{gap}sam@x.example") else never,
+    notes: ContactNotes.of("Oil{notes_gap}propane") else never,
+  }
+}
+
+// Returns the business's id.
+fn put_in(manager: TestClient, way: WayIn, typed: Details) -> Text {
+  match way {
+    :pasted => {
+      var sheet = csv.Writer.for_programs('\t')
+      sheet.write_row(["Panel", "Business", "Contact", "Phone", "Email", "Notes"])
+      sheet.write_row(["", typed.name, typed.person, typed.phone, typed.email, typed.notes])
+      _ = manager.send(Server.sheet.paste(SheetText.of(sheet.take_text()) else never))
+    }
+    :newcomer => _ = manager.send(Server.sponsors.add_newcomer(typed))
+    :entered =>
+      _ = manager.send(Server.entries.add(1, entries.NewEntry { details: typed, first_year: 1990 }))
+    :edited => {
+      id = add_waiting(manager, "Zed")
+      _ = manager.send(Server.sponsors.update(id, Edit.of(details("Zed"), typed)))
+    }
+  }
+
+  copy manager.send(Server.directory.list()).rows[0].id
+}
+
+test "however details came in, an edit changes just what was typed" with test_tabs {
+  set_time_limit(2m)
+  play(() => {
+    (manager, gap) = (small_rink(), each(Gap.all))
+    id = put_in(manager, each(WayIn.all), gapped(gap.typed, gap.typed))
+    wanted = gapped(gap.shown, gap.typed)
+    tab = manager.open_tab("/sponsors/{id}")
+    tab.click("Edit details")
+    for field in ["Business", "Contact person", "Phone", "Email"] {
+      tab.type(field, "{tab.value(field)}!")
+    }
+
+    tab.click("Save")
+    saved = manager.send(Server.directory.one(id)).details
+    expect [saved.name[..], saved.person, saved.phone, saved.email, saved.notes] == [
+      "{wanted.name}!"[..],
+      "{wanted.person}!",
+      "{wanted.phone}!",
+      "{wanted.email}!",
+      wanted.notes,
+    ]
   })
 }
