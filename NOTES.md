@@ -61,6 +61,7 @@ None.
 
 ### Pasting and editing
 - A paste of copied cells enters every row as its own business, or is refused whole.
+- Editing a business's details changes nothing but what was typed.
 
 ## Other rules
 - A panel that's new to the book is *blank*, and not open. The manager enters its present sponsor, or
@@ -137,6 +138,8 @@ None.
 - Adding a wish leaves the rink where it is on the screen, at any width.
 - No two businesses share a name. Capitals, accents, extra spaces and invisible characters make no
   difference to that, or to the order. A leading "The" does.
+- In a business's name, contact, phone or email, each line break becomes one space, as it's saved or as
+  an earlier release's book is opened. That isn't a renaming. Notes keep their lines.
 - A business can't have two panels under one name. Enter it twice, as "Dunn Fuel (oil)" and
   "Dunn Fuel (propane)".
 - A renamed business keeps its panel, its first year and its place on the waiting list. Its new name

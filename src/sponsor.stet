@@ -1,10 +1,22 @@
 // A business in the book, and what a move does to it. Nothing here touches the store.
 import text_search
 import unicode
+import server/store
 import ../share/rink { Year }
 
 pub type BusinessName = Text
   where not it.is_blank() and it.char_count() <= 60, "Enter a name of up to 60 characters."
+
+// A field of one line would drop a line break, and run the words together.
+pub fn on_one_line(text: Str) -> Text {
+  text.replace("\r\n", " ").replace("\r", " ").replace("\n", " ")
+}
+
+// The result always fits, since a space is no longer or blanker than a line break. The prover can't
+// tell that, and an upgrade mustn't panic, so this would keep the name as it was.
+pub fn name_on_one_line(name: BusinessName) -> BusinessName {
+  BusinessName.of(on_one_line(name)) else name
+}
 
 // `renewed_for` is the latest season that the sponsor has agreed to.
 pub data Spot { panel: Int, first_year: Year, renewed_for: Year? = none }
@@ -24,6 +36,27 @@ pub data Sponsor {
   // Whether they've ever taken up an offer. Until then, the entry may be a mistake to strike out.
   has_moved: Bool = false,
 }
+
+pub Sponsor is store.Row {
+  version = 2
+
+  fn upgrade(take old: SponsorV1) -> Sponsor {
+    SponsorV1 { id, name, place, wishes, left_in, has_moved } = take old
+    Sponsor { id, name: name_on_one_line(name), place, wishes, left_in, has_moved }
+  }
+}
+
+// Earlier releases saved this, and let a name have line breaks.
+data SponsorV1 {
+  id: Text,
+  name: BusinessName,
+  place: Place,
+  wishes: List<Int> = [],
+  left_in: Year? = none,
+  has_moved: Bool = false,
+}
+
+pub SponsorV1 is store.Row
 
 // Their spot on the boards, unless they're waiting or have left.
 pub fn Sponsor.spot(self) -> Spot? {

@@ -4,8 +4,8 @@ import unicode
 import server/backend { Tx, User }
 import ./access
 import ./history
-import ./sponsor { BusinessName, name_key, Place, Sponsor, Wait }
-import ./state { Contact, ContactLine, ContactNotes, State }
+import ./sponsor { BusinessName, name_key, name_on_one_line, Place, Sponsor, Wait }
+import ./state { Contact, contact_on_one_line, ContactLine, ContactNotes, State }
 
 pub data Details {
   name: BusinessName,
@@ -13,6 +13,17 @@ pub data Details {
   phone: ContactLine = "",
   email: ContactLine = "",
   notes: ContactNotes = "",
+}
+
+// Only the notes are saved with their line breaks.
+fn Details.as_saved(self) -> Details {
+  Details {
+    name: name_on_one_line(@name),
+    person: contact_on_one_line(@person),
+    phone: contact_on_one_line(@phone),
+    email: contact_on_one_line(@email),
+    notes: @notes,
+  }
 }
 
 fn Details.contact(self) -> Contact {
@@ -44,7 +55,7 @@ export mutation update(
   change: Edit<Details>,
 ) -> Details {
   sponsor = db.sponsor(id)
-  typed = change.over(details_of(user, db, sponsor))
+  typed = change.over(details_of(user, db, sponsor)).as_saved()
   name = name_to_save(user, db, sponsor, typed.name)
   db.contacts.put(id, access.seal(typed.contact()))
 
@@ -107,10 +118,10 @@ pub fn insert(
 
   claim if succeeds and has_room and (old db).is_sound() { db.is_sound() }
 
-  id = tx.new_id()
-  added = Sponsor { id, name: unused_name(db, id, details.name), place, wishes: copy wishes }
+  (id, saved) = (tx.new_id(), details.as_saved())
+  added = Sponsor { id, name: unused_name(db, id, saved.name), place, wishes: copy wishes }
   db.sponsors.insert(id, added)
-  db.contacts.insert(id, access.seal(details.contact()))
+  db.contacts.insert(id, access.seal(saved.contact()))
   added
 }
 

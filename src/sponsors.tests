@@ -255,3 +255,19 @@ test "however details came in, an edit changes just what was typed" with test_ta
     ]
   })
 }
+
+test "any name or contact that fits still does on one line" (
+  name: BusinessName,
+  line: ContactLine,
+  at: u8,
+) {
+  for gap in Gap.all {
+    if BusinessName.of("{name.first_bytes(at)}{gap.typed}") is some(broken) {
+      expect name_on_one_line(broken) == sponsor.on_one_line(broken)
+    }
+
+    if ContactLine.of("{gap.typed}{line.first_bytes(at)}") is some(broken) {
+      expect contact_on_one_line(broken) == sponsor.on_one_line(broken)
+    }
+  }
+}

@@ -1,41 +1,10 @@
 #!/usr/bin/env python3
 """Runs the built server on the largest rink and the largest paste, races presses, and kills it."""
-import contextlib, json, os, subprocess, time, urllib.error, urllib.request
+import time, urllib.error
 from concurrent.futures import ThreadPoolExecutor
+from serving import call, server
 
 PANELS, PASTE_BYTES = 80, 200_000
-MANAGER = {"email": "manager@example.com", "password": "a-long-password"}
-browser = urllib.request.build_opener(
-    urllib.request.ProxyHandler({}), urllib.request.HTTPCookieProcessor()
-)
-
-
-@contextlib.contextmanager
-def server(**settings):
-    settings |= {"ADMIN_EMAIL": MANAGER["email"], "ADMIN_PASSWORD": MANAGER["password"]}
-    process = subprocess.Popen(
-        [os.environ["PROGRAM"]],
-        env=os.environ | settings,
-        stdout=subprocess.PIPE,
-        stderr=subprocess.DEVNULL,
-    )
-    try:
-        assert process.stdout.readline().startswith(b"ready")
-        call("account/sign_in", **MANAGER)
-        yield
-    finally:
-        process.kill()
-        process.wait()
-
-
-def call(route, **arguments):
-    request = urllib.request.Request(
-        f"{os.environ['URL']}/_calls/{route}",
-        json.dumps(arguments).encode(),
-        {"content-type": "application/json"},
-    )
-    with browser.open(request, timeout=30) as reply:
-        return json.load(reply)
 
 
 def is_accepted(route, **arguments):
