@@ -1,4 +1,4 @@
-import test_tabs { css }
+import test_tabs { BrowserTab, css }
 import server/scenarios { TestClient }
 import ./main { play }
 import ./moves { who_is_where }
@@ -122,5 +122,51 @@ test "only the manager puts a leaver on the waiting list, until the next season"
     bring_back(val, "Olsen Roofing")
     expect val.open_tab("/waiting").texts(css(".line > li > div > a"))
       == ["Paws & Claws Grooming", "Summit Solar", "Ironwood Brewing", "Olsen Roofing"]
+  })
+}
+
+// ## Leaving the page
+
+const unsaved_warning = "Your last change may not have been saved before you left. Please check."
+
+// Reloads the page, and returns whether the browser asked first, and whether the page then warned.
+fn warnings_at_reload(tab: BrowserTab) -> (Bool, Bool) {
+  asked_before = tab.browser_messages().size
+  tab.reload()
+  (tab.browser_messages().size > asked_before, tab.screen().contains(unsaved_warning))
+}
+
+// Opens one of the two screens that can renew Dunn Fuel.
+fn open_dunn(person: TestClient) -> BrowserTab {
+  person.open_tab(each("/sponsors", "/sponsors/{id_of(person, "Dunn Fuel")}"))
+}
+
+test "a saved renewal brings no warning at a reload, and its message can undo it" with test_tabs {
+  play(() => {
+    (_, (val, _)) = (sample_rink(), invited("val"))
+    tab = open_dunn(val)
+    tab.click("Renew Dunn Fuel")
+    expect tab.is_visible("Dunn Fuel has renewed.")
+    undoes = each(false, true)
+    if undoes { tab.click("Undo") }
+    expect warnings_at_reload(tab) == (false, false)
+    expect file_of(val, "Dunn Fuel").status == if undoes { :to_renew } else { :renewed }
+  })
+}
+
+test "a reload before a renewal or its undoing is answered still brings a warning" with test_tabs {
+  play(() => {
+    (_, (val, _)) = (sample_rink(), invited("val"))
+    tab = open_dunn(val)
+    undoes = each(false, true)
+    if undoes { tab.click("Renew Dunn Fuel") }
+    is_saved = each(false, true)
+    tab.set_network(if is_saved { :late_reply(5s) } else { :late_request(5s) })
+    tab.click(if undoes { "Undo" } else { "Renew Dunn Fuel" })
+
+    // The next page asks the server, and takes its warning back if the change was saved.
+    (was_asked, was_warned) = warnings_at_reload(tab)
+    expect was_asked and (was_warned or is_saved)
+    scenarios.wait(10s)
   })
 }
