@@ -1,9 +1,10 @@
-import test_tabs { BrowserTab, css }
+import test_tabs { BrowserTab, css, role }
 import server/scenarios { TestClient }
 import ./main { play }
 import ./moves { who_is_where }
 import ./offers { town }
 import ./people { invited }
+import ./plan { offer_and_yes }
 import ./setup { small_rink }
 import ./sheet { sample_rink }
 import ./sponsors { add_waiting, enter, file_of, id_of, wishes_of }
@@ -168,5 +169,46 @@ test "a reload before a renewal or its undoing is answered still brings a warnin
     (was_asked, was_warned) = warnings_at_reload(tab)
     expect was_asked and (was_warned or is_saved)
     scenarios.wait(10s)
+  })
+}
+
+// The labels of the buttons that can be pressed. `screen` puts each control's in brackets.
+fn buttons(tab: BrowserTab) -> List<Text> {
+  labels = tab.screen().split('[').list()[1..].map(rest => Text(rest.cut(']').0))
+  labels.filter(label => {
+    tab.count(role(:button, label)) == 1 and tab.is_enabled(role(:button, label))
+  })
+}
+
+// This finds the buttons by itself, and then those that a press brings, as in a question.
+test "no press leaves a warning for a reload, once the server has answered" with test_tabs {
+  set_time_limit(2m)
+  play(() => {
+    manager = town()
+    _ = invited("val")
+    offer_and_yes(manager, 1)
+    leave(manager, "Cove")
+    (ace, cove) = (id_of(manager, "Ace"), id_of(manager, "Cove"))
+    tab = manager.open_tab(
+      each(
+        "/",
+        "/plan",
+        "/sponsors",
+        "/sponsors/{ace}",
+        "/sponsors/{cove}",
+        "/panels/1",
+        "/panels/3",
+        "/waiting",
+        "/setup",
+        "/people",
+        "/account",
+      )
+    )
+
+    first = buttons(tab)
+    tab.click(role(:button, each(first)))
+    brought = buttons(tab).filter(label => not first.has(label))
+    if not brought.is_empty() and each(false, true) { tab.click(role(:button, each(brought))) }
+    expect warnings_at_reload(tab) == (false, false)
   })
 }
