@@ -135,6 +135,7 @@ None.
   one of its panels. A change to the plan's other steps doesn't stop it.
 - The steps' numbers on the rink don't touch, in a plan or a preview of up to 20 steps. A number slides
   along its arrow to find room, or else the arrow bends.
+- Leaving the page brings a question or a warning only while a change is still being saved.
 - Adding a wish leaves the rink where it is on the screen, at any width.
 - No two businesses share a name. Capitals, accents, extra spaces and invisible characters make no
   difference to that, or to the order. A leading "The" does.

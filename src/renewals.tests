@@ -155,6 +155,21 @@ test "a saved renewal brings no warning at a reload, and its message can undo it
   })
 }
 
+test "Undo is for the latest renewal, even if it's a second one or the screen has changed"
+    with test_tabs {
+  play(() => {
+    manager = town()
+    tab = manager.open_tab("/sponsors")
+    for label in ["Renew Bolt", "Renew Ace", "Undo", "Renew Ace", "History", "Undo"] {
+      tab.click(label)
+      scenarios.wait(1s)
+    }
+
+    expect file_of(manager, "Bolt").status is :renewed
+    expect file_of(manager, "Ace").status is :to_renew
+  })
+}
+
 test "a reload before a renewal or its undoing is answered still brings a warning" with test_tabs {
   play(() => {
     (_, (val, _)) = (sample_rink(), invited("val"))

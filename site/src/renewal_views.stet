@@ -20,7 +20,7 @@ pub view RenewButton(id: Text, name: Text, status: Status, season: Year, ...butt
       aria-label="Renew {name}"
       on.click={
         await Server.renewals.set_renewed(id, true, season)
-        offer_undo(id, name, season)
+        @last_renewal = Renewal { id, name, season, at: Clock.now() }
       }
       ...
     >
@@ -29,10 +29,17 @@ pub view RenewButton(id: Text, name: Text, status: Status, season: Year, ...butt
   }
 }
 
-action offer_undo(id: Text, name: Text, season: Year) {
-  restart if running
+// `at` tells a renewal from an earlier one that was undone.
+data Renewal { id: Text, name: Text, season: Year, at: Moment }
 
-  if await toasts.show_with_button("{name} has renewed.", "Undo", kind: :success) {
-    await Server.renewals.set_renewed(id, false, season)
+var last_renewal: Renewal? = none
+
+// If an action waited for Undo, the page would count that as a change that's still being saved.
+task offer_undo {
+  restart on @last_renewal
+
+  renewal = @last_renewal else return
+  if await toasts.show_with_button("{renewal.name} has renewed.", "Undo", kind: :success) {
+    Server.renewals.set_renewed(renewal.id, false, renewal.season)
   }
 }
