@@ -35,7 +35,7 @@ pub view WishEditor(file: SponsorFile, tiles: List<Tile>) {
         view panel(tile) { <TilePicker file={file} tile={tile}/> }
       </Rink>
       if @listed.is_empty() {
-        // This is shorter than a wish, since a page that's scrolled to its end shifts if it shrinks.
+        // This is shorter than a wish. A page that's scrolled to its end would shift if it shrank.
         <p class="muted">"They haven't asked for any panel."</p>
       } else {
         <Sortable
