@@ -3,18 +3,23 @@ import server/access_test { Customer }
 import server/scenarios { TestClient, anonymous }
 import server/two_worlds
 import ../share/rink { Prices }
-import ./account { signed_in }
+import ./account
 import ./entries { NewEntry }
 import ./main { play }
-import ./offers { making_planned, offer, town, turn }
+import ./moves
+import ./offers
 import ./panel_setup { NewPanel, PanelDetails }
-import ./people { invited }
-import ./plan { offer_and_yes }
-import ./renewals { leave }
-import ./setup { usual_prices }
-import ./sponsors { add_waiting, Details, details, file_of, id_of }
+import ./people
+import ./plan
+import ./setup
 import ./sheet
-import ./moves { recording_agreed }
+import ./sponsors { Details }
+import ./testing/accounts { invited, signed_in }
+import ./testing/actions {
+  add_waiting, details, leave, making_planned, offer, offer_and_yes, recording_agreed,
+}
+import ./testing/books { town, usual_prices }
+import ./testing/lookups { business_id, file_of, turn }
 
 // This fails if a volunteer can use what's only for the manager, or if someone who has been signed
 // out or disabled can use anything. It finds each export by itself. Everyone keeps the same book,
@@ -39,7 +44,7 @@ test "a volunteer and a visitor are refused each thing that only the manager doe
     }))
 
     crew.manager_only(
-      Server.entries.correct_first_year(id_of(manager, "Bolt"), Edit.of(2000, 2001))
+      Server.entries.correct_first_year(business_id(manager, "Bolt"), Edit.of(2000, 2001))
     )
     crew.manager_only(Server.entries.open_panel(1))
     offer(manager, 1)
@@ -101,7 +106,7 @@ test "only the manager can tell what a volunteer's email address is" with scenar
     _ = bo.post_call(making_planned(bo))
     _ = bo.post_call(Server.moves.undo_departure(Seen.of(file_of(bo, "Old Mill").standing)))
     _ = bo.post_call(Server.sheet.paste("Panel,Business,Email\n,Cafe,ann@example.com"))
-    _ = bo.post_call(Server.plan.show([id_of(bo, "Ace")]))
+    _ = bo.post_call(Server.plan.show([business_id(bo, "Ace")]))
   })
 }
 

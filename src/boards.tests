@@ -1,17 +1,18 @@
 import test_tabs { css }
 import server/scenarios
 import ./main { play }
-import ./offers { offer, town }
-import ./people { invited }
-import ./sponsors { id_of }
 import ./renewals
+import ./testing/accounts { invited }
+import ./testing/actions { leave, offer }
+import ./testing/books { town }
+import ./testing/lookups { business_id }
 
 with scenarios, test_tabs
 
 test "the drawing shows who has each panel, and an arrow from whoever is next" {
   play(() => {
     manager = town()
-    manager.send(Server.renewals.set_renewed(id_of(manager, "Ace"), true, 2027))
+    manager.send(Server.renewals.set_renewed(business_id(manager, "Ace"), true, 2027))
     tab = invited("val").0.open_tab("/")
     blank = "Not entered"
     expect tab.texts(css(".tile-name"))
@@ -32,7 +33,7 @@ test "the totals count the sponsors who are on the boards, and each renewal at i
   play(() => {
     manager = town()
     for name in ["Ace", "Cove"] {
-      manager.send(Server.renewals.set_renewed(id_of(manager, name), true, 2027))
+      manager.send(Server.renewals.set_renewed(business_id(manager, name), true, 2027))
     }
 
     expect manager.open_tab("/").texts(css(".stats dd")) == [
@@ -52,7 +53,7 @@ test "the totals count the panels on offer, and not a newcomer who has given up"
   play(() => {
     manager = town()
     offer(manager, 1)
-    for name in ["Zed", "Cove"] { renewals.leave(manager, name) }
+    for name in ["Zed", "Cove"] { leave(manager, name) }
     expect manager.open_tab("/").texts(css(".stats dd"))[4..7] == ["2", "1 on offer", "0"]
   })
 }

@@ -1,11 +1,10 @@
 import test_tabs { css }
 import server/scenarios { wait }
 import ./main { play }
-import ./offers { town }
-import ./people { invited }
-import ./renewals
-import ./setup { small_rink }
-import ./sponsors { file_of }
+import ./testing/accounts { invited }
+import ./testing/actions { leave }
+import ./testing/books { small_rink, town }
+import ./testing/lookups { file_of }
 
 with scenarios, test_tabs
 
@@ -17,7 +16,7 @@ test "sponsors are listed by first year, with their panels and wishes, and leave
     expect tab.texts(css("tbody td:nth-child(2)")) == ["1980", "1990", "2000", "1975"]
     expect tab.texts(css("tbody td:nth-child(3)")) == ["2", "4", "6", ""]
     expect tab.texts(css("tbody .chips a")) == ["1", "1", "4"]
-    renewals.leave(manager, "Bolt")
+    leave(manager, "Bolt")
     tab.visit("/sponsors?filter=status:left")
     expect tab.texts(css("tbody td:nth-child(1)")) == ["Old Mill", "Bolt"]
     expect tab.count(css("tbody .chips a")) == 0

@@ -1,18 +1,20 @@
 import test_tabs
 import server/scenarios
 import ./main { play }
-import ./offers { town }
-import ./people { invited }
 import ./renewals
 import ./sheet_rows
-import ./sponsors { add_waiting, Details, id_of }
+import ./sponsors { Details }
+import ./testing/accounts { invited }
+import ./testing/actions { add_waiting }
+import ./testing/books { town }
+import ./testing/lookups { business_id }
 
 with scenarios
 
 test "a volunteer downloads the book, without those who have left" with test_tabs {
   play(() => {
     manager = town()
-    manager.send(Server.renewals.set_renewed(id_of(manager, "Ace"), true, 2027))
+    manager.send(Server.renewals.set_renewed(business_id(manager, "Ace"), true, 2027))
     tab = invited("val").0.open_tab("/sponsors")
     tab.click("Download")
     file = copy tab.downloads()[0]

@@ -2,24 +2,22 @@ import tasks
 import test_tabs
 import server/scenarios
 import ./main { play }
-import ./moves { offer_and_move, who_is_where }
-import ./offers { offer, town, whose_turn }
-import ./people { invited }
-import ./sponsors { details, file_of, id_of }
-import ./setup { small_rink }
+import ./testing/accounts { invited }
+import ./testing/actions { add_sponsor, details, offer, offer_and_move }
+import ./testing/books { small_rink, town }
+import ./testing/lookups { business_id, file_of, who_is_where, whose_turn }
 
 with scenarios
 
 test "a sponsor is only entered on a panel that exists and is free, with a first year that has come" {
   play(() => {
     manager = small_rink()
-    _ = sponsors.enter(manager, "Ace", 1990, 1)
-    expect sponsors.enter(manager, "Bolt", 1980, 1) fails e
-      and e.message == "Ace already has panel 1."
-    expect sponsors.enter(manager, "Bolt", 1980, 9) fails e and e.message == "There's no panel 9."
-    expect sponsors.enter(manager, "Bolt", 2028, 2) fails e
+    _ = add_sponsor(manager, "Ace", 1990, 1)
+    expect add_sponsor(manager, "Bolt", 1980, 1) fails e and e.message == "Ace already has panel 1."
+    expect add_sponsor(manager, "Bolt", 1980, 9) fails e and e.message == "There's no panel 9."
+    expect add_sponsor(manager, "Bolt", 2028, 2) fails e
       and e.message == "A first year can't be after the 2027–28 season."
-    _ = sponsors.enter(manager, "Bolt", 2027, 2)
+    _ = add_sponsor(manager, "Bolt", 2027, 2)
   })
 }
 
@@ -62,7 +60,7 @@ test "a corrected first year changes the line, and only the manager can correct 
     with test_tabs {
   play(() => {
     (manager, (val, _)) = (town(), invited("val"))
-    bolt = id_of(manager, "Bolt")
+    bolt = business_id(manager, "Bolt")
     expect not val.open_tab("/sponsors/{bolt}").is_visible("Correct this entry")
     expect val.send(Server.entries.correct_first_year(bolt, Edit.of(2000, 1985))) fails e
       and e.kind is :forbidden
@@ -79,7 +77,7 @@ test "striking out a mistake blanks its panel and ends its offer, but not after 
   play(() => {
     manager = town()
     offer(manager, 1)
-    tab = manager.open_tab("/sponsors/{id_of(manager, "Ace")}")
+    tab = manager.open_tab("/sponsors/{business_id(manager, "Ace")}")
     tab.click("Correct this entry")
     tab.click("Strike out this entry")
     tab.click("Strike them out")

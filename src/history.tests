@@ -1,11 +1,11 @@
 import test_tabs { css }
 import server/scenarios
 import ./main { play }
-import ./moves { offer_and_move }
-import ./offers { offer_and_pass, town }
-import ./people { invited }
-import ./sponsors { id_of }
 import ./renewals
+import ./testing/accounts { invited }
+import ./testing/actions { offer_and_move, offer_and_pass }
+import ./testing/books { town }
+import ./testing/lookups { business_id }
 
 with scenarios, test_tabs
 
@@ -32,7 +32,7 @@ test "the history says what happened to a panel and to a sponsor, and who record
       "Bolt moved from panel 6 to panel 1.",
       "Bolt, a sponsor since 2000, was entered on panel 6.",
     ]
-    tab.visit("/sponsors/{id_of(val, "Zed")}")
+    tab.visit("/sponsors/{business_id(val, "Zed")}")
     expect tab.texts(css(".history .sentence")) == ["Zed joined the waiting list."]
   })
 }
@@ -40,7 +40,7 @@ test "the history says what happened to a panel and to a sponsor, and who record
 test "the second page of a sponsor's history starts where the first one ends" {
   play(() => {
     manager = town()
-    cove = id_of(manager, "Cove")
+    cove = business_id(manager, "Cove")
     for number in 0..51 {
       manager.send(Server.renewals.set_renewed(cove, number % 2 == 0, 2027))
     }

@@ -1,32 +1,23 @@
 import calls { Edit }
 import tasks
 import server/scenarios { TestClient, kill, start }
-import ./main { play }
-import ./offers { offer, offer_and_pass, town, turn, whose_turn }
-import ./people { invited }
-import ./plan { case_three, history_of, offer_and_yes, plan_of, sample_without, the_four }
-import ./renewals { leave }
-import ./sponsors { file_of, id_of, wishes_of }
-import ./directory
 import ./boards
 import ./entries
+import ./main { play }
 import ./panel_setup
+import ./plan
+import ./renewals
 import ./wishes
+import ./testing/accounts { invited }
+import ./testing/actions {
+  leave, offer, offer_and_move, offer_and_pass, offer_and_yes, recording_agreed,
+}
+import ./testing/books { case_six, case_three, sample_without, the_four, town }
+import ./testing/lookups {
+  business_id, file_of, history_of, open_panels, plan_of, turn, who_is_where, whose_turn, wishes_of,
+}
 
 with scenarios
-
-pub fn offer_and_move(manager: TestClient, panel: Int) {
-  offer(manager, panel)
-  manager.send(Server.moves.record(turn(manager, panel)))
-}
-
-// Lists who has each panel and which are open, as in "1 Ace, 2 Cove, 4 open".
-pub fn who_is_where(person: TestClient) -> Text {
-  rows = person.send(Server.directory.list()).rows
-  held = rows.filter_map(row => row.panel.map(panel => "{panel} {row.name}"))
-  open = person.send(Server.boards.all()).vacancies.map(vacancy => "{vacancy.panel} open")
-  (held + open).sorted().join(", ")
-}
 
 fn undoing(person: TestClient, name: Str) -> calls.ExportCall<()> {
   Server.moves.undo_departure(Seen.of(file_of(person, name).standing))
@@ -106,7 +97,7 @@ test "a wish that arrives with a move stops it, or comes after it" {
   play(() => {
     people = [town(), invited("val").0]
     offer(people[0], 1)
-    cove = id_of(people[0], "Cove")
+    cove = business_id(people[0], "Cove")
     (moving, asking) = (Server.moves.record(turn(people[0], 1)), Server.wishes.add(cove, 1))
     replies = simulate(only: [], () => {
       tasks.map_index(2, i => people[i].post_call(if i == 0 { moving } else { asking }))
@@ -204,19 +195,6 @@ test "a departure isn't undone once its panel has been offered or taken" {
 
 // ## The agreed moves
 
-// The decision that the person's Plan page would send now.
-pub fn recording_agreed(person: TestClient) -> calls.ExportCall<()> {
-  Server.moves.record_agreed(Seen.of(plan_of(person).to_record))
-}
-
-// The four's panels each have a yes, and then Kowalski overtakes the offer of 7.
-pub fn case_six() -> TestClient {
-  manager = sample_without(the_four)
-  for panel in [6, 7, 20, 22] { offer_and_yes(manager, panel) }
-  manager.send(Server.wishes.add(id_of(manager, "Kowalski Funeral Home"), 7))
-  manager
-}
-
 // Newest first, as the history has them.
 const case_six_lines: List<Text> = [
   "The offer of panel 22 to Ironwood Brewing ended.",
@@ -227,10 +205,6 @@ const case_six_lines: List<Text> = [
 ]
 
 const changed = "The agreed moves have changed, so none was recorded. Have another look."
-
-fn open_panels(person: TestClient) -> List<Int> {
-  person.send(Server.boards.all()).vacancies.map(it => it.panel).sorted()
-}
 
 test "case 3: a yes that the plan doesn't take up isn't recorded" {
   play(() => {
@@ -272,12 +246,15 @@ test "the agreed moves are refused if their list, a warning or one of their offe
     manager = case_six()
     decision = recording_agreed(manager)
     match each(0..7) {
-      0 => manager.send(Server.wishes.add(id_of(manager, "Halvorsen Hardware"), 6))
-      1 => manager.send(Server.wishes.add(id_of(manager, "Halvorsen Hardware"), 7))
-      2 => manager.send(Server.wishes.remove(id_of(manager, "Kowalski Funeral Home"), 7))
-      3 => manager.send(Server.wishes.add(id_of(manager, "Ironwood Brewing"), 22))
+      0 => manager.send(Server.wishes.add(business_id(manager, "Halvorsen Hardware"), 6))
+      1 => manager.send(Server.wishes.add(business_id(manager, "Halvorsen Hardware"), 7))
+      2 => manager.send(Server.wishes.remove(business_id(manager, "Kowalski Funeral Home"), 7))
+      3 => manager.send(Server.wishes.add(business_id(manager, "Ironwood Brewing"), 22))
       4 => _ = manager.send(
-        Server.entries.correct_first_year(id_of(manager, "Eastside Grocery"), Edit.of(1996, 2005))
+        Server.entries.correct_first_year(
+          business_id(manager, "Eastside Grocery"),
+          Edit.of(1996, 2005),
+        )
       )
       5 => {
         leave(manager, "Halvorsen Hardware")
@@ -312,7 +289,7 @@ test "an agreed move goes ahead when an earlier one has taken away the business 
     manager = sample_without(the_four)
     for panel in [6, 7] { offer_and_yes(manager, panel) }
     for name in ["Eastside Grocery", "Gino's Pizza"] {
-      manager.send(Server.wishes.add(id_of(manager, name), 7))
+      manager.send(Server.wishes.add(business_id(manager, name), 7))
     }
 
     expect plan_of(manager).to_record[1].overtaken_by == "Eastside Grocery"

@@ -1,61 +1,19 @@
 import calls { Edit }
 import tasks
-import server/scenarios { TestClient, kill, start }
-import ./boards
+import server/scenarios { kill, start }
 import ./entries
 import ./main { play }
-import ./moves { race, who_is_where }
-import ./people { invited }
-import ./plan { history_of, offer_and_yes, plan_of, sample_without, the_four }
-import ./renewals { leave }
-import ./setup { small_rink }
-import ./vacancies { NextUp }
-import ./sponsors { add_waiting, enter, file_of, id_of }
+import ./moves { race }
 import ./wishes
+import ./testing/accounts { invited }
+import ./testing/actions { leave, making_planned, offer, offer_and_pass, offer_and_yes }
+import ./testing/books { sample_without, the_four, town, without_millers_and_dunn }
+import ./testing/lookups {
+  business_id, credited, file_of, history_of, next_up, panels_on_offer, plan_of, turn, who_is_where,
+  whose_turn,
+}
 
 with scenarios
-
-// Old Mill has just left panel 1. Ace and Bolt want it, Bolt also wants Ace's, and Zed is waiting.
-// They're entered out of order, and Cove, who has been here longest, is content. Returns the
-// manager.
-pub fn town() -> TestClient {
-  manager = small_rink()
-  _ = add_waiting(manager, "Zed")
-  bolt = enter(manager, "Bolt", 2000, 6)
-  ace = enter(manager, "Ace", 1990, 4)
-  _ = enter(manager, "Cove", 1980, 2)
-  _ = enter(manager, "Old Mill", 1975, 1)
-  manager.send(Server.wishes.add(bolt, 1))
-  manager.send(Server.wishes.add(bolt, 4))
-  manager.send(Server.wishes.add(ace, 1))
-  leave(manager, "Old Mill")
-  manager
-}
-
-// The turn that the person's screen would show now.
-pub fn turn(person: TestClient, panel: Int) -> Seen<Turn> {
-  Seen.of(next_up(person, panel)?.turn else panic("it's nobody's turn"))
-}
-
-pub fn next_up(person: TestClient, panel: Int) -> NextUp? {
-  vacancies = person.send(Server.boards.all()).vacancies
-  vacancies.first_where(vacancy => vacancy.panel == panel)?.next
-}
-
-// Says whose turn it is, as in "Ace offered".
-pub fn whose_turn(person: TestClient, panel: Int) -> Text {
-  next = next_up(person, panel) else return "nobody"
-  "{next.name} {next.turn.stage.name}"
-}
-
-pub fn offer(person: TestClient, panel: Int) {
-  person.send(Server.offers.make(turn(person, panel)))
-}
-
-pub fn offer_and_pass(person: TestClient, panel: Int) {
-  offer(person, panel)
-  person.send(Server.offers.record_pass(turn(person, panel)))
-}
 
 test "a panel goes down the line one at a time, and reaches a newcomer last" {
   play(() => {
@@ -74,7 +32,7 @@ test "a panel goes down the line one at a time, and reaches a newcomer last" {
 test "a made-up call can't offer out of turn, or pass for someone who hasn't been asked" {
   play(() => {
     manager = town()
-    for_bolt = Turn { ..turn(manager, 1).value, sponsor_id: id_of(manager, "Bolt"), from: 6 }
+    for_bolt = Turn { ..turn(manager, 1).value, sponsor_id: business_id(manager, "Bolt"), from: 6 }
     expect manager.send(Server.offers.make(Seen.of(for_bolt))) fails e
       and e.message == "Someone got there first. Ace is now first in line for panel 1."
     expect manager.send(Server.offers.record_pass(turn(manager, 1))) fails e
@@ -113,8 +71,8 @@ test "an offer stands when someone senior asks late or is put back in line, and 
     manager = town()
     offer_and_pass(manager, 1)
     offer(manager, 1)
-    manager.send(Server.offers.undo_pass(1, id_of(manager, "Ace")))
-    manager.send(Server.wishes.add(id_of(manager, "Cove"), 1))
+    manager.send(Server.offers.undo_pass(1, business_id(manager, "Ace")))
+    manager.send(Server.wishes.add(business_id(manager, "Cove"), 1))
     expect whose_turn(manager, 1) == "Bolt offered"
     manager.send(Server.offers.record_pass(turn(manager, 1)))
     expect whose_turn(manager, 1) == "Cove to_offer"
@@ -128,7 +86,7 @@ test "a yes or a pass from before the offer was overtaken still counts" {
     manager = town()
     offer(manager, 1)
     seen = turn(manager, 1)
-    manager.send(Server.wishes.add(id_of(manager, "Cove"), 1))
+    manager.send(Server.wishes.add(business_id(manager, "Cove"), 1))
     (answer, expected) = each(
       (Server.offers.record_yes(seen), "Ace accepted"),
       (Server.offers.record_pass(seen), "Cove to_offer"),
@@ -143,7 +101,7 @@ test "an offer ends if its sponsor drops the wish or leaves" {
   play(() => {
     manager = town()
     offer(manager, 1)
-    manager.send(Server.wishes.remove(id_of(manager, "Ace"), 1))
+    manager.send(Server.wishes.remove(business_id(manager, "Ace"), 1))
     expect whose_turn(manager, 1) == "Bolt to_offer"
     offer(manager, 1)
     leave(manager, "Bolt")
@@ -153,24 +111,7 @@ test "an offer ends if its sponsor drops the wish or leaves" {
 
 // ## The plan's offers
 
-// The decision that the person's Plan page would send now.
-pub fn making_planned(person: TestClient) -> calls.ExportCall<()> {
-  Server.offers.make_planned(Seen.of(plan_of(person).to_offer))
-}
-
 pub const offers_changed = "The plan's offers have changed, so none was made. Have another look."
-
-// The plan then offers 6 to Eastside, and 7 to Pine Ridge. Returns the manager.
-pub fn without_millers_and_dunn() -> TestClient { sample_without(the_four[..2]) }
-
-pub fn panels_on_offer(person: TestClient) -> List<Int> {
-  person.send(Server.boards.all()).tiles.filter(it => it.state is :on_offer).map(it => it.number)
-}
-
-// Each line after its author, newest first. It's the whole history, or one sponsor's or panel's.
-pub fn credited(person: TestClient, sponsor_id: Text? = none, panel: Int? = none) -> List<Text> {
-  person.send(Server.history.list(sponsor_id, panel, none)).lines.map(it => "{it.by}: {it.text}")
-}
 
 test "the plan's offers are made once, just as they would be singly" {
   play(() => {
@@ -188,7 +129,7 @@ test "the plan's offers are made once, just as they would be singly" {
     ]
     expect credited(val)[..3] == lines + before[..1] and who_is_where(val) == places
     expect credited(val, panel: 7)[0] == lines[0]
-    expect credited(val, sponsor_id: id_of(val, "Eastside Grocery"))[0] == lines[1]
+    expect credited(val, sponsor_id: business_id(val, "Eastside Grocery"))[0] == lines[1]
     expect whose_turn(val, 6) == "Eastside Grocery offered" and next_up(val, 7)?.offer?.by == "val"
 
     expect val.send(decision) fails e and e.message == offers_changed
@@ -214,7 +155,7 @@ test "the plan's offers are refused if their list has changed, or a panel has ha
     manager = without_millers_and_dunn()
     decision = making_planned(manager)
     (eastside, pine_ridge) =
-      (id_of(manager, "Eastside Grocery"), id_of(manager, "Pine Ridge Motors"))
+      (business_id(manager, "Eastside Grocery"), business_id(manager, "Pine Ridge Motors"))
     match each(0..6) {
       0 => offer(manager, 7)
       1 => manager.send(Server.wishes.remove(pine_ridge, 7))
@@ -240,7 +181,7 @@ test "the plan's offers aren't stopped by a change to its other steps, or a wish
   play(() => {
     manager = without_millers_and_dunn()
     decision = making_planned(manager)
-    manager.send(Server.wishes.add(id_of(manager, "Harbor Physio"), 7))
+    manager.send(Server.wishes.add(business_id(manager, "Harbor Physio"), 7))
     leave(manager, "Big Al's Towing")
     offer_and_yes(manager, 26)
     manager.send(decision)
@@ -254,7 +195,7 @@ test "a made-up list of offers is refused" {
     real = plan_of(manager).to_offer
     out_of_turn = PlannedOffer {
       panel: 20,
-      sponsor_id: id_of(manager, "Summit Solar"),
+      sponsor_id: business_id(manager, "Summit Solar"),
       name: "Summit Solar",
       revision: turn(manager, 20).value.revision,
     }

@@ -1,14 +1,13 @@
 import test_tabs { css }
 import server/scenarios
 import ../share/rink { Prices }
-import ./account { signed_in }
 import ./main { play }
-import ./offers { offer, offer_and_pass, town }
 import ./panels
-import ./renewals { leave }
-import ./setup { usual_prices }
-import ./sheet { sample_rink }
-import ./sponsors { wishes_of }
+import ./setup
+import ./testing/accounts { signed_in }
+import ./testing/actions { leave, offer, offer_and_pass }
+import ./testing/books { sample_rink, town, usual_prices }
+import ./testing/lookups { wishes_of }
 
 with scenarios, test_tabs
 

@@ -1,11 +1,11 @@
 import test_tabs { BrowserTab, css }
 import server/scenarios
 import ./main { play }
-import ./offers { offer, town }
-import ./people { invited }
-import ./renewals { leave }
-import ./sponsors { id_of }
 import ./wishes
+import ./testing/accounts { invited }
+import ./testing/actions { leave, offer }
+import ./testing/books { town }
+import ./testing/lookups { business_id }
 
 with scenarios, test_tabs
 
@@ -84,7 +84,7 @@ test "the chain starts from whoever has the offer, even if someone senior has as
   play(() => {
     manager = town()
     offer(manager, 1)
-    manager.send(Server.wishes.add(id_of(manager, "Cove"), 1))
+    manager.send(Server.wishes.add(business_id(manager, "Cove"), 1))
     tab = manager.open_tab("/panels/1")
     expect tab.texts(css(".line :is(a, .badge)")) == ["Cove", "Ace", "Has the offer", "Bolt", "Zed"]
     expect tab.texts(css(".chain a")) == ["Ace", "Bolt", "Zed"]

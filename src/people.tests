@@ -2,28 +2,13 @@ import random
 import tasks
 import test_tabs { css, open_tab }
 import server/scenarios { TestClient, anonymous, checkpoint, kill, start }
-import ./account { mailed_code, signed_in }
 import ./main { play }
-import ./people
+import ./renewals
 import ./reset
 import ./roles { Role }
-import ./sheet { sample_rink }
-import ./sponsors
-import ./renewals
-
-// Returns someone whom the manager has invited, and their account's id.
-pub fn invited(name: Str, role: Role = :volunteer) -> (TestClient, Text) {
-  (manager, since) = (signed_in("manager"), checkpoint())
-  manager.send(Server.people.invite(name, "{name.lower_ascii()}@example.com", role))
-  anonymous().send(Server.reset.set_password(mailed_code(name, since), "a-password"))
-  (signed_in(name), id_of(manager, name))
-}
-
-fn id_of(manager: TestClient, name: Str) -> Text {
-  everyone = manager.send(Server.people.list())
-  copy (everyone.first_where(it => it.email == "{name.lower_ascii()}@example.com")
-    else panic("not listed")).id
-}
+import ./testing/accounts { account_id, invited, mailed_code, signed_in }
+import ./testing/books { sample_rink }
+import ./testing/lookups { business_id }
 
 test "a manager invites another, demotes them, and disables them" with scenarios, test_tabs {
   play(() => {
@@ -57,7 +42,7 @@ test "a volunteer can't invite anyone, or change an account" with scenarios {
 test "a manager can disable another, even the first, but not themselves" with scenarios {
   play(() => {
     ((ann, ann_id), first) = (invited("ann", :manager), signed_in("manager"))
-    ann.send(Server.people.set_disabled(id_of(ann, "manager"), true))
+    ann.send(Server.people.set_disabled(account_id(ann, "manager"), true))
     expect first.send(Server.people.list()) fails e and e.kind is :signed_out
     expect ann.send(Server.people.set_disabled(ann_id, true)) fails e and e.kind is :forbidden
   })
@@ -67,7 +52,7 @@ test "only the manager changes a volunteer's name, and the history follows it"
     with scenarios, test_tabs {
   play(() => {
     (manager, (vi, _)) = (sample_rink(), invited("Vi"))
-    vi.send(Server.renewals.set_renewed(sponsors.id_of(vi, "Dunn Fuel"), true, 2027))
+    vi.send(Server.renewals.set_renewed(business_id(vi, "Dunn Fuel"), true, 2027))
     expect vi.send(Server.account.rename(Edit.of("Vi", "Rink manager"))) fails e
       and e.kind is :forbidden
     tab = vi.open_tab("/account")
@@ -158,7 +143,7 @@ test "a link works just while its last sender has stayed a manager who can sign 
   var dice = random.new(each(1..=12))
   play(() => {
     first = signed_in("manager")
-    var senders: List<Sender> = [Sender { name: "manager", id: id_of(first, "manager") }]
+    var senders: List<Sender> = [Sender { name: "manager", id: account_id(first, "manager") }]
     for name in ["vi", "max"] { senders.push(Sender { name, id: invited(name, :manager).1 }) }
     var guests = ["ann", "bo", "cy", "di"].map(name => Guest { name })
     for _ in 0..30 {
@@ -175,7 +160,7 @@ test "a link works just while its last sender has stayed a manager who can sign 
           if guest.sender.take() is not none { guest.has_joined = true }
         }
         :withdraw => if guest.sender.take() is not none {
-          first.send(Server.people.withdraw(id_of(first, guest.name)))
+          first.send(Server.people.withdraw(account_id(first, guest.name)))
         }
         :toggle_disabled => {
           sender.is_disabled = not sender.is_disabled

@@ -1,31 +1,27 @@
 // The tickets' cases start from the sample sheet.
 import test_tabs { BrowserTab, css }
 import server/scenarios { TestClient, anonymous, becomes_true, wait }
-import ./account { signed_in }
-import ./history
 import ./main { play }
-import ./moves { case_six, who_is_where }
-import ./offers {
-  credited, making_planned, next_up, offer, offer_and_pass, offers_changed, panels_on_offer, town,
-  turn, whose_turn, without_millers_and_dunn,
-}
-import ./people { invited }
-import ./renewals { leave }
-import ./sheet { sample_rink }
-import ./sponsors { id_of }
-import ./wishes
+import ./moves
+import ./offers { offers_changed }
 import ./panels
+import ./wishes
+import ./testing/accounts { invited, signed_in }
+import ./testing/actions {
+  leave, making_planned, offer, offer_and_move, offer_and_pass, offer_and_yes,
+}
+import ./testing/books {
+  case_five, case_four, case_six, case_three, offers_case_three, sample_rink, sample_without,
+  the_four, town, without_millers_and_dunn,
+}
+import ./testing/lookups {
+  business_id, credited, history_of, next_up, panels_on_offer, plan_of, planned, turn, who_is_where,
+  whose_turn,
+}
 
 with scenarios, test_tabs
 
-pub const the_four: List<Text> = [
-  "Miller's Feed & Seed",
-  "Dunn Fuel",
-  "Sunrise Diner",
-  "Olsen Roofing",
-]
-
-pub const steps_after_the_four: List<Text> = [
+const steps_after_the_four: List<Text> = [
   "Eastside Grocery 27 to 6",
   "Pine Ridge Motors 9 to 7",
   "Corner Drug Store 18 to 9",
@@ -34,27 +30,6 @@ pub const steps_after_the_four: List<Text> = [
   "Paws & Claws Grooming to 18",
   "Summit Solar to 20",
 ]
-
-// Returns the manager.
-pub fn sample_without(leavers: [Text]) -> TestClient {
-  manager = sample_rink()
-  for name in leavers { leave(manager, name) }
-  manager
-}
-
-pub fn offer_and_yes(person: TestClient, panel: Int) {
-  offer(person, panel)
-  person.send(Server.offers.record_yes(turn(person, panel)))
-}
-
-pub fn plan_of(person: TestClient) -> Plan { person.send(Server.plan.show()) }
-
-pub fn planned(person: TestClient) -> List<Text> {
-  plan_of(person).steps.map(step => {
-    from = step.from.map(panel => " {panel}") else ""
-    "{step.name}{from} to {step.to}{if step.is_agreed { ", agreed" } else { "" }}"
-  })
-}
 
 test "case 1: the plan for four departures is what then happens" {
   play(() => {
@@ -65,7 +40,7 @@ test "case 1: the plan for four departures is what then happens" {
 
     var expected = plan.tiles.map(tile => tile.sponsor)
     for step in plan.steps {
-      moves.offer_and_move(manager, step.to)
+      offer_and_move(manager, step.to)
       if step.from is some(from) { expected[from - 1] = none }
       expected[step.to - 1] = step.name
       expect manager.send(Server.boards.all()).tiles.map(tile => tile.sponsor) == expected
@@ -91,14 +66,6 @@ test "case 2: a pass changes who goes where" {
   })
 }
 
-// Gino's has said yes to panel 5, but would rather have 6.
-pub fn case_three() -> TestClient {
-  manager = sample_without(["Halvorsen Hardware", "Miller's Feed & Seed"])
-  offer_and_pass(manager, 6)
-  offer_and_yes(manager, 5)
-  manager
-}
-
 test "case 3: a sponsor takes its highest wish, though it has said yes to another" {
   play(() => {
     manager = case_three()
@@ -117,15 +84,6 @@ test "case 3: a sponsor takes its highest wish, though it has said yes to anothe
   })
 }
 
-// Corner Drug's wishes become 17, 12, 9.
-pub fn case_four() -> TestClient {
-  manager = sample_without(["Pine Ridge Motors", "Big Al's Towing"])
-  drug_store = id_of(manager, "Corner Drug Store")
-  manager.send(Server.wishes.add(drug_store, 17))
-  manager.send(Server.wishes.reorder(drug_store, 17, 12))
-  manager
-}
-
 test "case 4: a sponsor moves twice" {
   play(() => {
     expect planned(case_four()) == [
@@ -137,12 +95,6 @@ test "case 4: a sponsor moves twice" {
       "Paws & Claws Grooming to 20",
     ]
   })
-}
-
-pub fn case_five() -> TestClient {
-  manager = sample_without(["Sunrise Diner", "Olsen Roofing", "Keller Law Office"])
-  manager.send(Server.wishes.add(id_of(manager, "Ironwood Brewing"), 22))
-  manager
 }
 
 test "case 5: a newcomer takes the panel on offer to it, and then moves on to its wish" {
@@ -169,7 +121,7 @@ test "case 5: a newcomer takes the panel on offer to it, and then moves on to it
 // ## The offers that it calls for
 
 // Each of them, as in "Ace for 1".
-pub fn to_offer(person: TestClient) -> List<Text> {
+fn to_offer(person: TestClient) -> List<Text> {
   plan_of(person).to_offer.map(it => "{it.name} for {it.panel}")
 }
 
@@ -278,10 +230,6 @@ test "case 4: each business has one sign, in the order of their final panels" {
 
 // ## What if they leave?
 
-pub fn history_of(person: TestClient) -> List<Text> {
-  person.send(Server.history.list(none, none, none)).lines.map(line => line.text)
-}
-
 test "case 8: a volunteer supposes four departures, and nothing changes for anyone else" {
   play(() => {
     (manager, (val, _)) = (sample_rink(), invited("val"))
@@ -340,7 +288,7 @@ test "a ticked sponsor who no longer has a panel is ignored" {
     expect becomes_true(15s, () => tab.count(css(".supposing")) == 0)
     expect steps_shown(tab) == ["Bolt 6 1", "Zed New 4"]
 
-    no_panels = [id_of(manager, "Ace"), id_of(manager, "Zed"), "made up"]
+    no_panels = [business_id(manager, "Ace"), business_id(manager, "Zed"), "made up"]
     expect manager.send(Server.plan.show(no_panels)) == plan_of(manager)
   })
 }
@@ -465,14 +413,6 @@ test "offers, cases 1 and 2: a volunteer makes a round of offers, and then the n
   })
 }
 
-// Eastside has passed on panel 6, and Pine Ridge has said yes to 7.
-pub fn offers_case_three() -> TestClient {
-  manager = without_millers_and_dunn()
-  offer_and_pass(manager, 6)
-  offer_and_yes(manager, 7)
-  manager
-}
-
 test "offers, case 3: a pass and a yes stay as they are" {
   play(() => {
     manager = offers_case_three()
@@ -542,7 +482,7 @@ test "offers, cases 6 and 7: a new wish or a withdrawn offer stops the press, un
     tab = val.open_tab("/plan")
     var expected = ask(tab)
     if each(6, 7) == 6 {
-      manager.send(Server.wishes.add(id_of(manager, "Kowalski Funeral Home"), 7))
+      manager.send(Server.wishes.add(business_id(manager, "Kowalski Funeral Home"), 7))
       expected = ["Kowalski Funeral Home for panel 7", "Eastside Grocery for panel 6"]
     } else {
       offer(manager, 6)

@@ -1,12 +1,12 @@
 import server/scenarios { TestClient }
 import ./main { play }
-import ./offers { offer, offer_and_pass, town, turn, whose_turn }
-import ./panels
-import ./renewals { leave }
-import ./sheet { sample_rink }
-import ./sponsors { file_of, id_of }
 import ./moves
+import ./offers
+import ./panels
 import ./wishes
+import ./testing/actions { leave, offer, offer_and_pass }
+import ./testing/books { sample_rink, town }
+import ./testing/lookups { business_id, file_of, turn, whose_turn }
 
 with scenarios
 
@@ -51,10 +51,10 @@ test "what's previewed for the sample is what then happens" {
 test "a chain skips whoever has passed, until it opens that panel again" {
   play(() => {
     manager = town()
-    ace = id_of(manager, "Ace")
+    ace = business_id(manager, "Ace")
     manager.send(Server.wishes.add(ace, 6))
     manager.send(Server.wishes.reorder(ace, 6, 1))
-    manager.send(Server.wishes.add(id_of(manager, "Cove"), 1))
+    manager.send(Server.wishes.add(business_id(manager, "Cove"), 1))
     offer_and_pass(manager, 1)  // Cove passes.
     expect_chain(manager, 1, ["Ace to 1", "Bolt to 4", "Ace to 6", "Cove to 1", "Zed to 2"])
   })
@@ -65,7 +65,7 @@ test "a chain starts with an offer that stands, though someone senior has asked 
     manager = town()
     offer(manager, 1)
     if each(false, true) { manager.send(Server.offers.record_yes(turn(manager, 1))) }
-    manager.send(Server.wishes.add(id_of(manager, "Cove"), 1))
+    manager.send(Server.wishes.add(business_id(manager, "Cove"), 1))
     expect_chain(manager, 1, ["Ace to 1", "Bolt to 4", "Zed to 6"])
   })
 }

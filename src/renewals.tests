@@ -1,21 +1,14 @@
 import test_tabs { BrowserTab, css, role }
 import server/scenarios { TestClient }
-import ./main { play }
-import ./moves { who_is_where }
-import ./offers { town }
-import ./people { invited }
-import ./plan { offer_and_yes }
-import ./setup { small_rink }
-import ./sheet { sample_rink }
-import ./sponsors { add_waiting, enter, file_of, id_of, wishes_of }
 import ./directory
-import ./history
+import ./main { play }
+import ./setup
+import ./testing/accounts { invited }
+import ./testing/actions { add_sponsor, add_waiting, leave, offer_and_yes }
+import ./testing/books { sample_rink, small_rink, town }
+import ./testing/lookups { business_id, file_of, who_is_where, wishes_of }
 
 with scenarios
-
-pub fn leave(person: TestClient, name: Str) {
-  person.send(Server.renewals.record_departure(Seen.of(file_of(person, name).standing)))
-}
 
 fn bring_back(person: TestClient, name: Str) {
   person.send(Server.renewals.rejoin(Seen.of(file_of(person, name).standing)))
@@ -23,7 +16,7 @@ fn bring_back(person: TestClient, name: Str) {
 
 test "a volunteer records a renewal and undoes it, but only for the season that's running" {
   play(() => {
-    (ace, (val, _)) = (enter(small_rink(), "Ace", 1990, 1), invited("val"))
+    (ace, (val, _)) = (add_sponsor(small_rink(), "Ace", 1990, 1), invited("val"))
     expect file_of(val, "Ace").status is :to_renew
     val.send(Server.renewals.set_renewed(ace, true, 2027))
     expect file_of(val, "Ace").status is :renewed
@@ -37,13 +30,13 @@ test "a volunteer records a renewal and undoes it, but only for the season that'
 test "a departure is recorded once, and its panel can't then be renewed or handed out" {
   play(() => {
     manager = small_rink()
-    ace = enter(manager, "Ace", 1990, 1)
+    ace = add_sponsor(manager, "Ace", 1990, 1)
     departure = Server.renewals.record_departure(Seen.of(file_of(manager, "Ace").standing))
     invited("val").0.send(departure)
     expect manager.send(departure) fails e and e.message == "Ace has already left."
     expect manager.send(Server.renewals.set_renewed(ace, true, 2027)) fails e
       and e.message == "Ace has no panel to renew."
-    expect enter(manager, "Friend", 1980, 1) fails e
+    expect add_sponsor(manager, "Friend", 1980, 1) fails e
       and e.message == "Panel 1 is open, so it has to be offered to those in line."
   })
 }
@@ -51,7 +44,7 @@ test "a departure is recorded once, and its panel can't then be renewed or hande
 test "a sponsor who comes back is a newcomer, behind those who are waiting" {
   play(() => {
     manager = small_rink()
-    _ = enter(manager, "Ace", 1990, 1)
+    _ = add_sponsor(manager, "Ace", 1990, 1)
     expect bring_back(manager, "Ace") fails e and e.message == "Ace is already back in the book."
     leave(manager, "Ace")
     _ = add_waiting(manager, "Zed")
@@ -65,7 +58,7 @@ test "a sponsor who comes back is a newcomer, behind those who are waiting" {
 test "a volunteer records a departure by mistake, and the manager undoes it" with test_tabs {
   play(() => {
     manager = town()
-    page = "/sponsors/{id_of(manager, "Cove")}"
+    page = "/sponsors/{business_id(manager, "Cove")}"
     tab = invited("val").0.open_tab(page)
     tab.click("Record a departure")
     expect tab.has_text(css("dialog"), "Panel 2 will open")
@@ -81,7 +74,7 @@ test "a volunteer is warned that a sponsor who comes back starts again" with tes
   play(() => {
     manager = town()
     manager.send(Server.setup.start_next_season(Seen.of(2027)))
-    tab = invited("val").0.open_tab("/sponsors/{id_of(manager, "Old Mill")}")
+    tab = invited("val").0.open_tab("/sponsors/{business_id(manager, "Old Mill")}")
     tab.click("Add to the waiting list")
     expect tab.has_text(css("dialog"), "without their first year")
     tab.click("Add them")
@@ -92,7 +85,7 @@ test "a volunteer is warned that a sponsor who comes back starts again" with tes
 test "a volunteer's slip doesn't cost a sponsor their first year" with test_tabs {
   play(() => {
     (manager, (val, _)) = (sample_rink(), invited("val"))
-    page = "/sponsors/{id_of(val, "Gino's Pizza")}"
+    page = "/sponsors/{business_id(val, "Gino's Pizza")}"
     leave(val, "Gino's Pizza")
     past = val.send(Server.history.list(none, none, none))
     expect bring_back(val, "Gino's Pizza") fails e and e.kind is :forbidden
@@ -116,7 +109,7 @@ test "only the manager puts a leaver on the waiting list, until the next season"
       expect bring_back(val, name) fails e and e.kind is :forbidden
     }
 
-    office = manager.open_tab("/sponsors/{id_of(manager, "Ironwood Brewing")}")
+    office = manager.open_tab("/sponsors/{business_id(manager, "Ironwood Brewing")}")
     office.click("Add to the waiting list")
     office.click("Add them")
     manager.send(Server.setup.start_next_season(Seen.of(2027)))
@@ -139,7 +132,7 @@ fn warnings_at_reload(tab: BrowserTab) -> (Bool, Bool) {
 
 // Opens one of the two screens that can renew Dunn Fuel.
 fn open_dunn(person: TestClient) -> BrowserTab {
-  person.open_tab(each("/sponsors", "/sponsors/{id_of(person, "Dunn Fuel")}"))
+  person.open_tab(each("/sponsors", "/sponsors/{business_id(person, "Dunn Fuel")}"))
 }
 
 test "a saved renewal brings no warning at a reload, and its message can undo it" with test_tabs {
@@ -203,7 +196,7 @@ test "no press leaves a warning for a reload, once the server has answered" with
     _ = invited("val")
     offer_and_yes(manager, 1)
     leave(manager, "Cove")
-    (ace, cove) = (id_of(manager, "Ace"), id_of(manager, "Cove"))
+    (ace, cove) = (business_id(manager, "Ace"), business_id(manager, "Cove"))
     tab = manager.open_tab(
       each(
         "/",

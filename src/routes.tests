@@ -4,19 +4,20 @@ import calls { Edit, ExportCall, Seen }
 import random
 import server/scenarios { TestClient }
 import ../share/rink { Grade, PanelNumber, Prices, Wall, Year }
-import ./account { signed_in }
 import ./entries { NewEntry }
 import ./main { play }
 import ./model { Action, Business, Model, Outcome, Step, usual_grades }
-import ./moves { recording_agreed }
-import ./offers { making_planned, Turn, whose_turn }
+import ./moves
+import ./offers { Turn }
 import ./panel_setup { NewPanel, PanelDetails }
-import ./people { invited }
-import ./plan { Plan, plan_of }
-import ./setup { usual_prices }
+import ./plan { Plan }
 import ./sponsor { BusinessName }
-import ./sponsors { Details, details, file_of, id_of, Standing }
+import ./sponsors { Details, Standing }
 import ./vacancies { Vacancy }
+import ./testing/accounts { invited, signed_in }
+import ./testing/actions { details, making_planned, recording_agreed }
+import ./testing/books { usual_prices }
+import ./testing/lookups { business_id, file_of, plan_of, whose_turn }
 
 const seed_count = 16
 const season_length = 250
@@ -308,7 +309,7 @@ fn Season.suppose(self, ticked: [Business]) {
     }
   }
 
-  shown = @volunteer.send(Server.plan.show(ticked.map(it => id_of(@volunteer, it.name))))
+  shown = @volunteer.send(Server.plan.show(ticked.map(it => business_id(@volunteer, it.name))))
   compare_plan(shown, supposed, @model.held_total())
   expect supposed == @model or shown.to_offer == []
   compare_boards(@manager, @model)

@@ -1,24 +1,13 @@
 import test_tabs { css }
-import server/scenarios { TestClient }
-import ./account { signed_in }
+import server/scenarios
 import ./main { play }
-import ./moves { who_is_where }
-import ./offers { offer, town, whose_turn }
-import ./people { invited }
-import ./sponsors { file_of, id_of }
 import ./renewals
+import ./testing/accounts { invited, signed_in }
+import ./testing/actions { offer }
+import ./testing/books { small_rink, town, usual_prices }
+import ./testing/lookups { business_id, file_of, who_is_where, whose_turn }
 
 with scenarios
-
-pub const usual_prices = Prices { prime: 900, standard: 600, budget: 400 }
-
-// Lays out eight panels for 2027, and returns the manager. Panels 1 to 3 are prime, 4 and 8 are
-// standard, and 5 to 7 are budget.
-pub fn small_rink() -> TestClient {
-  manager = signed_in("manager")
-  manager.send(Server.setup.lay_out(2027, 3, 1, usual_prices))
-  manager
-}
 
 test "the manager lays out the boards, and a volunteer's screen follows" with test_tabs {
   play(() => {
@@ -52,7 +41,7 @@ test "a new season asks everyone to renew again, and changes nothing else" with 
   play(() => {
     manager = town()
     offer(manager, 1)
-    manager.send(Server.renewals.set_renewed(id_of(manager, "Cove"), true, 2027))
+    manager.send(Server.renewals.set_renewed(business_id(manager, "Cove"), true, 2027))
     tab = manager.open_tab("/setup")
     expect tab.has_text(css("main"), "2 sponsors have yet to answer.")
     tab.click("Start 2028–29")

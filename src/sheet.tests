@@ -1,25 +1,16 @@
 import test_tabs { css }
-import server/scenarios { TestClient }
-import ./account { signed_in }
-import ./main { play }
-import ./moves { who_is_where }
-import ./setup { small_rink, usual_prices }
-import ./sponsors { add_waiting, file_of, wishes_of }
+import server/scenarios
 import ./boards
 import ./directory
+import ./main { play }
 import ./panels
+import ./setup
+import ./testing/accounts { signed_in }
+import ./testing/actions { add_waiting }
+import ./testing/books { sample, sample_rink, small_rink, usual_prices }
+import ./testing/lookups { file_of, who_is_where, wishes_of }
 
 with scenarios
-
-const sample: [u8] = embed "../sample/sponsors.csv"
-
-// Lays out a rink of 28 panels, pastes in the sample, and returns the manager.
-pub fn sample_rink() -> TestClient {
-  manager = signed_in("manager")
-  manager.send(Server.setup.lay_out(2027, 10, 4, usual_prices))
-  _ = manager.send(Server.sheet.paste(SheetText.of(sample.utf8_lossy()) else never))
-  manager
-}
 
 test "the sample fills a rink, with its wishes, contacts and newcomers" {
   play(() => {

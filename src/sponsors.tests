@@ -1,43 +1,16 @@
 import csv
 import test_tabs { css }
 import server/scenarios { TestClient }
-import ../share/rink { Year }
-import ./directory { SponsorFile }
-import ./account { signed_in }
-import ./main { play }
-import ./offers { offer, town, whose_turn }
-import ./people { invited }
-import ./renewals { leave }
-import ./setup { small_rink }
-import ./sheet { sample_rink, SheetText }
+import ./directory
 import ./entries
-import ./history
+import ./main { play }
+import ./sheet { SheetText }
+import ./testing/accounts { invited, signed_in }
+import ./testing/actions { add_waiting, details, leave, offer }
+import ./testing/books { sample_rink, small_rink, town }
+import ./testing/lookups { business_id, file_of, whose_turn }
 
 with scenarios
-
-pub fn details(name: BusinessName) -> Details { Details { name } }
-
-// Enters a sponsor from the old book, and returns their id.
-pub fn enter(manager: TestClient, name: BusinessName, first_year: Year, panel: Int) -> Text {
-  manager.send(Server.entries.add(panel, entries.NewEntry { details: details(name), first_year }))
-}
-
-pub fn add_waiting(person: TestClient, name: BusinessName) -> Text {
-  person.send(Server.sponsors.add_newcomer(details(name)))
-}
-
-pub fn id_of(person: TestClient, name: Str) -> Text {
-  rows = person.send(Server.directory.list()).rows
-  copy (rows.first_where(row => row.name == name) else panic("not listed")).id
-}
-
-pub fn file_of(person: TestClient, name: Str) -> SponsorFile {
-  person.send(Server.directory.one(id_of(person, name)))
-}
-
-pub fn wishes_of(person: TestClient, name: Str) -> List<Int> {
-  file_of(person, name).wishes.map(wish => wish.panel)
-}
 
 test "a name is only in the book once, however it's typed" {
   play(() => {
@@ -72,7 +45,7 @@ test "nobody is added before the boards are laid out" {
 test "two people edit one sponsor's details, and neither undoes the other" with test_tabs {
   play(() => {
     manager = town()
-    page = "/sponsors/{id_of(manager, "Ace")}"
+    page = "/sponsors/{business_id(manager, "Ace")}"
     (val, vic) = (invited("val").0.open_tab(page), invited("vic", :manager).0.open_tab(page))
     val.click("Edit details")
     vic.click("Edit details")
@@ -92,7 +65,7 @@ test "two people edit one sponsor's details, and neither undoes the other" with 
 test "a volunteer's open form follows the manager's renaming, and still saves" with test_tabs {
   play(() => {
     manager = town()
-    tab = invited("val").0.open_tab("/sponsors/{id_of(manager, "Ace")}")
+    tab = invited("val").0.open_tab("/sponsors/{business_id(manager, "Ace")}")
     tab.click("Edit details")
     tab.type("Phone", "555-0100")
     rename(manager, "Ace", "Ace Hardware")
@@ -106,14 +79,14 @@ test "a volunteer's open form follows the manager's renaming, and still saves" w
 fn rename(person: TestClient, name: Str, new_name: BusinessName) {
   saved = file_of(person, name).details
   change = Edit.of(saved, Details { ..saved, name: new_name })
-  _ = person.send(Server.sponsors.update(id_of(person, name), change))
+  _ = person.send(Server.sponsors.update(business_id(person, name), change))
 }
 
 test "a volunteer's save that would rename a business is refused whole" {
   play(() => {
     (manager, (val, _)) = (sample_rink(), invited("val"))
     leave(val, "Miller's Feed & Seed")
-    (id, saved) = (id_of(val, "Gino's Pizza"), file_of(val, "Gino's Pizza").details)
+    (id, saved) = (business_id(val, "Gino's Pizza"), file_of(val, "Gino's Pizza").details)
     typed = Details { ..saved, name: "A Gino's Pizza", phone: "555-0199" }
     saving = Server.sponsors.update(id, Edit.of(saved, typed))
     expect val.send(saving) fails e and e.kind is :forbidden
@@ -131,7 +104,7 @@ test "a volunteer edits contact details and adds a newcomer, but can't change a 
     with test_tabs {
   play(() => {
     (manager, (val, _)) = (sample_rink(), invited("val"))
-    tab = val.open_tab("/sponsors/{id_of(val, "Gino's Pizza")}")
+    tab = val.open_tab("/sponsors/{business_id(val, "Gino's Pizza")}")
     tab.click("Edit details")
     expect tab.has_text(css("form"), "Gino's Pizza") and not tab.is_visible("Business")
     tab.type("Phone", "555-0199")
@@ -152,10 +125,10 @@ test "a sponsor's page says where they stand, and what they've been offered" wit
   play(() => {
     manager = town()
     offer(manager, 1)
-    tab = manager.open_tab("/sponsors/{id_of(manager, "Ace")}")
+    tab = manager.open_tab("/sponsors/{business_id(manager, "Ace")}")
     expect tab.texts(css(".whereabouts, .alert"))
       == ["First year 1990 · Panel 4", "They have an offer of panel 1."]
-    tab.visit("/sponsors/{id_of(manager, "Zed")}")
+    tab.visit("/sponsors/{business_id(manager, "Zed")}")
     expect tab.texts(css(".whereabouts, .alert, .season .badge"))
       == ["Newcomer", "On the waiting list"]
   })

@@ -1,15 +1,14 @@
 import test_tabs { BrowserTab, css }
 import server/scenarios { TestClient, becomes_true, wait }
-import ./account { signed_in }
 import ./main { play }
-import ./moves { who_is_where }
-import ./offers { offer, offer_and_pass, town, turn, whose_turn }
-import ./people { invited }
-import ./plan { case_five, case_four, case_three, planned, sample_without, the_four }
-import ./renewals { leave }
-import ./sheet { sample_rink }
-import ./sponsors { add_waiting, file_of, id_of }
+import ./moves
 import ./wishes
+import ./testing/accounts { invited, signed_in }
+import ./testing/actions { add_waiting, leave, offer, offer_and_pass }
+import ./testing/books {
+  case_five, case_four, case_three, sample_rink, sample_without, the_four, town,
+}
+import ./testing/lookups { business_id, file_of, planned, turn, who_is_where, whose_turn }
 
 with scenarios, test_tabs
 
@@ -142,7 +141,7 @@ test "a yes stands when a sponsor is put back in line, and the manager is warned
     val.send(Server.offers.record_yes(turn(val, 7)))
     expect warnings(val, 7) == []
 
-    val.send(Server.offers.undo_pass(7, id_of(val, "Pine Ridge Motors")))
+    val.send(Server.offers.undo_pass(7, business_id(val, "Pine Ridge Motors")))
     warning = "Pine Ridge Motors is now first in line, but Ironwood Brewing has the offer."
     expect warnings(val, 7) == [warning] and warnings(manager, 7) == [warning]
     office = manager.open_tab("/")
@@ -159,16 +158,16 @@ test "the card names whoever is first in line, until the offer is withdrawn" {
     (manager, (val, _)) = (sample_rink(), invited("val"))
     leave(val, "Miller's Feed & Seed")
     offer(val, 6)
-    val.send(Server.wishes.add(id_of(val, "Keller Law Office"), 6))
+    val.send(Server.wishes.add(business_id(val, "Keller Law Office"), 6))
     expect warnings(val, 6) == []
 
     for name in ["Kowalski Funeral Home", "Halvorsen Hardware"] {
-      val.send(Server.wishes.add(id_of(val, name), 6))
+      val.send(Server.wishes.add(business_id(val, name), 6))
     }
 
     expect warnings(val, 6)
       == ["Halvorsen Hardware is now first in line, but Eastside Grocery has the offer."]
-    val.send(Server.wishes.remove(id_of(val, "Halvorsen Hardware"), 6))
+    val.send(Server.wishes.remove(business_id(val, "Halvorsen Hardware"), 6))
     expect warnings(val, 6)
       == ["Kowalski Funeral Home is now first in line, but Eastside Grocery has the offer."]
 
@@ -184,7 +183,7 @@ test "a newcomer who is put back in line overtakes a later one" {
     _ = add_waiting(manager, "Acme")
     for _ in ["Ace", "Bolt", "Zed"] { offer_and_pass(manager, 1) }
     offer(manager, 1)
-    manager.send(Server.offers.undo_pass(1, id_of(manager, "Zed")))
+    manager.send(Server.offers.undo_pass(1, business_id(manager, "Zed")))
     expect warnings(manager, 1) == ["Zed is now first in line, but Acme has the offer."]
   })
 }
@@ -195,12 +194,12 @@ test "a move isn't recorded if someone became first in line while its question w
     offer_and_pass(manager, 1)
     offer(manager, 1)
     if each(false, true) {
-      manager.send(Server.offers.undo_pass(1, id_of(manager, "Ace")))
+      manager.send(Server.offers.undo_pass(1, business_id(manager, "Ace")))
     }
 
     office = manager.open_tab("/")
     office.click("Record the move")
-    manager.send(Server.wishes.add(id_of(manager, "Cove"), 1))
+    manager.send(Server.wishes.add(business_id(manager, "Cove"), 1))
     wait(each(0s, 15s))  // The page may or may not have heard.
     office.click("Move them")
     expect office.has_text(css("body"), "Cove is now first in line for panel 1. Have another look.")
@@ -281,8 +280,8 @@ test "case 4: a card gives the first of two steps that fill its panel" {
 test "a card that says to wait names the first of two businesses that would get its panel" {
   play(() => {
     manager = case_three()
-    manager.send(Server.wishes.add(id_of(manager, "Lakeside Dental"), 18))
-    manager.send(Server.wishes.reorder(id_of(manager, "Lakeside Dental"), 18, 5))
+    manager.send(Server.wishes.add(business_id(manager, "Lakeside Dental"), 18))
+    manager.send(Server.wishes.reorder(business_id(manager, "Lakeside Dental"), 18, 5))
     expect planned(manager).filter(it => it.ends_with(" to 5"))
       == ["Lakeside Dental 1 to 5", "The Penalty Box Pub 10 to 5"]
     expect manager.open_tab("/").texts(css(".wait"))

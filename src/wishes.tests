@@ -2,18 +2,17 @@ import tasks
 import test_tabs { BoundingBox, BrowserTab, css }
 import server/scenarios
 import ./main { play }
-import ./offers { offer, offer_and_pass, town }
-import ./people { invited }
-import ./renewals { leave }
-import ./setup { small_rink }
-import ./sheet { sample_rink }
-import ./sponsors { enter, id_of, wishes_of }
+import ./renewals
+import ./testing/accounts { invited }
+import ./testing/actions { add_sponsor, leave, offer, offer_and_pass }
+import ./testing/books { sample_rink, small_rink, town }
+import ./testing/lookups { business_id, file_of, wishes_of }
 
 with scenarios
 
 test "wishes are added at the bottom, once each, and can be reordered and removed" {
   play(() => {
-    (ace, (val, _)) = (enter(small_rink(), "Ace", 1990, 5), invited("val"))
+    (ace, (val, _)) = (add_sponsor(small_rink(), "Ace", 1990, 5), invited("val"))
     for panel in [3, 1, 3, 2] { val.send(Server.wishes.add(ace, panel)) }
     expect wishes_of(val, "Ace") == [3, 1, 2]
     val.send(Server.wishes.reorder(ace, 2, 3))
@@ -26,7 +25,7 @@ test "wishes are added at the bottom, once each, and can be reordered and remove
 test "nobody wishes for their own panel, for one that doesn't exist, or after leaving" {
   play(() => {
     manager = small_rink()
-    ace = enter(manager, "Ace", 1990, 5)
+    ace = add_sponsor(manager, "Ace", 1990, 5)
     expect manager.send(Server.wishes.add(ace, 5)) fails e
       and e.message == "Ace already has panel 5."
     expect manager.send(Server.wishes.add(ace, 9)) fails e and e.message == "There's no panel 9."
@@ -37,7 +36,7 @@ test "nobody wishes for their own panel, for one that doesn't exist, or after le
 
 test "two volunteers who add wishes at once both keep theirs" {
   play(() => {
-    ace = enter(small_rink(), "Ace", 1990, 5)
+    ace = add_sponsor(small_rink(), "Ace", 1990, 5)
     volunteers = [invited("val").0, invited("vic").0]
     _ = simulate(only: [], () => {
       tasks.map_index(2, i => volunteers[i].post_call(Server.wishes.add(ace, i + 1)))
@@ -50,7 +49,7 @@ test "two volunteers who add wishes at once both keep theirs" {
 test "a volunteer picks wishes from the rink, drags one to the top and removes one" with test_tabs {
   play(() => {
     manager = town()
-    tab = invited("val").0.open_tab("/sponsors/{id_of(manager, "Bolt")}")
+    tab = invited("val").0.open_tab("/sponsors/{business_id(manager, "Bolt")}")
     expect tab.is_disabled("Ask for panel 6") and tab.is_disabled("Ask for panel 1")
     tab.click("Ask for panel 2")
     expect tab.texts(css(".wish :is(a, small, .badge)")) == [
@@ -71,8 +70,8 @@ test "a place in line leaves out those who have passed, and counts whoever has t
     manager = town()
     offer_and_pass(manager, 1)
     offer(manager, 1)
-    manager.send(Server.wishes.add(id_of(manager, "Cove"), 1))
-    ahead = ["Ace", "Bolt", "Cove"].map(name => sponsors.file_of(manager, name).wishes[0].ahead)
+    manager.send(Server.wishes.add(business_id(manager, "Cove"), 1))
+    ahead = ["Ace", "Bolt", "Cove"].map(name => file_of(manager, name).wishes[0].ahead)
     expect ahead == [none, some(0), some(1)]
   })
 }
@@ -98,7 +97,7 @@ test "taps where the panels were before the first tap ask for those panels" with
     (name, panels): (Str, List<Int>) =
       each(("Gino's Pizza", [13, 14]), ("Dunn Fuel", [13, 14]), ("Gino's Pizza", [1, 2, 3, 4]))
     had = wishes_of(val, name)
-    tab = val.open_tab("/sponsors/{id_of(val, name)}")
+    tab = val.open_tab("/sponsors/{business_id(val, name)}")
     tab.resize(width, height)
     scroll_rink_to(tab, 400.0)
     for box in panels.map(panel => tab.bounding_box("Ask for panel {panel}")) { tap_at(tab, box) }
@@ -112,7 +111,12 @@ test "the rink stays where it is as every panel is asked for, on any screen" wit
   set_time_limit(5m)
   play(() => {
     manager = small_rink()
-    id = enter(manager, "The Greater Lakeside Plumbing, Heating and Fuel Cooperative", 1990, 8)
+    id = add_sponsor(
+      manager,
+      "The Greater Lakeside Plumbing, Heating and Fuel Cooperative",
+      1990,
+      8,
+    )
     for i in 0..each(0, 7) {
       manager.send(Server.renewals.set_renewed(id, i % 2 == 0, 2027))
     }
