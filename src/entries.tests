@@ -1,4 +1,3 @@
-import tasks
 import test_tabs
 import server/scenarios
 import ./main { play }
@@ -6,6 +5,7 @@ import ./testing/accounts { invited }
 import ./testing/actions { add_sponsor, details, offer, offer_and_move }
 import ./testing/books { small_rink, town }
 import ./testing/lookups { business_id, file_of, who_is_where, whose_turn }
+import ./testing/mishaps { race }
 
 with scenarios
 
@@ -25,11 +25,7 @@ test "of two managers who enter a sponsor on one panel at once, one succeeds" {
   play(() => {
     managers = [small_rink(), invited("max", :manager).0]
     entries = [0, 1].map(i => NewEntry { details: details("Shop {i}"), first_year: 1990 })
-    replies = simulate(only: [], () => {
-      tasks.map_index(2, i => managers[i].post_call(Server.entries.add(1, entries[i])))
-    })
-
-    expect replies.count(reply => reply.status() == 200) == 1
+    _ = race(managers, entries.map(entry => Server.entries.add(1, entry)))
   })
 }
 

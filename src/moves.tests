@@ -1,6 +1,6 @@
 import calls { Edit }
 import tasks
-import server/scenarios { TestClient, kill, start }
+import server/scenarios { TestClient }
 import ./boards
 import ./entries
 import ./main { play }
@@ -16,6 +16,7 @@ import ./testing/books { case_six, case_three, sample_without, the_four, town }
 import ./testing/lookups {
   business_id, file_of, history_of, open_panels, plan_of, turn, who_is_where, whose_turn, wishes_of,
 }
+import ./testing/mishaps { crash_and_send_again, race }
 
 with scenarios
 
@@ -69,17 +70,6 @@ test "a sponsor with two offers keeps the other only if they like it better" {
     manager.send(Server.moves.record(turn(manager, taken)))
     expect whose_turn(manager, other) == expected
   })
-}
-
-// Each person sends their call at the same moment. Just one may succeed, and this says which.
-pub fn race(people: [TestClient], actions: [calls.ExportCall<()>]) -> Int {
-  replies =
-    simulate(only: [], () => tasks.map_index(people.size, i => people[i].post_call(actions[i])))
-  expect replies.count(reply => reply.status() == 200) == 1
-
-  // The others are told why. A 500 would mean that only the rules had stopped them.
-  expect replies.all(reply => reply.status() < 500)
-  replies.find_where(reply => reply.status() == 200) else never
 }
 
 test "a move and a departure at the same moment don't both happen" {
@@ -145,16 +135,13 @@ test "a move is whole or absent after a crash, and is made once if it's sent aga
   play(() => {
     manager = town()
     offer(manager, 1)
-    (same_call, moving) =
-      (manager.with_header("idempotency-key", "k1"), Server.moves.record(turn(manager, 1)))
-    _ = simulate(() => same_call.post_call(moving))
-    expect who_is_where(manager) is "1 open, 2 Cove, 4 Ace, 6 Bolt"
-      | "1 Ace, 2 Cove, 4 open, 6 Bolt"
-    same_call.send(moving)
-    kill()
-    start([])
-    same_call.send(moving)
-    expect who_is_where(manager) == "1 Ace, 2 Cove, 4 open, 6 Bolt"
+    crash_and_send_again(
+      manager,
+      Server.moves.record(turn(manager, 1)),
+      absent: "1 open, 2 Cove, 4 Ace, 6 Bolt",
+      whole: "1 Ace, 2 Cove, 4 open, 6 Bolt",
+      look: who_is_where,
+    )
   })
 }
 
@@ -325,13 +312,12 @@ test "the agreed moves are whole or absent after a crash, and are made once if t
     manager = town()
     leave(manager, "Cove")
     for panel in [1, 2] { offer_and_yes(manager, panel) }
-    (same_call, moving) = (manager.with_header("idempotency-key", "k1"), recording_agreed(manager))
-    _ = simulate(() => same_call.post_call(moving))
-    expect who_is_where(manager) is "1 open, 2 open, 4 Ace, 6 Bolt" | "1 Ace, 2 Zed, 4 open, 6 Bolt"
-    same_call.send(moving)
-    kill()
-    start([])
-    same_call.send(moving)
-    expect who_is_where(manager) == "1 Ace, 2 Zed, 4 open, 6 Bolt"
+    crash_and_send_again(
+      manager,
+      recording_agreed(manager),
+      absent: "1 open, 2 open, 4 Ace, 6 Bolt",
+      whole: "1 Ace, 2 Zed, 4 open, 6 Bolt",
+      look: who_is_where,
+    )
   })
 }

@@ -1,9 +1,8 @@
 import calls { Edit }
-import tasks
-import server/scenarios { kill, start }
+import server/scenarios
 import ./entries
 import ./main { play }
-import ./moves { race }
+import ./moves
 import ./wishes
 import ./testing/accounts { invited }
 import ./testing/actions { leave, making_planned, offer, offer_and_pass, offer_and_yes }
@@ -12,6 +11,7 @@ import ./testing/lookups {
   business_id, credited, file_of, history_of, next_up, panels_on_offer, plan_of, turn, who_is_where,
   whose_turn,
 }
+import ./testing/mishaps { crash_and_send_again, race }
 
 with scenarios
 
@@ -61,8 +61,7 @@ test "of three volunteers who offer a panel at once, one does" {
   play(() => {
     offering = Server.offers.make(turn(town(), 1))
     volunteers = ["val", "vic", "viv"].map(name => invited(name).0)
-    replies = simulate(only: [], () => tasks.map_index(3, i => volunteers[i].post_call(offering)))
-    expect replies.count(reply => reply.status() == 200) == 1
+    _ = race(volunteers, [offering, offering, offering])
   })
 }
 
@@ -222,14 +221,8 @@ test "the plan's offers are whole or absent after a crash, and are made once if 
   play(() => {
     manager = town()
     leave(manager, "Cove")
-    (same_call, offering) = (manager.with_header("idempotency-key", "k1"), making_planned(manager))
-    _ = simulate(() => same_call.post_call(offering))
-    expect panels_on_offer(manager) is [] | [1, 2]
-    same_call.send(offering)
-    kill()
-    start([])
-    same_call.send(offering)
-    expect panels_on_offer(manager) == [1, 2]
+    offering = making_planned(manager)
+    crash_and_send_again(manager, offering, absent: [], whole: [1, 2], look: panels_on_offer)
     expect history_of(manager).count(it => it.contains("was offered")) == 2
   })
 }

@@ -9,6 +9,7 @@ import ./roles { Role }
 import ./testing/accounts { account_id, invited, mailed_code, signed_in }
 import ./testing/books { sample_rink }
 import ./testing/lookups { business_id }
+import ./testing/mishaps { race }
 
 test "a manager invites another, demotes them, and disables them" with scenarios, test_tabs {
   play(() => {
@@ -76,15 +77,7 @@ test "of two managers who rename someone at once, one does" with scenarios {
   play(() => {
     (managers, (val, id)) = ([signed_in("manager"), invited("max", :manager).0], invited("val"))
     names: List<UserName> = ["Valerie", "Valentina"]
-    replies = simulate(only: [], () => {
-      tasks.map_index(
-        2,
-        i => managers[i].post_call(Server.people.rename(id, Edit.of("val", names[i]))),
-      )
-    })
-
-    expect replies.count(reply => reply.status() == 200) == 1
-    winner = replies.find_where(reply => reply.status() == 200) else never
+    winner = race(managers, names.map(name => Server.people.rename(id, Edit.of("val", name))))
     expect val.send(Server.account.me()).name == names[winner]
     expect managers[0].send(Server.people.rename("nobody", Edit.of("val", "Val"))) fails e
       and e.kind is :not_found

@@ -7,17 +7,9 @@ import ./offers { offers_changed }
 import ./panels
 import ./wishes
 import ./testing/accounts { invited, signed_in }
-import ./testing/actions {
-  leave, making_planned, offer, offer_and_move, offer_and_pass, offer_and_yes,
-}
-import ./testing/books {
-  case_five, case_four, case_six, case_three, offers_case_three, sample_rink, sample_without,
-  the_four, town, without_millers_and_dunn,
-}
-import ./testing/lookups {
-  business_id, credited, history_of, next_up, panels_on_offer, plan_of, planned, turn, who_is_where,
-  whose_turn,
-}
+import ./testing/actions { leave, making_planned, offer, offer_and_move, offer_and_pass, offer_and_yes }
+import ./testing/books { case_five, case_four, case_six, case_three, offers_case_three, sample_rink, sample_without, the_four, town, without_millers_and_dunn }
+import ./testing/lookups { business_id, credited, history_of, next_up, panels_on_offer, plan_of, planned, turn, who_is_where, whose_turn }
 
 with scenarios, test_tabs
 

@@ -5,9 +5,7 @@ import ./moves
 import ./wishes
 import ./testing/accounts { invited, signed_in }
 import ./testing/actions { add_waiting, leave, offer, offer_and_pass }
-import ./testing/books {
-  case_five, case_four, case_three, sample_rink, sample_without, the_four, town,
-}
+import ./testing/books { case_five, case_four, case_three, sample_rink, sample_without, the_four, town }
 import ./testing/lookups { business_id, file_of, planned, turn, who_is_where, whose_turn }
 
 with scenarios, test_tabs
