@@ -12,7 +12,9 @@ import ./testing/accounts { invited }
 import ./testing/actions {
   leave, offer, offer_and_move, offer_and_pass, offer_and_yes, recording_agreed,
 }
-import ./testing/books { case_six, case_three, sample_without, the_four, town }
+import ./testing/books {
+  four_leavers, sample_without, town, with_four_yeses, with_yes_to_second_wish,
+}
 import ./testing/lookups {
   business_id, file_of, history_of, open_panels, plan_of, turn, who_is_where, whose_turn, wishes_of,
 }
@@ -183,7 +185,7 @@ test "a departure isn't undone once its panel has been offered or taken" {
 // ## The agreed moves
 
 // Newest first, as the history has them.
-const case_six_lines: List<Text> = [
+const lines_after_recording: List<Text> = [
   "The offer of panel 22 to Ironwood Brewing ended.",
   "Ironwood Brewing joined the boards on panel 20.",
   "Pine Ridge Motors moved from panel 9 to panel 7.",
@@ -193,9 +195,9 @@ const case_six_lines: List<Text> = [
 
 const changed = "The agreed moves have changed, so none was recorded. Have another look."
 
-test "case 3: a yes that the plan doesn't take up isn't recorded" {
+test "a yes that the plan doesn't take up isn't recorded" {
   play(() => {
-    manager = case_three()
+    manager = with_yes_to_second_wish()
     expect manager.send(recording_agreed(manager)) fails e
       and e.message == "No move has been agreed."
     offer_and_yes(manager, 6)
@@ -209,9 +211,9 @@ test "case 3: a yes that the plan doesn't take up isn't recorded" {
   })
 }
 
-test "case 6: the agreed moves are recorded once, just as they would be singly" {
+test "the agreed moves are recorded once, just as they would be singly" {
   play(() => {
-    (manager, (val, _)) = (case_six(), invited("val"))
+    (manager, (val, _)) = (with_four_yeses(), invited("val"))
     expect val.send(recording_agreed(val)) fails e and e.kind is :forbidden
     decision = recording_agreed(manager)
     if each(true, false) {
@@ -222,7 +224,7 @@ test "case 6: the agreed moves are recorded once, just as they would be singly" 
       }
     }
 
-    expect history_of(manager)[..5] == case_six_lines and open_panels(manager) == [9, 22, 27]
+    expect history_of(manager)[..5] == lines_after_recording and open_panels(manager) == [9, 22, 27]
     expect manager.send(Server.boards.all()).tiles.all(tile => tile.state is not :on_offer)
     expect manager.send(decision) fails e and e.message == changed
   })
@@ -230,7 +232,7 @@ test "case 6: the agreed moves are recorded once, just as they would be singly" 
 
 test "the agreed moves are refused if their list, a warning or one of their offers has changed" {
   play(() => {
-    manager = case_six()
+    manager = with_four_yeses()
     decision = recording_agreed(manager)
     match each(0..7) {
       0 => manager.send(Server.wishes.add(business_id(manager, "Halvorsen Hardware"), 6))
@@ -261,7 +263,7 @@ test "the agreed moves are refused if their list, a warning or one of their offe
 
 test "the agreed moves aren't stopped by a change to the plan's other steps" {
   play(() => {
-    manager = case_six()
+    manager = with_four_yeses()
     decision = recording_agreed(manager)
     leave(manager, "Halvorsen Hardware")
     offer(manager, 5)
@@ -273,7 +275,7 @@ test "the agreed moves aren't stopped by a change to the plan's other steps" {
 
 test "an agreed move goes ahead when an earlier one has taken away the business that overtook it" {
   play(() => {
-    manager = sample_without(the_four)
+    manager = sample_without(four_leavers)
     for panel in [6, 7] { offer_and_yes(manager, panel) }
     for name in ["Eastside Grocery", "Gino's Pizza"] {
       manager.send(Server.wishes.add(business_id(manager, name), 7))
@@ -287,7 +289,7 @@ test "an agreed move goes ahead when an earlier one has taken away the business 
 
 test "a made-up list of agreed moves is refused" {
   play(() => {
-    manager = case_six()
+    manager = with_four_yeses()
     real = plan_of(manager).to_record
     spare = plan.AgreedMove { ..real[2], turn: turn(manager, 22).value }
     made_up = each(copy real[..2], real.reversed(), real + [spare], real + real)
@@ -298,7 +300,12 @@ test "a made-up list of agreed moves is refused" {
 
 test "the agreed moves race another manager, a single move and a pass, and are whole or absent" {
   play(() => {
-    people = [case_six(), invited("max", :manager).0, invited("mo", :manager).0, invited("val").0]
+    people = [
+      with_four_yeses(),
+      invited("max", :manager).0,
+      invited("mo", :manager).0,
+      invited("val").0,
+    ]
     (together, seen) = (recording_agreed(people[0]), turn(people[0], 20))
     winner =
       race(people, [together, together, Server.moves.record(seen), Server.offers.record_pass(seen)])

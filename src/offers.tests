@@ -6,7 +6,7 @@ import ./moves
 import ./wishes
 import ./testing/accounts { invited }
 import ./testing/actions { leave, making_planned, offer, offer_and_pass, offer_and_yes }
-import ./testing/books { sample_without, the_four, town, without_millers_and_dunn }
+import ./testing/books { four_leavers, sample_without, town, without_millers_and_dunn }
 import ./testing/lookups {
   business_id, credited, file_of, history_of, next_up, panels_on_offer, plan_of, turn, who_is_where,
   whose_turn,
@@ -190,7 +190,7 @@ test "the plan's offers aren't stopped by a change to its other steps, or a wish
 
 test "a made-up list of offers is refused" {
   play(() => {
-    manager = sample_without(the_four)
+    manager = sample_without(four_leavers)
     real = plan_of(manager).to_offer
     out_of_turn = PlannedOffer {
       panel: 20,

@@ -1,4 +1,3 @@
-// The tickets' cases start from the sample sheet.
 import test_tabs { BrowserTab, css }
 import server/scenarios { TestClient, anonymous, becomes_true, wait }
 import ./main { play }
@@ -7,13 +6,22 @@ import ./offers { offers_changed }
 import ./panels
 import ./wishes
 import ./testing/accounts { invited, signed_in }
-import ./testing/actions { leave, making_planned, offer, offer_and_move, offer_and_pass, offer_and_yes }
-import ./testing/books { case_five, case_four, case_six, case_three, offers_case_three, sample_rink, sample_without, the_four, town, without_millers_and_dunn }
-import ./testing/lookups { business_id, credited, history_of, next_up, panels_on_offer, plan_of, planned, turn, who_is_where, whose_turn }
+import ./testing/actions {
+  leave, making_planned, offer, offer_and_move, offer_and_pass, offer_and_yes,
+}
+import ./testing/books {
+  four_leavers, sample_rink, sample_without, town, with_a_pass_and_a_yes, with_four_yeses,
+  with_newcomer_who_has_a_wish, with_sponsor_who_moves_twice, with_yes_to_second_wish,
+  without_millers_and_dunn,
+}
+import ./testing/lookups {
+  business_id, credited, history_of, next_up, panels_on_offer, plan_of, planned, turn, who_is_where,
+  whose_turn,
+}
 
 with scenarios, test_tabs
 
-const steps_after_the_four: List<Text> = [
+const steps_after_four_leave: List<Text> = [
   "Eastside Grocery 27 to 6",
   "Pine Ridge Motors 9 to 7",
   "Corner Drug Store 18 to 9",
@@ -23,10 +31,10 @@ const steps_after_the_four: List<Text> = [
   "Summit Solar to 20",
 ]
 
-test "case 1: the plan for four departures is what then happens" {
+test "the plan for four departures is what then happens" {
   play(() => {
-    manager = sample_without(the_four)
-    expect planned(manager) == steps_after_the_four
+    manager = sample_without(four_leavers)
+    expect planned(manager) == steps_after_four_leave
     plan = plan_of(manager)
     expect (plan.left_open, plan.total_now, plan.total_after) == ([22], 15_200, 17_400)
 
@@ -43,9 +51,9 @@ test "case 1: the plan for four departures is what then happens" {
   })
 }
 
-test "case 2: a pass changes who goes where" {
+test "a pass changes who goes where" {
   play(() => {
-    manager = sample_without(the_four)
+    manager = sample_without(four_leavers)
     offer_and_pass(manager, 6)
     expect planned(manager) == [
       "Gino's Pizza 12 to 6",
@@ -58,9 +66,9 @@ test "case 2: a pass changes who goes where" {
   })
 }
 
-test "case 3: a sponsor takes its highest wish, though it has said yes to another" {
+test "a sponsor takes its highest wish, though it has said yes to another" {
   play(() => {
-    manager = case_three()
+    manager = with_yes_to_second_wish()
     others: List<Text> = [
       "Lakeside Dental 1 to 5",
       "Corner Drug Store 18 to 12",
@@ -76,9 +84,9 @@ test "case 3: a sponsor takes its highest wish, though it has said yes to anothe
   })
 }
 
-test "case 4: a sponsor moves twice" {
+test "a sponsor moves twice" {
   play(() => {
-    expect planned(case_four()) == [
+    expect planned(with_sponsor_who_moves_twice()) == [
       "Corner Drug Store 18 to 9",
       "Snowline Plowing 17 to 26",
       "Corner Drug Store 9 to 17",
@@ -89,9 +97,9 @@ test "case 4: a sponsor moves twice" {
   })
 }
 
-test "case 5: a newcomer takes the panel on offer to it, and then moves on to its wish" {
+test "a newcomer takes the panel on offer to it, and then moves on to its wish" {
   play(() => {
-    manager = case_five()
+    manager = with_newcomer_who_has_a_wish()
     expect planned(manager) == [
       "Main Street Barbers 24 to 28",
       "Ironwood Brewing to 22",
@@ -120,14 +128,15 @@ fn to_offer(person: TestClient) -> List<Text> {
 test "a panel isn't listed if its step would go round the line, or if no step fills it" {
   play(() => {
     // Ironwood is first in line for 20 and 22. The plan gives Summit Solar 20, and leaves 22 open.
-    expect to_offer(sample_without(the_four))
+    expect to_offer(sample_without(four_leavers))
       == ["Eastside Grocery for 6", "Pine Ridge Motors for 7"]
   })
 }
 
 test "a panel that's filled twice is listed once, for its first step" {
   play(() => {
-    expect to_offer(case_four()) == ["Corner Drug Store for 9", "Snowline Plowing for 26"]
+    expect to_offer(with_sponsor_who_moves_twice())
+      == ["Corner Drug Store for 9", "Snowline Plowing for 26"]
   })
 }
 
@@ -142,7 +151,7 @@ test "a panel isn't listed while its first in line has a better one to take" {
 
 test "a panel is listed for a business's second step, if it's first in line already" {
   play(() => {
-    manager = case_five()
+    manager = with_newcomer_who_has_a_wish()
     offer(manager, 20)
     expect to_offer(manager) == ["Main Street Barbers for 28", "Ironwood Brewing for 22"]
   })
@@ -162,7 +171,7 @@ fn marks_shown(tab: BrowserTab) -> List<Text> {
 
 fn totals_shown(tab: BrowserTab) -> List<Text> { tab.texts(css(".stats dt + dd")) }
 
-const shown_after_the_four: List<Text> = [
+const shown_after_four_leave: List<Text> = [
   "Eastside Grocery 27 6",
   "Pine Ridge Motors 9 7",
   "Corner Drug Store 18 9",
@@ -174,12 +183,12 @@ const shown_after_the_four: List<Text> = [
 
 test "a volunteer sees the steps, on the rink too, with their marks, what's left open and totals" {
   play(() => {
-    manager = sample_without(the_four)
+    manager = sample_without(four_leavers)
     offer(manager, 6)
     offer_and_yes(manager, 7)
     tab = invited("val").0.open_tab("/")
     tab.click("Plan")
-    expect steps_shown(tab) == shown_after_the_four
+    expect steps_shown(tab) == shown_after_four_leave
     expect tab.texts(css(".chain small"))[3..5]
       == ["moves from panel 15 to panel 27", "takes panel 15 as a newcomer"]
     expect marks_shown(tab) == ["Eastside Grocery: Offered", "Pine Ridge Motors: Agreed"]
@@ -207,9 +216,9 @@ test "a plan with no steps says why" {
   })
 }
 
-test "case 4: each business has one sign, in the order of their final panels" {
+test "each business has one sign, in the order of their final panels" {
   play(() => {
-    tab = case_four().open_tab("/plan")
+    tab = with_sponsor_who_moves_twice().open_tab("/plan")
     expect tab.texts(css("tbody td")).chunks(4).map(cells => cells.join(", ")) == [
       "Ironwood Brewing, New, 9, $900 more",
       "Corner Drug Store, 18, 17, The same",
@@ -222,7 +231,7 @@ test "case 4: each business has one sign, in the order of their final panels" {
 
 // ## What if they leave?
 
-test "case 8: a volunteer supposes four departures, and nothing changes for anyone else" {
+test "a volunteer supposes four departures, and nothing changes for anyone else" {
   play(() => {
     (manager, (val, _)) = (sample_rink(), invited("val"))
     (before, office, tab) = (history_of(manager), manager.open_tab("/plan"), val.open_tab("/plan"))
@@ -230,8 +239,9 @@ test "case 8: a volunteer supposes four departures, and nothing changes for anyo
     expect tab.is_visible(nothing_open) and tab.count(css(".supposing")) == 0
 
     tab.click("What if they leave?")
-    for i, panel in [6, 7, 20, 22] { tab.click("{the_four[i]} ({panel})") }
-    expect steps_shown(tab) == shown_after_the_four and totals_shown(tab) == ["$17,800", "$17,400"]
+    for i, panel in [6, 7, 20, 22] { tab.click("{four_leavers[i]} ({panel})") }
+    expect steps_shown(tab) == shown_after_four_leave
+      and totals_shown(tab) == ["$17,800", "$17,400"]
     expect tab.texts(css(".supposing p")) == [
       "Supposing the departure of Miller's Feed & Seed, Dunn Fuel, Sunrise Diner and Olsen Roofing. Nothing has been recorded.",
     ]
@@ -249,7 +259,7 @@ test "case 8: a volunteer supposes four departures, and nothing changes for anyo
   })
 }
 
-test "case 8: a supposed departure ends the sponsor's offer only in the plan" {
+test "a supposed departure ends the sponsor's offer only in the plan" {
   play(() => {
     manager = sample_without(["Miller's Feed & Seed"])
     offer_and_yes(manager, 6)
@@ -297,9 +307,9 @@ const after_eastside: List<Text> = [
   "Ironwood Brewing takes panel 20 as a newcomer.",
 ]
 
-test "case 3: there's no button until a step is agreed" {
+test "there's no button until a step is agreed" {
   play(() => {
-    manager = case_three()
+    manager = with_yes_to_second_wish()
     tab = manager.open_tab("/plan")
     expect not tab.is_visible(record) and not tab.is_visible("Agreed")
     offer_and_yes(manager, 6)
@@ -311,9 +321,9 @@ test "case 3: there's no button until a step is agreed" {
   })
 }
 
-test "case 6: the manager records the listed moves, and a second screen is then refused" {
+test "the manager records the listed moves, and a second screen is then refused" {
   play(() => {
-    manager = case_six()
+    manager = with_four_yeses()
     expect not invited("val").0.open_tab("/plan").is_visible(record)
     (office, home) = (manager.open_tab("/plan"), signed_in("manager").open_tab("/plan"))
     for tab in [office, home] { tab.click(record) }
@@ -331,9 +341,9 @@ test "case 6: the manager records the listed moves, and a second screen is then 
   })
 }
 
-test "case 7: a pass while the question is open stops every move, until it's asked again" {
+test "a pass while the question is open stops every move, until it's asked again" {
   play(() => {
-    (manager, (val, _)) = (case_six(), invited("val"))
+    (manager, (val, _)) = (with_four_yeses(), invited("val"))
     (before, tab) = (who_is_where(manager), manager.open_tab("/plan"))
     tab.click(record)
     val.send(Server.offers.record_pass(turn(val, 6)))
@@ -351,7 +361,7 @@ test "case 7: a pass while the question is open stops every move, until it's ask
 
 test "nothing is recorded if the question is canceled, and there's no button while supposing" {
   play(() => {
-    manager = case_six()
+    manager = with_four_yeses()
     (before, tab) = (history_of(manager), manager.open_tab("/plan"))
     tab.click(record)
     tab.click("Cancel")
@@ -363,7 +373,6 @@ test "nothing is recorded if the question is canceled, and there's no button whi
 }
 
 // ## Making the offers
-// These cases are from the ticket that added the button.
 
 const make = "Make the offers"
 
@@ -374,7 +383,7 @@ fn ask(tab: BrowserTab) -> List<Text> {
   question(tab)
 }
 
-test "offers, cases 1 and 2: a volunteer makes a round of offers, and then the next" {
+test "a volunteer makes a round of offers, and then the next" {
   play(() => {
     (manager, (val, _)) = (without_millers_and_dunn(), invited("val"))
     (before, places, tab) = (credited(val), who_is_where(val), val.open_tab("/plan"))
@@ -405,9 +414,9 @@ test "offers, cases 1 and 2: a volunteer makes a round of offers, and then the n
   })
 }
 
-test "offers, case 3: a pass and a yes stay as they are" {
+test "making the offers leaves a pass and a yes as they are" {
   play(() => {
-    manager = offers_case_three()
+    manager = with_a_pass_and_a_yes()
     pine_ridge = next_up(manager, 7)
     wait(1h)
     tab = manager.open_tab("/plan")
@@ -420,9 +429,9 @@ test "offers, case 3: a pass and a yes stay as they are" {
   })
 }
 
-test "offers, case 3: no two numbers on the rink touch" {
+test "no two numbers on the rink touch" {
   play(() => {
-    tab = offers_case_three().open_tab("/plan")
+    tab = with_a_pass_and_a_yes().open_tab("/plan")
     expect tab.texts(css(".move text")) == ["1", "2", "3", "4", "5", "6"]
     spots = List.filled_by(6, i => ["x", "y"].map(axis => {
       tab.attribute(css(".move text", text: "{i + 1}"), axis)?.to_float() else never
@@ -435,7 +444,7 @@ test "offers, case 3: no two numbers on the rink touch" {
   })
 }
 
-test "offers, case 4: of two volunteers who go ahead, one is refused" {
+test "of two volunteers who go ahead, one is refused" {
   play(() => {
     manager = sample_without(["Miller's Feed & Seed", "Halvorsen Hardware"])
     (before, tabs) = (credited(manager), ["val", "vic"].map(it => invited(it).0.open_tab("/plan")))
@@ -455,7 +464,7 @@ test "offers, case 4: of two volunteers who go ahead, one is refused" {
   })
 }
 
-test "offers, case 5: the next newcomer is listed after a pass" {
+test "the next newcomer is listed after a pass" {
   play(() => {
     manager = sample_without(["Olsen Roofing"])
     tab = manager.open_tab("/plan")
@@ -468,17 +477,22 @@ test "offers, case 5: the next newcomer is listed after a pass" {
   })
 }
 
-test "offers, cases 6 and 7: a new wish or a withdrawn offer stops the press, until it's asked again" {
+type Interruption = new_wish | withdrawn_offer
+
+test "a new wish or a withdrawn offer stops the press, until it's asked again" {
   play(() => {
     (manager, (val, _)) = (without_millers_and_dunn(), invited("val"))
     tab = val.open_tab("/plan")
     var expected = ask(tab)
-    if each(6, 7) == 6 {
-      manager.send(Server.wishes.add(business_id(manager, "Kowalski Funeral Home"), 7))
-      expected = ["Kowalski Funeral Home for panel 7", "Eastside Grocery for panel 6"]
-    } else {
-      offer(manager, 6)
-      manager.send(Server.moves.withdraw_offer(turn(manager, 6)))
+    match each(Interruption.all) {
+      :new_wish => {
+        manager.send(Server.wishes.add(business_id(manager, "Kowalski Funeral Home"), 7))
+        expected = ["Kowalski Funeral Home for panel 7", "Eastside Grocery for panel 6"]
+      }
+      :withdrawn_offer => {
+        offer(manager, 6)
+        manager.send(Server.moves.withdraw_offer(turn(manager, 6)))
+      }
     }
 
     wait(each(0s, 15s))
@@ -493,7 +507,7 @@ test "offers, cases 6 and 7: a new wish or a withdrawn offer stops the press, un
   })
 }
 
-test "offers, case 8: there's no button with nothing open, or while supposing, or for a visitor" {
+test "there's no button with nothing open, or while supposing, or for a visitor" {
   play(() => {
     (manager, (val, _)) = (sample_rink(), invited("val"))
     tab = val.open_tab("/plan")

@@ -5,7 +5,10 @@ import ./moves
 import ./wishes
 import ./testing/accounts { invited, signed_in }
 import ./testing/actions { add_waiting, leave, offer, offer_and_pass }
-import ./testing/books { case_five, case_four, case_three, sample_rink, sample_without, the_four, town }
+import ./testing/books {
+  four_leavers, sample_rink, sample_without, town, with_newcomer_who_has_a_wish,
+  with_sponsor_who_moves_twice, with_yes_to_second_wish,
+}
 import ./testing/lookups { business_id, file_of, planned, turn, who_is_where, whose_turn }
 
 with scenarios, test_tabs
@@ -217,9 +220,9 @@ fn advice(tab: BrowserTab) -> List<Text> {
   tab.texts(css(".vacancy :is(.panel-plate, h3, .wait, footer a:first-child)"))
 }
 
-test "case 1: the cards come in the plan's order, and two say to wait" {
+test "the cards come in the plan's order, and say when to wait" {
   play(() => {
-    tab = sample_without(the_four).open_tab("/")
+    tab = sample_without(four_leavers).open_tab("/")
     for_twenty: List<Text> = [
       "20",
       "Ironwood Brewing",
@@ -247,9 +250,9 @@ test "case 1: the cards come in the plan's order, and two say to wait" {
   })
 }
 
-test "case 3: a card that says to wait comes at its own step, and has no arrow" {
+test "a card that says to wait comes at its own step, and has no arrow" {
   play(() => {
-    tab = case_three().open_tab("/")
+    tab = with_yes_to_second_wish().open_tab("/")
     expect advice(tab) == [
       "6",
       "Gino's Pizza",
@@ -266,9 +269,9 @@ test "case 3: a card that says to wait comes at its own step, and has no arrow" 
   })
 }
 
-test "case 4: a card gives the first of two steps that fill its panel" {
+test "a card gives the first of two steps that fill its panel" {
   play(() => {
-    expect advice(case_four().open_tab("/")) == [
+    expect advice(with_sponsor_who_moves_twice().open_tab("/")) == [
       "9", "Corner Drug Store", "Step 1 of the plan",
       "26", "Snowline Plowing", "Step 2 of the plan",
     ]
@@ -277,7 +280,7 @@ test "case 4: a card gives the first of two steps that fill its panel" {
 
 test "a card that says to wait names the first of two businesses that would get its panel" {
   play(() => {
-    manager = case_three()
+    manager = with_yes_to_second_wish()
     manager.send(Server.wishes.add(business_id(manager, "Lakeside Dental"), 18))
     manager.send(Server.wishes.reorder(business_id(manager, "Lakeside Dental"), 18, 5))
     expect planned(manager).filter(it => it.ends_with(" to 5"))
@@ -287,9 +290,9 @@ test "a card that says to wait names the first of two businesses that would get 
   })
 }
 
-test "case 5: a volunteer can offer a panel whose card says to wait" {
+test "a volunteer can offer a panel whose card says to wait" {
   play(() => {
-    _ = case_five()
+    _ = with_newcomer_who_has_a_wish()
     tab = invited("val").0.open_tab("/")
     expect tab.texts(css(".wait")) == [
       "Wait. Ironwood Brewing would end up on panel 22, and Paws & Claws Grooming would get this one.",

@@ -54,7 +54,8 @@ pub fn sample_without(leavers: [Text]) -> TestClient {
   manager
 }
 
-pub const the_four: List<Text> = [
+// They have panels 6, 7, 20 and 22.
+pub const four_leavers: List<Text> = [
   "Miller's Feed & Seed",
   "Dunn Fuel",
   "Sunrise Diner",
@@ -62,10 +63,10 @@ pub const the_four: List<Text> = [
 ]
 
 // The plan then offers 6 to Eastside, and 7 to Pine Ridge.
-pub fn without_millers_and_dunn() -> TestClient { sample_without(the_four[..2]) }
+pub fn without_millers_and_dunn() -> TestClient { sample_without(four_leavers[..2]) }
 
 // Eastside has passed on panel 6, and Pine Ridge has said yes to 7.
-pub fn offers_case_three() -> TestClient {
+pub fn with_a_pass_and_a_yes() -> TestClient {
   manager = without_millers_and_dunn()
   offer_and_pass(manager, 6)
   offer_and_yes(manager, 7)
@@ -73,15 +74,15 @@ pub fn offers_case_three() -> TestClient {
 }
 
 // Gino's has said yes to panel 5, but would rather have 6.
-pub fn case_three() -> TestClient {
+pub fn with_yes_to_second_wish() -> TestClient {
   manager = sample_without(["Halvorsen Hardware", "Miller's Feed & Seed"])
   offer_and_pass(manager, 6)
   offer_and_yes(manager, 5)
   manager
 }
 
-// Corner Drug's wishes become 17, 12, 9.
-pub fn case_four() -> TestClient {
+// Corner Drug's wishes become 17, 12, 9. Panel 9 is open, and 17 opens later in the plan.
+pub fn with_sponsor_who_moves_twice() -> TestClient {
   manager = sample_without(["Pine Ridge Motors", "Big Al's Towing"])
   drug_store = business_id(manager, "Corner Drug Store")
   manager.send(Server.wishes.add(drug_store, 17))
@@ -89,15 +90,16 @@ pub fn case_four() -> TestClient {
   manager
 }
 
-pub fn case_five() -> TestClient {
+// Panels 20, 22 and 28 are open, and Ironwood, the first newcomer, has asked for 22.
+pub fn with_newcomer_who_has_a_wish() -> TestClient {
   manager = sample_without(["Sunrise Diner", "Olsen Roofing", "Keller Law Office"])
   manager.send(Server.wishes.add(business_id(manager, "Ironwood Brewing"), 22))
   manager
 }
 
-// The four's panels each have a yes, and then Kowalski overtakes the offer of 7.
-pub fn case_six() -> TestClient {
-  manager = sample_without(the_four)
+// The four leavers' panels each have a yes, and then Kowalski overtakes the offer of 7.
+pub fn with_four_yeses() -> TestClient {
+  manager = sample_without(four_leavers)
   for panel in [6, 7, 20, 22] { offer_and_yes(manager, panel) }
   manager.send(Server.wishes.add(business_id(manager, "Kowalski Funeral Home"), 7))
   manager
