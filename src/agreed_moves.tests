@@ -242,3 +242,19 @@ test "nothing is recorded if the question is canceled, and there's no button whi
     expect history_of(manager) == before
   })
 }
+
+test "one move is asked about in the singular, and Escape records none" with test_tabs {
+  play(() => {
+    manager = sample_without(["Miller's Feed & Seed"])
+    offer_and_yes(manager, 6)
+    (before, tab) = (history_of(manager), manager.open_tab("/plan"))
+    tab.click(record)
+    expect tab.texts(css("dialog h2")) == ["Record 1 agreed move?"]
+    tab.press("escape")
+    expect not tab.is_visible("Record them") and history_of(manager) == before
+
+    tab.click(record)
+    tab.click("Record them")
+    expect tab.is_visible("1 move was recorded.") and open_panels(manager) == [27]
+  })
+}

@@ -1,10 +1,11 @@
 import test_tabs
 import server/scenarios
 import ./main { play }
+import ./panels
 import ./testing/accounts { invited }
-import ./testing/actions { add_sponsor, details, offer, offer_and_move }
-import ./testing/books { small_rink, town }
-import ./testing/lookups { business_id, file_of, who_is_where, whose_turn }
+import ./testing/actions { add_sponsor, details, offer, offer_and_move, offer_and_yes }
+import ./testing/books { sample_without, small_rink, town }
+import ./testing/lookups { business_id, file_of, history_of, who_is_where, whose_turn }
 import ./testing/mishaps { race }
 
 with scenarios
@@ -83,5 +84,20 @@ test "striking out a mistake blanks its panel and ends its offer, but not after 
     expect manager.send(
       Server.entries.strike_out(Seen.of(file_of(manager, "Bolt").standing))
     ) fails e and e.message == "Bolt has taken up an offer, so record a departure instead."
+  })
+}
+
+test "striking out a sponsor who has said yes ends the offer, and the next in line is up" {
+  play(() => {
+    manager = sample_without(["Miller's Feed & Seed"])
+    offer_and_yes(manager, 6)
+    manager.send(Server.entries.strike_out(Seen.of(file_of(manager, "Eastside Grocery").standing)))
+    expect history_of(manager)[..3] == [
+      "The offer of panel 6 to a mistaken entry ended.",
+      "Eastside Grocery was struck out as a mistake.",
+      "Eastside Grocery said yes to panel 6.",
+    ]
+    expect manager.send(Server.panels.one(27)).tile.state is :blank
+    expect whose_turn(manager, 6) == "Gino's Pizza to_offer"
   })
 }

@@ -1,11 +1,16 @@
+import calls { Edit }
 import test_tabs { css }
 import server/scenarios
+import ../share/rink { Prices }
 import ./main { play }
+import ./panel_setup { PanelDetails }
 import ./renewals
+import ./setup
+import ./wishes
 import ./testing/accounts { invited }
 import ./testing/actions { offer_and_move, offer_and_pass }
-import ./testing/books { town }
-import ./testing/lookups { business_id }
+import ./testing/books { sample_rink, town, usual_prices }
+import ./testing/lookups { business_id, history_of }
 
 with scenarios, test_tabs
 
@@ -50,5 +55,30 @@ test "the second page of a sponsor's history starts where the first one ends" {
     tab.click("Older entries")
     expect tab.texts(css(".history .sentence"))
       == ["Cove renewed for 2027–28.", "Cove, a sponsor since 1980, was entered on panel 2."]
+  })
+}
+
+test "a new order of wishes, price or grade adds a line, and the same prices or a note add none" {
+  play(() => {
+    manager = sample_rink()
+    before = history_of(manager)
+    manager.send(Server.wishes.reorder(business_id(manager, "Gino's Pizza"), 5, 6))
+
+    dearer = Prices { ..usual_prices, prime: 1_250 }
+    _ = manager.send(Server.setup.set_prices(Edit.of(usual_prices, dearer)))
+    _ = manager.send(Server.setup.set_prices(Edit.of(dearer, dearer)))
+
+    prime = PanelDetails { wall: :benches, grade: :prime }
+    standard = PanelDetails { ..prime, grade: :standard }
+    noted = PanelDetails { ..standard, note: "Behind the home bench." }
+    _ = manager.send(Server.panel_setup.update(6, Edit.of(prime, standard)))
+    _ = manager.send(Server.panel_setup.update(6, Edit.of(standard, noted)))
+
+    expect history_of(manager)[..3] == [
+      "Panel 6 went from prime to standard.",
+      "The prices were set to prime $1,250, standard $600, budget $400.",
+      "Gino's Pizza put their wishes in the order 5, 6.",
+    ]
+    expect history_of(manager)[3..] == before
   })
 }

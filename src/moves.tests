@@ -1,14 +1,17 @@
 import calls
 import tasks
 import server/scenarios { TestClient }
+import ./directory
 import ./main { play }
 import ./panel_setup
 import ./renewals
 import ./wishes
 import ./testing/accounts { invited }
-import ./testing/actions { leave, offer, offer_and_move, offer_and_pass }
-import ./testing/books { town }
-import ./testing/lookups { business_id, file_of, turn, who_is_where, whose_turn, wishes_of }
+import ./testing/actions { add_waiting, leave, offer, offer_and_move, offer_and_pass }
+import ./testing/books { sample_rink, town }
+import ./testing/lookups {
+  business_id, file_of, history_of, turn, who_is_where, whose_turn, wishes_of,
+}
 import ./testing/mishaps { crash_and_send_again, race }
 
 with scenarios
@@ -147,6 +150,19 @@ test "the manager undoes a departure, with its first year and wishes" {
     expect who_is_where(val) == "1 open, 2 Cove, 4 Ace, 6 Bolt"
     expect whose_turn(val, 1) == "Ace to_offer"
     expect manager.send(undoing(manager, "Ace")) fails e and e.message == "Ace hasn't left."
+  })
+}
+
+test "undoing a newcomer's departure gives back their place, ahead of those who joined since" {
+  play(() => {
+    manager = sample_rink()
+    leave(manager, "Ironwood Brewing")
+    _ = add_waiting(manager, "Zenith Glass")
+    manager.send(undoing(manager, "Ironwood Brewing"))
+    expect history_of(manager)[0] == "Ironwood Brewing got their place on the waiting list back."
+    waiting = manager.send(Server.directory.list()).rows.filter(row => row.status is :waiting)
+    expect waiting.map(row => row.name)
+      == ["Ironwood Brewing", "Paws & Claws Grooming", "Summit Solar", "Zenith Glass"]
   })
 }
 

@@ -276,3 +276,19 @@ test "there's no button with nothing open, or while supposing, or for a visitor"
     expect panels_on_offer(val) == []
   })
 }
+
+test "one offer is asked about in the singular, and Escape makes none" with test_tabs {
+  play(() => {
+    manager = sample_without(["Miller's Feed & Seed"])
+    (before, tab) = (history_of(manager), manager.open_tab("/plan"))
+    tab.click(make)
+    expect tab.texts(css("dialog h2")) == ["Make 1 offer?"]
+    tab.press("escape")
+    expect not tab.is_visible("Go ahead") and history_of(manager) == before
+
+    tab.click(make)
+    tab.click("Go ahead")
+    expect tab.is_visible("1 offer was made.")
+    expect whose_turn(manager, 6) == "Eastside Grocery offered"
+  })
+}

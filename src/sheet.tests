@@ -4,10 +4,8 @@ import ./boards
 import ./directory
 import ./main { play }
 import ./panels
-import ./setup
-import ./testing/accounts { signed_in }
 import ./testing/actions { add_waiting }
-import ./testing/books { sample, sample_rink, small_rink, usual_prices }
+import ./testing/books { sample, sample_rink, small_rink, suggested_rink }
 import ./testing/lookups { file_of, who_is_where, wishes_of }
 
 with scenarios
@@ -58,6 +56,15 @@ test "cells that were copied from a spreadsheet are read by their headings" {
   })
 }
 
+test "a sheet with semicolons is read, and a wish that's repeated counts once" {
+  play(() => {
+    manager = suggested_rink()
+    pasted = "Panel;Business;First year;Would rather have\n1;Ace, Inc.;1990;3, 2 3"
+    expect manager.send(Server.sheet.paste(pasted)) == 1
+    expect who_is_where(manager) == "1 Ace, Inc." and wishes_of(manager, "Ace, Inc.") == [3, 2]
+  })
+}
+
 // A spreadsheet only puts quotes around a copied cell if it has a line break or a tab.
 test "a quote in a cell that was copied from a spreadsheet is just a quote" {
   play(() => {
@@ -99,8 +106,7 @@ test "copied cells are refused if their quote marks would join two into one" {
 
 test "the sample's cells are refused with two ditto marks, and entered without them" {
   play(() => {
-    manager = signed_in("manager")
-    manager.send(Server.setup.lay_out(2027, 10, 4, usual_prices))
+    manager = suggested_rink()
     cells = sample.utf8_lossy().replace(",", "\t")
     dittoed = cells
       .replace("pawsclaws.example\t", "pawsclaws.example\t\"")
@@ -150,6 +156,33 @@ test "one wrong row is named, and nothing is saved" {
     expect manager.send(Server.sheet.paste("Panel,Business\n1,Ace,extra")) fails e
       and e.message.starts_with("That can't be read as a sheet")
     expect who_is_where(manager) == ""
+  })
+}
+
+test "no rows, a long phone, a missing heading and an unclosed quote each have their own refusal" {
+  play(() => {
+    manager = suggested_rink()
+    (headings, phone) = ("Panel,Business,First year,Phone\n", "5".repeat(120))
+    for (pasted, reason) in [
+      (Text(headings), "Paste a row for each business under the headings."),
+      ("{headings}\n,,,\n1,Ace,1990,{phone}5", "Row 4: The phone is too long. Nothing was saved."),
+      (
+        "Panel,Business,First year,\n1,Ace,1990,x",
+        "Row 2: Column 4 has no heading. Nothing was saved.",
+      ),
+      (
+        "Panel\tBusiness\tFirst year\tNotes\n1\tAce\t1990\t\n2\tBolt\t1995\t\"",
+        "That can't be read as a sheet: a quote isn't closed, on line 3.",
+      ),
+    ] {
+      expect manager.send(Server.sheet.paste(SheetText.of(pasted) else never)) fails e
+        and e.message == reason
+    }
+
+    expect manager.send(Server.directory.list()).rows.is_empty()
+    longest = SheetText.of("{headings}1,Ace,1990,{phone}") else never
+    expect manager.send(Server.sheet.paste(longest)) == 1
+    expect file_of(manager, "Ace").details.phone == phone
   })
 }
 

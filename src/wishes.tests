@@ -76,6 +76,29 @@ test "a place in line leaves out those who have passed, and counts whoever has t
   })
 }
 
+test "the wishes are left of the rink on a wide screen and under it on a phone, and it isn't mirrored"
+    with test_tabs {
+  set_time_limit(2m)
+  play(() => {
+    manager = sample_rink()
+    tab = manager.open_tab("/sponsors/{business_id(manager, "Gino's Pizza")}")
+    is_wide = each(true, false)
+    if is_wide { tab.resize(1280, 900) } else { tab.resize(390, 844) }
+
+    (list, rink) = (tab.bounding_box(css(".wishes")), tab.bounding_box(css(".rink")))
+    if is_wide {
+      expect list.x + list.width <= rink.x and list.y < rink.y + rink.height
+    } else {
+      expect list.y >= rink.y + rink.height
+    }
+
+    bench_side = List.filled_by(10, i => tab.bounding_box("Ask for panel {i + 1}"))
+    for i in 1..10 {
+      expect bench_side[i - 1].x < bench_side[i].x and bench_side[i - 1].y == bench_side[i].y
+    }
+  })
+}
+
 // Touches the rink where the box was, whatever is there now, and waits a second.
 fn tap_at(tab: BrowserTab, box: BoundingBox) {
   rink = tab.bounding_box(css(".rink"))

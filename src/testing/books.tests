@@ -40,10 +40,16 @@ pub fn town() -> TestClient {
 
 pub const sample: [u8] = embed "../../sample/sponsors.csv"
 
-// The suggested 28 panels, with the sample sheet pasted in.
-pub fn sample_rink() -> TestClient {
+// The 28 blank panels that the page suggests.
+pub fn suggested_rink() -> TestClient {
   manager = signed_in("manager")
   manager.send(Server.setup.lay_out(2027, 10, 4, usual_prices))
+  manager
+}
+
+// The suggested panels, with the sample sheet pasted in.
+pub fn sample_rink() -> TestClient {
+  manager = suggested_rink()
   _ = manager.send(Server.sheet.paste(SheetText.of(sample.utf8_lossy()) else never))
   manager
 }
