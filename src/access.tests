@@ -15,7 +15,9 @@ import ./setup
 import ./sheet
 import ./sponsors { Details }
 import ./testing/accounts { invited, signed_in }
-import ./testing/actions { add_waiting, details, leave, making_planned, offer, offer_and_yes, recording_agreed }
+import ./testing/actions {
+  add_waiting, details, leave, making_planned, offer, offer_and_yes, recording_agreed,
+}
 import ./testing/books { town, usual_prices }
 import ./testing/lookups { business_id, file_of, turn }
 

@@ -3,7 +3,10 @@ import server/scenarios { TestClient, becomes_true }
 import ./main { play }
 import ./testing/accounts { invited, signed_in }
 import ./testing/actions { leave, offer, offer_and_move, offer_and_pass, offer_and_yes }
-import ./testing/books { four_leavers, sample_rink, sample_without, town, with_a_pass_and_a_yes, with_newcomer_who_has_a_wish, with_sponsor_who_moves_twice, with_yes_to_second_wish }
+import ./testing/books {
+  four_leavers, sample_rink, sample_without, town, with_a_pass_and_a_yes,
+  with_newcomer_who_has_a_wish, with_sponsor_who_moves_twice, with_yes_to_second_wish,
+}
 import ./testing/lookups { business_id, history_of, plan_of, planned, whose_turn }
 import ./testing/plan_page { marks_shown, steps_shown }
 

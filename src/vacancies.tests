@@ -5,7 +5,10 @@ import ./moves
 import ./wishes
 import ./testing/accounts { invited, signed_in }
 import ./testing/actions { add_waiting, leave, offer, offer_and_pass }
-import ./testing/books { four_leavers, sample_rink, sample_without, town, with_newcomer_who_has_a_wish, with_sponsor_who_moves_twice, with_yes_to_second_wish }
+import ./testing/books {
+  four_leavers, sample_rink, sample_without, town, with_newcomer_who_has_a_wish,
+  with_sponsor_who_moves_twice, with_yes_to_second_wish,
+}
 import ./testing/lookups { business_id, file_of, planned, turn, who_is_where, whose_turn }
 
 with scenarios, test_tabs
