@@ -4,8 +4,8 @@ import calls
 import server/backend { User }
 import server/private_rows { Private }
 import ./roles
-import ./sponsor { Sponsor }
-import ./state { Contact, State }
+import ./sponsor { Contact, Sponsor }
+import ./state { State }
 
 pub fn is_manager(user: User) -> Bool { roles.with_rank(user.role) is :manager }
 

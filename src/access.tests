@@ -13,7 +13,8 @@ import ./people
 import ./plan
 import ./setup
 import ./sheet
-import ./sponsors { Details }
+import ./sponsors
+import ./typed_details { Details }
 import ./testing/accounts { invited, signed_in }
 import ./testing/actions {
   add_waiting, details, leave, making_planned, offer, offer_and_yes, recording_agreed,

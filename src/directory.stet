@@ -6,8 +6,9 @@ import ./access
 import ./line
 import ./moves
 import ./sponsor { Sponsor }
-import ./sponsors { Details, Standing }
+import ./sponsors { Standing }
 import ./state { State }
+import ./typed_details { Details }
 
 pub type Status = to_renew | renewed | waiting | left
 

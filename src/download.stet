@@ -5,8 +5,8 @@ import server/backend { User }
 import ./access
 import ./line
 import ./sheet_rows { headings }
-import ./sponsor { Sponsor }
-import ./state { Contact, State }
+import ./sponsor { Contact, Sponsor }
+import ./state { State }
 
 // Sponsors come in order of seniority, and then newcomers. Those who have left are left out.
 export query sheet(user: User, db: State) -> Text {

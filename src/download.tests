@@ -3,7 +3,8 @@ import server/scenarios
 import ./main { play }
 import ./renewals
 import ./sheet_rows
-import ./sponsors { Details }
+import ./sponsors
+import ./typed_details { Details }
 import ./testing/accounts { invited }
 import ./testing/actions { add_waiting }
 import ./testing/books { town }

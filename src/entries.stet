@@ -6,8 +6,9 @@ import ../share/rink { season_label, Year }
 import ./history
 import ./openings
 import ./sponsor { Sponsor, Spot }
-import ./sponsors { Details, Standing }
+import ./sponsors { Standing }
 import ./state { State }
+import ./typed_details { Details }
 
 pub data NewEntry { details: Details, first_year: Year }
 

@@ -12,7 +12,8 @@ import ./offers { Turn }
 import ./panel_setup { NewPanel, PanelDetails }
 import ./plan { Plan }
 import ./sponsor { BusinessName }
-import ./sponsors { Details, Standing }
+import ./sponsors { Standing }
+import ./typed_details { Details }
 import ./vacancies { Vacancy }
 import ./testing/accounts { invited, signed_in }
 import ./testing/actions { details, making_planned, recording_agreed }

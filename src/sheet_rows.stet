@@ -3,9 +3,8 @@ import calls { CallError }
 import csv
 import unicode
 import ../share/rink { PanelNumber, Year }
-import ./sponsor { BusinessName, name_key, Spot }
-import ./sponsors { Details }
-import ./state { ContactLine, ContactNotes }
+import ./sponsor { BusinessName, ContactLine, ContactNotes, name_key, Spot }
+import ./typed_details { Details }
 
 // The download's columns. A paste may have any of them, and the last two aren't read.
 pub const headings: List<Text> = [

@@ -1,21 +1,22 @@
-// A business in the book, and what a move does to it. Nothing here touches the store.
+// A business in the book, its contact details, and what a move does to it. These are plain values
+// and functions, and earlier_books.stet has the shapes that earlier releases saved them in.
+part earlier_books
+
 import text_search
 import unicode
-import server/store
 import ../share/rink { Year }
 
 pub type BusinessName = Text
   where not it.is_blank() and it.char_count() <= 60, "Enter a name of up to 60 characters."
 
-// A field of one line would drop a line break, and run the words together.
-pub fn on_one_line(text: Str) -> Text {
-  text.replace("\r\n", " ").replace("\r", " ").replace("\n", " ")
-}
+pub type ContactLine = Text where it.char_count() <= 120, "Keep this to 120 characters."
+pub type ContactNotes = Text where it.char_count() <= 2_000, "Keep the notes to 2,000 characters."
 
-// The result always fits, since a space is no longer or blanker than a line break. The prover can't
-// tell that, and an upgrade mustn't panic, so this would keep the name as it was.
-pub fn name_on_one_line(name: BusinessName) -> BusinessName {
-  BusinessName.of(on_one_line(name)) else name
+pub data Contact {
+  person: ContactLine = "",
+  phone: ContactLine = "",
+  email: ContactLine = "",
+  notes: ContactNotes = "",
 }
 
 // `renewed_for` is the latest season that the sponsor has agreed to.
@@ -36,27 +37,6 @@ pub data Sponsor {
   // Whether they've ever taken up an offer. Until then, the entry may be a mistake to strike out.
   has_moved: Bool = false,
 }
-
-pub Sponsor is store.Row {
-  version = 2
-
-  fn upgrade(take old: SponsorV1) -> Sponsor {
-    SponsorV1 { id, name, place, wishes, left_in, has_moved } = take old
-    Sponsor { id, name: name_on_one_line(name), place, wishes, left_in, has_moved }
-  }
-}
-
-// Earlier releases saved this, and let a name have line breaks.
-data SponsorV1 {
-  id: Text,
-  name: BusinessName,
-  place: Place,
-  wishes: List<Int> = [],
-  left_in: Year? = none,
-  has_moved: Bool = false,
-}
-
-pub SponsorV1 is store.Row
 
 // Their spot on the boards, unless they're waiting or have left.
 pub fn Sponsor.spot(self) -> Spot? {

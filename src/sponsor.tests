@@ -68,3 +68,21 @@ fn as_read(words: [TypedWord]) -> Text { words.map(it => Text(it.word.plain)).jo
 test "a name is compared as it reads, however it was typed" (words: List<TypedWord>) {
   expect name_key(unicode.trim(as_typed(words))) == as_read(words)
 }
+
+// ## Earlier books
+
+test "any name or contact that fits still does on one line" (
+  name: BusinessName,
+  line: ContactLine,
+  at: u8,
+) {
+  for gap in [" ", "\n", "\r\n", "\r", "\n\n", ", \n"] {
+    if BusinessName.of("{name.first_bytes(at)}{gap}") is some(broken) {
+      expect name_on_one_line(broken) == on_one_line(broken)
+    }
+
+    if ContactLine.of("{gap}{line.first_bytes(at)}") is some(broken) {
+      expect contact_on_one_line(broken) == on_one_line(broken)
+    }
+  }
+}

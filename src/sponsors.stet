@@ -1,38 +1,14 @@
 // The businesses in the book, and their details.
 import calls { Edit }
-import unicode
 import server/backend { Tx, User }
 import ./access
 import ./history
-import ./sponsor { BusinessName, name_key, name_on_one_line, Place, Sponsor, Wait }
-import ./state { Contact, contact_on_one_line, ContactLine, ContactNotes, State }
-
-pub data Details {
-  name: BusinessName,
-  person: ContactLine = "",
-  phone: ContactLine = "",
-  email: ContactLine = "",
-  notes: ContactNotes = "",
-}
-
-// Only the notes are saved with their line breaks.
-fn Details.as_saved(self) -> Details {
-  Details {
-    name: name_on_one_line(@name),
-    person: contact_on_one_line(@person),
-    phone: contact_on_one_line(@phone),
-    email: contact_on_one_line(@email),
-    notes: @notes,
-  }
-}
-
-fn Details.contact(self) -> Contact {
-  Contact { person: @person, phone: @phone, email: @email, notes: @notes }
-}
+import ./sponsor { name_key, Place, Sponsor, Wait }
+import ./state { State }
+import ./typed_details { Details }
 
 pub fn details_of(user: User, db: State, sponsor: Sponsor) -> Details {
-  Contact { person, phone, email, notes } = access.contact(user, db, sponsor.id)
-  Details { name: sponsor.name, person, phone, email, notes }
+  Details.of(sponsor.name, access.contact(user, db, sponsor.id))
 }
 
 // What someone saw of a sponsor when they chose to take them off the boards, or to put them back.
@@ -55,25 +31,18 @@ export mutation update(
   change: Edit<Details>,
 ) -> Details {
   sponsor = db.sponsor(id)
-  typed = change.over(details_of(user, db, sponsor)).as_saved()
-  name = name_to_save(user, db, sponsor, typed.name)
-  db.contacts.put(id, access.seal(typed.contact()))
+  typed = change.over(details_of(user, db, sponsor))
+  contact = typed.clean_contact()
+  db.contacts.put(id, access.seal(contact))
+  if typed.keeps_name(sponsor.name) { return Details.of(sponsor.name, contact) }
 
-  // A name breaks ties in the line, so a new one goes in the history.
-  if name != sponsor.name {
-    db.sponsors.put(id, Sponsor { ..sponsor, name })
-    history.add(edit db, edit tx, :entry, "{sponsor.name} was renamed {name}.", sponsor_id: id)
-  }
-
-  Details { ..typed, name }
-}
-
-// A saved name isn't checked again. An earlier release may have let in one that's now refused, and
-// a volunteer couldn't mend it.
-fn name_to_save(user: User, db: State, sponsor: Sponsor, typed: BusinessName) -> BusinessName {
-  if typed == sponsor.name or unicode.trim(typed) == sponsor.name { return sponsor.name }
+  // A name breaks ties in the line, so a new one is the manager's to give, and goes in the history.
   access.check_may_rename_business(user)
-  unused_name(db, sponsor.id, typed)
+  name = typed.clean_name()
+  check_new_name(db, id, name)
+  db.sponsors.put(id, Sponsor { ..sponsor, name })
+  history.add(edit db, edit tx, :entry, "{sponsor.name} was renamed {name}.", sponsor_id: id)
+  Details.of(name, contact)
 }
 
 export mutation add_newcomer(_: User, edit db: State, edit tx: Tx, details: Details) -> Text {
@@ -118,27 +87,21 @@ pub fn insert(
 
   claim if succeeds and has_room and (old db).is_sound() { db.is_sound() }
 
-  (id, saved) = (tx.new_id(), details.as_saved())
-  added = Sponsor { id, name: unused_name(db, id, saved.name), place, wishes: copy wishes }
+  (id, name) = (tx.new_id(), details.clean_name())
+  check_new_name(db, id, name)
+  added = Sponsor { id, name, place, wishes: copy wishes }
   db.sponsors.insert(id, added)
-  db.contacts.insert(id, access.seal(saved.contact()))
+  db.contacts.insert(id, access.seal(details.clean_contact()))
   added
 }
 
-// No two businesses share a name, so a tie on first year always has an answer.
-fn unused_name(db: State, id: Str, typed: BusinessName) -> BusinessName {
-  key = name_key(typed)
+// No two businesses share a name, so a tie on first year always has an answer. A saved name isn't
+// checked again, since an earlier release may have let in one that's now refused.
+fn check_new_name(db: State, id: Str, name: Str) {
+  key = name_key(name)
   if key.is_empty() { fail calls.invalid("Enter a name.", field: "name") }
   namesakes = db.sponsors.all_with_key(it => it.name, key).values()
-  if namesakes.first_where(it => it.id != id) is some(other) {
-    hint = if other.left_in is none {
-      ""
-    } else {
-      " They left, and can rejoin from their own page."
-    }
-
-    fail calls.invalid("{other.name} is already in the book.{hint}", field: "name")
-  }
-
-  BusinessName.of(unicode.trim(typed)) else panic("a name is still one once it's trimmed")
+  other = namesakes.first_where(it => it.id != id) else return
+  hint = if other.left_in is none { "" } else { " They left, and can rejoin from their own page." }
+  fail calls.invalid("{other.name} is already in the book.{hint}", field: "name")
 }

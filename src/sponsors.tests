@@ -5,6 +5,7 @@ import ./directory
 import ./entries
 import ./main { play }
 import ./sheet { SheetText }
+import ./sponsor { BusinessName, ContactLine, ContactNotes }
 import ./testing/accounts { invited, signed_in }
 import ./testing/actions { add_waiting, details, leave, offer }
 import ./testing/books { sample_rink, small_rink, town }
@@ -227,20 +228,4 @@ test "however details came in, an edit changes just what was typed" with test_ta
       wanted.notes,
     ]
   })
-}
-
-test "any name or contact that fits still does on one line" (
-  name: BusinessName,
-  line: ContactLine,
-  at: u8,
-) {
-  for gap in Gap.all {
-    if BusinessName.of("{name.first_bytes(at)}{gap.typed}") is some(broken) {
-      expect name_on_one_line(broken) == sponsor.on_one_line(broken)
-    }
-
-    if ContactLine.of("{gap.typed}{line.first_bytes(at)}") is some(broken) {
-      expect contact_on_one_line(broken) == sponsor.on_one_line(broken)
-    }
-  }
 }

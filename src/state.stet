@@ -12,7 +12,7 @@ import server/store
 import ../share/rink { Grade, Prices, season_label, Wall, Year }
 import ./line
 import ./roles { Role }
-import ./sponsor { name_key, on_one_line, Sponsor }
+import ./sponsor { Contact, name_key, Sponsor }
 
 // A form shows the message that follows each `where`.
 pub type UserName = Text
@@ -32,44 +32,6 @@ pub SponsorIndexes is store.Indexes<Text, Sponsor> {
     if sponsor.panel() is some(panel) { @panel.add(panel) }
   }
 }
-
-pub type ContactLine = Text where it.char_count() <= 120, "Keep this to 120 characters."
-pub type ContactNotes = Text where it.char_count() <= 2_000, "Keep the notes to 2,000 characters."
-
-pub data Contact {
-  person: ContactLine = "",
-  phone: ContactLine = "",
-  email: ContactLine = "",
-  notes: ContactNotes = "",
-}
-
-// The result always fits, as with `name_on_one_line`.
-pub fn contact_on_one_line(text: ContactLine) -> ContactLine {
-  ContactLine.of(on_one_line(text)) else text
-}
-
-pub Contact is store.Row {
-  version = 2
-
-  fn upgrade(take old: ContactV1) -> Contact {
-    Contact {
-      person: contact_on_one_line(old.person),
-      phone: contact_on_one_line(old.phone),
-      email: contact_on_one_line(old.email),
-      notes: old.notes,
-    }
-  }
-}
-
-// Earlier releases saved this, and let any part have line breaks.
-data ContactV1 {
-  person: ContactLine = "",
-  phone: ContactLine = "",
-  email: ContactLine = "",
-  notes: ContactNotes = "",
-}
-
-pub ContactV1 is store.Row
 
 // `is_accepted` says that the sponsor has said yes, and that the manager has yet to record the
 // move.

@@ -1,6 +1,6 @@
 // The fields for a business's name and contact details, which several forms share.
 import editing { Draft }
-import ../../src/sponsors { Details }
+import ../../src/typed_details { Details }
 import ./layout { Field }
 
 pub view DetailsFields(edit details: Draft<Details>) {

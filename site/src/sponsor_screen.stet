@@ -9,7 +9,8 @@ import ../../src/directory { SponsorFile }
 import ../../src/history
 import ../../src/moves
 import ../../src/renewals
-import ../../src/sponsors { Details }
+import ../../src/sponsors
+import ../../src/typed_details { Details }
 import ./contact_links { ContactLinks }
 import ./corrections { Corrections }
 import ./details_fields { ContactFields, DetailsFields }

@@ -2,7 +2,8 @@
 import editing { Draft }
 import locale
 import ../../src/directory { Row }
-import ../../src/sponsors { Details }
+import ../../src/sponsors
+import ../../src/typed_details { Details }
 import ./contact_links { ContactLinks }
 import ./details_fields { DetailsFields }
 import ./layout { Shell }

@@ -7,7 +7,8 @@ import ../moves
 import ../offers
 import ../renewals
 import ../sponsor { BusinessName }
-import ../sponsors { Details }
+import ../sponsors
+import ../typed_details { Details }
 import ./lookups { file_of, plan_of, turn }
 
 // ## Businesses
