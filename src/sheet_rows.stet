@@ -3,6 +3,7 @@ import calls { CallError }
 import csv
 import unicode
 import ../share/rink { PanelNumber, Year }
+import ./sheet_layout { SheetLayout }
 import ./sponsor { BusinessName, ContactLine, ContactNotes, name_key, Spot }
 import ./typed_details { Details }
 
@@ -18,7 +19,15 @@ const known_headings: List<Text> = headings.map(name_key)
 pub data Row { number: Int, details: Details, spot: Spot?, wishes: List<Int> }
 
 pub fn read(text: Str) -> List<Row> {
-  read_all(text) catch csv.ParseError(problem) {
+  layout = sheet_layout.of(text)
+
+  // This goes before any other refusal, since joined cells may be the cause of that too.
+  if layout.first_joined_row() is some(number) {
+    reason = "A cell has a tab in it, so it may have run into the next ones. Check its quote marks."
+    fail refusal_at(number, calls.invalid(reason))
+  }
+
+  read_rows(layout) catch csv.ParseError(problem) {
     fail calls.invalid("That can't be read as a sheet: {problem}.")
   }
 }
@@ -27,78 +36,31 @@ pub fn refusal_at(number: Int, refusal: CallError) -> CallError {
   calls.invalid("Row {number}: {refusal.message} Nothing was saved.")
 }
 
-fn read_all(text: Str) -> List<Row> {
-  separator = separator_of(text)
-  strict_text = repaired(text, separator)
-  if separator == '\t' { check_no_cell_has_tab(strict_text) }
-  var reader = csv.named_reader(strict_text, separator, max_cells: 100)
+fn read_rows(layout: SheetLayout) -> List<Row> {
+  var reader = layout.reader()
   typed_headings = copy reader.names
   reader.rename_columns(name_key)
 
   // Without this test, a misspelled heading would make newcomers of all the sponsors.
-  if not has_main_headings(reader.names) {
+  if not sheet_layout.has_main_headings(typed_headings) {
     fail calls.invalid("The first row needs the headings “Panel” and “Business”.")
   }
 
   var rows = List<Row>()
   while reader.next() {
     if reader.row.all(it => it.is_blank()) { continue }
-    check_columns(reader, typed_headings) catch refusal {
+    row = read_row(reader, typed_headings) catch refusal {
       fail refusal_at(reader.row_number, refusal)
     }
 
-    rows.push(read_row(reader) catch refusal { fail refusal_at(reader.row_number, refusal) })
+    rows.push(row)
   }
 
   rows
 }
 
-// The headings decide if they can, since the lines inside a quoted cell may mislead a guess.
-fn separator_of(text: Str) -> csv.Separator {
-  usual: [csv.Separator] = ['\t', ',']
-  for separator in usual {
-    strict_text = repaired(text, separator)
-    reader = csv.named_reader(strict_text, separator, max_cells: 100) catch _ { continue }
-    if has_main_headings(reader.names.map(name_key)) { return separator }
-  }
-
-  csv.guess_separator(text)
-}
-
-fn has_main_headings(keys: [Text]) -> Bool { keys.has("panel") and keys.has("business") }
-
-// Cells that are copied from a spreadsheet have tabs between them, and may have bare quotes.
-fn repaired(text: Str, separator: csv.Separator) -> Text {
-  quotes: csv.QuoteMode = if separator == '\t' { :allow_stray } else { :strict }
-  csv.repair(text, separator, csv.Leniency { quotes })
-}
-
-// Two bare quotes, such as ditto marks, make one cell of all that's between them, even whole rows.
-// This reads rows of any length, since such a cell may leave its row with too few or too many. Text
-// that can't be read at all is left for `read_all` to refuse.
-fn check_no_cell_has_tab(strict_text: Str) {
-  var reader = csv.reader(strict_text, '\t')
-  while reader.next() catch _ { false } {
-    if reader.row.any(it => it.has('\t')) {
-      reason =
-        "A cell has a tab in it, so it may have run into the next ones. Check its quote marks."
-      fail refusal_at(reader.row_number, calls.invalid(reason))
-    }
-  }
-}
-
-// A paste can't be done over, so a cell that wouldn't be read is refused, and not skipped.
-fn check_columns(reader: csv.Reader, typed_headings: [Text]) {
-  for index, heading in typed_headings {
-    if reader.row[index].is_blank() or known_headings.has(reader.names[index]) { continue }
-    if heading.is_blank() { fail calls.invalid("Column {index + 1} has no heading.") }
-    fail calls.invalid(
-      "The book has no column called “{heading.first_bytes(40)}”. Rename it, or leave it out."
-    )
-  }
-}
-
-fn read_row(reader: csv.Reader) -> Row {
+fn read_row(reader: csv.Reader, typed_headings: [Text]) -> Row {
+  check_columns(reader, typed_headings)
   row = Row {
     number: reader.row_number,
     details: read_details(reader),
@@ -117,6 +79,17 @@ fn read_row(reader: csv.Reader) -> Row {
   }
 
   row
+}
+
+// A paste can't be done over, so a cell that wouldn't be read is refused, and not skipped.
+fn check_columns(reader: csv.Reader, typed_headings: [Text]) {
+  for index, heading in typed_headings {
+    if reader.row[index].is_blank() or known_headings.has(reader.names[index]) { continue }
+    if heading.is_blank() { fail calls.invalid("Column {index + 1} has no heading.") }
+    fail calls.invalid(
+      "The book has no column called “{heading.first_bytes(40)}”. Rename it, or leave it out."
+    )
+  }
 }
 
 fn read_details(reader: csv.Reader) -> Details {

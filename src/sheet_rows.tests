@@ -126,3 +126,18 @@ test "a sheet that's written as the download is reads back, whatever is in its n
   sheet.write_row(["", "Ace", notes])
   expect read(sheet.take_text()).map(row => Text(row.details.notes)) == [notes]
 }
+
+test "joined cells are reported before an earlier mistake, and an unclosed quote after one" {
+  mistaken = "Panel\tBusiness\tNotes\ntwo\tAce\t\n\tBolt\t\""
+  expect read(mistaken) fails e and e.message.starts_with("Row 2: “two” isn't a panel number.")
+  expect read("{mistaken}\n\tCove\t\"") fails e and e.message.starts_with("Row 3: A cell has a tab")
+}
+
+test "a sheet may have a hundred columns, and no more" {
+  separator = each("\t", ",", ";")
+  (top, row) = ("Panel{separator}Business", "{separator}Ace")
+  spare = separator.repeat(98)
+  expect read("{top}{spare}\n{row}{spare}").size == 1
+  expect read("{top}{spare}{separator}\n{row}{spare}{separator}") fails e
+    and e.message.contains("a row has too many cells")
+}
