@@ -1,17 +1,17 @@
 // The book's history, which has a sentence for each thing that was recorded.
 import server/backend { Tx, User }
 import ./account
-import ./state { Entry, EntryKind, State }
+import ./state { HistoryKind, HistoryRow, State }
 
 pub fn add(
   edit db: State,
   edit tx: Tx,
-  kind: EntryKind,
+  kind: HistoryKind,
   text: Str,
   sponsor_id: Text? = none,
   panels: List<Int> = [],
 ) {
-  db.history.insert(tx.new_id(), Entry {
+  db.history.insert(tx.new_id(), HistoryRow {
     at: tx.now,
     by: tx.user_id,
     kind,
@@ -22,7 +22,7 @@ pub fn add(
 }
 
 pub spec fn is_kept(before: State, after: State) -> Bool {
-  every id, entry in before.history.contents() { identical(after.history.row(id), some(entry)) }
+  every id, row in before.history.contents() { identical(after.history.row(id), some(row)) }
 }
 
 // Things can change and then change back, as when an offer is withdrawn and made again. So a
@@ -43,7 +43,7 @@ pub fn sponsor_revision(db: State, sponsor_id: Text) -> Text? {
   none
 }
 
-pub data Line { key id: Text, at: Moment, by: Text, kind: EntryKind, text: Text }
+pub data Line { key id: Text, at: Moment, by: Text, kind: HistoryKind, text: Text }
 
 // `older` is what to pass as `before` for the following page, if there is one.
 pub data Page { lines: List<Line>, older: Text? }
@@ -57,19 +57,19 @@ export query list(_: User, db: State, sponsor_id: Text?, panel: Int?, before: Te
     db.history
       .all_with_key(it => it.sponsor, id)
       .reversed()
-      .page(cursor, page_size, (key, entry) => shown(db, key, entry))
+      .page(cursor, page_size, (key, row) => shown(db, key, row))
   } else if panel is some(number) {
     db.history
       .all_with_key(it => it.panel, number)
       .reversed()
-      .page(cursor, page_size, (key, entry) => shown(db, key, entry))
+      .page(cursor, page_size, (key, row) => shown(db, key, row))
   } else {
-    db.history.all().reversed().page(cursor, page_size, (key, entry) => shown(db, key, entry))
+    db.history.all().reversed().page(cursor, page_size, (key, row) => shown(db, key, row))
   }
 
   Page { lines: page.items, older: page.next }
 }
 
-fn shown(db: State, id: Str, entry: Entry) -> Line {
-  Line { id, at: entry.at, by: account.name_of(db, entry.by), kind: entry.kind, text: entry.text }
+fn shown(db: State, id: Str, row: HistoryRow) -> Line {
+  Line { id, at: row.at, by: account.name_of(db, row.by), kind: row.kind, text: row.text }
 }

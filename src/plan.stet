@@ -5,7 +5,7 @@ import ./boards { Tile }
 import ./history
 import ./offers { Turn }
 import ./openings
-import ./playout { Playout, Step }
+import ./playout { PlannedStep, Playout }
 import ./sponsor { Sponsor }
 import ./state { Opening, State }
 
@@ -15,7 +15,7 @@ pub data Sign { key sponsor_id: Text, name: Text, from: Int?, to: Int, extra_cos
 pub Sign is fields.Fields
 
 // A sponsor who is on the boards, and whether the plan supposes that they leave.
-pub data Holder { key id: Text, name: Text, panel: Int, is_leaving: Bool }
+pub data PossibleLeaver { key id: Text, name: Text, panel: Int, is_leaving: Bool }
 
 // An agreed step, as its panel's card has it. The step's number is left out, since a change to the
 // other steps doesn't stop the manager from recording it.
@@ -27,9 +27,9 @@ pub data PlannedOffer { key panel: Int, sponsor_id: Text, name: Text, revision: 
 // The totals are of the held panels, at today's prices. `holders` and `total_now` are the real
 // ones, whatever is supposed, and a supposed plan has nothing `to_offer` or `to_record`.
 pub data Plan {
-  holders: List<Holder>,
+  holders: List<PossibleLeaver>,
   tiles: List<Tile>,
-  steps: List<Step>,
+  steps: List<PlannedStep>,
   left_open: List<Int>,
   signs: List<Sign>,
   total_now: Int,
@@ -45,7 +45,7 @@ export query show(_: User, db: State, now: Now, leaving: List<Text> = []) -> Pla
   book = supposing(db, leavers, now)
   Playout { steps, left_open } = play_out(book)
   Plan {
-    holders: holders.filter_map(sponsor => Holder {
+    holders: holders.filter_map(sponsor => PossibleLeaver {
       id: sponsor.id,
       name: sponsor.name,
       panel: try sponsor.panel(),
@@ -128,7 +128,7 @@ proof fn at_most_one_on(everyone: [Sponsor], panel: Int) {
 
 // A panel is left out if its first step waits on another business's move, since that business is
 // still first in line for it.
-pub fn planned_offers(db: State, steps: [Step]) -> List<PlannedOffer> {
+pub fn planned_offers(db: State, steps: [PlannedStep]) -> List<PlannedOffer> {
   claim every offer in result { is_first_to_fill(steps, offer) }
 
   // The harms: an offer goes round the line, or a panel is offered twice.
@@ -166,12 +166,12 @@ pub spec fn is_due(db: State, offer: PlannedOffer) -> Bool {
     }
 }
 
-spec fn is_first_to_fill(steps: [Step], offer: PlannedOffer) -> Bool {
+spec fn is_first_to_fill(steps: [PlannedStep], offer: PlannedOffer) -> Bool {
   steps.first_where(step => step.to == offer.panel)?.sponsor_id == offer.sponsor_id
 }
 
 // An agreed step is always its business's first, so it doesn't depend on the steps before it.
-pub fn agreed_moves(db: State, steps: [Step]) -> List<AgreedMove> {
+pub fn agreed_moves(db: State, steps: [PlannedStep]) -> List<AgreedMove> {
   steps.filter(step => step.is_agreed).map(step => {
     opening = db.openings.get(step.to) else panic("a yes is to an open panel")
     sponsor = db.sponsors.get(step.sponsor_id) else panic("whoever moves is in the book")
@@ -184,7 +184,7 @@ pub fn agreed_moves(db: State, steps: [Step]) -> List<AgreedMove> {
 }
 
 // Each business has one, however often it moves. They're in the order of their final panels.
-fn signs(db: State, steps: [Step]) -> List<Sign> {
+fn signs(db: State, steps: [PlannedStep]) -> List<Sign> {
   var by_id = Map<Text, Sign>()
   for step in steps {
     from = if by_id.get(step.sponsor_id) is some(earlier) { earlier.from } else { step.from }

@@ -7,7 +7,7 @@ import ./state { Opening }
 
 // `from` is none for a newcomer. An agreed step takes up a recorded yes, and an offered one takes
 // up an offer with no yes yet.
-pub data Step {
+pub data PlannedStep {
   sponsor_id: Text,
   name: Text,
   from: Int?,
@@ -17,7 +17,7 @@ pub data Step {
 }
 
 // `left_open` is in the order of the panels' numbers.
-pub data Playout { steps: List<Step>, left_open: List<Int> }
+pub data Playout { steps: List<PlannedStep>, left_open: List<Int> }
 
 // How things stand partway through. `ranked` has the sponsors and the newcomers, by seniority.
 data Book { ranked: List<Sponsor>, openings: Map<Int, Opening> }
@@ -48,7 +48,7 @@ pub fn play(
 
   var book = Book { ranked: everyone.filter(sponsor => sponsor.left_in is none), openings }
   line.sort_by_seniority(edit book.ranked)
-  var steps = List<Step>()
+  var steps = List<PlannedStep>()
   while book.next_move(prices) is some((index, to)) {
     invariant is_by_seniority(book.ranked)
     invariant every panel: Int {
@@ -76,7 +76,7 @@ pub fn play(
 
     decreases (newcomer_count(book.ranked), wish_count(book.ranked))
 
-    steps.push(book.make_move(index, to, season))
+    steps.push(book.imagine_move(index, to, season))
   }
 
   Playout { steps, left_open: book.openings.keys().sorted() }
@@ -148,7 +148,8 @@ fn Book.could_ask(self, business: Sponsor, panel: Int) -> Bool {
 
 // ## What a move does
 
-fn Book.make_move(edit self, index: Int, to: Int, season: Year) -> Step {
+// This imitates `make_move` in moves.stet, on the plan's own picture of the book.
+fn Book.imagine_move(edit self, index: Int, to: Int, season: Year) -> PlannedStep {
   proved require is_by_seniority(@ranked)
   proved require 0 <= index < @ranked.size and @has_turn(@ranked[index], to)
   spec was = (old @ranked)[index]
@@ -194,7 +195,14 @@ fn Book.make_move(edit self, index: Int, to: Int, season: Year) -> Step {
 
   is_agreed = taken.offer?.is_accepted == true
   is_offered = taken.offer?.is_accepted == false
-  Step { sponsor_id: mover.id, name: mover.name, from: mover.panel(), to, is_agreed, is_offered }
+  PlannedStep {
+    sponsor_id: mover.id,
+    name: mover.name,
+    from: mover.panel(),
+    to,
+    is_agreed,
+    is_offered,
+  }
 }
 
 // A newcomer's rank only goes up, so the rest of a long waiting list needn't be sorted again.
@@ -271,7 +279,7 @@ pub spec fn count_on(businesses: [Sponsor], panel: Int) -> Int {
 }
 
 // How many are on the panel once these steps have been taken.
-pub spec fn count_after(businesses: [Sponsor], steps: [Step], panel: Int) -> Int {
+pub spec fn count_after(businesses: [Sponsor], steps: [PlannedStep], panel: Int) -> Int {
   count_on(businesses, panel)
     + steps.count(step => step.to == panel)
     - steps.count(step => step.from == panel)

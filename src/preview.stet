@@ -4,9 +4,9 @@ import ./line
 import ./state { State }
 
 // `from` and `first_year` are none for a newcomer.
-pub data Step { sponsor_id: Text, name: Text, first_year: Int?, from: Int?, to: Int }
+pub data PreviewStep { sponsor_id: Text, name: Text, first_year: Int?, from: Int?, to: Int }
 
-pub data Preview { steps: List<Step>, left_open: Int? }
+pub data Preview { steps: List<PreviewStep>, left_open: Int? }
 
 // For a panel that has a sponsor, this is what would follow if they left.
 pub fn of_panel(db: State, panel: Int) -> Preview {
@@ -29,7 +29,7 @@ pub fn of_panel(db: State, panel: Int) -> Preview {
 
   season = db.season else panic("a book that has panels has a season")
   followed = chain.follow(others, panel, taker, season)
-  steps = followed.moves.map(move => Step {
+  steps = followed.moves.map(move => PreviewStep {
     sponsor_id: move.sponsor.id,
     name: move.sponsor.name,
     first_year: move.sponsor.first_year(),

@@ -340,7 +340,7 @@ fn wish_rules(before: State, after: State, edit tx: saved_state.Tx) {
     keeps_wishes(before, after, was, now)
       or not after.history.all_changes(
         before.history,
-        (_, _, entry) => not is_edit(entry, id, was, now),
+        (_, _, row) => not is_edit(row, id, was, now),
       )
   })
 
@@ -370,8 +370,8 @@ fn keeps_wishes(before: State, after: State, was: Sponsor?, now: Sponsor?) -> Bo
 
 // An edit is known by its line in the history, which has to name the business, and each wish that
 // was lost.
-fn is_edit(entry: Entry?, id: Str, was: Sponsor?, now: Sponsor?) -> Bool {
-  (some(edited), some(earlier), some(later)) = (entry, was, now) else return false
+fn is_edit(row: HistoryRow?, id: Str, was: Sponsor?, now: Sponsor?) -> Bool {
+  (some(edited), some(earlier), some(later)) = (row, was, now) else return false
   edited.kind is :wishes
     and edited.sponsor_id == id
     and earlier.wishes.all(wish => later.wishes.has(wish) or edited.panels.has(wish))

@@ -25,7 +25,8 @@ pub fn of(paste: Str) -> SheetLayout {
 
 fn with_separator(paste: Str, separator: csv.Separator) -> SheetLayout {
   quotes: csv.QuoteMode = if separator == copied_separator { :allow_stray } else { :strict }
-  SheetLayout { separator, quotes, strict_text: csv.repair(paste, separator, csv.Leniency { quotes }) }
+  strict_text = csv.repair(paste, separator, csv.Leniency { quotes })
+  SheetLayout { separator, quotes, strict_text }
 }
 
 // A first row that can't be read with this separator is a sign that it's the wrong one.

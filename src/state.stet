@@ -40,24 +40,25 @@ pub data Offer { sponsor_id: Text, made_at: Moment, made_by: Text, is_accepted: 
 // An open panel. There's room for just one offer, and `passed` has those who have turned it down.
 pub data Opening { since: Moment, offer: Offer? = none, passed: List<Text> = [] }
 
-pub type EntryKind = entry | renewal | wishes | departure | offer | pass | move | rink
+// `entry` is for entering a business, and for correcting, renaming or striking out that entry.
+pub type HistoryKind = entry | renewal | wishes | departure | offer | pass | move | rink
 
 // A line of the history. Its text has the names that were in use at the time.
-pub data Entry {
+pub data HistoryRow {
   at: Moment,
   by: Text,
-  kind: EntryKind,
+  kind: HistoryKind,
   text: Text,
   sponsor_id: Text?,
   panels: List<Int>,
 }
 
-pub data EntryIndexes { sponsor: store.Index<Text>, panel: store.Index<Int> }
+pub data HistoryIndexes { sponsor: store.Index<Text>, panel: store.Index<Int> }
 
-pub EntryIndexes is store.Indexes<Text, Entry> {
-  fn add_keys(edit self, _id: Text, entry: Entry) {
-    if entry.sponsor_id is some(id) { @sponsor.add(id) }
-    for panel in entry.panels { @panel.add(panel) }
+pub HistoryIndexes is store.Indexes<Text, HistoryRow> {
+  fn add_keys(edit self, _id: Text, row: HistoryRow) {
+    if row.sponsor_id is some(id) { @sponsor.add(id) }
+    for panel in row.panels { @panel.add(panel) }
   }
 }
 
@@ -73,7 +74,7 @@ pub type State {
   pub contacts: store.Table<Text, Private<Contact>> = store.Table(),  // by sponsor id
   pub openings: store.Table<Int, Opening> = store.Table(),  // by panel
   pub last_ticket: Int = 0,  // The last that a newcomer was given.
-  pub history: store.Table<Text, Entry, store.InMemory, EntryIndexes> = store.Table(),
+  pub history: store.Table<Text, HistoryRow, store.InMemory, HistoryIndexes> = store.Table(),
 }
 
 pub State is store.Tables

@@ -13,7 +13,7 @@ fn sample() -> State {
   put(edit book, placed("Bolt", 2000, 2, wishes: [3]))
   put(edit book, newcomer("Zed", 1))
   book.openings.put(3, Opening { since: Moment.epoch() })
-  book.history.put("1", entry("It began."))
+  book.history.put("1", history_row("It began."))
   book
 }
 
@@ -39,8 +39,8 @@ fn take_three(edit book: State, name: BusinessName, first_year: Year) {
   book.openings.remove(3)
 }
 
-fn entry(text: Str) -> Entry {
-  Entry { at: Moment.epoch(), by: "ann", kind: :rink, text, sponsor_id: none, panels: [] }
+fn history_row(text: Str) -> HistoryRow {
+  HistoryRow { at: Moment.epoch(), by: "ann", kind: :rink, text, sponsor_id: none, panels: [] }
 }
 
 fn set_wishes(edit book: State, id: Text, wishes: List<Int>) {
@@ -49,8 +49,8 @@ fn set_wishes(edit book: State, id: Text, wishes: List<Int>) {
 
 fn drop_wish_for_three(edit book: State, id: Text) {
   set_wishes(edit book, id, [])
-  book.history.put("2", Entry {
-    ..entry("It was dropped."),
+  book.history.put("2", HistoryRow {
+    ..history_row("It was dropped."),
     kind: :wishes,
     sponsor_id: id,
     panels: [3],
@@ -66,7 +66,7 @@ fn broken_rule(
 ) -> Text? {
   var after = copy before, tx = saved_state.fake_tx("ann", Moment.epoch(), role.rank())
   make_edit(edit after)
-  if writes_history { after.history.put("9", entry("Ann made an edit.")) }
+  if writes_history { after.history.put("9", history_row("Ann made an edit.")) }
   saved_state.run_rules(before, after, edit tx)
   tx.broken_rule.map(broken => Text(broken.text()))
 }
@@ -141,8 +141,8 @@ test "a business isn't given another's name" {
 test "the history is only added to" {
   rule = "the history is only added to"
   expect broken_rule(:manager, book => book.history.remove("1")) == rule
-  expect broken_rule(:manager, book => book.history.put("1", entry("It didn't."))) == rule
-  expect broken_rule(:volunteer, book => book.history.put("2", entry("It went on."))) is none
+  expect broken_rule(:manager, book => book.history.put("1", history_row("It didn't."))) == rule
+  expect broken_rule(:volunteer, book => book.history.put("2", history_row("It went on."))) is none
 }
 
 test "a move or a departure opens the old panel" {
@@ -419,12 +419,18 @@ test "wishes aren't lost, added to or reordered in passing" {
 }
 
 test "an edit's own line has to name the business, and each wish that it loses" {
-  edited = Entry { ..entry("Ace dropped 4."), kind: :wishes, sponsor_id: "Ace", panels: [4] }
+  edited = HistoryRow {
+    ..history_row("Ace dropped 4."),
+    kind: :wishes,
+    sponsor_id: "Ace",
+    panels: [4],
+  }
+
   written = each(
     copy edited,
-    Entry { ..edited, kind: :rink },
-    Entry { ..edited, sponsor_id: "Bolt" },
-    Entry { ..edited, panels: [2] },
+    HistoryRow { ..edited, kind: :rink },
+    HistoryRow { ..edited, sponsor_id: "Bolt" },
+    HistoryRow { ..edited, panels: [2] },
   )
 
   expect broken_rule(:volunteer, before: wishful(), book => {

@@ -4,7 +4,7 @@ import ../share/rink { Grade, Year }
 import ./access
 import ./account
 import ./offers { Turn }
-import ./playout { Step }
+import ./playout { PlannedStep }
 import ./sponsor { Sponsor }
 import ./state { Offer, Opening, State }
 
@@ -17,11 +17,11 @@ pub data Vacancy {
   since: Moment,
   next: NextUp?,
   step: Int?,
-  wait: Wait?,
+  wait: ReasonToWait?,
 }
 
 // Where the plan leaves the business that's next, and who it gives this panel to instead.
-pub data Wait { ends_on: Int, goes_to: Text? }
+pub data ReasonToWait { ends_on: Int, goes_to: Text? }
 
 // `extra_cost` is how much more the panel costs than the one that they have. `overtaken_by` names
 // the first in line, if they have the offer and that's someone else.
@@ -49,7 +49,7 @@ pub fn describe(
   now: Moment,
   panel: Int,
   opening: Opening,
-  steps: [Step],
+  steps: [PlannedStep],
 ) -> Vacancy {
   taker = db.taker(panel, opening)
   Vacancy {
@@ -63,12 +63,12 @@ pub fn describe(
   }
 }
 
-fn reason_to_wait(steps: [Step], panel: Int, sponsor_id: Str) -> Wait? {
+fn reason_to_wait(steps: [PlannedStep], panel: Int, sponsor_id: Str) -> ReasonToWait? {
   filling = steps.first_where(step => step.to == panel)
   if filling?.sponsor_id == sponsor_id { return none }
   last = steps.last_where(step => step.sponsor_id == sponsor_id)
     else panic("a business keeps its turn in the plan until it has moved")
-  Wait { ends_on: last.to, goes_to: filling?.name }
+  ReasonToWait { ends_on: last.to, goes_to: filling?.name }
 }
 
 fn next_up(

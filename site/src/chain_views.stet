@@ -1,6 +1,6 @@
 // The chain of moves that a panel would start, in words and as arrows for the rink.
 import icons { Icon }
-import ../../src/preview { Preview, Step }
+import ../../src/preview { Preview, PreviewStep }
 import ./rink_drawing { Arrow }
 
 // A newcomer comes from no panel, so has no arrow. They're always the last step.
@@ -22,7 +22,7 @@ pub view Chain(preview: Preview) {
   }
 }
 
-view ChainStep(step: Step) {
+view ChainStep(step: PreviewStep) {
   <li>
     <div>
       <a href="/sponsors/{step.sponsor_id}">{step.name}</a>

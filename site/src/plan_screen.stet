@@ -3,8 +3,8 @@ import icons { Icon }
 import extra/data_table
 import ../../share/rink { max_panels_on_wall, Wall }
 import ../../src/account
-import ../../src/plan { Holder, Plan, Sign }
-import ../../src/playout { Step }
+import ../../src/plan { Plan, PossibleLeaver, Sign }
+import ../../src/playout { PlannedStep }
 import ./agreed_moves { RecordAgreed }
 import ./chain_views { Hop }
 import ./layout { Shell }
@@ -59,7 +59,7 @@ view PlanScreen(edit leaving: Text = "") at "/plan" in Shell {
 
 fn ids_in(leaving: Str) -> List<Text> { leaving.words().list().map(id => Text(id)) }
 
-view Ticks(holders: List<Holder>, edit leaving: Text) {
+view Ticks(holders: List<PossibleLeaver>, edit leaving: Text) {
   fn set_ticked(id: Str, is_ticked: Bool) {
     var ids = ids_in(@leaving).filter(other => other != id)
     if is_ticked { ids.push(id) }
@@ -86,7 +86,7 @@ view Ticks(holders: List<Holder>, edit leaving: Text) {
   }
 }
 
-fn arrows(steps: [Step]) -> List<Arrow> {
+fn arrows(steps: [PlannedStep]) -> List<Arrow> {
   List.filled_by(steps.size, i => Arrow { from: steps[i].from, to: steps[i].to, step: i + 1 })
 }
 
@@ -121,7 +121,7 @@ view Steps(shown: Plan) {
   </section>
 }
 
-view PlanStep(number: Int, step: Step) {
+view PlanStep(number: Int, step: PlannedStep) {
   <li id="step-{number}">
     <div>
       <a href="/sponsors/{step.sponsor_id}">{step.name}</a>

@@ -2,7 +2,7 @@
 import icons { Icon }
 import ../../share/rink { Grade, Wall }
 import ../../src/boards { Tile }
-import ./rink_plan { Curve, number_radius, Numbers, Point }
+import ./rink_geometry { Curve, number_radius, Numbers, Point }
 
 // `from` is none for a newcomer. `step` is the number that's written on it, if any.
 pub data Arrow { from: Int?, to: Int, step: Int? = none }
@@ -50,14 +50,14 @@ fn curves_for(tiles: [Tile], arrows: [Arrow]) -> List<(Curve, Int?)> {
 
 fn curve_for(tiles: [Tile], arrow: Arrow) -> Curve? {
   to = try point_for(tiles, arrow.to)
-  from = arrow.from else return rink_plan.entrance(to)
-  rink_plan.curve(try point_for(tiles, from), to)
+  from = arrow.from else return rink_geometry.entrance(to)
+  rink_geometry.curve(try point_for(tiles, from), to)
 }
 
 fn point_for(tiles: [Tile], number: Int) -> Point? {
   wall = (try tiles.first_where(tile => tile.number == number)).wall
   neighbors = tiles.filter(tile => tile.wall == wall)
-  rink_plan.in_front_of(
+  rink_geometry.in_front_of(
     wall,
     try neighbors.find_where(tile => tile.number == number),
     neighbors.size,
@@ -92,16 +92,16 @@ pub view Legend(children: view()) {
 // A picture of the idea, for the sign-in screen.
 pub view SampleChain() {
   stops = [
-    rink_plan.in_front_of(:benches, 4, 10),
-    rink_plan.in_front_of(:away_end, 2, 4),
-    rink_plan.in_front_of(:stands, 5, 10),
-    rink_plan.in_front_of(:home_end, 2, 4),
+    rink_geometry.in_front_of(:benches, 4, 10),
+    rink_geometry.in_front_of(:away_end, 2, 4),
+    rink_geometry.in_front_of(:stands, 5, 10),
+    rink_geometry.in_front_of(:home_end, 2, 4),
   ]
 
   <div>
     <Ice>
       for step in 1..4 key step {
-        <Path curve={rink_plan.curve(stops[step], stops[step - 1])} step={step}/>
+        <Path curve={rink_geometry.curve(stops[step], stops[step - 1])} step={step}/>
       }
     </Ice>
   </div>

@@ -6,7 +6,7 @@ import widgets/relative_time { RelativeTime }
 import widgets/toasts
 import ../../src/moves
 import ../../src/offers
-import ../../src/vacancies { NextUp, OfferMade, Vacancy, Wait }
+import ../../src/vacancies { NextUp, OfferMade, ReasonToWait, Vacancy }
 import ./contact_links { ContactLinks }
 import ./wording { dollars, price_change }
 
@@ -43,7 +43,7 @@ pub view VacancyCard(vacancy: Vacancy, is_manager: Bool, on.move: Int?, children
   </div>
 }
 
-view WaitAdvice(name: Str, wait: Wait) {
+view WaitAdvice(name: Str, wait: ReasonToWait) {
   <p class="alert wait">
     <span>
       <strong>"Wait."</strong>

@@ -1,4 +1,4 @@
-/* The drawing of the rink. The walls are laid out as rink_plan.stet expects. */
+/* The drawing of the rink. The walls are laid out as rink_geometry.stet expects. */
 .rink-frame { container-type: inline-size }
 .rink {
   display: grid;
