@@ -4,12 +4,11 @@ import extra/data_table
 import ../../share/rink { max_panels_on_wall, Wall }
 import ../../src/account
 import ../../src/plan { Plan, PossibleLeaver, Sign }
-import ../../src/playout { PlannedStep }
 import ./agreed_moves { RecordAgreed }
-import ./chain_views { Hop }
 import ./layout { Shell }
 import ./planned_offers { MakeOffers }
-import ./rink_drawing { Arrow, Legend, Rink, TileLink }
+import ./rink_drawing { Legend, Rink, TileLink }
+import ./step_views { numbered_arrows, StepItem }
 import ./wording { dollars }
 
 // `leaving` has the ids of the ticked sponsors, separated by spaces.
@@ -41,7 +40,7 @@ view PlanScreen(edit leaving: Text = "") at "/plan" in Shell {
       </div>
     }
     <Totals shown={@shown}/>
-    <Rink tiles={@shown.tiles} arrows={arrows(@shown.steps)}>
+    <Rink tiles={@shown.tiles} arrows={numbered_arrows(@shown.steps.map(it => (it.from, it.to)))}>
       view panel(tile) { <TileLink tile={tile}/> }
     </Rink>
     <Legend>
@@ -86,10 +85,6 @@ view Ticks(holders: List<PossibleLeaver>, edit leaving: Text) {
   }
 }
 
-fn arrows(steps: [PlannedStep]) -> List<Arrow> {
-  List.filled_by(steps.size, i => Arrow { from: steps[i].from, to: steps[i].to, step: i + 1 })
-}
-
 view Totals(shown: Plan) {
   <dl class="stats">
     <div><dt>"Now"</dt><dd>{dollars(shown.total_now)}</dd><dd>"for the held panels"</dd></div>
@@ -112,25 +107,25 @@ view Steps(shown: Plan) {
       </p>
     } else {
       <ol class="chain">
-        for index, step in shown.steps key index { <PlanStep number={index + 1} step={step}/> }
+        for index, step in shown.steps key index {
+          <StepItem
+            id="step-{index + 1}"
+            sponsor_id={step.sponsor_id}
+            name={step.name}
+            from={step.from}
+            to={step.to}
+          >
+            if step.is_agreed { <span class="badge success">"Agreed"</span> }
+            if step.is_offered { <span class="badge warning">"Offered"</span> }
+            <small>{wording.move(step.from, step.to)}</small>
+          </StepItem>
+        }
       </ol>
     }
     if not shown.steps.is_empty() or not shown.left_open.is_empty() {
       <p class="chain-end muted">{wording.left_open(shown.left_open)}</p>
     }
   </section>
-}
-
-view PlanStep(number: Int, step: PlannedStep) {
-  <li id="step-{number}">
-    <div>
-      <a href="/sponsors/{step.sponsor_id}">{step.name}</a>
-      if step.is_agreed { <span class="badge success">"Agreed"</span> }
-      if step.is_offered { <span class="badge warning">"Offered"</span> }
-      <small>{wording.move(step.from, step.to)}</small>
-    </div>
-    <Hop from={step.from} to={step.to}/>
-  </li>
 }
 
 view Signs(signs: List<Sign>) {
