@@ -50,7 +50,9 @@ h2 { font: 700 1.45rem/1.2 var(--font-heading); letter-spacing: 0 }
 
 .notes { color: var(--muted-foreground); white-space: pre-line; overflow-wrap: anywhere }
 
-/* The list of wishes is under the rink, or to its left if there's room. */
+/* The rink comes first in the markup, and the list of wishes goes under it, or to its left if
+   there's room. Right-to-left is only here to fill the two columns from the right, and the second
+   rule puts the contents back. `order` would also put the list on top when there's one column. */
 .wish-picker { direction: rtl }
 .wish-picker > * { direction: ltr }
 
