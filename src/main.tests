@@ -1,7 +1,7 @@
 // Scenes run the real main on a simulated network, disk and clock.
 import server/scenarios
 import ./testing/actions { offer_and_yes }                            // so that stet eval has it
-import ./testing/books { sample_rink, sample_without, four_leavers }  // so that stet eval has them
+import ./testing/books { four_leavers, sample_rink, sample_without }  // so that stet eval has them
 
 // Starts the server and runs a scene. Put any settings that the server needs here, as in "LIMIT=5".
 pub fn play(scene: fn()) {
